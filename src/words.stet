@@ -1,0 +1,64 @@
+// Reads and lowers plain (ASCII) letters eight at a time. A word holds its first byte lowest.
+
+must not panic
+
+pub type ByteCount = Int where 0 <= it <= 8
+
+const ones: u64 = 0x0101_0101_0101_0101
+const high_bits: u64 = 0x8080_8080_8080_8080
+
+// Returns the eight bytes from `at` on, with zeros for those past the end.
+pub inline fn load(bytes: [u8], at: Size) -> u64 {
+  require at < bytes.size
+
+  if at + 8 <= bytes.size { return bytes.load_le64(at) }
+  if bytes.size < 8 { return bytes[at..].load_le64_padded() }
+  bytes.load_le64(bytes.size - 8) >> (8 * (at + 8 - bytes.size))
+}
+
+pub inline fn is_plain(word: u64) -> Bool {
+  claim result == every k in 0..8 { byte_of(word, k) < 0x80 }
+
+  (word & high_bits) == 0
+}
+
+// Counts the ASCII bytes at the start of a word.
+pub inline fn plain_count(word: u64) -> ByteCount {
+  claim every k in 0..8 {
+    if k < result { byte_of(word, k) < 0x80 }
+  }
+
+  claim result == 8 or byte_of(word, result) >= 0x80
+
+  (word & high_bits).trailing_zeros() / 8
+}
+
+// Keeps the first `count` bytes, and clears the rest.
+pub inline fn first_bytes(word: u64, count: ByteCount) -> u64 {
+  if count == 8 { word } else { word & ((u64(1) << (8 * count)) - 1) }
+}
+
+// Drops the first `count` bytes, and moves the rest down.
+pub inline fn skip_bytes(word: u64, count: ByteCount) -> u64 {
+  if count == 8 { 0 } else { word >> (8 * count) }
+}
+
+// Lowers A to Z in a word of ASCII. With `keeps_i`, it leaves I alone.
+pub inline fn lower(word: u64, keeps_i: Bool) -> u64 {
+  claim if is_plain(word) {
+    every k in 0..8 { byte_of(result, k) == lowered(byte_of(word, k), keeps_i) }
+  }
+
+  // Each sum sets a byte's high bit if the byte passes a test, and none carries into the next.
+  from_a = word +% (ones * (0x80 - 0x41))
+  past_z = word +% (ones * (0x7f - 0x5a))
+  kept: u64 = if keeps_i { ones * 0x49 } else { 0 }
+  not_kept = (word ^ kept) +% (ones * 0x7f)
+  word | ((from_a & ~past_z & not_kept & high_bits) >> 2)
+}
+
+spec fn byte_of(word: u64, k: Int) -> u8 { u8.wrap(word >> (8 * k)) }
+
+spec fn lowered(byte: u8, keeps_i: Bool) -> u8 {
+  if 'A' <= byte <= 'Z' and not (keeps_i and byte == 'I') { byte + 32 } else { byte }
+}

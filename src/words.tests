@@ -1,0 +1,16 @@
+test "a load near the end is padded with zeros" (bytes: List<u8>) {
+  for at in 0..bytes.size { expect load(bytes, at) == bytes[at..].load_le64_padded() }
+}
+
+test "only capitals are lowered" {
+  word = load("@AIZ[`z\0", 0)
+  expect lower(word, false) == load("@aiz[`z\0", 0)
+  expect lower(word, true) == load("@aIz[`z\0", 0)
+}
+
+test "a word splits where its plain letters end" {
+  word = load("Okulöncesi", 0)
+  expect plain_count(word) == 4 and not is_plain(word)
+  expect first_bytes(word, 4) == load("Okul", 0) and skip_bytes(word, 4) == load("önc", 0)
+  expect first_bytes(word, 8) == word and skip_bytes(word, 8) == 0
+}
