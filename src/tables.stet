@@ -1,0 +1,168 @@
+// Compiles rows of case pairs and accents into a table that gives each letter's folded form: its
+// small base letter, and then its accents.
+
+import ./words { ByteCount }
+
+// Each character of `capitals` folds to the one at the same position in `smalls`. A letter with an
+// accent needs no pair, since it follows its base.
+pub data CaseRow { capitals: Text, smalls: Text }
+
+// Unicode's combining class. Accents of different classes may be typed in either order.
+pub type AccentClass = u8 where it > 0
+
+// A combining accent. Each character of `composed` is the one at the same position in `bases`,
+// with this accent added.
+pub data AccentRow { mark: Char, class: AccentClass, bases: Text = "", composed: Text = "" }
+
+pub type TableError =
+  | uneven_row(Text)  // This half of a row isn't as long as its other half.
+  | conflict(Char)    // Another row, or a fixed letter, says something else about this character.
+  | cycle(Char)
+  | too_many_accents(Char)
+
+TableError is Shown {
+  fn text(self) -> Text {
+    match self {
+      :uneven_row(half) => "the row with \"{half}\" has halves of different lengths"
+      :conflict(c) => "U+{Int(c).hex(4)} is given two meanings"
+      :cycle(c) => "U+{Int(c).hex(4)} is defined in terms of itself"
+      :too_many_accents(c) => "U+{Int(c).hex(4)} has more than {max_accents} accents"
+    }
+  }
+}
+
+// No character in Unicode has more built in. Any number of combining accents may follow it.
+const max_accents = 3
+
+pub const class_above: AccentClass = 230
+
+// Up to eight bytes of a folded name. The bytes of `word` past `size` are zero.
+pub data Piece { word: u64 = 0, size: ByteCount = 0 }
+
+pub data Accent { piece: Piece = Piece {}, class: u8 = 0 }
+
+type AccentCount = Int where 0 <= it <= max_accents
+
+pub data Letter {
+  base: Piece = Piece {},  // This is empty for a combining accent.
+  is_dotless_i: Bool = false,  // Whether the base is I or ı.
+  accents: [Accent; max_accents] = [Accent {}; max_accents],  // These are in order of class.
+  accent_count: AccentCount = 0,
+}
+
+pub type Tables {
+  letters: List<Letter>,
+  // For each code point, its position in `letters` plus one, or 0 if it's not in the tables.
+  positions: List<u32>,
+  accent_leads: [Bool; 256],
+}
+
+// ASCII, ı, İ and the dot above are fixed, whatever the rows say: the rules depend on them.
+pub fn Tables.new(cases: [CaseRow], accents: [AccentRow]) -> Tables fails TableError {
+  pairs = read_pairs(cases)
+  var definitions = read_accents(accents)
+  for (capital, small) in pairs {
+    if capital != small and not is_fixed(capital) {
+      _ = definitions.get_or_insert(capital, :like(small))
+    }
+  }
+
+  var tables = Tables { letters: [], positions: [], accent_leads: [false; 256] }
+  for c in ['I', 'ı'] { tables.add(c, base_letter(c)) }
+  for c, _ in definitions { tables.add(c, expand(definitions, c)) }
+
+  // A pair was passed over if its capital already had a meaning, so the two have to agree.
+  for (capital, small) in pairs {
+    if not folds_alike(expand(definitions, capital), expand(definitions, small)) {
+      fail :conflict(capital)
+    }
+  }
+
+  tables
+}
+
+// Returns none for a character that folds to itself, and for all of ASCII but I.
+pub inline fn Tables.letter(self, c: Char) -> read Letter? {
+  position = try @positions.get(Int(c))
+  @letters.get(Int(position) - 1)
+}
+
+// Whether the UTF-8 of any combining accent begins with this byte.
+pub inline fn Tables.may_start_accent(self, byte: u8) -> Bool { @accent_leads[byte] }
+
+fn Tables.add(edit self, c: Char, letter: Letter) {
+  @letters.push(letter)
+  @positions.grow_to(Int(c) + 1, 0)
+  @positions[Int(c)] = u32(@letters.size)
+  if letter.base.size == 0 { @accent_leads[u8.wrap(piece_of(c).word)] = true }
+}
+
+type Definition = mark(Accent) | composed(Char, Accent) | like(Char)
+
+fn is_fixed(c: Char) -> Bool { Int(c) < 0x80 or c == 'ı' }
+
+fn read_pairs(cases: [CaseRow]) -> List<(Char, Char)> {
+  cases.flat_map(row => pair_up(row.capitals, row.smalls))
+}
+
+fn read_accents(rows: [AccentRow]) -> Map<Char, Definition> {
+  dot = AccentRow { mark: '\u{307}', class: class_above, bases: "I", composed: "İ" }
+  var definitions = Map<Char, Definition>()
+  for row in [dot].list() + rows {
+    accent = Accent { piece: piece_of(row.mark), class: row.class }
+    define(edit definitions, row.mark, :mark(accent))
+    for (c, base) in pair_up(row.composed, row.bases) {
+      define(edit definitions, c, :composed(base, accent))
+    }
+  }
+
+  definitions
+}
+
+fn define(edit definitions: Map<Char, Definition>, c: Char, definition: Definition) {
+  if is_fixed(c) or definitions.get_or_insert(c, definition) != definition {
+    fail TableError.conflict(c)
+  }
+}
+
+fn pair_up(left: Str, right: Str) -> List<(Char, Char)> {
+  (lefts, rights) = (left.char_list(), right.char_list())
+  if lefts.size != rights.size { fail TableError.uneven_row(left) }
+  List.filled_by(lefts.size, i => (lefts[i], rights[i]))
+}
+
+// Follows a character's definitions down to its base, collecting accents from the outermost in.
+fn expand(definitions: Map<Char, Definition>, start: Char) -> Letter {
+  var c = start, accents = List<Accent>()
+  for _ in 0..=definitions.size {
+    definition = definitions.get(c) else return with_accents(base_letter(c), accents, start)
+    match definition {
+      :mark(accent) => return with_accents(Letter {}, accents + [accent], start)
+      :composed(base, accent) => {
+        accents.push(accent)
+        c = base
+      }
+      :like(small) => c = small
+    }
+  }
+
+  fail TableError.cycle(start)
+}
+
+fn base_letter(c: Char) -> Letter {
+  Letter { base: piece_of(c.lower_ascii()), is_dotless_i: c is 'I' | 'ı' }
+}
+
+fn with_accents(bare: Letter, outermost_first: [Accent], c: Char) -> Letter {
+  count = AccentCount.of(outermost_first.size) else fail TableError.too_many_accents(c)
+  var letter = Letter { ..bare, accent_count: count }
+  letter.accents[..count].copy_from(outermost_first.reversed().sorted_by(accent => accent.class))
+  letter
+}
+
+fn folds_alike(a: Letter, b: Letter) -> Bool { a.base == b.base and a.accents == b.accents }
+
+fn piece_of(c: Char) -> Piece {
+  text = "{c}"
+  Piece { word: text.bytes.load_le64_padded(), size: text.size }
+}

@@ -1,0 +1,53 @@
+const acute = AccentRow { mark: '\u{301}', class: 230, bases: "EÇ", composed: "ÉḈ" }
+const cedilla = AccentRow { mark: '\u{327}', class: 202, bases: "C", composed: "Ç" }
+
+fn Tables.spelling(self, c: Char) -> Text? {
+  letter = try @letter(c)
+  pieces = [letter.base].list() + letter.accents[..letter.accent_count].map(accent => accent.piece)
+  pieces.flat_map(piece => piece.word.le_bytes()[..piece.size].list()).into_text()
+}
+
+test "a letter expands to its small base and its accents" {
+  tables = Tables.new([CaseRow { capitals: "Ə𐐀", smalls: "ə𐐨" }], [acute, cedilla])
+  expect tables.spelling('É') == "e\u{301}" and tables.spelling('Ḉ') == "c\u{327}\u{301}"
+  expect tables.spelling('Ə') == "ə" and tables.spelling('𐐀') == "𐐨"
+  expect tables.spelling('\u{301}') == "\u{301}"
+  expect tables.spelling('ə') is none and tables.spelling('😀') is none
+  expect tables.may_start_accent(0xcc) and not tables.may_start_accent(0xc3)
+}
+
+test "a letter's accents are put in order of class" {
+  tables = Tables.new([], [acute, AccentRow { ..cedilla, bases: "É", composed: "Ȩ" }])
+  expect tables.spelling('Ȩ') == "e\u{327}\u{301}"
+}
+
+test "the four I's are there even with no rows" {
+  tables = Tables.new([], [])
+  expect tables.spelling('İ') == "i\u{307}" and tables.spelling('I') == "i"
+  expect tables.letter(each('I', 'ı', 'İ'))?.is_dotless_i == true
+}
+
+test "rows may repeat what's already known" {
+  small = AccentRow { ..cedilla, bases: "c", composed: "ç" }
+  expect Tables.new(
+    [CaseRow { capitals: "AIÇəə", smalls: "aiçəə" }],
+    [cedilla, small, small],
+  ) succeeds
+}
+
+test "rows can't redefine a fixed letter" {
+  (capital, small) = each(('I', 'ı'), ('İ', 'i'), ('ı', 'i'), ('a', 'b'), ('\u{307}', 'x'))
+  row = CaseRow { capitals: "{capital}", smalls: "{small}" }
+  expect Tables.new([row], []) fails TableError.conflict(capital)
+  expect Tables.new([], [AccentRow { mark: '^', class: 230 }]) fails :conflict('^')
+  expect Tables.new([], [AccentRow { mark: '\u{307}', class: 1 }]) fails :conflict('\u{307}')
+}
+
+test "rows that make no sense are refused" {
+  expect Tables.new([CaseRow { capitals: "ƏÞ", smalls: "ə" }], []) fails :uneven_row("ƏÞ")
+  expect Tables.new([CaseRow { capitals: "ƏƏ", smalls: "əþ" }], []) fails :conflict('Ə')
+  expect Tables.new([CaseRow { capitals: "Əə", smalls: "əƏ" }], []) fails :cycle('Ə')
+  stacked = AccentRow { ..acute, bases: "eαβγ", composed: "αβγδ" }
+  expect Tables.new([], [stacked]) fails :too_many_accents('δ')
+  expect "{TableError.cycle('Ə')}" == "U+018f is defined in terms of itself"
+}
