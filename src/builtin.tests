@@ -1,0 +1,29 @@
+import unicode
+
+fn spelling(c: Char) -> List<u8> {
+  letter = compiled.letter(c) else return copy "{c.lower_ascii()}".bytes
+  pieces = [letter.base].list() + letter.accents[..letter.accent_count].map(accent => accent.piece)
+  pieces.flat_map(piece => piece.word.le_bytes()[..piece.size].list())
+}
+
+fn is_promised(code: Int) -> Bool {
+  code is 0..=0x17f | 0x218..=0x21b | 0x386 | 0x388..=0x3ce | 0x400..=0x45f
+}
+
+test "every letter in the tables, or promised by them, folds as Unicode says" {
+  for code in 0..0x2200 {
+    c = try Char.of(u32(code))
+    if is_promised(code) or compiled.letter(c) is not none {
+      expect spelling(c) == unicode.fold_simple(unicode.nfd("{c}")).bytes
+    }
+  }
+}
+
+test "accents are ordered as Unicode orders them" {
+  for first in accents {
+    for second in accents {
+      typed = "a{first.mark}{second.mark}"
+      expect (unicode.nfd(typed) != typed) == (first.class > second.class)
+    }
+  }
+}
