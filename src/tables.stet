@@ -50,6 +50,18 @@ pub data Letter {
   accent_count: AccentCount = 0,
 }
 
+pub const dot_above = Accent { piece: piece_of('\u{307}'), class: class_above }
+
+pub fn Letter.first_above(self) -> Accent? {
+  @accents[..@accent_count].first_where(accent => accent.class == class_above)
+}
+
+// The Turkish base of an I or ı. A dot above makes it i. So does any other accent above, which
+// takes the dot's place: the capital of î is Î. With neither it's dotless, which is folded to I.
+pub fn turkish_i(first_above: Accent?) -> Piece {
+  Piece { word: if first_above is none { 'I' } else { 'i' }, size: 1 }
+}
+
 pub type Tables {
   letters: List<Letter>,
   // For each code point, its position in `letters` plus one, or 0 if it's not in the tables.

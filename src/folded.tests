@@ -1,0 +1,73 @@
+import ./builtin
+import ./model
+import ./tables { AccentRow, CaseRow }
+
+fn fold(name: [u8], is_turkish: Bool, tables: Tables = builtin.compiled) -> List<u8> {
+  var reader = Reader {}, out = List<u8>()
+  loop {
+    piece = reader.next(name, tables, is_turkish)
+    expect piece.word == words.first_bytes(piece.word, piece.size)
+    if piece.size == 0 { return out.replace("I", "ı") }
+    out.extend(piece.word.le_bytes()[..piece.size])
+  }
+}
+
+test "the four I's" {
+  expect fold("Iıİi", true) == "ııii".bytes
+  expect fold("Iıİi", false) == "iıi\u{307}i".bytes
+}
+
+test "an I is read with its accents, wherever it falls in a word" {
+  before = "x".repeat(each(0..18))
+  (typed, folded) = each(
+    ("I\u{307}z", "iz"),
+    ("I\u{323}\u{307}", "i\u{323}"),
+    ("I\u{307}\u{307}", "i\u{307}"),
+    ("I\u{302}\u{307}", "i\u{302}\u{307}"),
+    ("I\u{323}", "ı\u{323}"),
+    ("Îş", "i\u{302}s\u{327}"),
+  )
+
+  expect fold(before + typed, true) == (before + folded).bytes
+}
+
+test "any number of accents are put in order" {
+  typed = "É" + "\u{302}\u{323}\u{327}".repeat(500)
+  ordered = "e" + "\u{327}".repeat(500) + "\u{323}".repeat(500) + "\u{301}" + "\u{302}".repeat(500)
+  expect fold(typed, false) == ordered.bytes
+}
+
+test "bytes that aren't UTF-8 stand for themselves" {
+  expect fold([0xdd, 'Z', 0xfd, 0xcc], true) == [0xdd, 'z', 0xfd, 0xcc]
+}
+
+test "a program's own tables may have long letters and accents" {
+  wide = AccentRow { mark: '\u{1e944}', class: 230, bases: "𞤢αβ", composed: "αβγ" }
+  own = Tables.new([CaseRow { capitals: "𞤀", smalls: "𞤢" }], [wide])
+  expect fold("𞤀γÖ", false, own) == "𞤢𞤢\u{1e944}\u{1e944}\u{1e944}Ö".bytes
+}
+
+test "it agrees with the model" (shape: List<u8>, is_turkish: Bool) {
+  for _ in 0..4 {
+    name = model.spell(shape)
+    expect fold(name, is_turkish) == model.fold(name, is_turkish)
+  }
+}
+
+test "it agrees with the model on every three of the awkward characters" {
+  awkward = "iIıİÎĮşa\u{307}\u{302}\u{323}\u{328}".char_list()
+  for a in awkward {
+    for b in awkward {
+      for c in awkward {
+        for is_turkish in [false, true] {
+          expect fold("{a}{b}{c}", is_turkish) == model.fold("{a}{b}{c}", is_turkish)
+        }
+      }
+    }
+  }
+}
+
+test "folding any bytes twice changes nothing more" (name: List<u8>, is_turkish: Bool) {
+  once = fold(name, is_turkish)
+  expect fold(once, is_turkish) == once
+}

@@ -1,0 +1,68 @@
+// A slow, plain statement of the rules for the built-in tables. It uses Stet's own Unicode data,
+// and none of the package's code, so it only suits names whose letters the tables cover.
+import sim
+import unicode
+
+// Returns a name's folded form.
+pub fn fold(name: [u8], is_turkish: Bool) -> List<u8> {
+  if name.find_invalid_utf8() is some(bad) {
+    return fold(name[..bad], is_turkish) + [name[bad]] + fold(name[bad + 1..], is_turkish)
+  }
+
+  var chars = unicode.nfd(name.utf8_lossy()).char_list(), out = "", at = 0
+  while at < chars.size {
+    if is_turkish and chars[at] is 'I' | 'ı' {
+      var next = at + 1
+      while next < chars.size and under.has(chars[next]) { next += 1 }
+      is_dotted = next < chars.size and over.has(chars[next])
+      if is_dotted and chars[next] == '\u{307}' { chars.remove(next) }
+      out.add(if is_dotted { "i" } else { "ı" })
+    } else {
+      out.push_char(unicode.fold_char(chars[at]))
+    }
+
+    at += 1
+  }
+
+  out.into_bytes()
+}
+
+const over =
+  "\u{300}\u{301}\u{302}\u{303}\u{304}\u{306}\u{307}\u{308}\u{30a}\u{30b}\u{30c}".char_list()
+
+const under = "\u{323}\u{326}\u{327}\u{328}\u{32e}\u{331}".char_list()
+
+// Each line has spellings that are equal under some rules, or that nearly are.
+const lookalikes: List<Text> = [
+  "i I ı İ i\u{307} I\u{307} ı\u{307}",
+  "i I ı İ",
+  "î Î i\u{302} I\u{302} ı\u{302} İ\u{302}",
+  "į Į I\u{328} ı\u{328} İ\u{328} Į\u{307} I\u{307}\u{328}",
+  "ş Ş s\u{327} S\u{327} ș s",
+  "ğ Ğ g\u{306} G\u{306}",
+  "ç\u{301} Ć\u{327} c\u{327}\u{301} C\u{301}\u{327}",
+  "ü\u{301} U\u{308}\u{301} ú\u{308}",
+  "ΐ Ϊ\u{301} ι\u{308}\u{301}",
+  "σ ς Σ",
+  "ə Ə",
+  "k K \u{212a}",
+  "z Z",
+  "@ `",
+  "[ \{",
+  "\0 \0\0",
+  "ders DERS Ders",
+  "kitaplik KITAPLIK KİTAPLIK kitaplık",
+  "rapor-2027-ocak.txt RAPOR-2027-OCAK.TXT",
+  "\u{307} \u{302} \u{323} \u{327}",
+  "日 😀",
+]
+
+const stray_bytes: [u8] = [0x87, 0xc4, 0xcc, 0xfd, 0xe2]
+
+// Spells a name with one part for each byte of `shape`. Two spellings of a shape are often equal.
+pub fn spell(shape: [u8]) -> List<u8> {
+  shape.flat_map(part => {
+    line = lookalikes.get(part % (lookalikes.size + 1)) else return [stray_bytes[part % 5]]
+    copy sim.one_of(line.words().list()).bytes
+  })
+}
