@@ -9,6 +9,8 @@ import ./words
 
 pub type Reader { at: Size = 0, run: AccentRun? = none }
 
+pub inline fn Reader.new() -> Reader { Reader {} }
+
 // Returns an empty piece only at the end. Every call has to be given the same arguments.
 pub inline fn Reader.next(edit self, name: [u8], tables: Tables, is_turkish: Bool) -> Piece {
   if edit @run is some(run) {

@@ -1,0 +1,79 @@
+// Compares and hashes names by their folded forms.
+
+import ./folded { Reader }
+import ./tables { Piece, Tables }
+import ./words
+
+// `exact` compares bytes. The other two ignore case and how an accent was typed, and differ only in
+// their I's: English pairs I with i, and Turkish pairs I with ı and İ with i.
+pub type Rules = exact | english | turkish
+
+pub fn same(a: [u8], b: [u8], rules: Rules, tables: Tables) -> Bool {
+  claim never allocates
+
+  if a == b { return true }
+  if rules is :exact { return false }
+  is_turkish = rules is :turkish
+
+  // The two names may split into pieces at different places, so each keeps what's left of its last.
+  var a_reader = Reader(), b_reader = Reader(), a_piece = Piece {}, b_piece = Piece {}
+  loop {
+    if a_piece.size == 0 { a_piece = a_reader.next(a, tables, is_turkish) }
+    if b_piece.size == 0 { b_piece = b_reader.next(b, tables, is_turkish) }
+    shared = min(a_piece.size, b_piece.size)
+    if shared == 0 { return a_piece.size == b_piece.size }
+    if words.first_bytes(a_piece.word ^ b_piece.word, shared) != 0 { return false }
+    a_piece = after(a_piece, shared)
+    b_piece = after(b_piece, shared)
+  }
+}
+
+inline fn after(piece: Piece, count: words.ByteCount) -> Piece {
+  require count <= piece.size
+
+  Piece { word: words.skip_bytes(piece.word, count), size: piece.size - count }
+}
+
+// Names that are the same have the same hash.
+pub fn hash(name: [u8], rules: Rules, tables: Tables, seed: u64) -> u64 {
+  claim never allocates
+
+  var hasher = Hasher { state: seed ^ 0x243f_6a88_85a3_08d3 }
+  if rules is :exact {
+    for at in 0..name.size by 8 {
+      hasher.add(Piece { word: words.load(name, at), size: min(name.size - at, 8) })
+    }
+
+    return hasher.finish()
+  }
+
+  var reader = Reader()
+  loop {
+    piece = reader.next(name, tables, rules is :turkish)
+    if piece.size == 0 { return hasher.finish() }
+    hasher.add(piece)
+  }
+}
+
+// Packs pieces into whole words, so that the hash doesn't depend on where a name was split.
+type Hasher { state: u64, pending: u64 = 0, pending_size: PendingSize = 0 }
+type PendingSize = Int where 0 <= it < 8
+
+inline fn Hasher.add(edit self, piece: Piece) {
+  @pending |= piece.word <<% (8 * @pending_size)
+  total = @pending_size + piece.size
+  if total >= 8 {
+    @state = mix(@state, @pending)
+    @pending = words.skip_bytes(piece.word, 8 - @pending_size)
+  }
+
+  @pending_size = total & 7
+}
+
+inline fn Hasher.finish(self) -> u64 { mix(mix(@state, @pending), u64(@pending_size)) }
+
+inline fn mix(state: u64, word: u64) -> u64 {
+  odd: u64 = 0x9e37_79b9_7f4a_7c15
+  mixed = state ^ word
+  (mixed *% odd) ^ mixed.mul_high(odd)
+}

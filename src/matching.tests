@@ -1,0 +1,91 @@
+import ./builtin
+import ./model
+
+// Returns the rules that call two names equal.
+fn equal_under(a: Str, b: Str) -> Text {
+  Rules.all.filter(rules => same(a, b, rules, builtin.compiled)).map(rules => "{rules}").join(" ")
+}
+
+test equal_under {
+  "", ""                        => "exact english turkish"
+  "ödev", "ödev"                => "exact english turkish"
+  "ÖDEV", "ödev"                => "english turkish"
+  "ÇAĞ", "c\u{327}ag\u{306}"    => "english turkish"
+  "IŞIK", "ışık"                => "turkish"
+  "İZMİR", "izmir"              => "turkish"
+  "I\u{307}zmir", "izmir"       => "turkish"
+  "I\u{307}zmir", "İZMiR"       => "english turkish"
+  "MİLLÎ", "millî"              => "turkish"
+  "FILE.TXT", "file.txt"        => "english"
+  "İzmir", "i\u{307}zmir"       => "english"
+  "sıra", "sira"                => ""
+  "şu", "su"                    => ""
+  "straße", "STRASSE"           => ""
+  "ders", "ders\0"              => ""
+  "ders-notu", "DERS-NOTU2"     => ""
+  "a\u{301}\u{302}", "â\u{301}" => ""
+}
+
+fn check(a: [u8], b: [u8], rules: Rules, seed: u64) {
+  is_turkish = rules is :turkish
+  expected = if rules is :exact {
+    a == b
+  } else {
+    model.fold(a, is_turkish) == model.fold(b, is_turkish)
+  }
+
+  expect same(a, b, rules, builtin.compiled) == expected
+  if expected {
+    expect hash(a, rules, builtin.compiled, seed) == hash(b, rules, builtin.compiled, seed)
+  }
+}
+
+test "two spellings are the same just when the model says so" (shape: List<u8>, seed: u64) {
+  for start in 0..shape.size {
+    part = shape[start..].first_items(1 + start % 6)
+    (a, b) = (model.spell(part), model.spell(part))
+    for rules in Rules.all { check(a, b, rules, seed) }
+  }
+}
+
+test "a long name is the same as its folded form" (shape: List<u8>, is_turkish: Bool, seed: u64) {
+  name = model.spell(shape)
+  rules: Rules = if is_turkish { :turkish } else { :english }
+  check(name, model.fold(name, is_turkish), rules, seed)
+  check(model.fold(name, is_turkish), name + ['x'], rules, seed)
+}
+
+test "a difference is seen at every position" {
+  (left, right) = each(
+    ("I", "i"),
+    ("I", "ı"),
+    ("I\u{307}", "i"),
+    ("I\u{307}", "I"),
+    ("Ş", "s\u{327}"),
+    ("s", "ş"),
+    ("", "\0"),
+  )
+  for before in 0..18 {
+    for behind in [0, 1, 7, 8, 9] {
+      (a, b) = (
+        "x".repeat(before) + left + "Y".repeat(behind),
+        "X".repeat(before) + right + "y".repeat(behind),
+      )
+      for rules in Rules.all {
+        check(a, b, rules, 0)
+        check(b, a, rules, 0)
+      }
+    }
+  }
+}
+
+test "similar names spread over an index" {
+  rules = each(Rules.all)
+  var buckets = Set<u64>()
+  for n in 0..4096 {
+    buckets.add(hash("Ödev {n}.odt", rules, builtin.compiled, 0) & 4095)
+  }
+
+  expect buckets.size > 2500  // A random hash fills about 2,590.
+  expect hash("a", rules, builtin.compiled, 0) != hash("a", rules, builtin.compiled, 1)
+}
