@@ -31,6 +31,8 @@ pub type Blocks {
   removed_size: Size = 0,
 }
 
+pub fn Blocks.new() -> Blocks { Blocks {} }
+
 pub fn Blocks.block_count(self) -> Size { @bytes.size / block_size }
 
 // Writes a record, and returns its address.
