@@ -2,11 +2,19 @@
 
 import ./blocks { max_name_size }
 
+// Two or more names, as typed and in listing order, that some rules would call equal.
+pub data Clash { names: List<List<u8>> }
+
+Clash is Shown {
+  fn text(self) -> Text { @names.map(name => "\"{name.utf8_lossy()}\"").join(" = ") }
+}
+
 pub type Error =
   | bad_name  // It's empty, "." or "..", or has a "/", so a path couldn't name it.
   | name_too_long
   | taken(List<u8>)  // The folder has an equal name, which was typed like this.
   | not_found
+  | clashes(List<Clash>)  // The new rules would merge each of these groups.
 
 Error is Shown {
   fn text(self) -> Text {
@@ -15,6 +23,7 @@ Error is Shown {
       :name_too_long => "a name can't be longer than {max_name_size} bytes"
       :taken(name) => "the folder already has \"{name.utf8_lossy()}\""
       :not_found => "the folder has no such name"
+      :clashes(groups) => "those rules would merge {groups.map(group => "{group}").join(", ")}"
     }
   }
 }

@@ -1,7 +1,7 @@
 // One folder: its names in blocks, and an index of them under its rules.
 
 import ./blocks { Blocks, Target, max_name_size }
-import ./errors { Error }
+import ./errors { Clash, Error }
 import ./index { Index }
 import ./matching { Rules }
 import ./tables { Tables }
@@ -55,6 +55,47 @@ fn Folder.pack(edit self) {
   @blocks = @blocks.packed()
   @index = Index(@index.size)
   for address in @blocks.addresses() { @index.add(@hash(@blocks.name(address)), address) }
+}
+
+// Returns every group of names that these rules would merge, in the order of their first names.
+pub fn Folder.preview_rules(self, rules: Rules) -> List<Clash> { @index_under(rules).clashes }
+
+pub fn Folder.set_rules(edit self, rules: Rules) fails Error {
+  spec previewed = (old self).preview_rules(rules)
+
+  claim succeeds == previewed.is_empty()
+  claim if fails { fails :clashes(reported) and reported == previewed }
+  claim if fails { identical(self, old self) } else { @rules == rules }
+  claim identical(@blocks, old @blocks)
+
+  Trial { index, clashes } = @index_under(rules)
+  if not clashes.is_empty() { fail :clashes(clashes) }
+  @index = index
+  @rules = rules
+}
+
+// An index under other rules. It has only the first name of each clashing group.
+type Trial { index: Index, clashes: List<Clash> }
+
+fn Folder.index_under(self, rules: Rules) -> Trial {
+  var index = Index(@size()), later_names = Map<Size, List<Size>>()
+  for address in @blocks.addresses() {
+    name = @blocks.name(address)
+    hash = matching.hash(name, rules, @tables.value, @seed)
+    match index.find(
+      hash,
+      other => matching.same(@blocks.name(other), name, rules, @tables.value),
+    ) {
+      some(first) => later_names.get_or_insert(first, []).push(address)
+      none => index.add(hash, address)
+    }
+  }
+
+  groups = later_names.map((first, later) => [first].list() + later).sorted()
+  Trial {
+    index,
+    clashes: groups.map(group => Clash { names: group.map(at => @blocks.name(at).list()) }),
+  }
 }
 
 // Returns the name's hash, if it's a good name and no record but `except` has an equal one.

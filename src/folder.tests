@@ -62,3 +62,36 @@ test "renaming over and over needs no more blocks" {
   for n in 0..2000 { folder.rename(try folder.find("DRAFT {n}"), "draft {n + 1}") }
   expect folder.names() == ["draft 2000"] and folder.blocks.block_count() <= 2
 }
+
+fn Folder.preview_text(self, rules: Rules) -> List<Text> {
+  @preview_rules(rules).map(clash => "{clash}")
+}
+
+test "a preview has every group, in listing order" {
+  folder = folder_of(:exact, ["ILIK", "Çay", "ilik", "c\u{327}ay", "tek", "ılık", "ÇAY", "İLİK"])
+  tea = "\"Çay\" = \"c\u{327}ay\" = \"ÇAY\""
+  expect folder.preview_text(:exact).is_empty()
+  expect folder.preview_text(:english) == [`"ILIK" = "ilik"`, tea]
+  expect folder.preview_text(:turkish) == [`"ILIK" = "ılık"`, tea, `"ilik" = "İLİK"`]
+}
+
+test "a change that would merge names is refused until they're told apart" {
+  var folder = folder_of(:turkish, ["SIRA", "sira"])
+  previewed = folder.preview_rules(:english)
+  expect folder.set_rules(:english) fails :clashes(groups) and groups == previewed
+  expect "{Error.clashes(previewed)}" == `those rules would merge "SIRA" = "sira"`
+  expect folder.rules == :turkish and folder.spelling("sıra") == "SIRA"
+
+  folder.remove(try folder.find("sira"))
+  folder.set_rules(:english)
+  expect folder.spelling("sira") == "SIRA" and folder.spelling("sıra") is none
+}
+
+test "a change rebuilds the index of every block" {
+  var folder = folder_of(:english, [])
+  for n in 0..1000 { folder.add("KIŞ {n}", a_file) }
+  folder.set_rules(:turkish)
+  for n in 0..1000 {
+    expect folder.spelling("kış {n}") == "KIŞ {n}" and folder.find("kiş {n}") is none
+  }
+}
