@@ -14,6 +14,9 @@ pub type Error =
   | name_too_long
   | taken(List<u8>)  // The folder has an equal name, which was typed like this.
   | not_found
+  | no_such_folder  // The folder has been removed.
+  | not_empty
+  | into_itself
   | clashes(List<Clash>)  // The new rules would merge each of these groups.
 
 Error is Shown {
@@ -23,6 +26,9 @@ Error is Shown {
       :name_too_long => "a name can't be longer than {max_name_size} bytes"
       :taken(name) => "the folder already has \"{name.utf8_lossy()}\""
       :not_found => "the folder has no such name"
+      :no_such_folder => "that folder has been removed"
+      :not_empty => "only an empty folder can be removed"
+      :into_itself => "a folder can't be moved inside itself"
       :clashes(groups) => "those rules would merge {groups.map(group => "{group}").join(", ")}"
     }
   }

@@ -99,7 +99,7 @@ fn Folder.index_under(self, rules: Rules) -> Trial {
 }
 
 // Returns the name's hash, if it's a good name and no record but `except` has an equal one.
-fn Folder.check_free(self, name: [u8], except: Size?) -> u64 fails Error {
+pub fn Folder.check_free(self, name: [u8], except: Size?) -> u64 fails Error {
   if name.is_empty() or name == ".".bytes or name == "..".bytes or name.has('/') { fail :bad_name }
   if name.size > max_name_size { fail :name_too_long }
   hash = @hash(name)

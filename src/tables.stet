@@ -94,13 +94,13 @@ pub fn Tables.new(cases: [CaseRow], accents: [AccentRow]) -> Tables fails TableE
 }
 
 // Returns none for a character that folds to itself, and for all of ASCII but I.
-pub inline fn Tables.letter(self, c: Char) -> read Letter? {
+internal inline fn Tables.letter(self, c: Char) -> read Letter? {
   position = try @positions.get(Int(c))
   @letters.get(Int(position) - 1)
 }
 
 // Whether the UTF-8 of any combining accent begins with this byte.
-pub inline fn Tables.may_start_accent(self, byte: u8) -> Bool { @accent_leads[byte] }
+internal inline fn Tables.may_start_accent(self, byte: u8) -> Bool { @accent_leads[byte] }
 
 fn Tables.add(edit self, c: Char, letter: Letter) {
   @letters.push(letter)

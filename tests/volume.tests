@@ -1,0 +1,69 @@
+// These tests see only what a user of the package does.
+import caseblind { CaseRow, FolderId, Tables, Volume }
+
+fn names(volume: Volume, id: FolderId) -> List<Text> {
+  volume.list(id).map(entry => entry.name.utf8_lossy())
+}
+
+test "each part of a path is matched under its own folder's rules" {
+  var volume = Volume(:turkish)
+  class = volume.make_folder(volume.root, "Sınıf")
+  english = volume.make_folder(class, "İngilizce", rules: :english)
+  code = volume.make_folder(english, "Scripts", rules: :exact)
+  volume.add_file(english, "Irregular.txt", 1)
+  volume.add_file(code, "main.py", 2)
+
+  expect volume.rules(class) == :turkish
+  expect volume.resolve("SINIF/ingilizce/irregular.TXT") == :file(1)
+  expect volume.resolve("/sınıf//İNGİLİZCE/SCRIPTS/main.py") == :file(2)
+  expect volume.resolve("sınıf/") == :folder(class) and volume.resolve("") == :folder(volume.root)
+  expect volume.resolve(
+    each(
+      "sinif",
+      "sınıf/INGILIZCE",
+      "sınıf/ingilizce/ırregular.txt",
+      "sınıf/ingilizce/scripts/MAIN.PY",
+      "sınıf/ingilizce/irregular.txt/x",
+      "sınıf/..",
+    )
+  ) is none
+}
+
+test "a listing has the bytes that were typed, even if they aren't UTF-8" {
+  var volume = Volume(:turkish)
+  typed: List<List<u8>> = [copy "ÇAG\u{306}".bytes, [0xdd, 'Z'], copy " a\0 ".bytes]
+  for name in typed { volume.add_file(volume.root, name, u64.max_value()) }
+  expect volume.list(volume.root).map(entry => entry.name.list()) == typed
+  expect volume.find(volume.root, "çağ")?.name == typed[0]
+  expect volume.find(volume.root, [0xdd, 'z'])?.node == :file(u64.max_value())
+}
+
+test "files and folders share their names" {
+  var volume = Volume(:turkish)
+  volume.add_file(volume.root, "Arşiv", 1)
+  expect volume.make_folder(volume.root, "ARŞİV") fails :taken(_)
+  expect names(volume, volume.root) == ["Arşiv"]
+}
+
+test "a rule change covers one folder" {
+  var volume = Volume(:turkish)
+  inner = volume.make_folder(volume.root, "Dil")
+  volume.add_file(inner, "SIR", 1)
+  volume.add_file(inner, "sir", 2)
+  volume.set_rules(volume.root, :english)
+  expect volume.rules(inner) == :turkish and volume.resolve("DIL/sır") == :file(1)
+  expect volume.set_rules(inner, :english) fails :clashes(groups)
+    and groups == volume.preview_rules(inner, :english)
+    and groups.size == 1
+}
+
+test "a program can add to the tables" {
+  armenian = CaseRow { capitals: "ԱԲԳ", smalls: "աբգ" }
+  tables = Tables(caseblind.builtin_cases + [armenian], caseblind.builtin_accents)
+  expect not caseblind.same("ԱԲԳ IŞIK", "աբգ ışık", :turkish)
+  expect caseblind.same("ԱԲԳ IŞIK", "աբգ ışık", :turkish, tables)
+
+  var volume = Volume(:turkish, tables)
+  volume.add_file(volume.make_folder(volume.root, "Բ"), "Գ", 1)
+  expect volume.resolve("բ/գ") == :file(1)
+}
