@@ -76,7 +76,10 @@ pub fn Volume.make_folder(edit self, parent: FolderId, name: [u8], rules: Rules?
   _ = outer.check_free(name, except: none)
   folder = Folder(rules else outer.rules, @tables, @seed)
   number = @branches.add(Branch { folder, parent }).number()
-  @add_checked(parent, name, Target { kind: :folder, number })
+  @branches.at(key_of(parent)).folder.add(name, Target { kind: :folder, number }) catch _ {
+    panic("the name was just found to be free")
+  }
+
   FolderId { number }
 }
 
@@ -110,6 +113,36 @@ pub fn Volume.list(self, id: FolderId) -> List<Entry> fails Error {
   folder.blocks.addresses().map(address => entry_at(folder, address))
 }
 
+// Removes a file or an empty folder, and returns what the name stood for.
+pub fn Volume.remove(edit self, parent: FolderId, name: [u8]) -> Node fails Error {
+  (address, target) = @locate(parent, name)
+  node = node_of(target)
+  if node is :folder(id) {
+    if @folder(id).size() > 0 { fail :not_empty }
+    _ = @branches.remove(key_of(id))
+  }
+
+  @branches.at(key_of(parent)).folder.remove(address)
+  node
+}
+
+// Renames an entry, or moves it to another folder. It never replaces another entry, but the new
+// name may be another spelling of the old one. A folder that's moved keeps its rules.
+pub fn Volume.rename(edit self, parent: FolderId, name: [u8], new_parent: FolderId, new_name: [u8])
+    fails Error {
+  (address, target) = @locate(parent, name)
+  if new_parent == parent {
+    return @branches.at(key_of(parent)).folder.rename(address, new_name)
+  }
+
+  node = node_of(target)
+  if node is :folder(id) and @is_within(new_parent, id) { fail :into_itself }
+  edit destination = @branch(new_parent) else fail :no_such_folder
+  destination.folder.add(new_name, target)
+  @branches.at(key_of(parent)).folder.remove(address)
+  if node is :folder(id) { @branches.at(key_of(id)).parent = new_parent }
+}
+
 pub fn Volume.rules(self, id: FolderId) -> Rules fails Error { @folder(id).rules }
 
 // Returns every group of a folder's names that these rules would merge.
@@ -124,17 +157,26 @@ pub fn Volume.set_rules(edit self, id: FolderId, rules: Rules) fails Error {
   branch.folder.set_rules(rules)
 }
 
-fn Volume.branch(self, id: FolderId) -> edit Branch? {
-  @branches.get(idmap.Id.from_number(id.number))
-}
+fn key_of(id: FolderId) -> idmap.Id<Branch> { idmap.Id.from_number(id.number) }
+
+fn Volume.branch(self, id: FolderId) -> edit Branch? { @branches.get(key_of(id)) }
 
 fn Volume.folder(self, id: FolderId) -> read Folder fails Error {
   (@branch(id) else fail :no_such_folder).folder
 }
 
-fn Volume.add_checked(edit self, parent: FolderId, name: [u8], target: Target) {
-  edit branch = @branch(parent) else panic("the folder was just found")
-  branch.folder.add(name, target) catch _ { panic("the name was just found to be free") }
+// Returns the address of a name's record, and what it stands for.
+fn Volume.locate(self, parent: FolderId, name: [u8]) -> (Size, Target) fails Error {
+  folder = @folder(parent)
+  address = folder.find(name) else fail :not_found
+  (address, folder.blocks.target(address))
+}
+
+// Whether `inner` is `outer`, or is anywhere inside it.
+fn Volume.is_within(self, inner: FolderId, outer: FolderId) -> Bool {
+  var id = inner
+  while id != outer { id = @branch(id)?.parent else return false }
+  true
 }
 
 fn entry_at(folder: Folder, address: Size) -> Entry {

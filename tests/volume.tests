@@ -67,3 +67,42 @@ test "a program can add to the tables" {
   volume.add_file(volume.make_folder(volume.root, "Բ"), "Գ", 1)
   expect volume.resolve("բ/գ") == :file(1)
 }
+
+test "a move is checked under the rules of the folder that it goes to" {
+  var volume = Volume(:turkish)
+  root = volume.root
+  english = volume.make_folder(root, "English", rules: :english)
+  volume.add_file(english, "list", 1)
+  volume.add_file(root, "LIST", 2)
+  expect volume.rename(root, "lıst", english, "LIST") fails :taken(_)
+  expect names(volume, root) == ["English", "LIST"]
+
+  volume.rename(root, "lıst", english, "LIST 2")
+  expect names(volume, root) == ["English"] and volume.resolve("english/list 2") == :file(2)
+}
+
+test "a folder can't be moved inside itself, even after other moves" {
+  var volume = Volume(:turkish)
+  root = volume.root
+  a = volume.make_folder(root, "a")
+  b = volume.make_folder(root, "b")
+  c = volume.make_folder(b, "c")
+  volume.rename(root, "b", a, "b")
+  expect volume.rename(root, "a", each(a, b, c), "a") fails :into_itself
+  expect volume.resolve("a/b/c") == :folder(c)
+}
+
+test "only an empty folder is removed, and its id then finds nothing" {
+  var volume = Volume(:turkish)
+  gone = volume.make_folder(volume.root, "Eski")
+  volume.add_file(gone, "Yazı", 1)
+  expect volume.remove(volume.root, "ESKİ") fails :not_empty
+  expect volume.remove(gone, "YAZİ") fails :not_found
+  expect volume.remove(gone, "YAZI") == :file(1)
+  expect volume.remove(volume.root, "ESKİ") == :folder(gone)
+
+  volume.add_file(volume.make_folder(volume.root, "Eski"), "Yazı", 2)
+  expect volume.find(gone, "Yazı") is none
+  expect volume.list(gone) fails :no_such_folder
+  expect volume.add_file(gone, "x", 3) fails :no_such_folder
+}
