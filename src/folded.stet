@@ -9,7 +9,8 @@ import ./words
 
 pub type Reader { at: Size = 0, run: AccentRun? = none }
 
-pub inline fn Reader.new() -> Reader { Reader {} }
+// `at` has to be the start of the name, or of an ASCII character in it.
+pub inline fn Reader.new(at: Size = 0) -> Reader { Reader { at } }
 
 // Returns an empty piece only at the end. Every call has to be given the same arguments.
 pub inline fn Reader.next(edit self, name: [u8], tables: Tables, is_turkish: Bool) -> Piece {
@@ -32,9 +33,25 @@ pub inline fn Reader.next(edit self, name: [u8], tables: Tables, is_turkish: Boo
     return Piece { word: words.lower(words.first_bytes(word, count), is_turkish), size: count }
   }
 
-  (c, size) = name.decode_char(@at) else return @copy_bytes(word, 1)
-  letter = tables.letter(c) else return @copy_bytes(word, size)
+  (code, size) = decode(name, @at, word) else return @copy_bytes(word, 1)
+  letter = tables.letter_of(code) else return @copy_bytes(word, size)
+  whole = if is_turkish { letter.turkish } else { letter.english }
+  if whole.size > 0 and not starts_accent(name, @at + size, tables) {
+    @at += size
+    return whole
+  }
+
   @start_letter(letter, size, name, tables, is_turkish)
+}
+
+// Returns a character's code point and size. Turkish letters take two bytes, which `word` has.
+inline fn decode(name: [u8], at: Size, word: u64) -> (Int, words.ByteCount)? {
+  if (word & 0xc0e0) == 0x80c0 and (word & 0x1e) != 0 {
+    return (Int(((word & 0x1f) << 6) | ((word >> 8) & 0x3f)), 2)
+  }
+
+  (c, size) = try name.decode_char(at)
+  (Int(c), size)
 }
 
 inline fn starts_accent(name: [u8], at: Size, tables: Tables) -> Bool {

@@ -71,3 +71,13 @@ test "folding any bytes twice changes nothing more" (name: List<u8>, is_turkish:
   once = fold(name, is_turkish)
   expect fold(once, is_turkish) == once
 }
+
+test "the shortcut for two bytes decodes every pair as UTF-8 does" {
+  for first in 0x80..=0xff {
+    for second in 0..=0xff {
+      name = [u8(first), u8(second)]
+      expected = name.decode_char(0).map(((c, size)) => (Int(c), size))
+      expect decode(name, 0, words.load(name, 0)) == expected
+    }
+  }
+}

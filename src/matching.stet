@@ -1,5 +1,6 @@
 // Compares and hashes names by their folded forms.
 
+import hint
 import ./folded { Reader }
 import ./tables { Piece, Tables }
 import ./words
@@ -11,12 +12,19 @@ pub type Rules = exact | english | turkish
 pub fn same(a: [u8], b: [u8], rules: Rules, tables: Tables) -> Bool {
   claim never allocates
 
-  if a == b { return true }
-  if rules is :exact { return false }
-  is_turkish = rules is :turkish
+  if rules is :exact { return a == b }
+  plain = words.equal_plain_count(a, b, rules is :turkish)
+  if plain == a.size and plain == b.size { return true }
+
+  // The last plain letter is read again, since an accent may change which I it is.
+  a == b or same_from(max(plain - 1, 0), a, b, rules is :turkish, tables)
+}
+
+fn same_from(start: Size, a: [u8], b: [u8], is_turkish: Bool, tables: Tables) -> Bool {
+  hint.no_inline()
 
   // The two names may split into pieces at different places, so each keeps what's left of its last.
-  var a_reader = Reader(), b_reader = Reader(), a_piece = Piece {}, b_piece = Piece {}
+  var a_reader = Reader(start), b_reader = Reader(start), a_piece = Piece {}, b_piece = Piece {}
   loop {
     if a_piece.size == 0 { a_piece = a_reader.next(a, tables, is_turkish) }
     if b_piece.size == 0 { b_piece = b_reader.next(b, tables, is_turkish) }
@@ -47,7 +55,14 @@ pub fn hash(name: [u8], rules: Rules, tables: Tables, seed: u64) -> u64 {
     return hasher.finish()
   }
 
-  var reader = Reader()
+  // A plain word needs no reader, as long as what follows it can't be an accent.
+  var at: Size = 0
+  while at + 8 < name.size and words.is_plain(name.load_le64(at) | u64(name[at + 8])) {
+    hasher.state = mix(hasher.state, words.lower(name.load_le64(at), rules is :turkish))
+    at += 8
+  }
+
+  var reader = Reader(at)
   loop {
     piece = reader.next(name, tables, rules is :turkish)
     if piece.size == 0 { return hasher.finish() }

@@ -48,6 +48,9 @@ pub data Letter {
   is_dotless_i: Bool = false,  // Whether the base is I or ı.
   accents: [Accent; max_accents] = [Accent {}; max_accents],  // These are in order of class.
   accent_count: AccentCount = 0,
+  // Its whole folded form when no accent follows, or an empty piece if that's too long for one.
+  english: Piece = Piece {},
+  turkish: Piece = Piece {},
 }
 
 pub const dot_above = Accent { piece: piece_of('\u{307}'), class: class_above }
@@ -94,8 +97,10 @@ pub fn Tables.new(cases: [CaseRow], accents: [AccentRow]) -> Tables fails TableE
 }
 
 // Returns none for a character that folds to itself, and for all of ASCII but I.
-internal inline fn Tables.letter(self, c: Char) -> read Letter? {
-  position = try @positions.get(Int(c))
+internal inline fn Tables.letter(self, c: Char) -> read Letter? { @letter_of(Int(c)) }
+
+internal inline fn Tables.letter_of(self, code: Int) -> read Letter? {
+  position = try @positions.get(code)
   @letters.get(Int(position) - 1)
 }
 
@@ -103,10 +108,25 @@ internal inline fn Tables.letter(self, c: Char) -> read Letter? {
 internal inline fn Tables.may_start_accent(self, byte: u8) -> Bool { @accent_leads[byte] }
 
 fn Tables.add(edit self, c: Char, letter: Letter) {
-  @letters.push(letter)
+  @letters.push(Letter { ..letter, english: letter.whole(false), turkish: letter.whole(true) })
   @positions.grow_to(Int(c) + 1, 0)
   @positions[Int(c)] = u32(@letters.size)
   if letter.base.size == 0 { @accent_leads[u8.wrap(piece_of(c).word)] = true }
+}
+
+fn Letter.whole(self, is_turkish: Bool) -> Piece {
+  var whole = @base, accents = @accents[..@accent_count].list()
+  if is_turkish and @is_dotless_i {
+    whole = turkish_i(@first_above())
+    if @first_above() == dot_above and accents.find(dot_above) is some(at) { accents.remove(at) }
+  }
+
+  for accent in accents {
+    size = ByteCount.of(whole.size + accent.piece.size) else return Piece {}
+    whole = Piece { word: whole.word | (accent.piece.word << (8 * whole.size)), size }
+  }
+
+  whole
 }
 
 type Definition = mark(Accent) | composed(Char, Accent) | like(Char)

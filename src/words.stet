@@ -57,6 +57,24 @@ pub inline fn lower(word: u64, keeps_i: Bool) -> u64 {
   word | ((from_a & ~past_z & not_kept & high_bits) >> 2)
 }
 
+// Counts the bytes at the start of two names that are ASCII, and equal once they're lowered.
+pub inline fn equal_plain_count(a: [u8], b: [u8], keeps_i: Bool) -> Size {
+  claim result <= a.size and result <= b.size
+
+  size = min(a.size, b.size)
+  var at: Size = 0
+  while at < size {
+    (x, y) = (load(a[..size], at), load(b[..size], at))
+
+    // A byte that isn't ASCII can only spoil the lowering of later ones, which come after its stop.
+    stops = ((x | y) & high_bits) | (lower(x, keeps_i) ^ lower(y, keeps_i))
+    if stops != 0 { return min(at + stops.trailing_zeros() / 8, size) }
+    at += 8
+  }
+
+  size
+}
+
 spec fn byte_of(word: u64, k: Int) -> u8 { u8.wrap(word >> (8 * k)) }
 
 spec fn lowered(byte: u8, keeps_i: Bool) -> u8 {

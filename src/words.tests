@@ -14,3 +14,12 @@ test "a word splits where its plain letters end" {
   expect first_bytes(word, 4) == load("Okul", 0) and skip_bytes(word, 4) == load("önc", 0)
   expect first_bytes(word, 8) == word and skip_bytes(word, 8) == 0
 }
+
+test "the equal plain bytes end at the first that differs, or isn't ASCII" {
+  (left, right, is_equal) =
+    each(("Z", "z", true), ("I", "i", false), ("@", "`", false), ("ş", "ş", false))
+  for before in 0..18 {
+    (a, b) = ("a".repeat(before) + left + "B", "A".repeat(before) + right + "b\0")
+    expect equal_plain_count(a, b, true) == if is_equal { a.size } else { before }
+  }
+}
