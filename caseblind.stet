@@ -65,6 +65,8 @@ pub fn Volume.new(rules: Rules, take tables: Tables = builtin.compiled, seed: u6
 }
 
 pub fn Volume.add_file(edit self, parent: FolderId, name: [u8], number: u64) fails Error {
+  claim if fails { identical(self, old self) }
+
   edit branch = @branch(parent) else fail :no_such_folder
   branch.folder.add(name, Target { kind: :file, number })
 }
@@ -72,6 +74,8 @@ pub fn Volume.add_file(edit self, parent: FolderId, name: [u8], number: u64) fai
 // The new folder starts with its parent's rules, unless it's given others.
 pub fn Volume.make_folder(edit self, parent: FolderId, name: [u8], rules: Rules? = none) -> FolderId
     fails Error {
+  claim if fails { identical(self, old self) }
+
   outer = @folder(parent)
   _ = outer.check_free(name, except: none)
   folder = Folder(rules else outer.rules, @tables, @seed)
@@ -115,6 +119,8 @@ pub fn Volume.list(self, id: FolderId) -> List<Entry> fails Error {
 
 // Removes a file or an empty folder, and returns what the name stood for.
 pub fn Volume.remove(edit self, parent: FolderId, name: [u8]) -> Node fails Error {
+  claim if fails { identical(self, old self) }
+
   (address, target) = @locate(parent, name)
   node = node_of(target)
   if node is :folder(id) {
@@ -130,6 +136,8 @@ pub fn Volume.remove(edit self, parent: FolderId, name: [u8]) -> Node fails Erro
 // name may be another spelling of the old one. A folder that's moved keeps its rules.
 pub fn Volume.rename(edit self, parent: FolderId, name: [u8], new_parent: FolderId, new_name: [u8])
     fails Error {
+  claim if fails { identical(self, old self) }
+
   (address, target) = @locate(parent, name)
   if new_parent == parent {
     return @branches.at(key_of(parent)).folder.rename(address, new_name)
@@ -153,6 +161,12 @@ pub fn Volume.preview_rules(self, id: FolderId, rules: Rules) -> List<Clash> fai
 // Changes one folder's rules, and not those of the folders inside it. If that would merge any
 // names, it fails with :clashes and the groups that `preview_rules` returns.
 pub fn Volume.set_rules(edit self, id: FolderId, rules: Rules) fails Error {
+  claim if fails { identical(self, old self) }
+  claim if (old self).branch(id) is some(before) {
+    previewed = before.folder.preview_rules(rules)
+    if previewed.is_empty() { succeeds } else { fails :clashes(reported) and reported == previewed }
+  }
+
   edit branch = @branch(id) else fail :no_such_folder
   branch.folder.set_rules(rules)
 }

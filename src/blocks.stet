@@ -30,6 +30,7 @@ pub type Blocks {
   live_size: Size = 0,
   removed_size: Size = 0,
 }
+  claim @end <= @bytes.size
 
 pub fn Blocks.new() -> Blocks { Blocks {} }
 
@@ -38,6 +39,9 @@ pub fn Blocks.block_count(self) -> Size { @bytes.size / block_size }
 // Writes a record, and returns its address.
 pub fn Blocks.append(edit self, name: [u8], target: Target) -> Size {
   require 1 <= name.size <= max_name_size
+
+  claim @name(result) == name and @target(result) == target
+  claim result >= old @end and @bytes[..old @end] == (old @bytes)[..old @end]
 
   size = header_size + name.size
   if @end + size > @bytes.size {

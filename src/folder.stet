@@ -30,6 +30,7 @@ pub fn Folder.find(self, name: [u8]) -> Size? {
 
 pub fn Folder.add(edit self, name: [u8], target: Target) fails Error {
   claim if fails { identical(self, old self) }
+  claim succeeds == (is_good_name(name) and (old self).find(name) is none)
 
   hash = @check_free(name, except: none)
   @index.add(hash, @blocks.append(name, target))
@@ -114,4 +115,8 @@ inline fn Folder.hash(self, name: [u8]) -> u64 { matching.hash(name, @rules, @ta
 
 inline fn Folder.find_hashed(self, name: [u8], hash: u64) -> Size? {
   @index.find(hash, address => matching.same(@blocks.name(address), name, @rules, @tables.value))
+}
+
+spec fn is_good_name(name: [u8]) -> Bool {
+  1 <= name.size <= 4085 and name != ['.'] and name != ['.', '.'] and every b in name { b != '/' }
 }
