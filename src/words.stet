@@ -11,6 +11,8 @@ const high_bits: u64 = 0x8080_8080_8080_8080
 pub inline fn load(bytes: [u8], at: Size) -> u64 {
   require at < bytes.size
 
+  claim every k in 0..8 { byte_of(result, k) == (bytes.get(at + k) else 0) }
+
   if at + 8 <= bytes.size { return bytes.load_le64(at) }
   if bytes.size < 8 { return bytes[at..].load_le64_padded() }
   bytes.load_le64(bytes.size - 8) >> (8 * (at + 8 - bytes.size))
@@ -60,19 +62,37 @@ pub inline fn lower(word: u64, keeps_i: Bool) -> u64 {
 // Counts the bytes at the start of two names that are ASCII, and equal once they're lowered.
 pub inline fn equal_plain_count(a: [u8], b: [u8], keeps_i: Bool) -> Size {
   claim result <= a.size and result <= b.size
+  claim every i in 0..result { is_plain_match(a[i], b[i], keeps_i) }
+  claim result == min(a.size, b.size) or not is_plain_match(a[result], b[result], keeps_i)
 
   size = min(a.size, b.size)
   var at: Size = 0
   while at < size {
-    (x, y) = (load(a[..size], at), load(b[..size], at))
+    invariant every i in 0..min(at, size) { is_plain_match(a[i], b[i], keeps_i) }
 
-    // A byte that isn't ASCII can only spoil the lowering of later ones, which come after its stop.
-    stops = ((x | y) & high_bits) | (lower(x, keeps_i) ^ lower(y, keeps_i))
+    stops = mismatches(load(a[..size], at), load(b[..size], at), keeps_i)
     if stops != 0 { return min(at + stops.trailing_zeros() / 8, size) }
     at += 8
   }
 
   size
+}
+
+// Returns a word whose first byte that isn't zero is where two words stop being equal plain
+// letters.
+inline fn mismatches(x: u64, y: u64, keeps_i: Bool) -> u64 {
+  claim every k in 0..8 {
+    if k <= result.trailing_zeros() / 8 {
+      is_plain_match(byte_of(x, k), byte_of(y, k), keeps_i) == (k < result.trailing_zeros() / 8)
+    }
+  }
+
+  // A byte that isn't ASCII can only spoil the lowering of later ones.
+  ((x | y) & high_bits) | (lower(x, keeps_i) ^ lower(y, keeps_i))
+}
+
+spec fn is_plain_match(x: u8, y: u8, keeps_i: Bool) -> Bool {
+  x < 0x80 and y < 0x80 and lowered(x, keeps_i) == lowered(y, keeps_i)
 }
 
 spec fn byte_of(word: u64, k: Int) -> u8 { u8.wrap(word >> (8 * k)) }
