@@ -16,10 +16,11 @@ test "a record that doesn't fit starts a new block" {
   long = "n".repeat(max_name_size - room)
   var blocks = Blocks {}
   _ = blocks.append(long, a_file)
-  address = blocks.append("ab", a_file)
-  expect address == if room >= 13 { block_size - room } else { block_size }
+  short = each("a", "ab")
+  address = blocks.append(short, a_file)
+  expect address == if room >= 11 + short.size { block_size - room } else { block_size }
   expect blocks.addresses().list() == [0, address]
-  expect blocks.name(0) == long.bytes and blocks.name(address) == "ab".bytes
+  expect blocks.name(0) == long.bytes and blocks.name(address) == short.bytes
 }
 
 type NameSize = Int where 1 <= it <= max_name_size

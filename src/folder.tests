@@ -95,3 +95,13 @@ test "a change rebuilds the index of every block" {
     expect folder.spelling("kış {n}") == "KIŞ {n}" and folder.find("kiş {n}") is none
   }
 }
+
+test "names with the same hash are still told apart" {
+  (first, second) = ("odev0000aaaaaaaa", "o0159228hcvbpuvg")
+  var folder = folder_of(:turkish, [first, second])
+  expect folder.hash(first) == folder.hash(second)  // The pair was made for this hash and seed.
+  folder.set_rules(:english)
+  expect folder.spelling(first) == first and folder.spelling(second) == second
+  folder.remove(try folder.find(first))
+  expect folder.spelling(first) is none and folder.spelling(second) == second
+}

@@ -61,6 +61,7 @@ test "a difference is seen at every position" {
     ("I", "ı"),
     ("I\u{307}", "i"),
     ("I\u{307}", "I"),
+    ("I\u{307}\u{302}", "I\u{302}"),
     ("Ş", "s\u{327}"),
     ("s", "ş"),
     ("", "\0"),
