@@ -7,7 +7,7 @@ import idmap { IdMap }
 import ./src/blocks { Target }
 import ./src/builtin
 import ./src/errors
-import ./src/folder { Folder }
+import ./src/folder { Folder, is_good_name }
 import ./src/matching
 import ./src/tables as letters
 
@@ -66,6 +66,9 @@ pub fn Volume.new(rules: Rules, take tables: Tables = builtin.compiled, seed: u6
 
 pub fn Volume.add_file(edit self, parent: FolderId, name: [u8], number: u64) fails Error {
   claim if fails { identical(self, old self) }
+  claim if (old self).branch(parent) is not none {
+    succeeds == (is_good_name(name) and (old self).find(parent, name) is none)
+  }
 
   edit branch = @branch(parent) else fail :no_such_folder
   branch.folder.add(name, Target { kind: :file, number })
@@ -155,6 +158,8 @@ pub fn Volume.rules(self, id: FolderId) -> Rules fails Error { @folder(id).rules
 
 // Returns every group of a folder's names that these rules would merge.
 pub fn Volume.preview_rules(self, id: FolderId, rules: Rules) -> List<Clash> fails Error {
+  claim if @branch(id) is some(branch) { succeeds and result == branch.folder.preview_rules(rules) }
+
   @folder(id).preview_rules(rules)
 }
 
@@ -165,6 +170,10 @@ pub fn Volume.set_rules(edit self, id: FolderId, rules: Rules) fails Error {
   claim if (old self).branch(id) is some(before) {
     previewed = before.folder.preview_rules(rules)
     if previewed.is_empty() { succeeds } else { fails :clashes(reported) and reported == previewed }
+  }
+
+  claim if (old self).branch(id) is some(before) {
+    @branch(id) is some(after) and identical(after.folder.blocks, before.folder.blocks)
   }
 
   edit branch = @branch(id) else fail :no_such_folder

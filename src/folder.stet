@@ -117,6 +117,6 @@ inline fn Folder.find_hashed(self, name: [u8], hash: u64) -> Size? {
   @index.find(hash, address => matching.same(@blocks.name(address), name, @rules, @tables.value))
 }
 
-spec fn is_good_name(name: [u8]) -> Bool {
+pub spec fn is_good_name(name: [u8]) -> Bool {
   1 <= name.size <= 4085 and name != ['.'] and name != ['.', '.'] and every b in name { b != '/' }
 }
