@@ -12,3 +12,15 @@
 4. A rule change that would merge names is refused, and every clashing group is reported. A preview reports the same groups.
 5. A call that's refused changes nothing.
 6. Comparing names allocates nothing.
+
+## Other rules that a user would notice
+- A listing is in the order that entries got their names, so a renamed entry moves to the end. Clashing groups, and the names in each, are in listing order.
+- A rule change covers one folder, and not the folders inside it. A folder that's moved keeps its rules and its id.
+- A removed folder's id is never used again. `find` returns none for it, and the other calls fail with `:no_such_folder`.
+- A byte that isn't valid UTF-8 is kept, and only matches itself.
+- Case goes letter for letter, so ß matches ẞ but not ss.
+- Accents of different classes, such as one above and one below, match in either order. Two of the same class don't.
+- Under English rules, İ matches i with a combining dot, as in Unicode. Under Turkish rules, İ, i, and I or ı with a combining dot all match, but i with a combining dot is another name.
+- The limit on a name's size is for storing it. A longer spelling still finds it.
+- In a path, extra slashes are passed over, and "." and ".." find nothing.
+- Supplied tables can't redefine ASCII, ı, İ or the combining dot above, or build more than three accents into one character. Rows that contradict each other are refused.
