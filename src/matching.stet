@@ -1,6 +1,5 @@
 // Compares and hashes names by their folded forms.
 
-import hint
 import ./folded { Reader }
 import ./tables { Piece, Tables }
 import ./words
@@ -21,8 +20,6 @@ pub fn same(a: [u8], b: [u8], rules: Rules, tables: Tables) -> Bool {
 }
 
 fn same_from(start: Size, a: [u8], b: [u8], is_turkish: Bool, tables: Tables) -> Bool {
-  hint.no_inline()
-
   // The two names may split into pieces at different places, so each keeps what's left of its last.
   var a_reader = Reader(start), b_reader = Reader(start), a_piece = Piece {}, b_piece = Piece {}
   loop {
