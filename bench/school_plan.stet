@@ -103,7 +103,10 @@ fn Plan.any_path(self, edit rng: Rng) -> Text {
 
 fn other_case(edit rng: Rng, name: Str, rules: Rules) -> Text {
   composed = unicode.nfc(name)
-  if rules is not :turkish { return composed.split_text("ı").map(s => unicode.upper(s)).join("ı") }
+  if rules is not :turkish {
+    return composed.split_text("ı").map(s => unicode.upper(s)).join("ı")
+  }
+
   small = unicode.lower(composed.replace("I", "ı").replace("İ", "i"))
   if small != composed and rng.chance(0.5) { small } else { unicode.upper(small.replace("i", "İ")) }
 }
@@ -147,19 +150,23 @@ const extensions = "odt pdf JPG png docx txt odp mp3".words().list()
 const plain_words = """
   IMG DSC Scan ders notu ve rapor proje deney tarih fizik kimya Matematik sunum taslak son
   hafta kitap resim video test Unit essay FINAL yeni kopya soru cevap liste plan
-  """.words().list()
+  """.words()
+  .list()
 
 const turkish_words = """
   Işık gölge ödevi Ödev sınav çözüm Çalışma kâğıdı İstanbul İzmir Türkçe öğrenci şiir yazılı
   Coğrafya özet dönem bölüm Atatürk müzik canlılar sayılar güneş Şubat Mayıs ılık ünite Millî
-  """.words().list()
+  """.words()
+  .list()
 
 const pupil_names = """
   Ayşe.Yılmaz Mehmet.Kaya Zeynep.Demir İbrahim.Şahin Elif.Çelik Mustafa.Yıldız Emre.Arslan
   Irmak.Öztürk Burak.Kurt Gökçe.Aydın Deniz.Polat Selin.Aksoy Çağla.Doğan Kerem.Tekin
-  """.words().list()
+  """.words()
+  .list()
 
 const subjects = """
   Matematik,Türk Dili ve Edebiyatı,Fizik dersi,Kimya dersi,Biyoloji,Tarih dersi,Coğrafya
   İngilizce,Müzik dersi,Görsel Sanatlar,Bilişim,Belgeler,Resimler,İndirilenler,Masaüstü,Projeler
-  """.lines().flat_map(line => line.split(',').list())
+  """.lines()
+  .flat_map(line => line.split(',').list())

@@ -1,9 +1,10 @@
 import unicode
+import ./model
 
 fn spelling(c: Char) -> List<u8> {
   letter = compiled.letter(c) else return copy "{c.lower_ascii()}".bytes
   pieces = [letter.base].list() + letter.accents[..letter.accent_count].map(accent => accent.piece)
-  pieces.flat_map(piece => piece.word.le_bytes()[..piece.size].list())
+  model.to_utf8(pieces.flat_map(piece => piece.word.le_bytes()[..piece.size].list()))
 }
 
 fn is_promised(code: Int) -> Bool {

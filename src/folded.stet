@@ -1,10 +1,12 @@
 // Reads a name's folded form in pieces, without storing it.
 //
-// The folded form is UTF-8. Each letter is its small base, followed by its accents in order of
-// class. A byte that isn't valid UTF-8, or a character that isn't in the tables, stands for itself.
-// Under Turkish rules, ı is written as a capital I, so that plain letters keep their size.
+// Each letter is its small base, followed by its accents in order of class. A character that isn't
+// in the tables stands for itself. The form is UTF-8, apart from three things:
+// - Under Turkish rules, ı is written as a capital I, so that plain letters keep their size.
+// - A common accent is written as its last byte alone, so that Turkish letters keep theirs.
+// - A byte that isn't valid UTF-8 has 0xff before it, which tells it from such an accent.
 
-import ./tables { Accent, Letter, Piece, Tables, class_above, dot_above, turkish_i }
+import ./tables { Accent, Letter, Piece, Tables, class_above, dot_above, piece_of_utf8, turkish_i }
 import ./words
 
 pub type Reader { at: Size = 0, run: AccentRun? = none }
@@ -33,8 +35,8 @@ pub inline fn Reader.next(edit self, name: [u8], tables: Tables, is_turkish: Boo
     return Piece { word: words.lower(words.first_bytes(word, count), is_turkish), size: count }
   }
 
-  (code, size) = decode(name, @at, word) else return @copy_bytes(word, 1)
-  letter = tables.letter_of(code) else return @copy_bytes(word, size)
+  (code, size) = decode(name, @at, word) else return @copy_stray_byte(word)
+  letter = tables.letter_of(code) else return @copy_character(word, size)
   whole = if is_turkish { letter.turkish } else { letter.english }
   if whole.size > 0 and not starts_accent(name, @at + size, tables) {
     @at += size
@@ -58,9 +60,14 @@ inline fn starts_accent(name: [u8], at: Size, tables: Tables) -> Bool {
   at < name.size and tables.may_start_accent(name[at])
 }
 
-inline fn Reader.copy_bytes(edit self, word: u64, size: words.ByteCount) -> Piece {
+inline fn Reader.copy_stray_byte(edit self, word: u64) -> Piece {
+  @at += 1
+  Piece { word: 0xff | (words.first_bytes(word, 1) << 8), size: 2 }
+}
+
+inline fn Reader.copy_character(edit self, word: u64, size: words.ByteCount) -> Piece {
   @at += size
-  Piece { word: words.first_bytes(word, size), size }
+  piece_of_utf8(words.first_bytes(word, size), size)
 }
 
 // Passes over a letter and the accents that follow it, and returns their first piece.

@@ -7,7 +7,7 @@ fn fold(name: [u8], is_turkish: Bool, tables: Tables = builtin.compiled) -> List
   loop {
     piece = reader.next(name, tables, is_turkish)
     expect piece.word == words.first_bytes(piece.word, piece.size)
-    if piece.size == 0 { return out.replace("I", "ı") }
+    if piece.size == 0 { return model.to_utf8(out) }
     out.extend(piece.word.le_bytes()[..piece.size])
   }
 }

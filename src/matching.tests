@@ -26,6 +26,11 @@ test equal_under {
   "a\u{301}\u{302}", "â\u{301}" => ""
 }
 
+test "a stray byte isn't the accent that ends in it" {
+  expect not same("ş", ['s', 0xa7], each(Rules.all), builtin.compiled)
+  expect not same("s\u{327}", ['s', 0xa7], each(Rules.all), builtin.compiled)
+}
+
 fn check(a: [u8], b: [u8], rules: Rules, seed: u64) {
   is_turkish = rules is :turkish
   expected = if rules is :exact {

@@ -27,6 +27,27 @@ pub fn fold(name: [u8], is_turkish: Bool) -> List<u8> {
   out.into_bytes()
 }
 
+// Undoes the short spellings in the package's folded form, to give the form that `fold` does.
+pub fn to_utf8(folded: [u8]) -> List<u8> {
+  var out = List<u8>(), at = 0
+  while at < folded.size {
+    (spelling, size) = match folded[at] {
+      'I' => ("ı".bytes.list(), 1)
+      0x80..=0xbf => ([u8(0xcc), folded[at]].list(), 1)
+      0xff => ([folded[at + 1]].list(), 2)
+      else => {
+        (_, char_size) = folded.decode_char(at) else panic("the rest of a folded form is UTF-8")
+        (folded[at..at + char_size].list(), char_size)
+      }
+    }
+
+    out.extend(spelling)
+    at += size
+  }
+
+  out
+}
+
 const over =
   "\u{300}\u{301}\u{302}\u{303}\u{304}\u{306}\u{307}\u{308}\u{30a}\u{30b}\u{30c}".char_list()
 

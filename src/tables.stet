@@ -111,7 +111,7 @@ fn Tables.add(edit self, c: Char, letter: Letter) {
   @letters.push(Letter { ..letter, english: letter.whole(false), turkish: letter.whole(true) })
   @positions.grow_to(Int(c) + 1, 0)
   @positions[Int(c)] = u32(@letters.size)
-  if letter.base.size == 0 { @accent_leads[u8.wrap(piece_of(c).word)] = true }
+  if letter.base.size == 0 { @accent_leads[utf8(c)[0]] = true }
 }
 
 fn Letter.whole(self, is_turkish: Bool) -> Piece {
@@ -195,6 +195,21 @@ fn with_accents(bare: Letter, outermost_first: [Accent], c: Char) -> Letter {
 fn folds_alike(a: Letter, b: Letter) -> Bool { a.base == b.base and a.accents == b.accents }
 
 fn piece_of(c: Char) -> Piece {
-  text = "{c}"
-  Piece { word: text.bytes.load_le64_padded(), size: text.size }
+  bytes = utf8(c)
+  piece_of_utf8(bytes.load_le64_padded(), bytes.size)
+}
+
+fn utf8(c: Char) -> List<u8> { "{c}".into_bytes() }
+
+// The first byte of the common accents, U+0300 to U+033F. A folded form leaves it out, so that a
+// letter such as ş still takes two bytes once it's split into its base and its accent.
+pub const accent_lead: u8 = 0xcc
+
+// Returns how a folded form writes the character whose UTF-8 is in `word`.
+pub inline fn piece_of_utf8(word: u64, size: ByteCount) -> Piece {
+  if u8.wrap(word) == accent_lead {
+    Piece { word: word >> 8, size: 1 }
+  } else {
+    Piece { word, size }
+  }
 }

@@ -1,10 +1,12 @@
+import ./model
+
 const acute = AccentRow { mark: '\u{301}', class: 230, bases: "EÇ", composed: "ÉḈ" }
 const cedilla = AccentRow { mark: '\u{327}', class: 202, bases: "C", composed: "Ç" }
 
 fn Tables.spelling(self, c: Char) -> Text? {
   letter = try @letter(c)
   pieces = [letter.base].list() + letter.accents[..letter.accent_count].map(accent => accent.piece)
-  pieces.flat_map(piece => piece.word.le_bytes()[..piece.size].list()).into_text()
+  model.to_utf8(pieces.flat_map(piece => piece.word.le_bytes()[..piece.size].list())).into_text()
 }
 
 test "a letter expands to its small base and its accents" {
