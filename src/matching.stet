@@ -1,6 +1,7 @@
 // Compares and hashes names by their folded forms.
 
 import ./folded { Reader }
+import ./rows
 import ./tables { Piece, Tables }
 import ./words
 
@@ -8,9 +9,24 @@ import ./words
 // their I's: English pairs I with i, and Turkish pairs I with ı and İ with i.
 pub type Rules = exact | english | turkish
 
-pub fn same(a: [u8], b: [u8], rules: Rules, tables: Tables) -> Bool {
+pub simd fn same(a: [u8], b: [u8], rules: Rules, tables: Tables) -> Bool {
   claim never allocates
 
+  if (a.size | b.size) <= rows.max_size {
+    (a_typed, b_typed) = (rows.load(a), rows.load(b))
+    if rows.are_equal(a_typed, b_typed) { return true }
+    if rules is :exact { return false }
+    shortcuts = tables.shortcuts_for(rules is :turkish)
+    if rows.fold(a_typed, shortcuts) is some(x) and rows.fold(b_typed, shortcuts) is some(y) {
+      return rows.are_equal(x, y)
+    }
+  }
+
+  same_by_pieces(a, b, rules, tables)
+}
+
+// This takes names of any size, with any characters.
+fn same_by_pieces(a: [u8], b: [u8], rules: Rules, tables: Tables) -> Bool {
   if rules is :exact { return a == b }
   plain = words.equal_plain_count(a, b, rules is :turkish)
   if plain == a.size and plain == b.size { return true }

@@ -1,6 +1,7 @@
 // Compiles rows of case pairs and accents into a table that gives each letter's folded form: its
 // small base letter, and then its accents.
 
+import ./rows { Shortcuts }
 import ./words { ByteCount }
 
 // Each character of `capitals` folds to the one at the same position in `smalls`. A letter with an
@@ -69,7 +70,8 @@ pub type Tables {
   letters: List<Letter>,
   // For each code point, its position in `letters` plus one, or 0 if it's not in the tables.
   positions: List<u32>,
-  accent_leads: [Bool; 256],
+  accent_leads: [Bool; 256] = [false; 256],
+  shortcuts: [Shortcuts; 2] = [Shortcuts(is_turkish: false), Shortcuts(is_turkish: true)],
 }
 
 // ASCII, ı, İ and the dot above are fixed, whatever the rows say: the rules depend on them.
@@ -82,7 +84,7 @@ pub fn Tables.new(cases: [CaseRow], accents: [AccentRow]) -> Tables fails TableE
     }
   }
 
-  var tables = Tables { letters: [], positions: [], accent_leads: [false; 256] }
+  var tables = Tables { letters: [], positions: [] }
   for c in ['I', 'ı'] { tables.add(c, base_letter(c)) }
   for c, _ in definitions { tables.add(c, expand(definitions, c)) }
 
@@ -93,7 +95,28 @@ pub fn Tables.new(cases: [CaseRow], accents: [AccentRow]) -> Tables fails TableE
     }
   }
 
+  for c in common_characters.chars { tables.offer_shortcut(c) }
   tables
+}
+
+// Turkish letters and their accents, and then other Latin letters, which get the slots that are
+// left.
+const common_characters =
+  "çÇğĞıİöÖşŞüÜâÂîÎûÛ\u{302}\u{306}\u{307}\u{308}\u{327}" + "éÉ\u{301}äÄßêÊəƏáÁàÀèÈíÍóÓúÚñÑëïôãõåæø"
+
+fn Tables.offer_shortcut(edit self, c: Char) {
+  bytes = utf8(c)
+  itself = piece_of(c)
+  letter = copy (@letter(c) else Letter { base: itself, english: itself, turkish: itself })
+
+  // A row tells an accent by its first byte.
+  if (letter.base.size == 0) != (bytes[0] == accent_lead) { return }
+  @shortcuts[0].offer(bytes[0], bytes[1], letter.english)
+  @shortcuts[1].offer(bytes[0], bytes[1], letter.turkish)
+}
+
+internal inline fn Tables.shortcuts_for(self, is_turkish: Bool) -> read Shortcuts {
+  @shortcuts[Int(is_turkish)]
 }
 
 // Returns none for a character that folds to itself, and for all of ASCII but I.

@@ -1,0 +1,138 @@
+// Folds a short name all at once, in a row of 64 bytes that a `simd fn` keeps in vector registers.
+//
+// It gives the same bytes as the Reader in folded.stet, but only for names that need no reordering
+// and no large table: plain letters, the characters in `Shortcuts`, and one combining accent on a
+// plain letter. Any other name is left to the Reader.
+
+import masks { bitmask_x64 }
+import ./tables { Piece, accent_lead }
+
+pub type Row = [u8; 64]
+
+// The last byte of a row is always zero, so that moving its bytes down brings in zeros.
+pub const max_size = 63
+
+pub type RowSize = Int where 0 <= it <= max_size
+
+// A name or its folded form, and then zeros.
+pub data Padded { row: Row, size: RowSize }
+
+pub inline fn load(name: [u8]) -> Padded {
+  require name.size <= max_size
+
+  var row = [u8(0); 64]
+  row[..name.size].copy_from(name)
+  Padded { row, size: name.size }
+}
+
+pub inline fn are_equal(a: Padded, b: Padded) -> Bool {
+  (bitmask_x64(k => a.row[k] != b.row[k]) | u64(a.size ^ b.size)) == 0
+}
+
+// The folded forms of up to 64 two-byte characters, under one set of rules. A character's bytes
+// choose its slot.
+pub type Shortcuts {
+  leads: Row = [0; 64],  // The first byte of the character that has the slot, or 0.
+  firsts: Row = [0; 64],
+  seconds: Row = [0; 64],
+  // Under Turkish rules this is I, which isn't lowered. Otherwise it's `nothing`.
+  kept_capital: u8,
+}
+
+// No character's folded form has this byte. It comes first in a form that has only one other.
+const nothing: u8 = 0xff
+
+// Multiples of 26 happen to give each Turkish letter, and each of their accents, its own slot.
+const slot_offsets: [u8; 16] = [0, 26, 52, 14, 40, 2, 28, 54, 16, 42, 4, 30, 56, 18, 44, 6]
+
+inline fn slot_of(lead: u8, trail: u8) -> Int { Int((slot_offsets[Int(lead & 15)] +% trail) & 63) }
+
+pub fn Shortcuts.new(is_turkish: Bool) -> Shortcuts {
+  Shortcuts { kept_capital: if is_turkish { 'I' } else { nothing } }
+}
+
+// Adds a character, if its slot is free and its folded form is no longer than it is.
+pub fn Shortcuts.offer(edit self, lead: u8, trail: u8, folded: Piece) {
+  slot = slot_of(lead, trail)
+  if @leads[slot] != 0 or folded.size is not 1 | 2 { return }
+  bytes = folded.word.le_bytes()
+  @leads[slot] = lead
+  @firsts[slot] = if folded.size == 1 { nothing } else { bytes[0] }
+  @seconds[slot] = bytes[folded.size - 1]
+}
+
+// Returns none if the name needs the Reader.
+pub inline fn fold(name: Padded, shortcuts: Shortcuts) -> Padded? {
+  typed = name.row
+  var row = [u8(0); 64], before = [u8(0); 64]
+  for k in 0..64 {
+    is_lowered = (typed[k] -% 'A' < 26) & (typed[k] != shortcuts.kept_capital)
+    row[k] = if is_lowered { typed[k] | 0x20 } else { typed[k] }
+  }
+
+  high = bitmask_x64(k => typed[k] >= 0x80)
+  if high == 0 { return Padded { row, size: name.size } }
+
+  // A character is looked up in the lane of its second byte.
+  var expected = [u8(0); 64], firsts = [u8(0); 64]
+  for k in 0..64 {
+    before[k] = if k == 0 { 0 } else { typed[k - 1] }
+  }
+
+  for k in 0..64 {
+    slot = slot_of(before[k], typed[k])
+    expected[k] = shortcuts.leads[slot]
+    firsts[k] = shortcuts.firsts[slot]
+    row[k] = if typed[k] >= 0x80 { shortcuts.seconds[slot] } else { row[k] }
+  }
+
+  leads = bitmask_x64(k => typed[k] >= 0xc0)
+  trails = high & ~leads
+  known = bitmask_x64(k => before[k] == expected[k])
+  if ((trails ^ (leads <<% 1)) | (trails & ~known)) != 0 { return none }
+  row = where_set(leads, moved_down(firsts), row)
+  var gaps = bitmask_x64(k => row[k] == nothing)
+
+  accents = bitmask_x64(k => typed[k] == accent_lead)
+  if accents != 0 {
+    // The one accent that's handled after a Turkish I is the dot, which makes it an i.
+    after_i = accents & bitmask_x64(k => before[k] == shortcuts.kept_capital)
+    dots = bitmask_x64(k => typed[k] == 0x87) >> 1
+    if ((accents & (high <<% 1)) | (after_i & ~dots)) != 0 { return none }
+    row = where_set(after_i >> 1, ['i'; 64], row)
+    gaps |= after_i <<% 1
+  }
+
+  size = name.size - gaps.count_ones()
+  Padded { row: without(row, gaps), size }
+}
+
+// Removes the bytes whose bits are set, and moves the rest down.
+inline fn without(whole: Row, gaps: u64) -> Row {
+  var row = whole, left = gaps
+
+  // Few names have more gaps than this, and closing one that isn't there costs less than a branch.
+  for _ in 0..4 { close_first_gap(edit row, edit left) }
+  while left != 0 { close_first_gap(edit row, edit left) }
+  row
+}
+
+inline fn close_first_gap(edit row: Row, edit gaps: u64) {
+  row = where_set(gaps | (0 -% gaps), moved_down(row), row)
+  gaps = masks.clear_first_set_bit(gaps) >> 1
+}
+
+inline fn moved_down(row: Row) -> Row {
+  var moved = [u8(0); 64]
+  for k in 0..64 { moved[k] = row[min(k + 1, 63)] }
+  moved
+}
+
+inline fn where_set(mask: u64, chosen: Row, otherwise: Row) -> Row {
+  var row = [u8(0); 64]
+  for k in 0..64 {
+    row[k] = if ((mask >> k) & 1) != 0 { chosen[k] } else { otherwise[k] }
+  }
+
+  row
+}
