@@ -49,8 +49,7 @@ pub data Entry { name: [u8], node: Node }
 pub type Volume {
   pub readonly root: FolderId,
   branches: IdMap<Branch>,
-  tables: Frozen<Tables>,
-  seed: u64,
+  matcher: Frozen<matching.Matcher>,
 }
 
 type Branch { folder: Folder, parent: FolderId? }
@@ -58,10 +57,10 @@ type Branch { folder: Folder, parent: FolderId? }
 // Makes a volume with an empty root folder. The seed only affects speed: if people might choose
 // names to slow the index down, pass a random one.
 pub fn Volume.new(rules: Rules, take tables: Tables = builtin.compiled, seed: u64 = 0) -> Volume {
-  shared = Frozen.of(tables)
+  matcher = Frozen.of(matching.Matcher(tables, seed))
   var branches = IdMap<Branch>.new()
-  root = branches.add(Branch { folder: Folder(rules, shared, seed), parent: none })
-  Volume { root: FolderId { number: root.number() }, branches, tables: shared, seed }
+  root = branches.add(Branch { folder: Folder(rules, matcher), parent: none })
+  Volume { root: FolderId { number: root.number() }, branches, matcher }
 }
 
 pub fn Volume.add_file(edit self, parent: FolderId, name: [u8], number: u64) fails Error {
@@ -81,7 +80,7 @@ pub fn Volume.make_folder(edit self, parent: FolderId, name: [u8], rules: Rules?
 
   outer = @folder(parent)
   _ = outer.check_free(name, except: none)
-  folder = Folder(rules else outer.rules, @tables, @seed)
+  folder = Folder(rules else outer.rules, @matcher)
   number = @branches.add(Branch { folder, parent }).number()
   @branches.at(key_of(parent)).folder.add(name, Target { kind: :folder, number }) catch _ {
     panic("the name was just found to be free")

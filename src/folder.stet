@@ -3,29 +3,27 @@
 import ./blocks { Blocks, Target, max_name_size }
 import ./errors { Clash, Error }
 import ./index { Index }
-import ./matching { Rules }
-import ./tables { Tables }
+import ./matching { Matcher, Rules }
 
 // The index has exactly the live records, each under the hash that `rules` gives its name.
 pub type Folder {
   pub readonly rules: Rules,
   pub readonly blocks: Blocks,
   index: Index,
-  tables: Frozen<Tables>,
-  seed: u64,
+  matcher: Frozen<Matcher>,
 }
 
-pub fn Folder.new(rules: Rules, take tables: Frozen<Tables>, seed: u64) -> Folder {
-  Folder { rules, blocks: Blocks(), index: Index(), tables, seed }
+pub fn Folder.new(rules: Rules, take matcher: Frozen<Matcher>) -> Folder {
+  Folder { rules, blocks: Blocks(), index: Index(), matcher }
 }
 
 pub fn Folder.size(self) -> Size { @index.size }
 
 // Returns the address of the record whose name is equal to this one.
-pub fn Folder.find(self, name: [u8]) -> Size? {
+pub simd fn Folder.find(self, name: [u8]) -> Size? {
   claim never allocates
 
-  @find_hashed(name, @hash(name))
+  @find_wanted(@matcher.want(name, @rules))
 }
 
 pub fn Folder.add(edit self, name: [u8], target: Target) fails Error {
@@ -78,17 +76,13 @@ pub fn Folder.set_rules(edit self, rules: Rules) fails Error {
 // An index under other rules. It has only the first name of each clashing group.
 type Trial { index: Index, clashes: List<Clash> }
 
-fn Folder.index_under(self, rules: Rules) -> Trial {
+simd fn Folder.index_under(self, rules: Rules) -> Trial {
   var index = Index(@size()), later_names = Map<Size, List<Size>>()
   for address in @blocks.addresses() {
-    name = @blocks.name(address)
-    hash = matching.hash(name, rules, @tables.value, @seed)
-    match index.find(
-      hash,
-      other => matching.same(@blocks.name(other), name, rules, @tables.value),
-    ) {
+    wanted = @matcher.want(@blocks.name(address), rules)
+    match index.find(wanted.hash, other => @matcher.matches(wanted, @blocks.name(other))) {
       some(first) => later_names.get_or_insert(first, []).push(address)
-      none => index.add(hash, address)
+      none => index.add(wanted.hash, address)
     }
   }
 
@@ -100,21 +94,21 @@ fn Folder.index_under(self, rules: Rules) -> Trial {
 }
 
 // Returns the name's hash, if it's a good name and no record but `except` has an equal one.
-pub fn Folder.check_free(self, name: [u8], except: Size?) -> u64 fails Error {
+pub simd fn Folder.check_free(self, name: [u8], except: Size?) -> u64 fails Error {
   if name.is_empty() or name == ".".bytes or name == "..".bytes or name.has('/') { fail :bad_name }
   if name.size > max_name_size { fail :name_too_long }
-  hash = @hash(name)
-  if @find_hashed(name, hash) is some(holder) and holder != except {
+  wanted = @matcher.want(name, @rules)
+  if @find_wanted(wanted) is some(holder) and holder != except {
     fail :taken(@blocks.name(holder).list())
   }
 
-  hash
+  wanted.hash
 }
 
-inline fn Folder.hash(self, name: [u8]) -> u64 { matching.hash(name, @rules, @tables.value, @seed) }
+simd fn Folder.hash(self, name: [u8]) -> u64 { @matcher.want(name, @rules).hash }
 
-inline fn Folder.find_hashed(self, name: [u8], hash: u64) -> Size? {
-  @index.find(hash, address => matching.same(@blocks.name(address), name, @rules, @tables.value))
+inline fn Folder.find_wanted(self, wanted: matching.Wanted) -> Size? {
+  @index.find(wanted.hash, address => @matcher.matches(wanted, @blocks.name(address)))
 }
 
 pub spec fn is_good_name(name: [u8]) -> Bool {

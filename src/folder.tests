@@ -3,7 +3,7 @@ import ./builtin
 const a_file = Target { kind: :file, number: 1 }
 
 fn folder_of(rules: Rules, names: [Str]) -> Folder {
-  var folder = Folder(rules, Frozen.of(builtin.compiled), 0)
+  var folder = Folder(rules, Frozen.of(Matcher(builtin.compiled, 0)))
   for name in names { folder.add(name, a_file) }
   folder
 }
@@ -97,7 +97,7 @@ test "a change rebuilds the index of every block" {
 }
 
 test "names with the same hash are still told apart" {
-  (first, second) = ("odev0000aaaaaaaa", "o0159228hcvbpuvg")
+  (first, second) = ("(b]q54t[", "6ti~+c&^")
   var folder = folder_of(:turkish, [first, second])
   expect folder.hash(first) == folder.hash(second)  // The pair was made for this hash and seed.
   folder.set_rules(:english)

@@ -1,7 +1,8 @@
 // Compares and hashes names by their folded forms.
 
 import ./folded { Reader }
-import ./rows
+import ./hashing { Hasher, Keys }
+import ./rows { Padded }
 import ./tables { Piece, Tables }
 import ./words
 
@@ -55,53 +56,73 @@ inline fn after(piece: Piece, count: words.ByteCount) -> Piece {
   Piece { word: words.skip_bytes(piece.word, count), size: piece.size - count }
 }
 
-// Names that are the same have the same hash.
-pub fn hash(name: [u8], rules: Rules, tables: Tables, seed: u64) -> u64 {
-  claim never allocates
+// What a volume needs to hash and compare its names.
+pub type Matcher { tables: Frozen<Tables>, keys: Keys }
 
-  var hasher = Hasher { state: seed ^ 0x243f_6a88_85a3_08d3 }
+pub fn Matcher.new(take tables: Tables, seed: u64) -> Matcher {
+  Matcher { tables: Frozen.of(tables), keys: Keys(seed) }
+}
+
+// A name that's being looked for, which is folded once however many names it's compared with.
+pub type Wanted {
+  name: [u8],
+  rules: Rules,
+  pub readonly hash: u64,  // Names that are the same have the same hash.
+  is_in_rows: Bool,
+  typed: Padded,
+  folded: Padded,
+}
+
+// This and `matches` are only fast inside a `simd fn`.
+pub inline fn Matcher.want(self, name: [u8], rules: Rules) -> Wanted {
+  from name
+
+  if name.size <= rows.max_size {
+    typed = rows.load(name)
+    if @fold(typed, rules) is some(folded) {
+      return Wanted { name, rules, hash: @keys.hash_row(folded), is_in_rows: true, typed, folded }
+    }
+  }
+
+  hash = @hash_by_pieces(name, rules)
+  Wanted { name, rules, hash, is_in_rows: false, typed: rows.empty, folded: rows.empty }
+}
+
+pub inline fn Matcher.matches(self, wanted: Wanted, name: [u8]) -> Bool {
+  if wanted.is_in_rows and name.size <= rows.max_size {
+    typed = rows.load(name)
+    if rows.are_equal(typed, wanted.typed) { return true }
+    if @fold(typed, wanted.rules) is some(folded) { return rows.are_equal(folded, wanted.folded) }
+  }
+
+  same_by_pieces(name, wanted.name, wanted.rules, @tables.value)
+}
+
+inline fn Matcher.fold(self, typed: Padded, rules: Rules) -> Padded? {
+  if rules is :exact { typed } else { rows.fold(typed, @tables.shortcuts_for(rules is :turkish)) }
+}
+
+fn Matcher.hash_by_pieces(self, name: [u8], rules: Rules) -> u64 {
+  var hasher = Hasher()
   if rules is :exact {
     for at in 0..name.size by 8 {
-      hasher.add(Piece { word: words.load(name, at), size: min(name.size - at, 8) })
+      hasher.add(Piece { word: words.load(name, at), size: min(name.size - at, 8) }, @keys)
     }
 
-    return hasher.finish()
+    return hasher.finish(@keys)
   }
 
   // A plain word needs no reader, as long as what follows it can't be an accent.
   var at: Size = 0
   while at + 8 < name.size and words.is_plain(name.load_le64(at) | u64(name[at + 8])) {
-    hasher.state = mix(hasher.state, words.lower(name.load_le64(at), rules is :turkish))
+    hasher.add_word(words.lower(name.load_le64(at), rules is :turkish), @keys)
     at += 8
   }
 
   var reader = Reader(at)
   loop {
-    piece = reader.next(name, tables, rules is :turkish)
-    if piece.size == 0 { return hasher.finish() }
-    hasher.add(piece)
+    piece = reader.next(name, @tables.value, rules is :turkish)
+    if piece.size == 0 { return hasher.finish(@keys) }
+    hasher.add(piece, @keys)
   }
-}
-
-// Packs pieces into whole words, so that the hash doesn't depend on where a name was split.
-type Hasher { state: u64, pending: u64 = 0, pending_size: PendingSize = 0 }
-type PendingSize = Int where 0 <= it < 8
-
-inline fn Hasher.add(edit self, piece: Piece) {
-  @pending |= piece.word <<% (8 * @pending_size)
-  total = @pending_size + piece.size
-  if total >= 8 {
-    @state = mix(@state, @pending)
-    @pending = words.skip_bytes(piece.word, 8 - @pending_size)
-  }
-
-  @pending_size = total & 7
-}
-
-inline fn Hasher.finish(self) -> u64 { mix(mix(@state, @pending), u64(@pending_size)) }
-
-inline fn mix(state: u64, word: u64) -> u64 {
-  odd: u64 = 0x9e37_79b9_7f4a_7c15
-  mixed = state ^ word
-  (mixed *% odd) ^ mixed.mul_high(odd)
 }

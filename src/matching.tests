@@ -40,9 +40,13 @@ fn check(a: [u8], b: [u8], rules: Rules, seed: u64) {
   }
 
   expect same(a, b, rules, builtin.compiled) == expected
-  if expected {
-    expect hash(a, rules, builtin.compiled, seed) == hash(b, rules, builtin.compiled, seed)
-  }
+  expect same_by_pieces(a, b, rules, builtin.compiled) == expected
+
+  matcher = Matcher(builtin.compiled, seed)
+  wanted = matcher.want(a, rules)
+  expect matcher.matches(wanted, b) == expected
+  expect wanted.hash == matcher.hash_by_pieces(a, rules)
+  if expected { expect wanted.hash == matcher.want(b, rules).hash }
 }
 
 test "two spellings are the same just when the model says so" (shape: List<u8>, seed: u64) {
@@ -71,7 +75,7 @@ test "a difference is seen at every position" {
     ("s", "ş"),
     ("", "\0"),
   )
-  for before in 0..18 {
+  for before in List.filled_by(18, n => n) + [55, 60, 61, 62, 63, 64, 127] {
     for behind in [0, 1, 7, 8, 9] {
       (a, b) = (
         "x".repeat(before) + left + "Y".repeat(behind),
@@ -87,11 +91,13 @@ test "a difference is seen at every position" {
 
 test "similar names spread over an index" {
   rules = each(Rules.all)
+  (prefix, shift) = (each("", "x".repeat(60)), each(0, 52))
+  matcher = Matcher(builtin.compiled, 0)
   var buckets = Set<u64>()
   for n in 0..4096 {
-    buckets.add(hash("Ödev {n}.odt", rules, builtin.compiled, 0) & 4095)
+    buckets.add((matcher.want("{prefix}Ödev {n}.odt", rules).hash >> shift) & 4095)
   }
 
   expect buckets.size > 2500  // A random hash fills about 2,590.
-  expect hash("a", rules, builtin.compiled, 0) != hash("a", rules, builtin.compiled, 1)
+  expect matcher.want("a", rules).hash != Matcher(builtin.compiled, 1).want("a", rules).hash
 }

@@ -17,6 +17,8 @@ pub type RowSize = Int where 0 <= it <= max_size
 // A name or its folded form, and then zeros.
 pub data Padded { row: Row, size: RowSize }
 
+pub const empty = Padded { row: [0; 64], size: 0 }
+
 pub inline fn load(name: [u8]) -> Padded {
   require name.size <= max_size
 
