@@ -1,0 +1,48 @@
+type Lines = Int where 1 <= it <= max_lines
+type Step = allocate(Lines, u8) | allocate_few(Bool, u8) | release(u8) | pack
+
+type World { arena: Arena = Arena(), held: List<(Extent, u8)> = [] }
+
+fn World.allocate(edit self, lines: Lines, byte: u8) {
+  extent = @arena.allocate(lines)
+  expect extent.size() == lines * line_size
+  @arena.bytes[extent.start()..extent.end()].fill(byte)
+  @held.push((extent, byte))
+}
+
+test "every extent keeps its bytes, and no line is lost" (steps: List<Step>) {
+  var world = World {}
+  for step in steps {
+    match step {
+      :allocate(lines, byte) => world.allocate(lines, byte)
+      :allocate_few(is_two, byte) => world.allocate(1 + Int(is_two), byte)
+      :release(pick) => if world.held.size > 0 {
+        world.arena.release(world.held.remove(pick % world.held.size).0)
+      }
+      :pack => {
+        moves = world.arena.pack()
+        world.held = world.held.map(((extent, byte)) => (moves.follow(extent), byte))
+        expect world.arena.free_size == 0 and moves.follow(nowhere) == nowhere
+      }
+    }
+
+    bytes = world.arena.bytes[..]
+    for (extent, byte) in world.held {
+      expect bytes[extent.start()..extent.end()] == List.filled(extent.size(), byte)
+      expect extent.end() + margin <= bytes.size
+    }
+
+    used = world.held.sum(((extent, _)) => extent.size())
+    expect bytes.size == line_size + used + world.arena.free_size + margin
+    expect bytes[..line_size].all(byte => byte == 0)
+  }
+}
+
+test "a released extent is used again" {
+  var arena = Arena()
+  first = arena.allocate(3)
+  _ = arena.allocate(3)
+  arena.release(first)
+  arena.release(nowhere)
+  expect arena.allocate(2) != first and arena.allocate(3) == first
+}
