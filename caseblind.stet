@@ -3,12 +3,12 @@
 
 pub module
 
-import idmap { IdMap }
 import ./src/blocks { Target }
 import ./src/builtin
 import ./src/errors
-import ./src/folder { Folder, is_good_name }
-import ./src/matching
+import ./src/folders { Folders, Place, is_good_name }
+import ./src/heads { Position }
+import ./src/matching { Matcher }
 import ./src/tables as letters
 
 pub type Rules = matching.Rules
@@ -25,7 +25,7 @@ pub type TableError = letters.TableError
 pub const builtin_cases: List<CaseRow> = builtin.cases
 pub const builtin_accents: List<AccentRow> = builtin.accents
 
-// The longest name, in bytes, that fits in a directory block.
+// The longest name, in bytes, that a folder stores.
 pub const max_name_size = blocks.max_name_size
 
 // Whether two names are equal under these rules.
@@ -48,89 +48,93 @@ pub data Entry { name: [u8], node: Node }
 
 pub type Volume {
   pub readonly root: FolderId,
-  branches: IdMap<Branch>,
-  matcher: Frozen<matching.Matcher>,
+  folders: Folders,
+  parents: List<Position>,  // For each folder's position. The root is its own parent.
 }
-
-type Branch { folder: Folder, parent: FolderId? }
 
 // Makes a volume with an empty root folder. The seed only affects speed: if people might choose
 // names to slow the index down, pass a random one.
 pub fn Volume.new(rules: Rules, take tables: Tables = builtin.compiled, seed: u64 = 0) -> Volume {
-  matcher = Frozen.of(matching.Matcher(tables, seed))
-  var branches = IdMap<Branch>.new()
-  root = branches.add(Branch { folder: Folder(rules, matcher), parent: none })
-  Volume { root: FolderId { number: root.number() }, branches, matcher }
+  var folders = Folders(Matcher(tables, seed))
+  root = FolderId { number: folders.create(rules) }
+  Volume { root, folders, parents: [0] }
 }
 
 pub fn Volume.add_file(edit self, parent: FolderId, name: [u8], number: u64) fails Error {
-  claim if fails { identical(self, old self) }
-  claim if (old self).branch(parent) is not none {
+  tested claim if fails { identical(self, old self) }
+  tested claim if (old self).position_of(parent) is not none {
     succeeds == (is_good_name(name) and (old self).find(parent, name) is none)
   }
 
-  edit branch = @branch(parent) else fail :no_such_folder
-  branch.folder.add(name, Target { kind: :file, number })
+  folder = @folder(parent)
+  hash = @folders.check_free(folder, name, except: none)
+  @folders.insert(folder, name, hash, Target { kind: :file, number })
 }
 
 // The new folder starts with its parent's rules, unless it's given others.
 pub fn Volume.make_folder(edit self, parent: FolderId, name: [u8], rules: Rules? = none) -> FolderId
     fails Error {
-  claim if fails { identical(self, old self) }
+  tested claim if fails { identical(self, old self) }
 
   outer = @folder(parent)
-  _ = outer.check_free(name, except: none)
-  folder = Folder(rules else outer.rules, @matcher)
-  number = @branches.add(Branch { folder, parent }).number()
-  @branches.at(key_of(parent)).folder.add(name, Target { kind: :folder, number }) catch _ {
-    panic("the name was just found to be free")
-  }
-
-  FolderId { number }
+  hash = @folders.check_free(outer, name, except: none)
+  id = FolderId { number: @folders.create(rules else @folders.rules(outer)) }
+  @folders.insert(outer, name, hash, Target { kind: :folder, number: id.number })
+  @parents.grow_to(@folders.heads.size(), 0)
+  @parents[@listed_folder(id)] = outer
+  id
 }
 
 // Returns the entry whose name is equal to this one, under the folder's rules.
-pub fn Volume.find(self, parent: FolderId, name: [u8]) -> Entry? {
+pub simd fn Volume.find(self, parent: FolderId, name: [u8]) -> Entry? {
   from self
   claim never allocates
 
-  branch = try @branch(parent)
-  entry_at(branch.folder, try branch.folder.find(name))
+  found = try @folders.find(try @position_of(parent), name)
+  Entry { name: found.name, node: node_of(found.target) }
 }
 
 // Follows a path from the root, matching each part under the rules of the folder that it's in.
 // Extra slashes are passed over. "." and ".." have no special meaning, and find nothing.
-pub fn Volume.resolve(self, path: [u8]) -> Node? {
+pub simd fn Volume.resolve(self, path: [u8]) -> Node? {
   claim never allocates
 
-  var node = Node.folder(@root)
+  var target = Target { kind: :folder, number: @root.number }
   for part in path.split('/') {
     if part.is_empty() { continue }
-    :folder(parent) = node else return none
-    node = (try @find(parent, part)).node
+    if target.kind is :file { return none }
+    target = (try @folders.find(@listed_folder(FolderId { number: target.number }), part)).target
   }
 
-  node
+  node_of(target)
 }
 
 // Returns a folder's entries, in the order that they got their names.
 pub fn Volume.list(self, id: FolderId) -> List<Entry> fails Error {
   folder = @folder(id)
-  folder.blocks.addresses().map(address => entry_at(folder, address))
+  var entries = List.filled(@folders.order_limit(folder), Entry { name: "", node: :file(0) })
+  for record in @folders.records(folder) {
+    entries[record.order] = Entry { name: record.name, node: node_of(record.target) }
+  }
+
+  if entries.size > @folders.count(folder) { entries.retain(entry => not entry.name.is_empty()) }
+  entries
 }
 
 // Removes a file or an empty folder, and returns what the name stood for.
 pub fn Volume.remove(edit self, parent: FolderId, name: [u8]) -> Node fails Error {
-  claim if fails { identical(self, old self) }
+  tested claim if fails { identical(self, old self) }
 
-  (address, target) = @locate(parent, name)
+  folder = @folder(parent)
+  (place, target) = @locate(folder, name)
   node = node_of(target)
   if node is :folder(id) {
-    if @folder(id).size() > 0 { fail :not_empty }
-    _ = @branches.remove(key_of(id))
+    inner = @listed_folder(id)
+    if @folders.count(inner) > 0 { fail :not_empty }
+    @folders.delete_empty(inner)
   }
 
-  @branches.at(key_of(parent)).folder.remove(address)
+  @folders.remove(folder, place)
   node
 }
 
@@ -138,74 +142,72 @@ pub fn Volume.remove(edit self, parent: FolderId, name: [u8]) -> Node fails Erro
 // name may be another spelling of the old one. A folder that's moved keeps its rules.
 pub fn Volume.rename(edit self, parent: FolderId, name: [u8], new_parent: FolderId, new_name: [u8])
     fails Error {
-  claim if fails { identical(self, old self) }
+  tested claim if fails { identical(self, old self) }
 
-  (address, target) = @locate(parent, name)
-  if new_parent == parent {
-    return @branches.at(key_of(parent)).folder.rename(address, new_name)
-  }
+  source = @folder(parent)
+  if @position_of(new_parent) is some(folder) { @folders.prefetch(folder) }
+  (place, target) = @locate(source, name)
+  destination = @folder(new_parent)
+  moved_folder = if node_of(target) is :folder(id) { some(@listed_folder(id)) } else { none }
+  if moved_folder is some(moved) and @is_within(destination, moved) { fail :into_itself }
+  itself = if destination == source { some(place) } else { none }
+  hash = @folders.check_free(destination, new_name, except: itself)
 
-  node = node_of(target)
-  if node is :folder(id) and @is_within(new_parent, id) { fail :into_itself }
-  edit destination = @branch(new_parent) else fail :no_such_folder
-  destination.folder.add(new_name, target)
-  @branches.at(key_of(parent)).folder.remove(address)
-  if node is :folder(id) { @branches.at(key_of(id)).parent = new_parent }
+  @folders.remove(source, place)
+  @folders.insert(destination, new_name, hash, target)
+  if moved_folder is some(moved) { @parents[moved] = destination }
 }
 
-pub fn Volume.rules(self, id: FolderId) -> Rules fails Error { @folder(id).rules }
+pub fn Volume.rules(self, id: FolderId) -> Rules fails Error { @folders.rules(@folder(id)) }
 
 // Returns every group of a folder's names that these rules would merge.
 pub fn Volume.preview_rules(self, id: FolderId, rules: Rules) -> List<Clash> fails Error {
-  claim if @branch(id) is some(branch) { succeeds and result == branch.folder.preview_rules(rules) }
+  tested claim if @position_of(id) is some(folder) {
+    succeeds and result == @folders.preview_rules(folder, rules)
+  }
 
-  @folder(id).preview_rules(rules)
+  @folders.preview_rules(@folder(id), rules)
 }
 
 // Changes one folder's rules, and not those of the folders inside it. If that would merge any
 // names, it fails with :clashes and the groups that `preview_rules` returns.
 pub fn Volume.set_rules(edit self, id: FolderId, rules: Rules) fails Error {
-  claim if fails { identical(self, old self) }
-  claim if (old self).branch(id) is some(before) {
-    previewed = before.folder.preview_rules(rules)
+  tested claim if fails { identical(self, old self) }
+  tested claim if (old self).position_of(id) is some(folder) {
+    previewed = (old self).folders.preview_rules(folder, rules)
     if previewed.is_empty() { succeeds } else { fails :clashes(reported) and reported == previewed }
   }
 
-  claim if (old self).branch(id) is some(before) {
-    @branch(id) is some(after) and identical(after.folder.blocks, before.folder.blocks)
-  }
-
-  edit branch = @branch(id) else fail :no_such_folder
-  branch.folder.set_rules(rules)
+  @folders.set_rules(@folder(id), rules)
 }
 
-fn key_of(id: FolderId) -> idmap.Id<Branch> { idmap.Id.from_number(id.number) }
-
-fn Volume.branch(self, id: FolderId) -> edit Branch? { @branches.get(key_of(id)) }
-
-fn Volume.folder(self, id: FolderId) -> read Folder fails Error {
-  (@branch(id) else fail :no_such_folder).folder
+inline fn Volume.position_of(self, id: FolderId) -> Position? {
+  @folders.heads.position_of(id.number)
 }
 
-// Returns the address of a name's record, and what it stands for.
-fn Volume.locate(self, parent: FolderId, name: [u8]) -> (Size, Target) fails Error {
-  folder = @folder(parent)
-  address = folder.find(name) else fail :not_found
-  (address, folder.blocks.target(address))
+inline fn Volume.folder(self, id: FolderId) -> Position fails Error {
+  @position_of(id) else fail :no_such_folder
+}
+
+// This is for an id that came from one of the volume's entries, and not from a caller.
+inline fn Volume.listed_folder(self, id: FolderId) -> Position {
+  @position_of(id) else panic("a folder is removed along with its entry")
+}
+
+// Returns where a name's record is, and what it stands for.
+simd fn Volume.locate(self, folder: Position, name: [u8]) -> (Place, Target) fails Error {
+  found = @folders.find(folder, name) else fail :not_found
+  (found.place, found.target)
 }
 
 // Whether `inner` is `outer`, or is anywhere inside it.
-fn Volume.is_within(self, inner: FolderId, outer: FolderId) -> Bool {
-  var id = inner
-  while id != outer { id = @branch(id)?.parent else return false }
-  true
+fn Volume.is_within(self, inner: Position, outer: Position) -> Bool {
+  var folder = inner
+  while folder != outer and folder != @parents[folder] { folder = @parents[folder] }
+  folder == outer
 }
 
-fn entry_at(folder: Folder, address: Size) -> Entry {
-  Entry { name: folder.blocks.name(address), node: node_of(folder.blocks.target(address)) }
-}
-
-fn node_of(target: Target) -> Node {
+inline fn node_of(target: Target) -> Node {
   match target.kind {
     :file => :file(target.number)
     :folder => :folder(FolderId { number: target.number })

@@ -61,7 +61,7 @@ pub inline fn Arena.release(edit self, extent: Extent) {
 
 // Whether packing would free enough to pay for the work, which includes visiting `owners`.
 pub inline fn Arena.is_sparse(self, owners: Size) -> Bool {
-  @free_size > @bytes.size / 5 + 8 * owners + 2 * max_lines * line_size
+  @free_size > @bytes.size / 5 + 8 * owners + 4096
 }
 
 // Closes the gaps between the extents in use. Each of those then has to be put through the result.

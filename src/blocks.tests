@@ -1,49 +1,85 @@
 const a_file = Target { kind: :file, number: 7 }
 
-fn Blocks.records(self) -> List<(List<u8>, Target)> {
-  @addresses().map(address => (@name(address).list(), @target(address)))
+type Stored = (List<u8>, Target, Order)
+
+fn contents(arena: Arena, extent: Extent) -> List<Stored> {
+  records(arena, [extent]).map(record => (record.name.list(), record.target, record.order))
 }
 
 test "a record is laid out as documented" {
-  var blocks = Blocks {}
-  _ = blocks.append("İz", Target { kind: :folder, number: 0x0102 })
-  expect blocks.bytes[..16] == [3, 0, 2, 2, 1, 0, 0, 0, 0, 0, 0, 0xc4, 0xb0, 'z', 0, 0]
-  expect blocks.bytes.size == block_size
+  var arena = Arena()
+  record = Record { name: "İz", target: Target { kind: :folder, number: 0x0102 }, order: 9 }
+  extent = try append(edit arena, nowhere, 0xabc_def, record)
+  bytes = arena.bytes[extent.start()..extent.end()]
+  expect bytes.size == 64 and bytes[58..] == [0xc4, 0xb0, 'z', 2, 1, 9]
+  expect bytes.load_le32(0) == 1 << 20
+  expect bytes.load_le32(4) == (6 | (1 << 13) | (1 << 16) | (1 << 19) | (0xdef << 20))
 }
 
-test "a record that doesn't fit starts a new block" {
-  room = each(0..=14)
-  long = "n".repeat(max_name_size - room)
-  var blocks = Blocks {}
-  _ = blocks.append(long, a_file)
+test "a record that doesn't fit is refused" {
+  room = each(0..=8)
+  (first, second) = ("n".repeat(max_name_size), "m".repeat(8192 - 14 - max_name_size - room))
+  var arena = Arena(), extent = nowhere
+  for name in [first, second] {
+    extent = try append(edit arena, extent, 0, Record { name, target: a_file })
+  }
+
   short = each("a", "ab")
-  address = blocks.append(short, a_file)
-  expect address == if room >= 11 + short.size { block_size - room } else { block_size }
-  expect blocks.addresses().list() == [0, address]
-  expect blocks.name(0) == long.bytes and blocks.name(address) == short.bytes
+  grown = append(edit arena, extent, 0, Record { name: short, target: a_file })
+  expect (grown is not none) == (room >= 5 + short.size)
+  names = contents(arena, grown else extent).map(stored => stored.0.utf8_lossy())
+  expect names == [first, second, short][..if grown is none { 2 } else { 3 }]
+}
+
+test "a block has 63 slots, and each is a candidate for its own tag" {
+  var arena = Arena(), extent = nowhere
+  record = Record { name: "a", target: a_file }
+  for n in 1..=63 {
+    extent = try append(edit arena, extent, u64(n), record)
+    for hash in 0..=64 {
+      expected = if 1 <= hash <= n { u64(1) << hash } else { 0 }
+      expect open(arena, extent).candidates(u64(hash)) == expected
+    }
+  }
+
+  expect append(edit arena, extent, 0, record) is none
+  retag(edit arena, extent, [u64(5); 63])
+  expect open(arena, extent).candidates(5) == ~u64(1)
 }
 
 type NameSize = Int where 1 <= it <= max_name_size
-type Step = append(NameSize, u8, Target) | remove(u8) | pack
+type Step = append(NameSize, u8, Target, Order) | append_short(u8, Target, u8) | remove(u8)
 
-test "the blocks agree with a plain list" (steps: List<Step>) {
-  var blocks = Blocks {}, model = List<(List<u8>, Target)>()
+test "a block agrees with a plain list" (steps: List<Step>) {
+  var arena = Arena(), extent = nowhere, model = List<Stored>()
   for step in steps {
-    match step {
-      :append(size, byte, target) => {
-        name = List.filled(size, byte)
-        _ = blocks.append(name, target)
-        model.push((name, target))
+    added: Stored? = match step {
+      :append(size, byte, target, order) => (List.filled(size, byte), target, order)
+      :append_short(byte, target, order) => (List.filled(1 + byte % 9, byte), target, Int(order))
+      :remove(pick) => {
+        if model.size > 0 {
+          extent = remove(edit arena, extent, 1 + pick % model.size)
+          model.remove(pick % model.size)
+        }
+
+        none
       }
-      :remove(pick) => if model.size > 0 {
-        blocks.remove(try blocks.addresses().get(pick % model.size))
-        model.remove(pick % model.size)
-      }
-      :pack => blocks = blocks.packed()
     }
 
-    expect blocks.records() == model
-    expect blocks.live_size == model.sum(((name, _)) => name.size + 11)
-    expect blocks.addresses().all(at => at % block_size + blocks.record_size(at) <= block_size)
+    used = 4 + model.sum(((name, target, order)) => Record { name, target, order }.size())
+    if added is some((name, target, order)) {
+      record = Record { name, target, order }
+      grown = append(edit arena, extent, u64(name[0]), record)
+      expect (grown is none) == (model.size == 63 or used + record.size() > 8192)
+      extent = grown else continue
+      model.push((name, target, order))
+    } else {
+      expect extent.size() <= 2 * (used + line_size)
+    }
+
+    expect contents(arena, extent) == model
+    for i, stored in model {
+      expect ((open(arena, extent).candidates(u64(stored.0[0])) >> (i + 1)) & 1) == 1
+    }
   }
 }

@@ -1,71 +1,98 @@
-// A hash table from the hash of a folded name to its record's address. It holds no names, so a
-// search asks its caller whether a record matches. It probes linearly, and is at most half full.
+// The index of a folder that has outgrown one block. A name's hash chooses the block that holds it,
+// as in ext4's hashed directories, so a search reads only that block.
+//
+// Each record carries its order in the listing. If a block is full, which takes long or colliding
+// names, a record goes to the next one that has room.
 
-const vacant = -1
+import ./arena { Arena, Extent, Moves, nowhere }
+import ./blocks { Buffer, Order, Record, Records }
 
-type Slot { hash: u64 = 0, address: Int = vacant }
+// A rebuild aims for these averages in a block, and is due at twice as much. Even then, some block
+// has room for the longest name.
+const records_per_block = 12
+const bytes_per_block = 1000
 
-// The number of slots is a power of two.
-pub type Index { slots: List<Slot>, pub readonly size: Size }
-
-// Returns an index that can hold `room` addresses before it has to grow.
-pub fn Index.new(room: Size = 0) -> Index {
-  var slot_count = 2
-  while slot_count < 2 * room { slot_count *= 2 }
-  Index { slots: List.filled(slot_count, Slot {}), size: 0 }
+pub type Index {
+  pub readonly blocks: List<Extent>,
+  pub readonly count: Size = 0,
+  size: Size = 0,                        // Of all the records.
+  pub readonly next_order: Order = 0,    // Every record's order is less.
+  pub readonly longest_probe: Size = 0,  // No record is more blocks than this past its home.
 }
 
-pub inline fn Index.find(self, hash: u64, matches: fn(Size) -> Bool) -> Size? {
-  var at = @home(hash)
-  loop {
-    slot = @slots[at]
-    if slot.address == vacant { return none }
-    if slot.hash == hash and matches(slot.address) { return slot.address }
-    at = @wrap(at + 1)
-  }
+pub fn Index.new(count: Size = 0, size: Size = 0) -> Index {
+  block_count = max(count / records_per_block, size / bytes_per_block) + 1
+  Index { blocks: List.filled(block_count, nowhere) }
 }
 
-pub fn Index.add(edit self, hash: u64, address: Size) {
-  if 2 * (@size + 1) > @slots.size { @grow() }
-  @place(Slot { hash, address })
-  @size += 1
+// Returns the position of the block where the search for a hash starts.
+pub inline fn Index.home(self, hash: u64) -> Size { Int(hash.mul_high(u64(@blocks.size))) }
+
+pub inline fn Index.after(self, position: Size) -> Size {
+  if position + 1 == @blocks.size { 0 } else { position + 1 }
 }
 
-pub fn Index.remove(edit self, hash: u64, address: Size) {
-  var gap = @home(hash)
-  while @slots[gap].address != address {
-    if @slots[gap].address == vacant { panic("only an indexed address is removed") }
-    gap = @wrap(gap + 1)
-  }
-
-  // A search stops at a gap, so each later slot whose search passes this one moves back into it.
-  var at = @wrap(gap + 1)
-  while @slots[at].address != vacant {
-    if @wrap(at - @home(@slots[at].hash)) >= @wrap(at - gap) {
-      @slots[gap] = @slots[at]
-      gap = at
+pub inline fn Index.add(edit self, edit arena: Arena, hash: u64, record: Record) {
+  var position = @home(hash)
+  for probe in 0..@blocks.size {
+    if blocks.append(edit arena, @blocks[position], hash, record) is some(extent) {
+      @blocks[position] = extent
+      @count += 1
+      @size += record.size()
+      @next_order = max(@next_order, record.order + 1)
+      @longest_probe = max(@longest_probe, probe)
+      return
     }
 
-    at = @wrap(at + 1)
+    position = @after(position)
   }
 
-  @slots[gap] = Slot {}
-  @size -= 1
+  panic("an index is rebuilt long before all of its blocks are full")
 }
 
-fn Index.grow(edit self) {
-  larger = List.filled(2 * @slots.size, Slot {})
-  for slot in replace(edit @slots, larger) {
-    if slot.address != vacant { @place(slot) }
+pub fn Index.remove(edit self, edit arena: Arena, position: Size, slot: Size) {
+  @count -= 1
+  @size -= blocks.open(arena, @blocks[position]).record(slot).size()
+  @blocks[position] = blocks.remove(edit arena, @blocks[position], slot)
+}
+
+// Whether the blocks are crowded, or over half of the orders belong to records that have gone.
+pub inline fn Index.needs_rebuild(self) -> Bool {
+  @count > 2 * records_per_block * @blocks.size
+    or @size > 2 * bytes_per_block * @blocks.size
+    or @next_order > 2 * @count + 64
+}
+
+// Goes through the records block by block, which isn't the order of the listing.
+pub inline fn Index.records(self, arena: Arena) -> Records { blocks.records(arena, @blocks) }
+
+// Spreads the records over as many blocks as they now need, and closes the gaps in their orders.
+// `hashes` has one for each record, in the order of `records`.
+pub simd fn Index.rebuild(edit self, edit arena: Arena, hashes: [u64]) {
+  new_orders = @orders_without_gaps(arena)
+  old_blocks = replace(edit self, Index(@count, @size)).blocks
+  var buffer = Buffer()
+  for position, extent in old_blocks {
+    if old_blocks.get(position + 2) is some(ahead) { blocks.open(arena, ahead).prefetch() }
+    buffer.take_out(edit arena, extent)
+    block = buffer.block()
+    for slot in 1..=block.count() {
+      record = block.record(slot)
+      order = new_orders.get(record.order) else record.order
+      @add(edit arena, hashes[@count], Record { ..record, order })
+    }
   }
 }
 
-inline fn Index.place(edit self, slot: Slot) {
-  var at = @home(slot.hash)
-  while @slots[at].address != vacant { at = @wrap(at + 1) }
-  @slots[at] = slot
+// Returns what each order should become, or nothing if there are too few gaps to bother.
+fn Index.orders_without_gaps(self, arena: Arena) -> List<Order> {
+  if @next_order <= @count + @count / 2 { return [] }
+  var orders = List<Order>.filled(@next_order, 0), earlier = 0
+  for record in @records(arena) { orders[record.order] = 1 }
+  for edit order in orders { earlier += replace(edit order, earlier) }
+  orders
 }
 
-inline fn Index.home(self, hash: u64) -> Int { @wrap(Int.wrap(hash)) }
-
-inline fn Index.wrap(self, position: Int) -> Int { position & (@slots.size - 1) }
+pub fn Index.follow(edit self, moves: Moves) {
+  for edit extent in @blocks { extent = moves.follow(extent) }
+}

@@ -63,6 +63,10 @@ pub fn Matcher.new(take tables: Tables, seed: u64) -> Matcher {
   Matcher { tables: Frozen.of(tables), keys: Keys(seed) }
 }
 
+pub fn Matcher.same(self, a: [u8], b: [u8], rules: Rules) -> Bool {
+  same(a, b, rules, @tables.value)
+}
+
 // A name that's being looked for, which is folded once however many names it's compared with.
 pub type Wanted {
   name: [u8],

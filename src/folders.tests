@@ -2,15 +2,38 @@ import ./builtin
 
 const a_file = Target { kind: :file, number: 1 }
 
+// A volume's only folder.
+type Folder { folders: Folders }
+
+const only: Position = 0
+
 fn folder_of(rules: Rules, names: [Str]) -> Folder {
-  var folder = Folder(rules, Frozen.of(Matcher(builtin.compiled, 0)))
+  var folder = Folder { folders: Folders(Matcher(builtin.compiled, 0)) }
+  _ = folder.folders.create(rules)
   for name in names { folder.add(name, a_file) }
   folder
 }
 
-fn Folder.names(self) -> List<Text> { @blocks.addresses().map(at => @blocks.name(at).utf8_lossy()) }
+fn Folder.add(edit self, name: Str, target: Target) {
+  @folders.insert(only, name, @folders.check_free(only, name, except: none), target)
+}
 
-fn Folder.spelling(self, name: Str) -> Text? { @blocks.name(try @find(name)).utf8_lossy() }
+fn Folder.rename(edit self, place: Place, name: Str) {
+  hash = @folders.check_free(only, name, except: place)
+  @remove(place)
+  @folders.insert(only, name, hash, a_file)
+}
+
+fn Folder.remove(edit self, place: Place) { @folders.remove(only, place) }
+fn Folder.find(self, name: Str) -> Place? { @folders.find(only, name)?.place }
+fn Folder.spelling(self, name: Str) -> Text? { (try @folders.find(only, name)).name.utf8_lossy() }
+fn Folder.hash(self, name: Str) -> u64 { @folders.matcher.want(name, @folders.rules(only)).hash }
+fn Folder.preview_rules(self, rules: Rules) -> List<Clash> { @folders.preview_rules(only, rules) }
+fn Folder.set_rules(edit self, rules: Rules) { @folders.set_rules(only, rules) }
+
+fn Folder.names(self) -> List<Text> {
+  @folders.records(only).list().sorted_by(record => record.order).map(r => r.name.utf8_lossy())
+}
 
 test "a name is kept as typed, and found by an equal one" {
   folder = folder_of(:turkish, ["Işık", "I\u{307}zmir", "işik"])
@@ -39,7 +62,7 @@ test "a rename may change only the case, but can't take another's name" {
   folder.rename(try folder.find("ılık"), "ILIK")
   expect folder.rename(try folder.find("ılık"), "İLİK") fails :taken(holder)
     and holder == "ilik".bytes
-  expect folder.names() == ["ilik", "ILIK"] and folder.size() == 2
+  expect folder.names() == ["ilik", "ILIK"] and folder.folders.count(only) == 2
 }
 
 test "packing keeps the rest in order, and gives the space back" {
@@ -54,13 +77,13 @@ test "packing keeps the rest in order, and gives the space back" {
     expect (folder.find("sınav {n}") is not none) == (n % 100 == 0)
   }
 
-  expect folder.blocks.block_count() <= 2
+  expect folder.folders.arena.bytes.size <= 8192
 }
 
 test "renaming over and over needs no more blocks" {
   var folder = folder_of(:english, ["draft 0"])
   for n in 0..2000 { folder.rename(try folder.find("DRAFT {n}"), "draft {n + 1}") }
-  expect folder.names() == ["draft 2000"] and folder.blocks.block_count() <= 2
+  expect folder.names() == ["draft 2000"] and folder.folders.arena.bytes.size <= 8192
 }
 
 fn Folder.preview_text(self, rules: Rules) -> List<Text> {
@@ -80,7 +103,7 @@ test "a change that would merge names is refused until they're told apart" {
   previewed = folder.preview_rules(:english)
   expect folder.set_rules(:english) fails :clashes(groups) and groups == previewed
   expect "{Error.clashes(previewed)}" == `those rules would merge "SIRA" = "sira"`
-  expect folder.rules == :turkish and folder.spelling("sıra") == "SIRA"
+  expect folder.folders.rules(only) == :turkish and folder.spelling("sıra") == "SIRA"
 
   folder.remove(try folder.find("sira"))
   folder.set_rules(:english)
