@@ -9,6 +9,7 @@ import ./src/errors
 import ./src/folders { Folders, Place, is_good_name }
 import ./src/heads { Position }
 import ./src/matching { Matcher }
+import ./src/rows
 import ./src/tables as letters
 
 pub type Rules = matching.Rules
@@ -100,7 +101,10 @@ pub simd fn Volume.resolve(self, path: [u8]) -> Node? {
   claim never allocates
 
   var target = Target { kind: :folder, number: @root.number }
-  for part in path.split('/') {
+  var at: Size = 0
+  while at < path.size {
+    part = path[at..at + rows.find_or_end(path[at..], '/')]
+    at += part.size + 1
     if part.is_empty() { continue }
     if target.kind is :file { return none }
     target = (try @folders.find(@listed_folder(FolderId { number: target.number }), part)).target

@@ -1,128 +1,196 @@
 // Simulated directory blocks, which hold each name as it was typed.
 //
 // A block is an extent of the arena, which grows with its records, up to 8,192 bytes. It begins
-// with little-endian words of four bytes: one that counts the records, and then a slot for each.
-// The records are at the other end, with the oldest last.
+// with little-endian words of two bytes, and has its records at the other end, the oldest last:
 //
-// A record is a name, then its file's or folder's number, and then its order in the listing. The
-// two numbers are little-endian, and leave out their high bytes of zero. Its slot says the rest:
+//   count | a tag for each record | 0 | a locator for each record | free space | records
 //
-//   bits  0..13   its depth, which is how far from the end of the block it starts
-//   bits 13..16   the size of its number, less one
-//   bits 16..19   the size of its order
-//   bit  19       1 for a folder, and 0 for a file
-//   bits 20..32   its tag, which is the low bits of the hash of its folded name
+// A tag is the low bits of the hash of a folded name. A locator's high 13 bits are its record's
+// depth, which is how far from the end of the block it starts, and the other three are its Form.
+// A record is a name, then its file's or folder's number, and then its order in the listing. It
+// ends where the one before it starts.
 //
-// A record ends where the one before it starts. The first word has its count where a slot has its
-// tag, so it reads as a depth of 0.
+// While one lookup waits for its block, the processor can go on to the next, but only if few
+// instructions are waiting with it. So a change here should add as little as it can to
+// `first_candidate` and `entry_if_named`.
 
 import masks
-import ./arena { Arena, Extent, line_size, max_lines, nowhere }
+import ./arena { Arena, Extent, line_size, margin, max_lines, nowhere }
+import ./rows { Padded }
 
 pub const max_name_size = 4085
 
-// With the first word, this many slots fill four vectors.
+// With the count, this many tags fill two vectors.
 const max_records = 63
-const word_size = 4
 
-const depth_mask: u32 = 0x1fff
-const number_size_at = 13
-const order_size_at = 16
-const kind_at = 19
-const tag_at = 20
+const word_size = 2
+const slot_size = 2 * word_size  // A tag and a locator.
+const form_bits = 3
 
 pub type Kind = file | folder
 
 // What a name stands for.
 pub data Target { kind: Kind, number: u64 }
 
+// A Form says what kind a record is, and how many little-endian bytes its number has.
+type Form = Int where 0 <= it < 8
+
+const number_sizes: [u8; 8] = [1, 2, 3, 4, 6, 8, 3, 8]
+
+const number_masks: [u64; 8] = [
+  0xff,
+  0xffff,
+  0xff_ffff,
+  0xffff_ffff,
+  0xffff_ffff_ffff,
+  u64.max_value(),
+  0xff_ffff,
+  u64.max_value(),
+]
+
+const first_folder_form = 6
+
+inline fn smallest_form(target: Target) -> Form {
+  size = ((target.number | 1).bit_width() + 7) / 8
+  if target.kind is :folder {
+    first_folder_form + Int(size > 3)
+  } else {
+    [0, 1, 2, 3, 4, 4, 5, 5][size - 1]
+  }
+}
+
 pub type Order = Int where 0 <= it < 1 << 56
+
+// All the orders in a folder have the same number of little-endian bytes. A folder of one block
+// needs none, since its slots are in order.
+pub type OrderSize = Int where 0 <= it <= 7
 
 pub data Record { name: [u8], target: Target, order: Order = 0 }
 
 // How much of a block a record takes, with its slot.
-pub inline fn Record.size(self) -> Size {
-  word_size + @name.size + number_size(@target.number) + order_size(@order)
+pub inline fn Record.size(self, order_size: OrderSize) -> Size {
+  slot_size + @name.size + Int(number_sizes[smallest_form(@target)]) + order_size
 }
 
-inline fn number_size(number: u64) -> Int { ((number | 1).bit_width() + 7) / 8 }
-inline fn order_size(order: Order) -> Int { (u64(order).bit_width() + 7) / 8 }
-inline fn tag_of(hash: u64) -> u32 { u32(hash & 0xfff) }
-inline fn depth_of(word: u32) -> Size { Int(word & depth_mask) }
+// The high bit keeps a tag from matching the count.
+inline fn tag_of(hash: u64) -> u16 { u16.wrap(hash) | 0x8000 }
+inline fn depth_of(locator: u16) -> Size { Int(locator >> form_bits) }
+inline fn form_of(locator: u16) -> Form { Int(locator & 7) }
+inline fn words_size(count: Size) -> Size { slot_size * (count + 1) }
+
+type Count = Int where 0 <= it <= max_records
 
 // A block to read. Its slots are numbered from 1, in the order that their records were added.
-pub type Block { bytes: [u8], start: Size, end: Size }
+// `words` goes on past the real ones, as far as a full block's would.
+pub type Block { words: [u8], bytes: [u8], end: Size, order_size: OrderSize }
+  where words.size == 256
 
-pub inline fn open(arena: Arena, extent: Extent) -> Block {
-  Block { bytes: arena.bytes, start: extent.start(), end: extent.end() }
+inline fn block_in(bytes: [u8], start: Size, end: Size, order_size: OrderSize) -> Block {
+  Block { words: bytes[start..start + 256], bytes, end, order_size }
 }
 
-pub inline fn Block.count(self) -> Size { Int(@word(0) >> tag_at) }
+pub inline fn open(arena: Arena, extent: Extent, order_size: OrderSize) -> Block {
+  block_in(arena.bytes, extent.start(), extent.end(), order_size)
+}
 
-inline fn Block.word(self, slot: Size) -> u32 { @bytes.load_le32(@start + word_size * slot) }
-
-inline fn Block.used_size(self) -> Size { word_size * (@count() + 1) + depth_of(@word(@count())) }
-
-pub inline fn Block.record(self, slot: Size) -> Record {
-  word = @word(slot)
-  number_bytes = Int((word >> number_size_at) & 7) + 1
-  order_bytes = Int((word >> order_size_at) & 7)
-  order_at = @end - depth_of(@word(slot - 1)) - order_bytes
-  number_at = order_at - number_bytes
-  kind: Kind = if ((word >> kind_at) & 1) == 0 { :file } else { :folder }
-  number = @bytes.load_le64(number_at) & (u64.max_value() >> (64 - 8 * number_bytes))
-  Record {
-    name: @bytes[@end - depth_of(word)..number_at],
-    target: Target { kind, number },
-    order: Int(@bytes.load_le64(order_at) & ((u64(1) << (8 * order_bytes)) - 1)),
+// Asks for all of a block at once, so that its record doesn't have to wait for its tag. A fixed
+// number of requests is quicker than a loop over its lines, whose end can't be predicted.
+pub inline fn prefetch(arena: Arena, extent: Extent) {
+  for k in 0..16 {
+    arena.bytes.prefetch(extent.start() + k * (extent.size() >> 4))
   }
 }
 
-// Asks for all of the block at once, so that its record doesn't have to wait for its slots.
-pub inline fn Block.prefetch(self) {
-  for at in @start..@end + line_size by line_size { @bytes.prefetch(at) }
+pub inline fn Block.count(self) -> Count { Int(@words.load_le16(0)) }
+
+// Slot 0 has a locator too, whose depth is 0.
+inline fn Block.locator(self, slot: Int) -> u16 {
+  @words.load_le16(word_size * (@count() + 1 + slot))
+}
+
+inline fn Block.records_size(self) -> Size { depth_of(@locator(@count())) }
+
+// Returns a bit for each of the first 64 words that's equal to this hash's tag.
+inline fn Block.words_like(self, hash: u64) -> u64 {
+  tag = tag_of(hash)
+  low = masks.bitmask_x32(k => @words.load_le16(word_size * k) == tag)
+  high = masks.bitmask_x32(k => @words.load_le16(word_size * (32 + k)) == tag)
+  u64(low) | (u64(high) << 32)
 }
 
 // Returns a bit for each slot that has this hash's tag.
 pub inline fn Block.candidates(self, hash: u64) -> u64 {
-  words = @bytes[@start..@start + word_size * (max_records + 1)]
-  tag = tag_of(hash)
-  tagged = masks.bitmask_x64(slot => (words.load_le32(word_size * slot) >> tag_at) == tag)
-  tagged & ((u64(2) <<% @count()) -% 2)
+  @words_like(hash) & ((u64(2) <<% @count()) -% 2)
+}
+
+pub inline fn Block.first_candidate(self, hash: u64) -> Int? {
+  slot = masks.first_set_bit(@words_like(hash))
+  if slot <= @count() { slot } else { none }
+}
+
+inline fn Block.name_size(self, slot: Int) -> Int {
+  locator = @locator(slot)
+  size = depth_of(locator) - depth_of(@locator(slot - 1))
+  size - Int(number_sizes[form_of(locator)]) - @order_size
+}
+
+pub inline fn Block.name(self, slot: Int) -> [u8] {
+  at = @end - depth_of(@locator(slot))
+  @bytes[at..at + @name_size(slot)]
+}
+
+inline fn Block.target_at(self, bytes: [u8], at: Int, slot: Int) -> Target {
+  form = form_of(@locator(slot))
+  kind: Kind = if form < first_folder_form { :file } else { :folder }
+  Target { kind, number: bytes.load_le64(at) & number_masks[form] }
+}
+
+pub inline fn Block.record(self, slot: Int) -> Record {
+  name = @name(slot)
+  number_at = @end - depth_of(@locator(slot)) + name.size
+  order_at = @end - depth_of(@locator(slot - 1)) - @order_size
+  order = @bytes.load_le64(order_at) & ((u64(1) << (8 * @order_size)) - 1)
+  Record {
+    name,
+    target: @target_at(@bytes, number_at, slot),
+    order: if @order_size == 0 { slot - 1 } else { Int(order) },
+  }
+}
+
+// Returns a slot's name and target, if its name is exactly this one.
+pub inline fn Block.entry_if_named(self, slot: Int, name: Padded) -> ([u8], Target)? {
+  from self
+
+  at = @end - depth_of(@locator(slot))
+  window = @bytes[at..at + 72]
+  differences = masks.bitmask_x64(k => window[k] != name.row[k]) & ((u64(1) << name.size) - 1)
+  if differences != 0 or @name_size(slot) != name.size { return none }
+  (window[..name.size], @target_at(window, name.size, slot))
 }
 
 // Goes through the records of a folder's blocks as they lie.
-pub type Records {
-  arena: read Arena,
-  block: Block,
-  slot: Size = 0,
-  rest: [Extent],
-  has_orders: Bool,
+pub type Records { arena: read Arena, block: Block, slot: Size = 0, rest: [Extent] }
+
+pub inline fn records(arena: Arena, extents: [Extent], order_size: OrderSize) -> Records {
+  Records { arena, block: open(arena, nowhere, order_size), rest: extents }
 }
 
-pub inline fn records(arena: Arena, extents: [Extent]) -> Records {
-  Records { arena, block: open(arena, nowhere), rest: extents, has_orders: true }
-}
-
-// A folder of one block stores no orders, so each record is given its slot's.
 pub inline fn records_of_only(arena: Arena, extent: Extent) -> Records {
-  block = open(arena, extent)
-  block.prefetch()
-  Records { arena, block, rest: [], has_orders: false }
+  prefetch(arena, extent)
+  Records { arena, block: open(arena, extent, order_size: 0), rest: [] }
 }
 
 pub Records is Iterator {
   inline fn next(edit self) -> Record? {
     while @slot == @block.count() {
-      @block = open(@arena, try @rest.first())
+      @block = open(@arena, try @rest.first(), @block.order_size)
       @slot = 0
       @rest = @rest[1..]
-      if @rest.get(1) is some(ahead) { open(@arena, ahead).prefetch() }
+      if @rest.get(1) is some(ahead) { prefetch(@arena, ahead) }
     }
 
     @slot += 1
-    record = @block.record(@slot)
-    Record { ..record, order: if @has_orders { record.order } else { @slot - 1 } }
+    @block.record(@slot)
   }
 }
 
@@ -134,81 +202,88 @@ pub fn Buffer.new() -> Buffer { Buffer {} }
 // Moves a block here, in place of the last one.
 pub fn Buffer.take_out(edit self, edit arena: Arena, extent: Extent) {
   @bytes.clear()
-  @bytes.extend(arena.bytes[extent.start()..extent.end() + overread])
+  @bytes.extend(arena.bytes[extent.start()..extent.end() + margin])
   arena.release(extent)
 }
 
-pub inline fn Buffer.block(self) -> Block {
-  Block { bytes: @bytes, start: 0, end: @bytes.size - overread }
+pub inline fn Buffer.block(self, order_size: OrderSize) -> Block {
+  block_in(@bytes, 0, @bytes.size - margin, order_size)
 }
 
-const overread = 8  // A number is read as eight bytes, whatever its size.
-
 // Adds a record, and returns where the block is now, or none if it has no room.
-pub inline fn append(edit arena: Arena, extent: Extent, hash: u64, record: Record) -> Extent? {
-  block = open(arena, extent)
-  (count, needed) = (block.count(), block.used_size() + record.size())
+pub inline fn append(
+  edit arena: Arena,
+  extent: Extent,
+  order_size: OrderSize,
+  hash: u64,
+  record: Record,
+) -> Extent? {
+  require record.order < 1 << (8 * order_size)
+
+  block = open(arena, extent, order_size)
+  (count, depth) = (block.count(), block.records_size() + record.size(order_size) - slot_size)
+  needed = words_size(count + 1) + depth
   if count == max_records or needed > max_lines * line_size { return none }
-  depth = depth_of(block.word(count)) + record.size() - word_size
   home = if needed > extent.size() { resize(edit arena, extent, needed) } else { extent }
 
-  (number_bytes, order_bytes) = (number_size(record.target.number), order_size(record.order))
-  word = u32(depth)
-    | (u32(number_bytes - 1) << number_size_at)
-    | (u32(order_bytes) << order_size_at)
-    | (u32(Int(record.target.kind is :folder)) << kind_at)
-    | (tag_of(hash) << tag_at)
+  // The locators move up, to make room for another tag.
+  edit bytes = arena.bytes[home.start()..home.end()]
+  form = smallest_form(record.target)
+  tag_at = word_size * (count + 1)
+  bytes.copy_items(tag_at, tag_at + word_size, tag_at)
+  bytes.store_le16(0, u16(count + 1))
+  bytes.store_le16(tag_at, tag_of(hash))
+  bytes.store_le16(words_size(count + 1) - word_size, u16((depth << form_bits) | form))
 
-  edit bytes = arena.bytes[..]
-  name_at = home.end() - depth
+  number_size = Int(number_sizes[form])
+  name_at = bytes.size - depth
   number_at = name_at + record.name.size
-  order_at = number_at + number_bytes
-  bytes.store_le32(home.start(), u32(count + 1) << tag_at)
-  bytes.store_le32(home.start() + word_size * (count + 1), word)
+  order_at = number_at + number_size
   bytes[name_at..number_at].copy_from(record.name)
-  bytes[number_at..order_at].copy_from(record.target.number.le_bytes()[..number_bytes])
-  bytes[order_at..order_at + order_bytes].copy_from(u64(record.order).le_bytes()[..order_bytes])
+  bytes[number_at..order_at].copy_from(record.target.number.le_bytes()[..number_size])
+  bytes[order_at..order_at + order_size].copy_from(u64(record.order).le_bytes()[..order_size])
   home
 }
 
 // Removes a record, and returns where the block is now. The later slots are renumbered.
-pub fn remove(edit arena: Arena, extent: Extent, slot: Size) -> Extent {
-  block = open(arena, extent)
+pub fn remove(edit arena: Arena, extent: Extent, slot: Int) -> Extent {
+  block = open(arena, extent, order_size: 0)
   count = block.count()
   if count == 1 {
     arena.release(extent)
     return nowhere
   }
 
-  (depth, deepest) = (depth_of(block.word(slot)), depth_of(block.word(count)))
-  size = depth - depth_of(block.word(slot - 1))
-  used = block.used_size() - size - word_size
-
+  (depth, deepest) = (depth_of(block.locator(slot)), block.records_size())
+  size = depth - depth_of(block.locator(slot - 1))
   edit bytes = arena.bytes[extent.start()..extent.end()]
   bytes.copy_items(bytes.size - deepest, bytes.size - deepest + size, deepest - depth)
-  for later in slot..count {
-    bytes.store_le32(word_size * later, bytes.load_le32(word_size * (later + 1)) - u32(size))
+
+  // The words between its tag and its locator move down by one, and the later ones by two.
+  bytes.store_le16(0, u16(count - 1))
+  bytes.copy_items(word_size * (slot + 1), word_size * slot, word_size * count)
+  for word in count + slot..2 * count {
+    locator = bytes.load_le16(word_size * (word + 2))
+    bytes.store_le16(word_size * word, locator - u16(size << form_bits))
   }
 
-  bytes.store_le32(0, u32(count - 1) << tag_at)
+  used = words_size(count - 1) + deepest - size
   if used + line_size <= extent.size() / 2 { resize(edit arena, extent, used) } else { extent }
 }
 
 // Gives a block's records the tags of new hashes, oldest first.
 pub fn retag(edit arena: Arena, extent: Extent, hashes: [u64]) {
   for i, hash in hashes {
-    at = extent.start() + word_size * (i + 1)
-    rest = arena.bytes.load_le32(at) & ((1 << tag_at) - 1)
-    arena.bytes.store_le32(at, rest | (tag_of(hash) << tag_at))
+    arena.bytes.store_le16(extent.start() + word_size * (i + 1), tag_of(hash))
   }
 }
 
 // Moves a block to the smallest extent that has this many bytes.
 fn resize(edit arena: Arena, extent: Extent, size: Size) -> Extent {
-  block = open(arena, extent)
-  (words_size, depth) = (word_size * (block.count() + 1), depth_of(block.word(block.count())))
+  block = open(arena, extent, order_size: 0)
+  (count, depth) = (block.count(), block.records_size())
   moved = arena.allocate(size.ceil_div(line_size))
-  arena.bytes.copy_items(extent.start(), moved.start(), words_size)
+  arena.bytes.copy_items(extent.start(), moved.start(), words_size(count))
   arena.bytes.copy_items(extent.end() - depth, moved.end() - depth, depth)
   arena.release(extent)
   moved

@@ -6,12 +6,13 @@
 
 import masks
 import ./arena { Arena, Extent, nowhere }
-import ./blocks { Block, Buffer, Record, Records, Target, max_name_size }
+import ./blocks { Block, Buffer, OrderSize, Record, Records, Target, max_name_size }
 import ./clashes { Suspect }
 import ./errors { Clash, Error }
 import ./heads { Head, Heads, Position }
 import ./index { Index }
-import ./matching { Matcher, Rules, Wanted }
+import ./matching { Matcher, Rules }
+import ./rows
 
 // Each record has the tag, and is in the block, that its folder's rules give its name's hash.
 pub type Folders {
@@ -40,15 +41,17 @@ pub inline fn Folders.rules(self, folder: Position) -> Rules { @heads.at(folder)
 
 pub inline fn Folders.count(self, folder: Position) -> Size {
   head = @heads.at(folder)
-  if head.index() is some(number) { @indexes[number].count } else { @block(head.block()).count() }
+  if head.index() is some(number) { @indexes[number].count } else { @only_block(head).count() }
 }
 
-inline fn Folders.block(self, extent: Extent) -> Block { blocks.open(@arena, extent) }
+inline fn Folders.only_block(self, head: Head) -> Block {
+  blocks.open(@arena, head.block(), order_size: 0)
+}
 
 // Starts to fetch a folder's names, if they're in one block.
 pub inline fn Folders.prefetch(self, folder: Position) {
   head = @heads.at(folder)
-  if head.index() is none { @block(head.block()).prefetch() }
+  if head.index() is none { blocks.prefetch(@arena, head.block()) }
 }
 
 // Where a record is in its folder. It's good until that folder next changes.
@@ -56,68 +59,129 @@ pub data Place { block: Size, slot: Size }
 
 pub data Found { place: Place, name: [u8], target: Target }
 
+// A search's answer, and the hash of the name that it was for.
+data Search { found: Found?, hash: u64 }
+
 // Returns the record whose name is equal to this one. It's only fast inside a `simd fn`.
 pub inline fn Folders.find(self, folder: Position, name: [u8]) -> Found? {
   from self
   claim never allocates
 
-  @prefetch(folder)
-  @search(folder, @matcher.want(name, @rules(folder)))
+  if @search_in_rows(folder, name) is some(search) { return search.found }
+  @search_by_pieces(folder, name).found
 }
 
-inline fn Folders.search(self, folder: Position, wanted: Wanted) -> Found? {
+// Settles the usual search, with no loop over records, or else returns none.
+inline fn Folders.search_in_rows(self, folder: Position, name: [u8]) -> Search? {
   from self
 
+  if name.size > rows.max_size { return none }
+  typed = rows.load(name)
   head = @heads.at(folder)
-  var position: Size = 0, extent = nowhere, probes_left: Size = 0
+  @heads.prefetch_after(folder)
+  var position: Size = 0, extent = nowhere, order_size: OrderSize = 0, is_only_block = true
+  if head.index() is none {
+    extent = head.block()
+    blocks.prefetch(@arena, extent)
+  }
+
+  folded = try @matcher.fold(typed, head.rules())
+  hash = @matcher.hash_row(folded)
   if head.index() is some(number) {
     index = @indexes[number]
-    position = index.home(wanted.hash)
-    (extent, probes_left) = (index.blocks[position], index.longest_probe)
-    @block(extent).prefetch()
-  } else {
-    extent = head.block()
+    position = index.home(hash)
+    extent = index.blocks[position]
+    (order_size, is_only_block) = (index.order_size, index.longest_probe == 0)
+    blocks.prefetch(@arena, extent)
   }
 
-  loop {
-    block = @block(extent)
-    var candidates = block.candidates(wanted.hash)
-    while candidates != 0 {
-      slot = masks.first_set_bit(candidates)
-      Record { name, target, .. } = block.record(slot)
-      if @matcher.matches(wanted, name) {
-        return Found { place: Place { block: position, slot }, name, target }
-      }
+  block = blocks.open(@arena, extent, order_size)
+  slot = block.first_candidate(hash) else {
+    return if is_only_block { Search { found: none, hash } } else { none }
+  }
 
-      candidates = masks.clear_first_set_bit(candidates)
+  place = Place { block: position, slot }
+  if block.entry_if_named(slot, typed) is some((stored, target)) {
+    return Search { found: Found { place, name: stored, target }, hash }
+  }
+
+  record = block.record(slot)
+  if record.name.size > rows.max_size { return none }
+  if not rows.are_equal(try @matcher.fold(rows.load(record.name), head.rules()), folded) {
+    return none
+  }
+
+  Search { found: Found { place, name: record.name, target: record.target }, hash }
+}
+
+// This takes any name, and looks at every record that could match it.
+simd fn Folders.search_by_pieces(self, folder: Position, name: [u8]) -> Search {
+  from self
+
+  @prefetch(folder)
+  head = @heads.at(folder)
+  hash = @matcher.hash_by_pieces(name, head.rules())
+  number = head.index() else return Search {
+    found: @search_block(@only_block(head), 0, name, hash, head.rules()),
+    hash,
+  }
+
+  index = @indexes[number]
+  var position = index.home(hash)
+  for _ in 0..=index.longest_probe {
+    blocks.prefetch(@arena, index.blocks[position])
+    found = @search_block(index.block(@arena, position), position, name, hash, head.rules())
+    if found is not none { return Search { found, hash } }
+    position = index.after(position)
+  }
+
+  Search { found: none, hash }
+}
+
+inline fn Folders.search_block(
+  self,
+  block: Block,
+  position: Size,
+  name: [u8],
+  hash: u64,
+  rules: Rules,
+) -> Found? {
+  from self, block
+
+  var candidates = block.candidates(hash)
+  while candidates != 0 {
+    slot = masks.first_set_bit(candidates)
+    record = block.record(slot)
+    if @matcher.same(record.name, name, rules) {
+      return Found {
+        place: Place { block: position, slot },
+        name: record.name,
+        target: record.target,
+      }
     }
 
-    if probes_left == 0 { return none }
-    index = @indexes[head.index() else panic("only a folder with an index has more blocks")]
-    position = index.after(position)
-    (extent, probes_left) = (index.blocks[position], probes_left - 1)
+    candidates = masks.clear_first_set_bit(candidates)
   }
+
+  none
 }
 
 // Returns the name's hash, if it's a good name and no record but `except` has an equal one.
 pub simd fn Folders.check_free(self, folder: Position, name: [u8], except: Place?) -> u64
     fails Error {
-  @prefetch(folder)
   if name.is_empty() or name == ".".bytes or name == "..".bytes or name.has('/') { fail :bad_name }
   if name.size > max_name_size { fail :name_too_long }
-  wanted = @matcher.want(name, @rules(folder))
-  if @search(folder, wanted) is some(holder) and holder.place != except {
-    fail :taken(holder.name.list())
-  }
+  search = @search_in_rows(folder, name) else @search_by_pieces(folder, name)
+  if search.found is some(holder) and holder.place != except { fail :taken(holder.name.list()) }
 
-  wanted.hash
+  search.hash
 }
 
 // Adds a name at the end of the listing. `hash` is what `check_free` returned for it.
 pub simd fn Folders.insert(edit self, folder: Position, name: [u8], hash: u64, target: Target) {
   head = @heads.at(folder)
   if head.index() is none {
-    if blocks.append(edit @arena, head.block(), hash, Record { name, target }) is some(extent) {
+    if blocks.append(edit @arena, head.block(), 0, hash, Record { name, target }) is some(extent) {
       @heads.set(folder, head.with_block(extent))
       return @pack_if_sparse()
     }
@@ -148,10 +212,8 @@ fn Folders.give_index(edit self, folder: Position) -> Size {
   hashes = @hashes(folder, head.rules())
   var index = Index(hashes.size, head.block().size()), buffer = Buffer()
   buffer.take_out(edit @arena, head.block())
-  block = buffer.block()
-  for order, hash in hashes {
-    index.add(edit @arena, hash, Record { ..block.record(order + 1), order })
-  }
+  block = buffer.block(order_size: 0)
+  for i, hash in hashes { index.add(edit @arena, hash, block.record(i + 1)) }
 
   number = @unused_indexes.pop() else @indexes.size
   if number == @indexes.size { @indexes.push(index) } else { @indexes[number] = index }
@@ -194,7 +256,7 @@ pub inline fn Folders.order_limit(self, folder: Position) -> Size {
 simd fn Folders.hashes(self, folder: Position, rules: Rules) -> List<u64> {
   var hashes = List<u64>()
   hashes.reserve_exact(@count(folder))
-  for record in @records(folder) { hashes.push(@matcher.want(record.name, rules).hash) }
+  for record in @records(folder) { hashes.push(@matcher.hash(record.name, rules)) }
   hashes
 }
 

@@ -27,7 +27,7 @@ fn Folder.rename(edit self, place: Place, name: Str) {
 fn Folder.remove(edit self, place: Place) { @folders.remove(only, place) }
 fn Folder.find(self, name: Str) -> Place? { @folders.find(only, name)?.place }
 fn Folder.spelling(self, name: Str) -> Text? { (try @folders.find(only, name)).name.utf8_lossy() }
-fn Folder.hash(self, name: Str) -> u64 { @folders.matcher.want(name, @folders.rules(only)).hash }
+fn Folder.hash(self, name: Str) -> u64 { @folders.matcher.hash(name, @folders.rules(only)) }
 fn Folder.preview_rules(self, rules: Rules) -> List<Clash> { @folders.preview_rules(only, rules) }
 fn Folder.set_rules(edit self, rules: Rules) { @folders.set_rules(only, rules) }
 

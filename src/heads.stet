@@ -52,6 +52,11 @@ pub inline fn Heads.size(self) -> Size { @heads.size }
 pub inline fn Heads.at(self, position: Position) -> Head { @heads[position] }
 pub inline fn Heads.set(edit self, position: Position, head: Head) { @heads[position] = head }
 
+// A folder's subfolders are often made just after it, and a path may lead to one of them next.
+pub inline fn Heads.prefetch_after(self, position: Position) {
+  for distance in [8, 16] { @heads.prefetch(position + distance) }
+}
+
 // Returns none if the folder has been removed.
 pub inline fn Heads.position_of(self, number: u64) -> Position? {
   position = Int(number & position_mask)

@@ -16,7 +16,7 @@ type World {
 fn World.find(self, number: u64, hash: u64) -> (Size, Size)? {
   var position = @index.home(hash)
   for _ in 0..=@index.longest_probe {
-    block = blocks.open(@arena, @index.blocks[position])
+    block = @index.block(@arena, position)
     for slot in 1..=block.count() {
       is_candidate = ((block.candidates(hash) >> slot) & 1) == 1
       if block.record(slot).target.number == number and is_candidate { return (position, slot) }
@@ -66,7 +66,7 @@ test "an index agrees with a plain list" (steps: [Step; 12]) {
     expect records.map(record => record.target.number) == world.model.map(entry => entry.0)
     expect records.all(record => record.order < world.index.next_order)
     expect world.index.count == records.size
-    expect world.index.size == records.sum(record => record.size())
+    expect world.index.size == records.sum(record => record.size(world.index.order_size))
   }
 
   for (number, hash) in world.model { expect world.find(number, hash) is not none }

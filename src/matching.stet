@@ -67,46 +67,23 @@ pub fn Matcher.same(self, a: [u8], b: [u8], rules: Rules) -> Bool {
   same(a, b, rules, @tables.value)
 }
 
-// A name that's being looked for, which is folded once however many names it's compared with.
-pub type Wanted {
-  name: [u8],
-  rules: Rules,
-  pub readonly hash: u64,  // Names that are the same have the same hash.
-  is_in_rows: Bool,
-  typed: Padded,
-  folded: Padded,
-}
-
-// This and `matches` are only fast inside a `simd fn`.
-pub inline fn Matcher.want(self, name: [u8], rules: Rules) -> Wanted {
-  from name
-
-  if name.size <= rows.max_size {
-    typed = rows.load(name)
-    if @fold(typed, rules) is some(folded) {
-      return Wanted { name, rules, hash: @keys.hash_row(folded), is_in_rows: true, typed, folded }
-    }
+// Names that are the same have the same hash. This is only fast inside a `simd fn`.
+pub inline fn Matcher.hash(self, name: [u8], rules: Rules) -> u64 {
+  if name.size <= rows.max_size and @fold(rows.load(name), rules) is some(folded) {
+    return @hash_row(folded)
   }
 
-  hash = @hash_by_pieces(name, rules)
-  Wanted { name, rules, hash, is_in_rows: false, typed: rows.empty, folded: rows.empty }
+  @hash_by_pieces(name, rules)
 }
 
-pub inline fn Matcher.matches(self, wanted: Wanted, name: [u8]) -> Bool {
-  if wanted.is_in_rows and name.size <= rows.max_size {
-    typed = rows.load(name)
-    if rows.are_equal(typed, wanted.typed) { return true }
-    if @fold(typed, wanted.rules) is some(folded) { return rows.are_equal(folded, wanted.folded) }
-  }
-
-  same_by_pieces(name, wanted.name, wanted.rules, @tables.value)
-}
-
-inline fn Matcher.fold(self, typed: Padded, rules: Rules) -> Padded? {
+// Returns none if a row can't fold this name.
+pub inline fn Matcher.fold(self, typed: Padded, rules: Rules) -> Padded? {
   if rules is :exact { typed } else { rows.fold(typed, @tables.shortcuts_for(rules is :turkish)) }
 }
 
-fn Matcher.hash_by_pieces(self, name: [u8], rules: Rules) -> u64 {
+pub inline fn Matcher.hash_row(self, folded: Padded) -> u64 { @keys.hash_row(folded) }
+
+pub fn Matcher.hash_by_pieces(self, name: [u8], rules: Rules) -> u64 {
   var hasher = Hasher()
   if rules is :exact {
     for at in 0..name.size by 8 {

@@ -43,10 +43,8 @@ fn check(a: [u8], b: [u8], rules: Rules, seed: u64) {
   expect same_by_pieces(a, b, rules, builtin.compiled) == expected
 
   matcher = Matcher(builtin.compiled, seed)
-  wanted = matcher.want(a, rules)
-  expect matcher.matches(wanted, b) == expected
-  expect wanted.hash == matcher.hash_by_pieces(a, rules)
-  if expected { expect wanted.hash == matcher.want(b, rules).hash }
+  expect matcher.hash(a, rules) == matcher.hash_by_pieces(a, rules)
+  if expected { expect matcher.hash(a, rules) == matcher.hash(b, rules) }
 }
 
 test "two spellings are the same just when the model says so" (shape: List<u8>, seed: u64) {
@@ -95,9 +93,9 @@ test "similar names spread over an index" {
   matcher = Matcher(builtin.compiled, 0)
   var buckets = Set<u64>()
   for n in 0..4096 {
-    buckets.add((matcher.want("{prefix}Ödev {n}.odt", rules).hash >> shift) & 4095)
+    buckets.add((matcher.hash("{prefix}Ödev {n}.odt", rules) >> shift) & 4095)
   }
 
   expect buckets.size > 2500  // A random hash fills about 2,590.
-  expect matcher.want("a", rules).hash != Matcher(builtin.compiled, 1).want("a", rules).hash
+  expect matcher.hash("a", rules) != Matcher(builtin.compiled, 1).hash("a", rules)
 }

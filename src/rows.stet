@@ -17,14 +17,19 @@ pub type RowSize = Int where 0 <= it <= max_size
 // A name or its folded form, and then zeros.
 pub data Padded { row: Row, size: RowSize }
 
-pub const empty = Padded { row: [0; 64], size: 0 }
-
 pub inline fn load(name: [u8]) -> Padded {
   require name.size <= max_size
 
   var row = [u8(0); 64]
   row[..name.size].copy_from(name)
   Padded { row, size: name.size }
+}
+
+// Returns the position of a byte, or the size if it isn't there.
+pub inline fn find_or_end(bytes: [u8], byte: u8) -> Size {
+  start = load(bytes.first_items(max_size))
+  at = masks.first_set_bit(bitmask_x64(k => start.row[k] == byte) | (u64(1) << start.size))
+  if at < max_size { at } else { bytes.find_or_end(byte) }
 }
 
 pub inline fn are_equal(a: Padded, b: Padded) -> Bool {
@@ -63,7 +68,8 @@ pub fn Shortcuts.offer(edit self, lead: u8, trail: u8, folded: Piece) {
   @seconds[slot] = bytes[folded.size - 1]
 }
 
-// Returns none if the name needs the Reader.
+// Returns none if the name needs the Reader. Plain names get no branch of their own here, since it
+// can't be predicted, and cost lookups more time than it saved.
 pub inline fn fold(name: Padded, shortcuts: Shortcuts) -> Padded? {
   typed = name.row
   var row = [u8(0); 64], before = [u8(0); 64]
@@ -71,9 +77,6 @@ pub inline fn fold(name: Padded, shortcuts: Shortcuts) -> Padded? {
     is_lowered = (typed[k] -% 'A' < 26) & (typed[k] != shortcuts.kept_capital)
     row[k] = if is_lowered { typed[k] | 0x20 } else { typed[k] }
   }
-
-  high = bitmask_x64(k => typed[k] >= 0x80)
-  if high == 0 { return Padded { row, size: name.size } }
 
   // A character is looked up in the lane of its second byte.
   var expected = [u8(0); 64], firsts = [u8(0); 64]
@@ -88,6 +91,7 @@ pub inline fn fold(name: Padded, shortcuts: Shortcuts) -> Padded? {
     row[k] = if typed[k] >= 0x80 { shortcuts.seconds[slot] } else { row[k] }
   }
 
+  high = bitmask_x64(k => typed[k] >= 0x80)
   leads = bitmask_x64(k => typed[k] >= 0xc0)
   trails = high & ~leads
   known = bitmask_x64(k => before[k] == expected[k])
@@ -114,7 +118,7 @@ inline fn without(whole: Row, gaps: u64) -> Row {
   var row = whole, left = gaps
 
   // Few names have more gaps than this, and closing one that isn't there costs less than a branch.
-  for _ in 0..4 { close_first_gap(edit row, edit left) }
+  for _ in 0..3 { close_first_gap(edit row, edit left) }
   while left != 0 { close_first_gap(edit row, edit left) }
   row
 }

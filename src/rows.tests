@@ -81,3 +81,10 @@ test "a row follows a program's own tables" (is_turkish: Bool) {
 
   for _ in 0..20 { _ = folds(any_name(), is_turkish, tables) }
 }
+
+test "a byte is found wherever it is, or else the end" {
+  for size in [0, 1, 62, 63, 64, 130] {
+    expect find_or_end("x".repeat(size), 0) == size
+    expect find_or_end("x".repeat(size) + "/x/", '/') == size
+  }
+}
