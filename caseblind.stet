@@ -149,6 +149,7 @@ pub fn Volume.rename(edit self, parent: FolderId, name: [u8], new_parent: Folder
   tested claim if fails { identical(self, old self) }
 
   source = @folder(parent)
+  new_name.prefetch(0)
   if @position_of(new_parent) is some(folder) { @folders.prefetch(folder) }
   (place, target) = @locate(source, name)
   destination = @folder(new_parent)

@@ -30,7 +30,8 @@ pub type Arena {
   // The free extents of each size are linked by their first eight bytes. A start of 0 ends a list.
   first_free: [Size; max_lines + 1] = [0; max_lines + 1],
   free_size: Size = 0,
-  peak_size: Size = 0,  // The most that `bytes` has held since it last gave memory back.
+  reserved_size: Size = 0,  // How far `bytes` can grow without moving.
+  peak_size: Size = 0,      // The most that it has held since it last gave memory back.
 }
 
 pub fn Arena.new() -> Arena { Arena {} }
@@ -42,6 +43,7 @@ pub inline fn Arena.allocate(edit self, lines: LineCount) -> Extent {
   var start = @first_free[lines]
   if start == 0 {
     start = @bytes.size - margin
+    if @bytes.size + lines * line_size > @reserved_size { @reserve() }
     @bytes.grow_by(lines * line_size, 0)
   } else {
     @first_free[lines] = Int(@bytes.load_le64(start))
@@ -49,6 +51,14 @@ pub inline fn Arena.allocate(edit self, lines: LineCount) -> Extent {
   }
 
   extent_at(start, lines)
+}
+
+// A list of a few megabytes grows by copying, and its old copies stay with the process. So the
+// arena crosses those sizes in long steps. Room that's only reserved takes no memory.
+fn Arena.reserve(edit self) {
+  more = if 256 << 10 <= @bytes.size < 16 << 20 { 15 * @bytes.size } else { @bytes.size }
+  @bytes.reserve_exact(more)
+  @reserved_size = @bytes.size + more
 }
 
 pub inline fn Arena.release(edit self, extent: Extent) {
@@ -61,7 +71,7 @@ pub inline fn Arena.release(edit self, extent: Extent) {
 
 // Whether packing would free enough to pay for the work, which includes visiting `owners`.
 pub inline fn Arena.is_sparse(self, owners: Size) -> Bool {
-  @free_size > @bytes.size / 5 + 8 * owners + 4096
+  @free_size > @bytes.size / 8 + 8 * owners + 4096
 }
 
 // Closes the gaps between the extents in use. Each of those then has to be put through the result.
@@ -90,7 +100,7 @@ pub fn Arena.pack(edit self) -> Moves {
   @free_size = 0
   if @bytes.size < @peak_size / 2 {
     @bytes.shrink_to_fit()
-    @peak_size = @bytes.size
+    (@peak_size, @reserved_size) = (@bytes.size, @bytes.size)
   }
 
   Moves { moves }

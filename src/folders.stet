@@ -67,6 +67,8 @@ pub inline fn Folders.find(self, folder: Position, name: [u8]) -> Found? {
   from self
   claim never allocates
 
+  name.prefetch(0)
+  @prefetch(folder)
   if @search_in_rows(folder, name) is some(search) { return search.found }
   @search_by_pieces(folder, name).found
 }
@@ -80,10 +82,7 @@ inline fn Folders.search_in_rows(self, folder: Position, name: [u8]) -> Search? 
   head = @heads.at(folder)
   @heads.prefetch_after(folder)
   var position: Size = 0, extent = nowhere, order_size: OrderSize = 0, is_only_block = true
-  if head.index() is none {
-    extent = head.block()
-    blocks.prefetch(@arena, extent)
-  }
+  if head.index() is none { extent = head.block() }
 
   folded = try @matcher.fold(typed, head.rules())
   hash = @matcher.hash_row(folded)
@@ -118,7 +117,6 @@ inline fn Folders.search_in_rows(self, folder: Position, name: [u8]) -> Search? 
 simd fn Folders.search_by_pieces(self, folder: Position, name: [u8]) -> Search {
   from self
 
-  @prefetch(folder)
   head = @heads.at(folder)
   hash = @matcher.hash_by_pieces(name, head.rules())
   number = head.index() else return Search {
@@ -169,7 +167,9 @@ inline fn Folders.search_block(
 // Returns the name's hash, if it's a good name and no record but `except` has an equal one.
 pub simd fn Folders.check_free(self, folder: Position, name: [u8], except: Place?) -> u64
     fails Error {
-  if name.is_empty() or name == ".".bytes or name == "..".bytes or name.has('/') { fail :bad_name }
+  @prefetch(folder)
+  has_slash = rows.find_or_end(name, '/') < name.size
+  if name.is_empty() or name == ".".bytes or name == "..".bytes or has_slash { fail :bad_name }
   if name.size > max_name_size { fail :name_too_long }
   search = @search_in_rows(folder, name) else @search_by_pieces(folder, name)
   if search.found is some(holder) and holder.place != except { fail :taken(holder.name.list()) }
@@ -178,7 +178,7 @@ pub simd fn Folders.check_free(self, folder: Position, name: [u8], except: Place
 }
 
 // Adds a name at the end of the listing. `hash` is what `check_free` returned for it.
-pub simd fn Folders.insert(edit self, folder: Position, name: [u8], hash: u64, target: Target) {
+pub fn Folders.insert(edit self, folder: Position, name: [u8], hash: u64, target: Target) {
   head = @heads.at(folder)
   if head.index() is none {
     if blocks.append(edit @arena, head.block(), 0, hash, Record { name, target }) is some(extent) {

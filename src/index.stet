@@ -81,7 +81,7 @@ pub inline fn Index.records(self, arena: Arena) -> Records {
 
 // Spreads the records over as many blocks as they now need, and closes the gaps in their orders.
 // `hashes` has one for each record, in the order of `records`.
-pub simd fn Index.rebuild(edit self, edit arena: Arena, hashes: [u64]) {
+pub fn Index.rebuild(edit self, edit arena: Arena, hashes: [u64]) {
   new_orders = @orders_without_gaps(arena)
   before = replace(edit self, Index(@count, @size))
   var buffer = Buffer()
