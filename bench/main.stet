@@ -51,6 +51,18 @@ fn time_folder(before: Str, after: Str, other_before: Str, other_after: Str) {
   Console.print("")
 }
 
+fn time_tiny_volumes() {
+  names = List.filled_by(10, n => "Ödev {n}.odt")
+  time_each(
+    "volumes of ten names",
+    () => for _ in 0..folder_size / names.size {
+      var volume = Volume(:turkish)
+      for name in names { volume.add_file(volume.root, name, 1) }
+      for name in names { _ = volume.remove(volume.root, name) }
+    },
+  )
+}
+
 fn main() {
   time_comparison("Plain, 7 bytes", "ab.txt", "AB.TXT")
   time_comparison(
@@ -65,6 +77,11 @@ fn main() {
     unicode.nfd("Türkçe ödev özet çözümü.odt"),
     "TÜRKÇE ÖDEV ÖZET ÇÖZÜMÜ.ODT",
   )
+  time_comparison("Greek", "Ασκήσεις ιστορίας.odt", "ΑΣΚΉΣΕΙΣ ΙΣΤΟΡΊΑΣ.ODT")
+  time_comparison("Plain, but different", "ders-notu-3.odt", "IMG_2041.JPG")
+  time_tiny_volumes()
   time_folder("ders-notu-", "-tekrar.odt", "DERS-NOTU-", "-TEKRAR.ODT")
   time_folder("Öğrenci ", " sınav kâğıdı.odt", "ÖĞRENCİ ", " SINAV KÂĞIDI.ODT")
+  time_folder("Ασκήσεις ", ".odt", "ΑΣΚΉΣΕΙΣ ", ".ODT")
+  time_folder("uzun-ad-".repeat(15), ".odt", "UZUN-AD-".repeat(15), ".ODT")
 }

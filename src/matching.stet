@@ -18,6 +18,10 @@ pub simd fn same(a: [u8], b: [u8], rules: Rules, tables: Tables) -> Bool {
     if rows.are_equal(a_typed, b_typed) { return true }
     if rules is :exact { return false }
     shortcuts = tables.shortcuts_for(rules is :turkish)
+    if (rows.high_bytes(a_typed) | rows.high_bytes(b_typed)) == 0 {
+      return rows.are_equal(rows.lower(a_typed, shortcuts), rows.lower(b_typed, shortcuts))
+    }
+
     if rows.fold(a_typed, shortcuts) is some(x) and rows.fold(b_typed, shortcuts) is some(y) {
       return rows.are_equal(x, y)
     }
@@ -78,7 +82,13 @@ pub inline fn Matcher.hash(self, name: [u8], rules: Rules) -> u64 {
 
 // Returns none if a row can't fold this name.
 pub inline fn Matcher.fold(self, typed: Padded, rules: Rules) -> Padded? {
-  if rules is :exact { typed } else { rows.fold(typed, @tables.shortcuts_for(rules is :turkish)) }
+  if rules is :exact { return typed }
+  shortcuts = @tables.shortcuts_for(rules is :turkish)
+  if rows.high_bytes(typed) == 0 {
+    rows.lower(typed, shortcuts)
+  } else {
+    rows.fold(typed, shortcuts)
+  }
 }
 
 pub inline fn Matcher.hash_row(self, folded: Padded) -> u64 { @keys.hash_row(folded) }

@@ -68,15 +68,24 @@ pub fn Shortcuts.offer(edit self, lead: u8, trail: u8, folded: Piece) {
   @seconds[slot] = bytes[folded.size - 1]
 }
 
-// Returns none if the name needs the Reader. Plain names get no branch of their own here, since it
-// can't be predicted, and cost lookups more time than it saved.
-pub inline fn fold(name: Padded, shortcuts: Shortcuts) -> Padded? {
+pub inline fn high_bytes(name: Padded) -> u64 { bitmask_x64(k => name.row[k] >= 0x80) }
+
+// Lowers A to Z, which is all that a name with no high bytes needs.
+pub inline fn lower(name: Padded, shortcuts: Shortcuts) -> Padded {
   typed = name.row
-  var row = [u8(0); 64], before = [u8(0); 64]
+  var row = [u8(0); 64]
   for k in 0..64 {
     is_lowered = (typed[k] -% 'A' < 26) & (typed[k] != shortcuts.kept_capital)
     row[k] = if is_lowered { typed[k] | 0x20 } else { typed[k] }
   }
+
+  Padded { row, size: name.size }
+}
+
+// Returns none if the name needs the Reader.
+pub inline fn fold(name: Padded, shortcuts: Shortcuts) -> Padded? {
+  typed = name.row
+  var row = lower(name, shortcuts).row, before = [u8(0); 64]
 
   // A character is looked up in the lane of its second byte.
   var expected = [u8(0); 64], firsts = [u8(0); 64]
@@ -91,7 +100,7 @@ pub inline fn fold(name: Padded, shortcuts: Shortcuts) -> Padded? {
     row[k] = if typed[k] >= 0x80 { shortcuts.seconds[slot] } else { row[k] }
   }
 
-  high = bitmask_x64(k => typed[k] >= 0x80)
+  high = high_bytes(name)
   leads = bitmask_x64(k => typed[k] >= 0xc0)
   trails = high & ~leads
   known = bitmask_x64(k => before[k] == expected[k])
