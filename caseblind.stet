@@ -62,9 +62,11 @@ pub fn Volume.new(rules: Rules, take tables: Tables = builtin.compiled, seed: u6
 }
 
 pub fn Volume.add_file(edit self, parent: FolderId, name: [u8], number: u64) fails Error {
-  tested claim if fails { identical(self, old self) }
-  tested claim if (old self).position_of(parent) is not none {
-    succeeds == (is_good_name(name) and (old self).find(parent, name) is none)
+  claim if fails { identical(self, old self) }
+  claim if (old self).position_of(parent) is not none {
+    if (old self).find(parent, name) returns found {
+      succeeds == (is_good_name(name) and found is none)
+    }
   }
 
   folder = @folder(parent)
@@ -75,7 +77,7 @@ pub fn Volume.add_file(edit self, parent: FolderId, name: [u8], number: u64) fai
 // The new folder starts with its parent's rules, unless it's given others.
 pub fn Volume.make_folder(edit self, parent: FolderId, name: [u8], rules: Rules? = none) -> FolderId
     fails Error {
-  tested claim if fails { identical(self, old self) }
+  claim if fails { identical(self, old self) }
 
   outer = @folder(parent)
   hash = @folders.check_free(outer, name, except: none)
@@ -127,7 +129,7 @@ pub fn Volume.list(self, id: FolderId) -> List<Entry> fails Error {
 
 // Removes a file or an empty folder, and returns what the name stood for.
 pub fn Volume.remove(edit self, parent: FolderId, name: [u8]) -> Node fails Error {
-  tested claim if fails { identical(self, old self) }
+  claim if fails { identical(self, old self) }
 
   folder = @folder(parent)
   (place, target) = @locate(folder, name)
@@ -146,7 +148,7 @@ pub fn Volume.remove(edit self, parent: FolderId, name: [u8]) -> Node fails Erro
 // name may be another spelling of the old one. A folder that's moved keeps its rules.
 pub fn Volume.rename(edit self, parent: FolderId, name: [u8], new_parent: FolderId, new_name: [u8])
     fails Error {
-  tested claim if fails { identical(self, old self) }
+  claim if fails { identical(self, old self) }
 
   source = @folder(parent)
   new_name.prefetch(0)
@@ -167,7 +169,7 @@ pub fn Volume.rules(self, id: FolderId) -> Rules fails Error { @folders.rules(@f
 
 // Returns every group of a folder's names that these rules would merge.
 pub fn Volume.preview_rules(self, id: FolderId, rules: Rules) -> List<Clash> fails Error {
-  tested claim if @position_of(id) is some(folder) {
+  claim if @position_of(id) is some(folder) {
     succeeds and result == @folders.preview_rules(folder, rules)
   }
 
@@ -177,8 +179,8 @@ pub fn Volume.preview_rules(self, id: FolderId, rules: Rules) -> List<Clash> fai
 // Changes one folder's rules, and not those of the folders inside it. If that would merge any
 // names, it fails with :clashes and the groups that `preview_rules` returns.
 pub fn Volume.set_rules(edit self, id: FolderId, rules: Rules) fails Error {
-  tested claim if fails { identical(self, old self) }
-  tested claim if (old self).position_of(id) is some(folder) {
+  claim if fails { identical(self, old self) }
+  claim if (old self).position_of(id) is some(folder) {
     previewed = (old self).folders.preview_rules(folder, rules)
     if previewed.is_empty() { succeeds } else { fails :clashes(reported) and reported == previewed }
   }

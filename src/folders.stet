@@ -69,8 +69,13 @@ pub inline fn Folders.find(self, folder: Position, name: [u8]) -> Found? {
 
   name.prefetch(0)
   @prefetch(folder)
-  if @search_in_rows(folder, name) is some(search) { return search.found }
-  @search_by_pieces(folder, name).found
+  @search(folder, name).found
+}
+
+inline fn Folders.search(self, folder: Position, name: [u8]) -> Search {
+  from self
+
+  @search_in_rows(folder, name) else @search_by_pieces(folder, name)
 }
 
 // Settles the usual search, with no loop over records, or else returns none.
@@ -113,7 +118,8 @@ inline fn Folders.search_in_rows(self, folder: Position, name: [u8]) -> Search? 
   Search { found: Found { place, name: record.name, target: record.target }, hash }
 }
 
-// This takes any name, and looks at every record that could match it.
+// This takes any name, and looks at every record that could match it. Being `simd` also keeps it
+// from being inlined, which would crowd the usual search out of its registers.
 simd fn Folders.search_by_pieces(self, folder: Position, name: [u8]) -> Search {
   from self
 
@@ -167,11 +173,15 @@ inline fn Folders.search_block(
 // Returns the name's hash, if it's a good name and no record but `except` has an equal one.
 pub simd fn Folders.check_free(self, folder: Position, name: [u8], except: Place?) -> u64
     fails Error {
+  claim if except is none {
+    succeeds == (is_good_name(name) and @find(folder, name) is none)
+  }
+
   @prefetch(folder)
   has_slash = rows.find_or_end(name, '/') < name.size
   if name.is_empty() or name == ".".bytes or name == "..".bytes or has_slash { fail :bad_name }
   if name.size > max_name_size { fail :name_too_long }
-  search = @search_in_rows(folder, name) else @search_by_pieces(folder, name)
+  search = @search(folder, name)
   if search.found is some(holder) and holder.place != except { fail :taken(holder.name.list()) }
 
   search.hash
@@ -283,19 +293,23 @@ fn Folders.clashes(self, folder: Position, rules: Rules, hashes: [u64]) -> List<
 pub fn Folders.set_rules(edit self, folder: Position, rules: Rules) fails Error {
   spec previewed = (old self).preview_rules(folder, rules)
 
-  tested claim succeeds == previewed.is_empty()
-  tested claim if fails { fails :clashes(reported) and reported == previewed }
-  tested claim if fails { identical(self, old self) } else { @rules(folder) == rules }
+  claim succeeds == previewed.is_empty()
+  claim if fails { fails :clashes(reported) and reported == previewed }
+  claim if fails { identical(self, old self) } else { @rules(folder) == rules }
 
   hashes = @hashes(folder, rules)
   groups = @clashes(folder, rules, hashes)
   if not groups.is_empty() { fail :clashes(groups) }
 
   head = @heads.at(folder)
-  @heads.set(folder, head.with_rules(rules))
-  number = head.index() else return blocks.retag(edit @arena, head.block(), hashes)
-  @indexes[number].rebuild(edit @arena, hashes)
-  @pack_if_sparse()
+  if head.index() is some(number) {
+    @indexes[number].rebuild(edit @arena, hashes)
+    @pack_if_sparse()
+  } else {
+    blocks.retag(edit @arena, head.block(), hashes)
+  }
+
+  @heads.set(folder, @heads.at(folder).with_rules(rules))
 }
 
 pub spec fn is_good_name(name: [u8]) -> Bool {

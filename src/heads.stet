@@ -25,6 +25,8 @@ pub inline fn Head.index(self) -> Size? {
 pub inline fn Head.block(self) -> Extent { Extent { bits: @bits & contents_mask } }
 
 pub inline fn Head.with_rules(self, rules: Rules) -> Head {
+  claim result.rules() == rules
+
   Head { bits: (@bits & ~(u64(3) << rules_at)) | (u64(Int(rules)) << rules_at) }
 }
 

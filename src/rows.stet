@@ -27,6 +27,9 @@ pub inline fn load(name: [u8]) -> Padded {
 
 // Returns the position of a byte, or the size if it isn't there.
 pub inline fn find_or_end(bytes: [u8], byte: u8) -> Size {
+  claim result <= bytes.size and every i in 0..result { bytes[i] != byte }
+  claim result == bytes.size or bytes[result] == byte
+
   start = load(bytes.first_items(max_size))
   at = masks.first_set_bit(bitmask_x64(k => start.row[k] == byte) | (u64(1) << start.size))
   if at < max_size { at } else { bytes.find_or_end(byte) }
