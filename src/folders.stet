@@ -189,6 +189,8 @@ pub simd fn Folders.check_free(self, folder: Position, name: [u8], except: Place
 
 // Adds a name at the end of the listing. `hash` is what `check_free` returned for it.
 pub fn Folders.insert(edit self, folder: Position, name: [u8], hash: u64, target: Target) {
+  require 1 <= name.size <= max_name_size
+
   head = @heads.at(folder)
   if head.index() is none {
     if blocks.append(edit @arena, head.block(), 0, hash, Record { name, target }) is some(extent) {
