@@ -1,5 +1,7 @@
+import sim
 import ./builtin
 import ./model
+import ./row_model
 
 // Returns the rules that call two names equal.
 fn equal_under(a: Str, b: Str) -> Text {
@@ -98,4 +100,23 @@ test "similar names spread over an index" {
 
   expect buckets.size > 2500  // A random hash fills about 2,590.
   expect matcher.hash("a", rules) != Matcher(builtin.compiled, 1).hash("a", rules)
+}
+
+test "any rows give the answers that their model does" (seed: u64) {
+  (supplied, tables) = row_model.any_rows()
+  matcher = Matcher(tables, seed)
+  for _ in 0..60 {
+    // The padding takes a name to each side of the most that a row holds.
+    padding = "I".repeat(sim.one_of([0, 0, 0, 7, 58, 64])).into_bytes()
+    shape = List.filled_by(1 + Sim.below(3), _ => u8(Sim.below(256)))
+    (a, b) = (padding + model.spell(shape), padding + model.spell(shape))
+    for rules in [Rules.english, :turkish] {
+      expected = supplied.fold(a, rules is :turkish) == supplied.fold(b, rules is :turkish)
+      expect same(a, b, rules, tables) == expected
+      expect same_by_pieces(a, b, rules, tables) == expected
+      if expected {
+        expect matcher.hash(a, rules) == matcher.hash_by_pieces(b, rules)
+      }
+    }
+  }
 }

@@ -2,31 +2,47 @@
 import caseblind { Clash, Error, FolderId, Node, Rules, Volume }
 import sim
 import ../src/model
+import ../src/row_model { Part, Rows }
 
-data ModelEntry { name: List<u8>, node: Node }
+// A name has a key under each of the rules. Two names are equal if their keys are.
+data Name { bytes: List<u8>, keys: List<List<Part>> }
+data ModelEntry { name: Name, node: Node }
 data ModelFolder { rules: Rules, entries: List<ModelEntry> = [] }
-type World { volume: Volume, folders: Map<FolderId, ModelFolder>, ids: List<FolderId> }
 
-fn is_equal(a: [u8], b: [u8], rules: Rules) -> Bool {
-  if rules is :exact { return a == b }
-  model.fold(a, rules is :turkish) == model.fold(b, rules is :turkish)
+type World {
+  volume: Volume,
+  rows: Rows?,  // With none, the volume has the built-in tables, and Unicode's data is the model.
+  folders: Map<FolderId, ModelFolder>,
+  ids: List<FolderId>,
 }
 
-fn ModelFolder.position(self, name: [u8]) -> Int? {
+fn World.name(self, bytes: [u8]) -> Name {
+  keys = Rules.all.map(rules => {
+    if rules is :exact { return bytes.map(byte => Part { code: byte }) }
+    if @rows is some(rows) { return rows.fold(bytes, rules is :turkish) }
+    model.fold(bytes, rules is :turkish).map(byte => Part { code: byte })
+  })
+
+  Name { bytes: bytes.list(), keys }
+}
+
+fn is_equal(a: Name, b: Name, rules: Rules) -> Bool { a.keys[Int(rules)] == b.keys[Int(rules)] }
+
+fn ModelFolder.position(self, name: Name) -> Int? {
   @entries.find_where(entry => is_equal(entry.name, name, @rules))
 }
 
-fn ModelFolder.add(edit self, name: [u8], node: Node) fails Error {
-  if name.is_empty() { fail :bad_name }
-  if @position(name) is some(at) { fail :taken(@entries[at].name) }
-  @entries.push(ModelEntry { name: name.list(), node })
+fn ModelFolder.add(edit self, name: Name, node: Node) fails Error {
+  if name.bytes.is_empty() { fail :bad_name }
+  if @position(name) is some(at) { fail :taken(@entries[at].name.bytes) }
+  @entries.push(ModelEntry { name, node })
 }
 
 fn ModelFolder.clashes(self, rules: Rules) -> List<Clash> {
   names = @entries.map(entry => entry.name)
   var groups = List<Clash>()
   for name in names {
-    group = names.filter(other => is_equal(name, other, rules))
+    group = names.filter(other => is_equal(name, other, rules)).map(other => other.bytes)
     if group.size > 1 { groups.push_unique(Clash { names: group }) }
   }
 
@@ -38,12 +54,12 @@ fn World.holds(self, outer: FolderId, inner: FolderId) -> Bool {
     or @folders[outer].entries.any(entry => entry.node is :folder(id) and @holds(id, inner))
 }
 
-fn World.take_entry(edit self, id: FolderId, name: [u8]) -> Node fails Error {
+fn World.take_entry(edit self, id: FolderId, name: Name) -> Node fails Error {
   edit folder = @folders.get(id) else fail :no_such_folder
   folder.entries.remove(folder.position(name) else fail :not_found).node
 }
 
-fn World.put_entry(edit self, id: FolderId, name: [u8], node: Node) fails Error {
+fn World.put_entry(edit self, id: FolderId, name: Name, node: Node) fails Error {
   edit folder = @folders.get(id) else fail :no_such_folder
   folder.add(name, node)
 }
@@ -62,37 +78,57 @@ fn World.both(edit self, real: fn(edit Volume) fails Error, plain: fn(edit World
 }
 
 // The names come from a few sets of lookalikes, so that they often clash.
-fn any_name() -> List<u8> {
-  if Sim.below(30) == 0 { return [] }
+fn World.any_name(self) -> Name {
+  if Sim.below(30) == 0 { return @name([]) }
   padding = if Sim.below(4) == 0 { 1500 } else { 0 }  // These fill blocks, and so cause packing.
-  List.filled(padding, u8('x')) + model.spell([[u8(1), 1, 2, 4, 17][Sim.below(5)]])
+  @name(List.filled(padding, u8('x')) + model.spell([[u8(1), 1, 2, 4, 17][Sim.below(5)]]))
 }
 
-fn World.any_folder(self) -> FolderId { @ids[Sim.below(Sim.below(@ids.size) + 1)] }
+// The oldest folders are favored, so that they fill up, and so is the newest, so that paths grow.
+fn World.any_folder(self) -> FolderId {
+  @ids[if Sim.below(4) == 0 { @ids.size - 1 } else { Sim.below(Sim.below(@ids.size) + 1) }]
+}
 
-type Step = add_file(u64) | make_folder(Rules) | remove | rename | set_rules(Rules)
+// Returns a name that's often in this folder, and often spelled another way.
+fn World.any_name_in(self, id: FolderId) -> Name {
+  entries = @folders.get(id)?.entries else return @any_name()
+  if entries.is_empty() or Sim.below(2) == 0 { return @any_name() }
+  typed = entries[Sim.below(entries.size)].name.bytes
+  @name(sim.one_of([typed, typed.lower_ascii(), typed.upper_ascii()]))
+}
+
+fn World.add_file(edit self, id: FolderId, name: Name, number: u64) {
+  @both(
+    (edit volume) => volume.add_file(id, name.bytes, number),
+    (edit world) => world.put_entry(id, name, :file(number)),
+  )
+}
+
+fn World.make_folder(edit self, id: FolderId, name: Name, rules: Rules?) {
+  @both(
+    (edit volume) => { _ = volume.make_folder(id, name.bytes, rules) },
+    (edit world) => {
+      // Only the volume knows the new id. If it made no folder, the model has to refuse too.
+      node = world.volume.find(id, name.bytes)?.node else Node.file(0)
+      world.put_entry(id, name, node)
+      :folder(made) = node else panic("the volume made no folder")
+      expect not world.ids.has(made)
+      world.folders[made] = ModelFolder { rules: rules else world.folders[id].rules }
+      world.ids.push(made)
+    },
+  )
+}
+
+type Step = add_file(u64) | make_folder(Rules?) | remove | rename | set_rules(Rules)
 
 fn World.take_step(edit self, step: Step) {
-  (id, name) = (@any_folder(), any_name())
+  id = @any_folder()
+  name = @any_name_in(id)
   match step {
-    :add_file(number) => @both(
-      (edit volume) => volume.add_file(id, name, number),
-      (edit world) => world.put_entry(id, name, :file(number)),
-    )
-    :make_folder(rules) => @both(
-      (edit volume) => { _ = volume.make_folder(id, name, rules) },
-      (edit world) => {
-        // Only the volume knows the new id. If it made no folder, the model has to refuse too.
-        node = world.volume.find(id, name)?.node else Node.file(0)
-        world.put_entry(id, name, node)
-        :folder(made) = node else panic("the volume made no folder")
-        expect not world.ids.has(made)
-        world.folders[made] = ModelFolder { rules }
-        world.ids.push(made)
-      },
-    )
+    :add_file(number) => @add_file(id, name, number)
+    :make_folder(rules) => @make_folder(id, name, rules)
     :remove => @both(
-      (edit volume) => { _ = volume.remove(id, name) },
+      (edit volume) => { _ = volume.remove(id, name.bytes) },
       (edit world) => {
         if world.take_entry(id, name) is :folder(inner) {
           if world.folders[inner].entries.size > 0 { fail :not_empty }
@@ -101,9 +137,9 @@ fn World.take_step(edit self, step: Step) {
       },
     )
     :rename => {
-      (to, new_name) = (@any_folder(), any_name())
+      (to, new_name) = (@any_folder(), @any_name())
       @both(
-        (edit volume) => volume.rename(id, name, to, new_name),
+        (edit volume) => volume.rename(id, name.bytes, to, new_name.bytes),
         (edit world) => {
           node = world.take_entry(id, name)
           if node is :folder(inner) and world.holds(inner, to) { fail :into_itself }
@@ -123,25 +159,93 @@ fn World.take_step(edit self, step: Step) {
   }
 }
 
+// Walks down from the root, and resolves the path so far after each part.
+fn World.check_a_path(self) {
+  var path = List<u8>(), node: Node? = some(:folder(@volume.root))
+  for _ in 0..8 {
+    inside = if node is some(:folder(id)) { some(id) } else { none }
+    name = @any_name_in(inside else @volume.root)
+    path.extend("/".repeat(1 + Sim.below(2)))
+    path.extend(name.bytes)
+    if not name.bytes.is_empty() {
+      folder = inside.map(id => @folders[id]) else ModelFolder { rules: :exact }
+      node = folder.position(name).map(at => folder.entries[at].node)
+    }
+
+    expect @volume.resolve(path) == node
+    if node is none { return }
+  }
+}
+
+// Resolves the whole path of every entry, however deep it is.
+fn World.check_paths(self, id: FolderId, path: [u8]) {
+  for entry in @folders[id].entries {
+    longer = concat([path, "/", entry.name.bytes])
+    expect @volume.resolve(longer) == entry.node
+    if entry.node is :folder(inner) { @check_paths(inner, longer) }
+  }
+}
+
 fn World.check(self) {
   for id, folder in @folders {
-    listed = @volume.list(id).map(entry => ModelEntry { name: entry.name.list(), node: entry.node })
-    expect listed == folder.entries and @volume.rules(id) == folder.rules
-    expect folder.clashes(folder.rules).is_empty()
-    for entry in listed { expect @volume.find(id, entry.name)?.node == entry.node }
+    listed = @volume.list(id).map(entry => (entry.name.list(), entry.node))
+    expect listed == folder.entries.map(entry => (entry.name.bytes, entry.node))
+    expect @volume.rules(id) == folder.rules and folder.clashes(folder.rules).is_empty()
+    for (name, node) in listed { expect @volume.find(id, name)?.node == node }
 
-    (probe, rules) = (any_name(), Rules.all[Sim.below(3)])
-    expect @volume.find(id, probe)?.node == folder.position(probe).map(at => listed[at].node)
+    (probe, rules) = (@any_name_in(id), Rules.all[Sim.below(3)])
+    expect @volume.find(id, probe.bytes)?.node == folder.position(probe).map(at => listed[at].1)
     expect @volume.preview_rules(id, rules) == folder.clashes(rules)
+  }
+
+  @check_paths(@volume.root, [])
+  @check_a_path()
+}
+
+fn World.new(take volume: Volume, take rows: Rows?, rules: Rules) -> World {
+  root = volume.root
+  World { volume, rows, folders: Map.of_pairs([(root, ModelFolder { rules })]), ids: [root] }
+}
+
+fn World.run(edit self, steps: [Step]) {
+  for step in steps {
+    @take_step(step)
+    @check()
   }
 }
 
 test "a volume agrees with plain lists" (rules: Rules, seed: u64, steps: [Step; 40]) {
-  volume = Volume(rules, seed: seed)
-  root = volume.root
-  var world = World { volume, folders: Map.of_pairs([(root, ModelFolder { rules })]), ids: [root] }
-  for step in steps {
-    world.take_step(step)
-    world.check()
+  var world = World(Volume(rules, seed: seed), none, rules)
+  world.run(steps)
+}
+
+test "a volume with supplied tables agrees too" (rules: Rules, seed: u64, steps: [Step; 30]) {
+  (rows, tables) = row_model.any_rows()
+  var world = World(Volume(rules, tables, seed), rows, rules)
+  world.run(steps)
+}
+
+test "so does a deep tree" (seed: u64, levels: [Rules?; 6], steps: [Step; 20]) {
+  var world = World(Volume(:turkish, seed: seed), none, :turkish)
+  for rules in levels {
+    world.make_folder(world.ids[world.ids.size - 1], world.name(model.spell([17])), rules)
   }
+
+  world.run(steps)
+}
+
+test "so do subfolders in a large folder" (rules: Rules, seed: u64, steps: [Step; 20]) {
+  var world = World(Volume(rules, seed: seed), none, rules)
+
+  // A block holds 63 names.
+  for n in 0..70 {
+    name = world.name(model.spell([1]) + "{n}".bytes)
+    if n % 6 == 0 {
+      world.make_folder(world.volume.root, name, rules: none)
+    } else {
+      world.add_file(world.volume.root, name, u64(n))
+    }
+  }
+
+  world.run(steps)
 }
