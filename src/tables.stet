@@ -1,8 +1,11 @@
 // Compiles rows of case pairs and accents into a table that gives each letter's folded form: its
 // small base letter, and then its accents.
 
+part soundness
+
+import ./forms { bytes_of, first_above_in, in_order, is_clean, letter_form, own_accents }
 import ./rows { Shortcuts }
-import ./words { ByteCount }
+import ./words { ByteCount, byte_of }
 
 // Each character of `capitals` folds to the one at the same position in `smalls`. A letter with an
 // accent needs no pair, since it follows its base.
@@ -57,6 +60,9 @@ pub data Letter {
 pub const dot_above = Accent { piece: piece_of('\u{307}'), class: class_above }
 
 pub fn Letter.first_above(self) -> Accent? {
+  claim result == first_above_in(own_accents(self))
+
+  proof unfold first_above_in(own_accents(self)) 4
   @accents[..@accent_count].first_where(accent => accent.class == class_above)
 }
 
@@ -66,12 +72,14 @@ pub fn turkish_i(first_above: Accent?) -> Piece {
   Piece { word: if first_above is none { 'I' } else { 'i' }, size: 1 }
 }
 
-pub type Tables {
-  letters: List<Letter>,
+// How the tables are compiled isn't proved, so each set is checked once, as it's made.
+pub type Tables { alphabet: Alphabet, shortcuts: [Shortcuts; 2] } where alphabet.passes_check()
+
+type Alphabet {
+  letters: List<Letter> = [],
   // For each code point, its position in `letters` plus one, or 0 if it's not in the tables.
-  positions: List<u32>,
+  positions: List<u32> = [],
   accent_leads: [Bool; 256] = [false; 256],
-  shortcuts: [Shortcuts; 2] = [Shortcuts(is_turkish: false), Shortcuts(is_turkish: true)],
 }
 
 // ASCII, ı, İ and the dot above are fixed, whatever the rows say: the rules depend on them.
@@ -84,9 +92,9 @@ pub fn Tables.new(cases: [CaseRow], accents: [AccentRow]) -> Tables fails TableE
     }
   }
 
-  var tables = Tables { letters: [], positions: [] }
-  for c in ['I', 'ı'] { tables.add(c, base_letter(c)) }
-  for c, _ in definitions { tables.add(c, expand(definitions, c)) }
+  var alphabet = Alphabet {}
+  for c in ['I', 'ı'] { alphabet.add(c, base_letter(c)) }
+  for c, _ in definitions { alphabet.add(c, expand(definitions, c)) }
 
   // A pair was passed over if its capital already had a meaning, so the two have to agree.
   for (capital, small) in pairs {
@@ -95,8 +103,10 @@ pub fn Tables.new(cases: [CaseRow], accents: [AccentRow]) -> Tables fails TableE
     }
   }
 
-  for c in common_characters.chars { tables.offer_shortcut(c) }
-  tables
+  var shortcuts = [Shortcuts(is_turkish: false), Shortcuts(is_turkish: true)]
+  for c in common_characters.chars { alphabet.offer_shortcut(c, edit shortcuts) }
+
+  Tables { alphabet, shortcuts }
 }
 
 // Turkish letters and their accents, and then other Latin letters, which get the slots that are
@@ -104,15 +114,15 @@ pub fn Tables.new(cases: [CaseRow], accents: [AccentRow]) -> Tables fails TableE
 const common_characters =
   "çÇğĞıİöÖşŞüÜâÂîÎûÛ\u{302}\u{306}\u{307}\u{308}\u{327}" + "éÉ\u{301}äÄßêÊəƏáÁàÀèÈíÍóÓúÚñÑëïôãõåæø"
 
-fn Tables.offer_shortcut(edit self, c: Char) {
+fn Alphabet.offer_shortcut(self, c: Char, edit shortcuts: [Shortcuts; 2]) {
   bytes = utf8(c)
   itself = piece_of(c)
-  letter = copy (@letter(c) else Letter { base: itself, english: itself, turkish: itself })
+  letter = copy (@letter_of(Int(c)) else Letter { base: itself, english: itself, turkish: itself })
 
   // A row tells an accent by its first byte.
   if (letter.base.size == 0) != (bytes[0] == accent_lead) { return }
-  @shortcuts[0].offer(bytes[0], bytes[1], letter.english)
-  @shortcuts[1].offer(bytes[0], bytes[1], letter.turkish)
+  shortcuts[0].offer(bytes[0], bytes[1], letter.english)
+  shortcuts[1].offer(bytes[0], bytes[1], letter.turkish)
 }
 
 internal inline fn Tables.shortcuts_for(self, is_turkish: Bool) -> read Shortcuts {
@@ -123,14 +133,39 @@ internal inline fn Tables.shortcuts_for(self, is_turkish: Bool) -> read Shortcut
 internal inline fn Tables.letter(self, c: Char) -> read Letter? { @letter_of(Int(c)) }
 
 internal inline fn Tables.letter_of(self, code: Int) -> read Letter? {
+  claim result == @entry(code)
+
+  @alphabet.letter_of(code)
+}
+
+internal spec fn Tables.entry(self, code: Int) -> Letter? {
+  opaque
+
+  claim if result is some(letter) { letter.is_sound() }
+  claim if result is some(mark) and mark.base.size == 0 {
+    code >= 0x80 and @may_start_accent(lead_of(code))
+  }
+
+  claim if code == 'I' { result is some(i) and i.is_dotless_i and i.accent_count == 0 }
+
+  @alphabet.entry(code)
+}
+
+spec fn Alphabet.entry(self, code: Int) -> Letter? {
+  @letters.get(Int(try @positions.get(code)) - 1)
+}
+
+inline fn Alphabet.letter_of(self, code: Int) -> read Letter? {
+  claim result == @entry(code)
+
   position = try @positions.get(code)
   @letters.get(Int(position) - 1)
 }
 
 // Whether the UTF-8 of any combining accent begins with this byte.
-internal inline fn Tables.may_start_accent(self, byte: u8) -> Bool { @accent_leads[byte] }
+internal inline fn Tables.may_start_accent(self, byte: u8) -> Bool { @alphabet.accent_leads[byte] }
 
-fn Tables.add(edit self, c: Char, letter: Letter) {
+fn Alphabet.add(edit self, c: Char, letter: Letter) {
   @letters.push(Letter { ..letter, english: letter.whole(false), turkish: letter.whole(true) })
   @positions.grow_to(Int(c) + 1, 0)
   @positions[Int(c)] = u32(@letters.size)
@@ -138,18 +173,50 @@ fn Tables.add(edit self, c: Char, letter: Letter) {
 }
 
 fn Letter.whole(self, is_turkish: Bool) -> Piece {
-  var whole = @base, accents = @accents[..@accent_count].list()
+  claim if @has_sound_parts() { @is_whole(result, is_turkish) }
+
+  var whole = @base, drops_dot = false
   if is_turkish and @is_dotless_i {
     whole = turkish_i(@first_above())
-    if @first_above() == dot_above and accents.find(dot_above) is some(at) { accents.remove(at) }
+    drops_dot = @first_above() == dot_above
   }
 
-  for accent in accents {
-    size = ByteCount.of(whole.size + accent.piece.size) else return Piece {}
-    whole = Piece { word: whole.word | (accent.piece.word << (8 * whole.size)), size }
+  spec accents = own_accents(self)
+  for i, accent in @accents[..@accent_count] {
+    invariant if @has_sound_parts() {
+      is_clean(whole)
+        and bytes_of(whole) + in_order(accents[i..], 0, drops_dot)
+          == letter_form(self, accents, is_turkish)
+    }
+
+    proof if @has_sound_parts() { forms.lowest_comes_first(accents[i..], drops_dot) }
+    prove accents[i..][1..] == accents[i + 1..]
+    if drops_dot and accent.class == class_above {
+      drops_dot = false
+    } else {
+      whole = joined(whole, accent.piece) else return Piece {}
+    }
   }
 
+  proof forms.classes_are_skipped(accents[accents.size..], 0, 256, drops_dot)
+  proof unfold in_order(accents[accents.size..], 256, drops_dot)
   whole
+}
+
+fn joined(a: Piece, b: Piece) -> Piece? {
+  claim if is_clean(a) and is_clean(b) and result is some(both) {
+    is_clean(both) and bytes_of(both) == bytes_of(a) + bytes_of(b)
+  }
+
+  size = try ByteCount.of(a.size + b.size)
+  word = a.word | (b.word <<% (8 * a.size))
+  prove if is_clean(a) and is_clean(b) {
+    every k in 0..8 {
+      byte_of(word, k) == if k < a.size { byte_of(a.word, k) } else { byte_of(b.word, k - a.size) }
+    }
+  } by bits
+
+  Piece { word, size }
 }
 
 type Definition = mark(Accent) | composed(Char, Accent) | like(Char)

@@ -11,7 +11,7 @@ const high_bits: u64 = 0x8080_8080_8080_8080
 pub inline fn load(bytes: [u8], at: Size) -> u64 {
   require at < bytes.size
 
-  claim every k in 0..8 { byte_of(result, k) == (bytes.get(at + k) else 0) }
+  claim is_loaded(result, bytes, at)
 
   if at + 8 <= bytes.size { return bytes.load_le64(at) }
   if bytes.size < 8 { return bytes[at..].load_le64_padded() }
@@ -37,11 +37,19 @@ pub inline fn plain_count(word: u64) -> ByteCount {
 
 // Keeps the first `count` bytes, and clears the rest.
 pub inline fn first_bytes(word: u64, count: ByteCount) -> u64 {
+  claim every k in 0..8 {
+    byte_of(result, k) == if k < count { byte_of(word, k) } else { 0 }
+  }
+
   if count == 8 { word } else { word & ((u64(1) << (8 * count)) - 1) }
 }
 
 // Drops the first `count` bytes, and moves the rest down.
 pub inline fn skip_bytes(word: u64, count: ByteCount) -> u64 {
+  claim every k in 0..8 {
+    byte_of(result, k) == if k + count < 8 { byte_of(word, k + count) } else { 0 }
+  }
+
   if count == 8 { 0 } else { word >> (8 * count) }
 }
 
@@ -91,12 +99,16 @@ inline fn mismatches(x: u64, y: u64, keeps_i: Bool) -> u64 {
   ((x | y) & high_bits) | (lower(x, keeps_i) ^ lower(y, keeps_i))
 }
 
-spec fn is_plain_match(x: u8, y: u8, keeps_i: Bool) -> Bool {
+pub spec fn is_loaded(word: u64, bytes: [u8], at: Int) -> Bool {
+  every k in 0..8 { byte_of(word, k) == (bytes.get(at + k) else 0) }
+}
+
+pub spec fn is_plain_match(x: u8, y: u8, keeps_i: Bool) -> Bool {
   x < 0x80 and y < 0x80 and lowered(x, keeps_i) == lowered(y, keeps_i)
 }
 
-spec fn byte_of(word: u64, k: Int) -> u8 { u8.wrap(word >> (8 * k)) }
+pub spec fn byte_of(word: u64, k: Int) -> u8 { u8.wrap(word >> (8 * k)) }
 
-spec fn lowered(byte: u8, keeps_i: Bool) -> u8 {
+pub spec fn lowered(byte: u8, keeps_i: Bool) -> u8 {
   if 'A' <= byte <= 'Z' and not (keeps_i and byte == 'I') { byte + 32 } else { byte }
 }

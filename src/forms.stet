@@ -1,0 +1,254 @@
+// Says what a name's folded form is, for the claims. None of this is built.
+//
+// Two names are equal when their forms are. folded.stet describes a form's bytes.
+
+import ./tables { Accent, Letter, Piece, Tables, class_above, dot_above, lead_of }
+import ./words { byte_of, lowered }
+
+// The folded form of name[at..].
+pub spec fn form_from(name: [u8], at: Int, tables: Tables, is_turkish: Bool) -> [u8] {
+  opaque
+
+  decreases name.size - at
+
+  if not (0 <= at < name.size) { return [] }
+  if name[at] < 0x80 and not (is_turkish and name[at] == 'I') {
+    return [lowered(name[at], false)] + form_from(name, at + 1, tables, is_turkish)
+  }
+
+  if not utf8_whole(name, at) {
+    return [u8(0xff), name[at]] + form_from(name, at + 1, tables, is_turkish)
+  }
+
+  next = at + utf8_width(name[at])
+  letter = letter_at(name, at, tables)
+    else return as_written(name[at..next]) + form_from(name, next, tables, is_turkish)
+
+  end = accents_end(name, next, tables)
+  letter_form(letter, accents_in(name, at, end, tables), is_turkish)
+    + form_from(name, end, tables, is_turkish)
+}
+
+// The form of a character that isn't in the tables.
+pub spec fn as_written(utf8: [u8]) -> [u8] {
+  if utf8.size > 0 and utf8[0] == 0xcc { utf8[1..] } else { utf8 }
+}
+
+// The form of a letter with all of its accents, both built in and typed after it.
+pub spec fn letter_form(letter: Letter, accents: [Accent], is_turkish: Bool) -> [u8] {
+  if is_turkish and letter.is_dotless_i {
+    above = first_above_in(accents)
+    [if above is none { u8('I') } else { u8('i') }] + in_order(accents, 0, above == dot_above)
+  } else {
+    bytes_of(letter.base) + in_order(accents, 0, false)
+  }
+}
+
+pub spec fn first_above_in(accents: [Accent]) -> Accent? {
+  decreases accents.size
+
+  if accents.size == 0 { return none }
+  if accents[0].class == class_above { some(accents[0]) } else { first_above_in(accents[1..]) }
+}
+
+// The accents of this class, and then of each higher one. With `drops_dot`, the first accent above
+// is left out.
+pub spec fn in_order(accents: [Accent], class: Int, drops_dot: Bool) -> [u8] {
+  opaque
+
+  decreases 256 - class
+
+  if class >= 256 { return [] }
+  of_class(accents, class, drops_dot and class == class_above)
+    + in_order(accents, class + 1, drops_dot)
+}
+
+pub spec fn of_class(accents: [Accent], class: Int, drops_first: Bool) -> [u8] {
+  decreases accents.size
+
+  if accents.size == 0 { return [] }
+  if accents[0].class != class { return of_class(accents[1..], class, drops_first) }
+  if drops_first { return of_class(accents[1..], class, false) }
+  bytes_of(accents[0].piece) + of_class(accents[1..], class, false)
+}
+
+// Where the combining accents that start at `at` end.
+pub spec fn accents_end(name: [u8], at: Int, tables: Tables) -> Int {
+  decreases name.size - at
+  claim at <= result and (result == at or result <= name.size)
+
+  mark = letter_at(name, at, tables) else return at
+  if mark.base.size > 0 { at } else { accents_end(name, at + utf8_width(name[at]), tables) }
+}
+
+// The accents of the characters in name[at..end], as they were typed.
+pub spec fn accents_in(name: [u8], at: Int, end: Int, tables: Tables) -> [Accent] {
+  decreases end - at
+
+  if at >= end { return [] }
+  letter = letter_at(name, at, tables) else return []
+  own_accents(letter) + accents_in(name, at + utf8_width(name[at]), end, tables)
+}
+
+pub spec fn own_accents(letter: Letter) -> [Accent] { letter.accents[..letter.accent_count] }
+
+pub spec fn letter_at(name: [u8], at: Int, tables: Tables) -> Letter? {
+  if 0 <= at < name.size and utf8_whole(name, at) { tables.entry(code_at(name, at)) } else { none }
+}
+
+// The code point of a whole UTF-8 character.
+pub spec fn code_at(name: [u8], at: Int) -> Int {
+  require 0 <= at < name.size and utf8_whole(name, at)
+
+  lead = Int(name[at])
+  if lead < 0x80 { return lead }
+  second = Int(name[at + 1]) - 0x80
+  if lead < 0xe0 { return (lead - 0xc0) * 0x40 + second }
+  third = Int(name[at + 2]) - 0x80
+  if lead < 0xf0 { return (lead - 0xe0) * 0x1000 + second * 0x40 + third }
+  (lead - 0xf0) * 0x4_0000 + second * 0x1000 + third * 0x40 + Int(name[at + 3]) - 0x80
+}
+
+pub spec fn bytes_of(piece: Piece) -> [u8] {
+  opaque
+
+  claim result.size == piece.size
+  claim every k in 0..piece.size { result[k] == byte_of(piece.word, k) }
+
+  range_list(0, piece.size).map(k => byte_of(piece.word, k))
+}
+
+// The bytes of its word past its size are zero.
+pub spec fn is_clean(piece: Piece) -> Bool {
+  piece.size == 8 or piece.word >> (8 * piece.size) == 0
+}
+
+pub proof fn classes_are_skipped(accents: [Accent], class: Int, next: Int, drops_dot: Bool) {
+  require class <= next <= 256
+  require every accent in accents { not (class <= accent.class < next) }
+  decreases next - class
+  claim in_order(accents, class, drops_dot) == in_order(accents, next, drops_dot)
+
+  if class < next {
+    class_is_absent(accents, class, drops_dot and class == class_above)
+    classes_are_skipped(accents, class + 1, next, drops_dot)
+    unfold in_order(accents, class, drops_dot)
+  }
+}
+
+pub proof fn class_is_absent(accents: [Accent], class: Int, drops_first: Bool) {
+  require every accent in accents { accent.class != class }
+  claim of_class(accents, class, drops_first) == []
+}
+
+pub proof fn dot_is_behind(accents: [Accent], class: Int) {
+  require class > class_above
+  decreases 256 - class
+  claim in_order(accents, class, true) == in_order(accents, class, false)
+
+  if class < 256 { dot_is_behind(accents, class + 1) }
+  unfold in_order(accents, class, true)
+  unfold in_order(accents, class, false)
+}
+
+pub proof fn first_above_of_join(a: [Accent], b: [Accent]) {
+  decreases a.size
+  claim first_above_in(a + b) == (first_above_in(a) else first_above_in(b))
+
+  if a.size > 0 {
+    first_above_of_join(a[1..], b)
+    prove (a + b)[1..] == a[1..] + b
+  }
+}
+
+pub spec fn is_sorted(accents: [Accent]) -> Bool {
+  every j in 0..accents.size {
+    every i in 0..j { accents[i].class <= accents[j].class }
+  }
+}
+
+// Accents that are already in order of class are written as they stand.
+pub proof fn lowest_comes_first(accents: [Accent], drops_dot: Bool) {
+  require accents.size > 0 and is_sorted(accents)
+  claim in_order(accents, 0, drops_dot)
+    == if drops_dot and accents[0].class == class_above {
+      in_order(accents[1..], 0, false)
+    } else {
+      bytes_of(accents[0].piece) + in_order(accents[1..], 0, drops_dot)
+    }
+
+  class = Int(accents[0].class)
+  classes_are_skipped(accents, 0, class, drops_dot)
+  classes_are_skipped(accents[1..], 0, class, drops_dot)
+  classes_are_skipped(accents[1..], 0, class, false)
+  first_is_behind(accents, class + 1, drops_dot)
+  if class == class_above { dot_is_behind(accents[1..], class + 1) }
+  unfold in_order(accents, class, drops_dot)
+  unfold in_order(accents[1..], class, drops_dot)
+  unfold in_order(accents[1..], class, false)
+}
+
+proof fn first_is_behind(accents: [Accent], class: Int, drops_dot: Bool) {
+  require accents.size > 0 and accents[0].class < class
+  decreases 256 - class
+  claim in_order(accents, class, drops_dot) == in_order(accents[1..], class, drops_dot)
+
+  if class < 256 { first_is_behind(accents, class + 1, drops_dot) }
+  unfold in_order(accents, class, drops_dot)
+  unfold in_order(accents[1..], class, drops_dot)
+}
+
+pub proof fn zeros_are_clean(piece: Piece) {
+  claim is_clean(piece) == every k in 0..8 { k < piece.size or byte_of(piece.word, k) == 0 } by bits
+}
+
+pub proof fn lead_is_first(name: [u8], at: Int) {
+  require 0 <= at < name.size and utf8_whole(name, at)
+  claim if name[at] < 0x80 {
+    code_at(name, at) < 0x80
+  } else {
+    lead_of(code_at(name, at)) == name[at]
+  }
+}
+
+// Plain letters are just lowered, unless the last is a Turkish I that an accent follows.
+pub proof fn plain_letters_are_lowered(
+  name: [u8],
+  at: Int,
+  end: Int,
+  tables: Tables,
+  is_turkish: Bool,
+) {
+  require 0 <= at <= end <= name.size
+  require every k in at..end { name[k] < 0x80 }
+  require if at < end and is_turkish and name[end - 1] == 'I' {
+    accents_end(name, end, tables) == end
+  }
+
+  decreases end - at
+  claim form_from(name, at, tables, is_turkish)
+    == name[at..end].map(byte => lowered(byte, is_turkish))
+      + form_from(name, end, tables, is_turkish)
+
+  if at < end {
+    plain_letters_are_lowered(name, at + 1, end, tables, is_turkish)
+    plain_letter_is_lowered(name, at, tables, is_turkish)
+    prove name[at..end].map(byte => lowered(byte, is_turkish))
+      == [lowered(name[at], is_turkish)] + name[at + 1..end].map(byte => lowered(byte, is_turkish))
+  }
+}
+
+pub proof fn plain_letter_is_lowered(name: [u8], at: Int, tables: Tables, is_turkish: Bool) {
+  require 0 <= at < name.size and name[at] < 0x80
+  require if is_turkish and name[at] == 'I' { accents_end(name, at + 1, tables) == at + 1 }
+  claim form_from(name, at, tables, is_turkish)
+    == [lowered(name[at], is_turkish)] + form_from(name, at + 1, tables, is_turkish)
+
+  unfold form_from(name, at, tables, is_turkish)
+  if is_turkish and name[at] == 'I' {
+    accents = accents_in(name, at, at + 1, tables)
+    prove accents.size == 0
+    classes_are_skipped(accents, 0, 256, false)
+    unfold in_order(accents, 256, false)
+  }
+}
