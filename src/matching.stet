@@ -1,14 +1,20 @@
 // Compares and hashes names by their folded forms.
 
 import ./folded { Reader }
+import ./forms { bytes_of, form_from, is_clean }
 import ./hashing { Hasher, Keys }
 import ./rows { Padded }
 import ./tables { Piece, Tables }
-import ./words
+import ./words { byte_of, lowered }
 
 // `exact` compares bytes. The other two ignore case and how an accent was typed, and differ only in
 // their I's: English pairs I with i, and Turkish pairs I with ı and İ with i.
 pub type Rules = exact | english | turkish
+
+// Two names are equal under some rules when they have the same form under them.
+pub spec fn form(name: [u8], rules: Rules, tables: Tables) -> [u8] {
+  if rules is :exact { name } else { form_from(name, 0, tables, rules is :turkish) }
+}
 
 pub simd fn same(a: [u8], b: [u8], rules: Rules, tables: Tables) -> Bool {
   claim never allocates
@@ -32,8 +38,12 @@ pub simd fn same(a: [u8], b: [u8], rules: Rules, tables: Tables) -> Bool {
 
 // This takes names of any size, with any characters.
 fn same_by_pieces(a: [u8], b: [u8], rules: Rules, tables: Tables) -> Bool {
+  claim result == (form(a, rules, tables) == form(b, rules, tables))
+
   if rules is :exact { return a == b }
   plain = words.equal_plain_count(a, b, rules is :turkish)
+  spec start = if plain == a.size and plain == b.size { plain } else { max(plain - 1, 0) }
+  proof plain_start_is_skipped(a, b, start, tables, rules is :turkish)
   if plain == a.size and plain == b.size { return true }
 
   // The last plain letter is read again, since an accent may change which I it is.
@@ -41,21 +51,54 @@ fn same_by_pieces(a: [u8], b: [u8], rules: Rules, tables: Tables) -> Bool {
 }
 
 fn same_from(start: Size, a: [u8], b: [u8], is_turkish: Bool, tables: Tables) -> Bool {
+  claim result
+    == (form_from(a, start, tables, is_turkish) == form_from(b, start, tables, is_turkish))
+
   // The two names may split into pieces at different places, so each keeps what's left of its last.
   var a_reader = Reader(start), b_reader = Reader(start), a_piece = Piece {}, b_piece = Piece {}
   loop {
+    spec a_rest = bytes_of(a_piece) + a_reader.rest(a, tables, is_turkish)
+    spec b_rest = bytes_of(b_piece) + b_reader.rest(b, tables, is_turkish)
+
+    invariant a_reader.is_in(a, tables) and b_reader.is_in(b, tables)
+    invariant (a_rest == b_rest)
+      == (form_from(a, start, tables, is_turkish) == form_from(b, start, tables, is_turkish))
+
+    spec a_before = bytes_of(a_piece) + a_reader.rest(a, tables, is_turkish)
+    spec b_before = bytes_of(b_piece) + b_reader.rest(b, tables, is_turkish)
     if a_piece.size == 0 { a_piece = a_reader.next(a, tables, is_turkish) }
     if b_piece.size == 0 { b_piece = b_reader.next(b, tables, is_turkish) }
     shared = min(a_piece.size, b_piece.size)
+    prove a_before == bytes_of(a_piece) + a_reader.rest(a, tables, is_turkish)
+    prove b_before == bytes_of(b_piece) + b_reader.rest(b, tables, is_turkish)
     if shared == 0 { return a_piece.size == b_piece.size }
-    if words.first_bytes(a_piece.word ^ b_piece.word, shared) != 0 { return false }
+    prove a_before[..shared] == bytes_of(a_piece)[..shared]
+      and b_before[..shared] == bytes_of(b_piece)[..shared]
+    if not starts_alike(a_piece, b_piece, shared) { return false }
     a_piece = after(a_piece, shared)
     b_piece = after(b_piece, shared)
+    prove a_before[shared..] == bytes_of(a_piece) + a_reader.rest(a, tables, is_turkish)
+    prove b_before[shared..] == bytes_of(b_piece) + b_reader.rest(b, tables, is_turkish)
+    prove (a_before == b_before) == (a_before[shared..] == b_before[shared..])
   }
+}
+
+inline fn starts_alike(a: Piece, b: Piece, count: words.ByteCount) -> Bool {
+  proved require count <= a.size and count <= b.size
+  claim result == (bytes_of(a)[..count] == bytes_of(b)[..count])
+
+  prove (words.first_bytes(a.word ^ b.word, count) == 0)
+    == every k in 0..8 { k >= count or byte_of(a.word, k) == byte_of(b.word, k) } by bits
+  prove every k in 0..count {
+    bytes_of(a)[..count][k] == byte_of(a.word, k) and bytes_of(b)[..count][k] == byte_of(b.word, k)
+  }
+
+  words.first_bytes(a.word ^ b.word, count) == 0
 }
 
 inline fn after(piece: Piece, count: words.ByteCount) -> Piece {
   require count <= piece.size
+  claim bytes_of(result) == bytes_of(piece)[count..]
 
   Piece { word: words.skip_bytes(piece.word, count), size: piece.size - count }
 }
@@ -116,4 +159,20 @@ pub fn Matcher.hash_by_pieces(self, name: [u8], rules: Rules) -> u64 {
     if piece.size == 0 { return hasher.finish(@keys) }
     hasher.add(piece, @keys)
   }
+}
+
+// Equal plain letters at the start of two names make no difference, if no accent follows them.
+proof fn plain_start_is_skipped(a: [u8], b: [u8], start: Int, tables: Tables, is_turkish: Bool) {
+  require 0 <= start <= min(a.size, b.size)
+  require every i in 0..start { words.is_plain_match(a[i], b[i], is_turkish) }
+  require start == 0 or ((a.get(start) else 0) < 0x80 and (b.get(start) else 0) < 0x80)
+  claim (form_from(a, 0, tables, is_turkish) == form_from(b, 0, tables, is_turkish))
+    == (form_from(a, start, tables, is_turkish) == form_from(b, start, tables, is_turkish))
+
+  forms.plain_letters_are_lowered(a, 0, start, tables, is_turkish)
+  forms.plain_letters_are_lowered(b, 0, start, tables, is_turkish)
+  prove a[0..start].map(byte => lowered(byte, is_turkish))
+    == b[0..start].map(byte => lowered(byte, is_turkish))
+  prove form_from(a, start, tables, is_turkish) == form_from(a, 0, tables, is_turkish)[start..]
+  prove form_from(b, start, tables, is_turkish) == form_from(b, 0, tables, is_turkish)[start..]
 }
