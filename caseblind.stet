@@ -32,8 +32,21 @@ pub const max_name_size = blocks.max_name_size
 // Whether two names are equal under these rules.
 pub fn same(a: [u8], b: [u8], rules: Rules, tables: Tables = builtin.compiled) -> Bool {
   claim never allocates
+  claim result == (matching.form(a, rules, tables) == matching.form(b, rules, tables))
 
+  // This says what that comes to for plain names, without the tables or the folded forms.
+  claim if (every byte in a { byte < 0x80 }) and (every byte in b { byte < 0x80 }) {
+    result == (a.size == b.size and every i in 0..a.size { is_same_letter(a[i], b[i], rules) })
+  }
+
+  proof matching.plain_names_are_lowered(a, b, rules, tables)
   matching.same(a, b, rules, tables)
+}
+
+spec fn is_same_letter(x: u8, y: u8, rules: Rules) -> Bool {
+  (capital, small) = (min(x, y), max(x, y))
+  is_pair = 'A' <= capital <= 'Z' and small == capital + 32
+  x == y or (is_pair and (rules is :english or (rules is :turkish and capital != 'I')))
 }
 
 // Refers to a folder, wherever it's moved to. Use it only with the volume that it came from.

@@ -252,3 +252,19 @@ pub proof fn plain_letter_is_lowered(name: [u8], at: Int, tables: Tables, is_tur
     unfold in_order(accents, 256, false)
   }
 }
+
+// Under Turkish rules, an I with a combining dot and no other accent is an i.
+pub proof fn dotted_i_is_i(name: [u8], at: Int, tables: Tables) {
+  require 0 <= at and at + 3 <= name.size and accents_end(name, at + 3, tables) == at + 3
+  require name[at] == 'I' and name[at + 1] == 0xcc and name[at + 2] == 0x87
+  claim form_from(name, at, tables, true) == [u8('i')] + form_from(name, at + 3, tables, true)
+
+  accents = accents_in(name, at, at + 3, tables)
+  prove code_at(name, at + 1) == 0x307 and accents_end(name, at + 1, tables) == at + 3
+  prove accents_in(name, at + 1, at + 3, tables) == [dot_above]
+  prove accents == [dot_above]
+  lowest_comes_first(accents, true)
+  classes_are_skipped(accents[1..], 0, 256, false)
+  unfold in_order(accents[1..], 256, false)
+  unfold form_from(name, at, tables, true)
+}

@@ -18,6 +18,7 @@ pub spec fn form(name: [u8], rules: Rules, tables: Tables) -> [u8] {
 
 pub simd fn same(a: [u8], b: [u8], rules: Rules, tables: Tables) -> Bool {
   claim never allocates
+  claim result == (form(a, rules, tables) == form(b, rules, tables))
 
   if (a.size | b.size) <= rows.max_size {
     (a_typed, b_typed) = (rows.load(a), rows.load(b))
@@ -25,10 +26,14 @@ pub simd fn same(a: [u8], b: [u8], rules: Rules, tables: Tables) -> Bool {
     if rules is :exact { return false }
     shortcuts = tables.shortcuts_for(rules is :turkish)
     if (rows.high_bytes(a_typed) | rows.high_bytes(b_typed)) == 0 {
+      proof plain_row_is_lowered(a_typed, tables, rules is :turkish)
+      proof plain_row_is_lowered(b_typed, tables, rules is :turkish)
       return rows.are_equal(rows.lower(a_typed, shortcuts), rows.lower(b_typed, shortcuts))
     }
 
     if rows.fold(a_typed, shortcuts) is some(x) and rows.fold(b_typed, shortcuts) is some(y) {
+      proof row_is_folded(a_typed, tables, rules is :turkish)
+      proof row_is_folded(b_typed, tables, rules is :turkish)
       return rows.are_equal(x, y)
     }
   }
@@ -110,7 +115,13 @@ pub fn Matcher.new(take tables: Tables, seed: u64) -> Matcher {
   Matcher { tables: Frozen.of(tables), keys: Keys(seed) }
 }
 
+pub spec fn Matcher.form(self, name: [u8], rules: Rules) -> [u8] {
+  form(name, rules, @tables.value)
+}
+
 pub fn Matcher.same(self, a: [u8], b: [u8], rules: Rules) -> Bool {
+  claim result == (@form(a, rules) == @form(b, rules))
+
   same(a, b, rules, @tables.value)
 }
 
@@ -125,7 +136,13 @@ pub inline fn Matcher.hash(self, name: [u8], rules: Rules) -> u64 {
 
 // Returns none if a row can't fold this name.
 pub inline fn Matcher.fold(self, typed: Padded, rules: Rules) -> Padded? {
+  claim if typed.is_padded() and result is some(folded) {
+    folded.is_padded() and folded.bytes() == @form(typed.bytes(), rules)
+  }
+
   if rules is :exact { return typed }
+  proof plain_row_is_lowered(typed, @tables.value, rules is :turkish)
+  proof row_is_folded(typed, @tables.value, rules is :turkish)
   shortcuts = @tables.shortcuts_for(rules is :turkish)
   if rows.high_bytes(typed) == 0 {
     rows.lower(typed, shortcuts)
@@ -175,4 +192,54 @@ proof fn plain_start_is_skipped(a: [u8], b: [u8], start: Int, tables: Tables, is
     == b[0..start].map(byte => lowered(byte, is_turkish))
   prove form_from(a, start, tables, is_turkish) == form_from(a, 0, tables, is_turkish)[start..]
   prove form_from(b, start, tables, is_turkish) == form_from(b, 0, tables, is_turkish)[start..]
+}
+
+proof fn plain_row_is_lowered(typed: Padded, tables: Tables, is_turkish: Bool) {
+  spec small = rows.lower(typed, tables.shortcuts_for(is_turkish))
+
+  claim if typed.is_padded() and rows.high_bytes(typed) == 0 {
+    small.is_padded() and small.bytes() == form_from(typed.bytes(), 0, tables, is_turkish)
+  }
+
+  if typed.is_padded() and rows.high_bytes(typed) == 0 {
+    name = typed.bytes()
+    tables.shortcuts_are_sound(is_turkish, 0, 0)
+    prove every k in 0..64 { not has_bit(rows.high_bytes(typed), k) }
+    forms.plain_letters_are_lowered(name, 0, name.size, tables, is_turkish)
+    unfold form_from(name, name.size, tables, is_turkish)
+    prove small.bytes() == name[0..name.size].map(byte => lowered(byte, is_turkish))
+  }
+}
+
+proof fn row_is_folded(typed: Padded, tables: Tables, is_turkish: Bool) {
+  spec shortcuts = tables.shortcuts_for(is_turkish)
+
+  claim if typed.is_padded() and rows.fits(typed.row, shortcuts) {
+    rows.lanes_from(typed.row, 0, typed.size, shortcuts)
+      == form_from(typed.bytes(), 0, tables, is_turkish)
+  }
+
+  if typed.is_padded() and rows.fits(typed.row, shortcuts) {
+    rows.lanes_are_form(typed, typed.bytes(), 0, tables, is_turkish)
+  }
+}
+
+pub proof fn plain_names_are_lowered(a: [u8], b: [u8], rules: Rules, tables: Tables) {
+  spec is_turkish = rules is :turkish
+  spec are_plain = (every byte in a { byte < 0x80 }) and (every byte in b { byte < 0x80 })
+
+  claim if are_plain and rules is not :exact {
+    (form(a, rules, tables) == form(b, rules, tables))
+      == (a.size == b.size
+        and every i in 0..a.size { lowered(a[i], is_turkish) == lowered(b[i], is_turkish) })
+  }
+
+  if are_plain and rules is not :exact {
+    forms.plain_letters_are_lowered(a, 0, a.size, tables, is_turkish)
+    forms.plain_letters_are_lowered(b, 0, b.size, tables, is_turkish)
+    unfold form_from(a, a.size, tables, is_turkish)
+    unfold form_from(b, b.size, tables, is_turkish)
+    prove form(a, rules, tables) == a.map(byte => lowered(byte, is_turkish))
+    prove form(b, rules, tables) == b.map(byte => lowered(byte, is_turkish))
+  }
 }

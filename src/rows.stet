@@ -4,8 +4,12 @@
 // and no large table: plain letters, the characters in `Shortcuts`, and one combining accent on a
 // plain letter. Any other name is left to the Reader.
 
+part proofs/rows
+
 import masks { bitmask_x64 }
-import ./tables { Piece, accent_lead }
+import ./forms { accents_end, accents_in, form_from, letter_at, letter_form, own_accents }
+import ./tables { Piece, Tables, accent_lead, dot_above }
+import ./words { lowered }
 
 pub type Row = [u8; 64]
 
@@ -17,8 +21,18 @@ pub type RowSize = Int where 0 <= it <= max_size
 // A name or its folded form, and then zeros.
 pub data Padded { row: Row, size: RowSize }
 
+pub spec fn Padded.holds(self, bytes: [u8]) -> Bool {
+  @size == bytes.size and every k in 0..64 { @row[k] == byte_at(bytes, k) }
+}
+
+spec fn byte_at(bytes: [u8], k: Int) -> u8 { bytes.get(k) else 0 }
+
+pub spec fn Padded.bytes(self) -> [u8] { @row[..@size] }
+pub spec fn Padded.is_padded(self) -> Bool { @holds(@bytes()) }
+
 pub inline fn load(name: [u8]) -> Padded {
   require name.size <= max_size
+  claim result.holds(name) and result.bytes() == name and result.is_padded()
 
   var row = [u8(0); 64]
   row[..name.size].copy_from(name)
@@ -36,6 +50,12 @@ pub inline fn find_or_end(bytes: [u8], byte: u8) -> Size {
 }
 
 pub inline fn are_equal(a: Padded, b: Padded) -> Bool {
+  claim if a.is_padded() and b.is_padded() { result == (a.bytes() == b.bytes()) }
+
+  spec differences = bitmask_x64(k => a.row[k] != b.row[k])
+  prove (differences == 0) == every k in 0..64 { not has_bit(differences, k) } by bits
+  prove (differences == 0) == every k in 0..64 { a.row[k] == b.row[k] }
+  prove every k in 0..a.size { a.bytes()[k] == a.row[k] }
   (bitmask_x64(k => a.row[k] != b.row[k]) | u64(a.size ^ b.size)) == 0
 }
 
@@ -47,10 +67,12 @@ pub type Shortcuts {
   seconds: Row = [0; 64],
   // Under Turkish rules this is I, which isn't lowered. Otherwise it's `nothing`.
   kept_capital: u8,
-}
+} where kept_capital == 'I' or kept_capital == nothing
+
+pub fn Shortcuts.is_turkish(self) -> Bool { @kept_capital == 'I' }
 
 // No character's folded form has this byte. It comes first in a form that has only one other.
-const nothing: u8 = 0xff
+pub const nothing: u8 = 0xff
 
 // Multiples of 26 happen to give each Turkish letter, and each of their accents, its own slot.
 const slot_offsets: [u8; 16] = [0, 26, 52, 14, 40, 2, 28, 54, 16, 42, 4, 30, 56, 18, 44, 6]
@@ -71,13 +93,30 @@ pub fn Shortcuts.offer(edit self, lead: u8, trail: u8, folded: Piece) {
   @seconds[slot] = bytes[folded.size - 1]
 }
 
-pub inline fn high_bytes(name: Padded) -> u64 { bitmask_x64(k => name.row[k] >= 0x80) }
+// Returns the two bytes that a row writes for a character, if that has a shortcut.
+pub fn Shortcuts.get(self, lead: u8, trail: u8) -> (u8, u8)? {
+  slot = slot_of(lead, trail)
+  if @leads[slot] == lead { (@firsts[slot], @seconds[slot]) } else { none }
+}
+
+pub inline fn high_bytes(name: Padded) -> u64 {
+  claim every k in 0..64 { has_bit(result, k) == (name.row[k] >= 0x80) }
+
+  bitmask_x64(k => name.row[k] >= 0x80)
+}
 
 // Lowers A to Z, which is all that a name with no high bytes needs.
 pub inline fn lower(name: Padded, shortcuts: Shortcuts) -> Padded {
+  claim result.size == name.size
+  claim every k in 0..64 {
+    result.row[k] == lowered(name.row[k], shortcuts.is_turkish())
+  }
+
   typed = name.row
   var row = [u8(0); 64]
   for k in 0..64 {
+    invariant every i in 0..k { row[i] == lowered(typed[i], shortcuts.is_turkish()) }
+
     is_lowered = (typed[k] -% 'A' < 26) & (typed[k] != shortcuts.kept_capital)
     row[k] = if is_lowered { typed[k] | 0x20 } else { typed[k] }
   }
@@ -87,16 +126,33 @@ pub inline fn lower(name: Padded, shortcuts: Shortcuts) -> Padded {
 
 // Returns none if the name needs the Reader.
 pub inline fn fold(name: Padded, shortcuts: Shortcuts) -> Padded? {
+  claim if name.is_padded() and result is some(folded) {
+    fits(name.row, shortcuts)
+      and folded.is_padded()
+      and folded.bytes() == lanes_from(name.row, 0, name.size, shortcuts)
+  }
+
   typed = name.row
-  var row = lower(name, shortcuts).row, before = [u8(0); 64]
+  var row = lower(name, shortcuts).row
+  before = moved_up(typed)
 
   // A character is looked up in the lane of its second byte.
   var expected = [u8(0); 64], firsts = [u8(0); 64]
   for k in 0..64 {
-    before[k] = if k == 0 { 0 } else { typed[k - 1] }
-  }
+    invariant every i in 0..k {
+      slot = slot_of(before[i], typed[i])
+      expected[i] == shortcuts.leads[slot]
+        and firsts[i] == shortcuts.firsts[slot]
+        and row[i]
+          == if typed[i] >= 0x80 {
+            shortcuts.seconds[slot]
+          } else {
+            lowered(typed[i], shortcuts.is_turkish())
+          }
+    }
 
-  for k in 0..64 {
+    invariant every i in k..64 { row[i] == lowered(typed[i], shortcuts.is_turkish()) }
+
     slot = slot_of(before[k], typed[k])
     expected[k] = shortcuts.leads[slot]
     firsts[k] = shortcuts.firsts[slot]
@@ -108,45 +164,121 @@ pub inline fn fold(name: Padded, shortcuts: Shortcuts) -> Padded? {
   trails = high & ~leads
   known = bitmask_x64(k => before[k] == expected[k])
   if ((trails ^ (leads <<% 1)) | (trails & ~known)) != 0 { return none }
-  row = where_set(leads, moved_down(firsts), row)
-  var gaps = bitmask_x64(k => row[k] == nothing)
-
-  accents = bitmask_x64(k => typed[k] == accent_lead)
-  if accents != 0 {
-    // The one accent that's handled after a Turkish I is the dot, which makes it an i.
-    after_i = accents & bitmask_x64(k => before[k] == shortcuts.kept_capital)
-    dots = bitmask_x64(k => typed[k] == 0x87) >> 1
-    if ((accents & (high <<% 1)) | (after_i & ~dots)) != 0 { return none }
-    row = where_set(after_i >> 1, ['i'; 64], row)
-    gaps |= after_i <<% 1
+  proof pairs_are_whole(high, leads, known)
+  prove if name.is_padded() {
+    every k in 0..64 { is_paired(typed, k, shortcuts) }
   }
 
-  size = name.size - gaps.count_ones()
-  Padded { row: without(row, gaps), size }
+  row = where_set(leads, moved_down(firsts), row)
+  prove if name.is_padded() {
+    every k in 0..64 { row[k] == looked_up(typed, k, shortcuts) }
+  }
+
+  var gaps = bitmask_x64(k => row[k] == nothing)
+
+  spec is_done = name.is_padded()
+  accents = bitmask_x64(k => typed[k] == accent_lead)
+  prove if accents == 0 {
+    every k in 0..64 { not has_bit(accents, k) }
+  }
+
+  if accents != 0 {
+    // The one accent that's handled after a Turkish I is the dot, which makes it an i.
+    capitals = bitmask_x64(k => before[k] == shortcuts.kept_capital)
+    after_i = accents & capitals
+    dots = bitmask_x64(k => typed[k] == 0x87)
+    if ((accents & (high <<% 1)) | (after_i & ~(dots >> 1))) != 0 { return none }
+    proof accents_are_simple(accents, high, capitals, dots, gaps)
+    row = where_set(after_i >> 1, ['i'; 64], row)
+    gaps |= after_i <<% 1
+    prove if is_done {
+      every k in 0..64 { is_simple_accent(typed, k, shortcuts) }
+    }
+
+    prove if is_done {
+      every k in 0..64 { is_lane(row, gaps, k, lane(typed, k, shortcuts)) }
+    }
+  }
+
+  prove if is_done {
+    every k in 0..64 { is_simple_accent(typed, k, shortcuts) }
+  }
+
+  prove if is_done {
+    every k in 0..64 { is_lane(row, gaps, k, lane(typed, k, shortcuts)) }
+  }
+
+  proof if is_done { lanes_are_kept(typed, row, gaps, 0, name.size, shortcuts) }
+  without(Padded { row, size: name.size }, gaps)
 }
 
 // Removes the bytes whose bits are set, and moves the rest down.
-inline fn without(whole: Row, gaps: u64) -> Row {
-  var row = whole, left = gaps
+inline fn without(whole: Padded, gaps: u64) -> Padded {
+  spec is_clear = is_clear_from(whole.row, gaps, whole.size)
+  spec wanted = kept(whole.row, gaps, 0, whole.size)
+
+  claim if is_clear { result.is_padded() and result.bytes() == wanted }
+
+  var row = whole.row, left = gaps
+  size = whole.size - gaps.count_ones()
 
   // Few names have more gaps than this, and closing one that isn't there costs less than a branch.
-  for _ in 0..3 { close_first_gap(edit row, edit left) }
-  while left != 0 { close_first_gap(edit row, edit left) }
-  row
+  for _ in 0..3 {
+    invariant if is_clear { closes_to(row, left, size + left.count_ones(), wanted) }
+
+    spec (row_before, before) = (row, left)
+    close_first_gap(edit row, edit left)
+    proof if is_clear {
+      gap_is_closed(row_before, before, row, left, size + before.count_ones(), wanted)
+    }
+  }
+
+  while left != 0 {
+    invariant if is_clear { closes_to(row, left, size + left.count_ones(), wanted) }
+
+    spec (row_before, before) = (row, left)
+    close_first_gap(edit row, edit left)
+    proof if is_clear {
+      gap_is_closed(row_before, before, row, left, size + before.count_ones(), wanted)
+    }
+  }
+
+  proof if is_clear { all_are_kept(row, 0, size) }
+  Padded { row, size }
 }
 
 inline fn close_first_gap(edit row: Row, edit gaps: u64) {
+  claim is_closed(old row, old gaps, row, gaps)
+
+  proof first_gap_bits(gaps)
   row = where_set(gaps | (0 -% gaps), moved_down(row), row)
   gaps = masks.clear_first_set_bit(gaps) >> 1
 }
 
+inline fn moved_up(row: Row) -> Row {
+  claim every k in 0..64 { result[k] == byte_at(row, k - 1) }
+
+  var moved = [u8(0); 64]
+  for k in 0..64 {
+    moved[k] = if k == 0 { 0 } else { row[k - 1] }
+  }
+
+  moved
+}
+
 inline fn moved_down(row: Row) -> Row {
+  claim every k in 0..64 { result[k] == row[min(k + 1, 63)] }
+
   var moved = [u8(0); 64]
   for k in 0..64 { moved[k] = row[min(k + 1, 63)] }
   moved
 }
 
 inline fn where_set(mask: u64, chosen: Row, otherwise: Row) -> Row {
+  claim every k in 0..64 {
+    result[k] == if has_bit(mask, k) { chosen[k] } else { otherwise[k] }
+  }
+
   var row = [u8(0); 64]
   for k in 0..64 {
     row[k] = if ((mask >> k) & 1) != 0 { chosen[k] } else { otherwise[k] }

@@ -9,6 +9,9 @@ spec fn Alphabet.is_sound(self) -> Bool {
     and @entry(Int('I')) is some(i)
     and i.is_dotless_i
     and i.accent_count == 0
+    and @entry(0x307) is some(dot)
+    and dot.base.size == 0
+    and own_accents(dot) == [dot_above]
 }
 
 // If this character is a combining accent, its first byte says so.
@@ -46,6 +49,81 @@ internal spec fn Letter.is_whole(self, piece: Piece, is_turkish: Bool) -> Bool {
     or (is_clean(piece) and bytes_of(piece) == letter_form(self, own_accents(self), is_turkish))
 }
 
+// A shortcut gives what the Reader would for its character alone. Its first byte says whether it's
+// an accent.
+spec fn Alphabet.agrees(self, shortcuts: Shortcuts, lead: u8, trail: u8) -> Bool {
+  if lead >= 0xc0 and 0x80 <= trail < 0xc0 and shortcuts.get(lead, trail) is some((first, second)) {
+    form = rows.unless_nothing(first) + rows.unless_nothing(second)
+    code = (Int(lead) - 0xc0) * 0x40 + Int(trail) - 0x80
+    0xc2 <= lead < 0xe0
+      and (code != 0x307 or first == rows.nothing)
+      and if @entry(code) is some(letter) {
+        form == letter_form(letter, own_accents(letter), shortcuts.is_turkish())
+          and (letter.base.size == 0) == (lead == accent_lead)
+      } else {
+        form == [lead, trail] and lead != accent_lead
+      }
+  }
+}
+
+spec fn Alphabet.agrees_with_all(self, shortcuts: Shortcuts) -> Bool {
+  every lead in 0xc0..0x100 {
+    every trail in 0x80..0xc0 { @agrees(shortcuts, u8(lead), u8(trail)) }
+  }
+}
+
+internal proof fn Tables.shortcuts_are_sound(self, is_turkish: Bool, lead: u8, trail: u8) {
+  claim @shortcuts_for(is_turkish).is_turkish() == is_turkish
+  claim @alphabet.agrees(@shortcuts_for(is_turkish), lead, trail)
+  claim @entry((Int(lead) - 0xc0) * 0x40 + Int(trail) - 0x80)
+    == @alphabet.entry((Int(lead) - 0xc0) * 0x40 + Int(trail) - 0x80)
+}
+
+fn passes_check(alphabet: Alphabet, shortcuts: [Shortcuts; 2]) -> Bool {
+  claim if result {
+    alphabet.is_sound()
+      and not shortcuts[0].is_turkish()
+      and shortcuts[1].is_turkish()
+      and alphabet.agrees_with_all(shortcuts[0])
+      and alphabet.agrees_with_all(shortcuts[1])
+  }
+
+  alphabet.passes_check()
+    and not shortcuts[0].is_turkish()
+    and shortcuts[1].is_turkish()
+    and alphabet.check_shortcuts(shortcuts[0])
+    and alphabet.check_shortcuts(shortcuts[1])
+}
+
+fn Alphabet.check_shortcuts(self, shortcuts: Shortcuts) -> Bool {
+  claim if result and @is_sound() { @agrees_with_all(shortcuts) }
+
+  every lead in 0xc0..0x100 {
+    every trail in 0x80..0xc0 { @check_shortcut(shortcuts, u8(lead), u8(trail)) }
+  }
+}
+
+fn Alphabet.check_shortcut(self, shortcuts: Shortcuts, lead: u8, trail: u8) -> Bool {
+  claim if result and @is_sound() { @agrees(shortcuts, lead, trail) }
+
+  (first, second) = shortcuts.get(lead, trail) else return true
+  code = (Int(lead) - 0xc0) * 0x40 + Int(trail) - 0x80
+  if lead is not 0xc2..=0xdf or second == rows.nothing { return false }
+  if code == 0x307 and first != rows.nothing { return false }
+  letter = @letter_of(code) else return (first, second) == (lead, trail) and lead != accent_lead
+  whole = if shortcuts.is_turkish() { letter.turkish } else { letter.english }
+  (low, high) = (u8.wrap(whole.word), u8.wrap(whole.word >> 8))
+  prove letter.is_sound() or not @is_sound()
+  prove if whole.size == 1 { bytes_of(whole) == [low] }
+  prove if whole.size == 2 { bytes_of(whole) == [low, high] }
+  (letter.base.size == 0) == (lead == accent_lead)
+    and if first == rows.nothing {
+      (whole.size, low) == (1, second)
+    } else {
+      (whole.size, low, high) == (2, first, second)
+    }
+}
+
 fn Alphabet.passes_check(self) -> Bool {
   claim if result { @is_sound() }
 
@@ -63,7 +141,13 @@ fn Alphabet.passes_check(self) -> Bool {
     }
   }
 
-  @letter_of(Int('I')) is some(i) and i.is_dotless_i and i.accent_count == 0
+  @letter_of(Int('I')) is some(i)
+    and i.is_dotless_i
+    and i.accent_count == 0
+    and @letter_of(0x307) is some(dot)
+    and dot.base.size == 0
+    and dot.accent_count == 1
+    and dot.accents[0] == dot_above
 }
 
 fn first_byte(code: Size) -> u8 {

@@ -73,7 +73,8 @@ pub fn turkish_i(first_above: Accent?) -> Piece {
 }
 
 // How the tables are compiled isn't proved, so each set is checked once, as it's made.
-pub type Tables { alphabet: Alphabet, shortcuts: [Shortcuts; 2] } where alphabet.passes_check()
+pub type Tables { alphabet: Alphabet, shortcuts: [Shortcuts; 2] }
+  where passes_check(alphabet, shortcuts)
 
 type Alphabet {
   letters: List<Letter> = [],
@@ -144,6 +145,10 @@ internal spec fn Tables.entry(self, code: Int) -> Letter? {
   claim if result is some(letter) { letter.is_sound() }
   claim if result is some(mark) and mark.base.size == 0 {
     code >= 0x80 and @may_start_accent(lead_of(code))
+  }
+
+  claim if code == 0x307 {
+    result is some(dot) and dot.base.size == 0 and own_accents(dot) == [dot_above]
   }
 
   claim if code == 'I' { result is some(i) and i.is_dotless_i and i.accent_count == 0 }
