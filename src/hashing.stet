@@ -3,22 +3,88 @@
 // The name is cut into rows of eight words, and the last row is filled with zeros. Each word is
 // scrambled by its own key, so a row's words don't wait for each other, and are then added up.
 
+import ./forms { bytes_of, is_clean }
 import ./rows { Padded }
 import ./tables { Piece }
-import ./words
+import ./words { byte_of }
 
 pub type Keys { words: [u64; 8] }
 
 pub fn Keys.new(seed: u64) -> Keys {
-  var words = [u64(0); 8]
-  for k in 0..8 { words[k] = finish(mix(seed, 0x243f_6a88_85a3_08d3), k) }
-  Keys { words }
+  var keys = [u64(0); 8]
+  for k in 0..8 { keys[k] = finish(mix(seed, 0x243f_6a88_85a3_08d3), k) }
+  Keys { words: keys }
+}
+
+// The hash of a folded name, however it's read.
+pub spec fn Keys.hash_of(self, form: [u8]) -> u64 {
+  opaque
+
+  last = form.size / 8
+  finish(@row_sum(form, last - last % 8, 8), min(form.size, 1 << 56))
+}
+
+// The sum after `count` words of the row that starts with word number `first`.
+spec fn Keys.row_sum(self, form: [u8], first: Int, count: Int) -> u64 {
+  opaque
+
+  require count <= 8
+  decreases (first, count)
+
+  if count <= 0 {
+    return if first < 8 { 0 } else { mix(@row_sum(form, first - 8, 8), 0) }
+  }
+
+  @row_sum(form, first, count - 1) +% scramble(word_at(form, first + count - 1), @words[count - 1])
+}
+
+spec fn word_at(form: [u8], number: Int) -> u64 {
+  opaque
+
+  claim words.is_loaded(result, form, 8 * number)
+
+  b = range_list(0, 8).map(k => form.get(8 * number + k) else 0)
+  u64(b[0])
+    | (u64(b[1]) << 8)
+    | (u64(b[2]) << 16)
+    | (u64(b[3]) << 24)
+    | (u64(b[4]) << 32)
+    | (u64(b[5]) << 40)
+    | (u64(b[6]) << 48)
+    | (u64(b[7]) << 56)
+}
+
+pub proof fn word_is_unique(word: u64, form: [u8], number: Int) {
+  require words.is_loaded(word, form, 8 * number)
+  claim word == word_at(form, number)
+
+  words.bytes_make_a_word(word, word_at(form, number))
 }
 
 pub inline fn Keys.hash_row(self, name: Padded) -> u64 {
-  var words = [u64(0); 8], sum: u64 = 0
-  for k in 0..8 { words[k] = name.row.load_le64(8 * k) }
-  for k in 0..8 { sum = sum +% scramble(words[k], @words[k]) }
+  spec form = name.bytes()
+
+  claim if name.is_padded() { result == @hash_of(form) }
+
+  var loaded = [u64(0); 8], sum: u64 = 0
+  for k in 0..8 {
+    invariant if name.is_padded() {
+      every i in 0..k { loaded[i] == word_at(form, i) }
+    }
+
+    loaded[k] = name.row.load_le64(8 * k)
+    proof if name.is_padded() { word_is_unique(loaded[k], form, k) }
+  }
+
+  proof unfold @row_sum(form, 0, 0)
+  for k in 0..8 {
+    invariant if name.is_padded() { sum == @row_sum(form, 0, k) }
+
+    sum = sum +% scramble(loaded[k], @words[k])
+    proof unfold @row_sum(form, 0, k + 1)
+  }
+
+  proof unfold @hash_of(form)
   finish(sum, name.size)
 }
 
@@ -28,13 +94,37 @@ pub type Hasher {
   word_count: Size = 0,
   pending: u64 = 0,
   pending_size: PendingSize = 0,
+  pub readonly form: ProofOnly<List<u8>>,  // All that it's going to be given.
 }
 
 type PendingSize = Int where 0 <= it < 8
 
-pub inline fn Hasher.new() -> Hasher { Hasher {} }
+// How many bytes it has been given.
+pub spec fn Hasher.size(self) -> Int { 8 * @word_count + @pending_size }
+
+pub spec fn Hasher.is_on_track(self, keys: Keys) -> Bool {
+  @size() <= @form.size
+    and @sum == keys.row_sum(@form, @word_count - @word_count % 8, @word_count % 8)
+    and every k in 0..8 {
+      byte_of(@pending, k) == if k < @pending_size { @form[8 * @word_count + k] } else { 0 }
+    }
+}
+
+pub inline fn Hasher.new(form: ProofOnly<List<u8>>) -> Hasher {
+  claim result.form == form and result.size() == 0
+  claim every keys: Keys { result.is_on_track(keys) } by { unfold keys.row_sum(form, 0, 0) }
+
+  Hasher { form }
+}
 
 pub inline fn Hasher.add(edit self, piece: Piece, keys: Keys) {
+  proved require @is_on_track(keys) and is_clean(piece)
+  proved require @size() + piece.size <= @form.size
+  proved require every k in 0..piece.size { byte_of(piece.word, k) == @form[@size() + k] }
+  claim @is_on_track(keys) and @size() == (old self).size() + piece.size and @form == old @form
+
+  proof forms.zeros_are_clean(piece)
+  proof words.bytes_are_joined(@pending, @pending_size, piece.word)
   @pending |= piece.word <<% (8 * @pending_size)
   total = @pending_size + piece.size
   if total >= 8 {
@@ -47,14 +137,40 @@ pub inline fn Hasher.add(edit self, piece: Piece, keys: Keys) {
 
 // This may be called only while no piece has left a word unfinished.
 pub inline fn Hasher.add_word(edit self, word: u64, keys: Keys) {
+  spec count = old @word_count
+
+  proved require @sum == keys.row_sum(@form, count - count % 8, count % 8)
+  proved require words.is_loaded(word, @form, 8 * count)
+  claim @sum == keys.row_sum(@form, @word_count - @word_count % 8, @word_count % 8)
+  claim identical(self, Hasher { ..old self, sum: @sum, word_count: @word_count })
+  claim @word_count == count + 1
+
+  proof word_is_unique(word, @form, count)
+  proof unfold keys.row_sum(@form, count - count % 8, count % 8 + 1)
+  proof unfold keys.row_sum(@form, count + 1, 0)
   @sum = @sum +% scramble(word, keys.words[@word_count & 7])
   @word_count += 1
   if @word_count & 7 == 0 { @sum = mix(@sum, 0) }
 }
 
 pub inline fn Hasher.finish(self, keys: Keys) -> u64 {
+  spec first = @word_count - @word_count % 8
+
+  proved require @is_on_track(keys) and @size() == @form.size
+  claim result == keys.hash_of(@form)
+
+  proof word_is_unique(@pending, @form, @word_count)
+  proof unfold keys.row_sum(@form, first, @word_count % 8 + 1)
   var sum = @sum +% scramble(@pending, keys.words[@word_count & 7])
-  for k in (@word_count & 7) + 1..8 { sum = sum +% scramble(0, keys.words[k]) }
+  for k in (@word_count & 7) + 1..8 {
+    invariant sum == keys.row_sum(@form, first, k)
+
+    proof word_is_unique(0, @form, first + k)
+    proof unfold keys.row_sum(@form, first, k + 1)
+    sum = sum +% scramble(0, keys.words[k])
+  }
+
+  proof unfold keys.hash_of(@form)
   finish(sum, 8 * @word_count + @pending_size)
 }
 

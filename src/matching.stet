@@ -125,8 +125,13 @@ pub fn Matcher.same(self, a: [u8], b: [u8], rules: Rules) -> Bool {
   same(a, b, rules, @tables.value)
 }
 
-// Names that are the same have the same hash. This is only fast inside a `simd fn`.
+// A hash depends only on the folded form, so names that are the same have the same hash.
+pub spec fn Matcher.hash_of(self, folded: [u8]) -> u64 { @keys.hash_of(folded) }
+
+// This is only fast inside a `simd fn`.
 pub inline fn Matcher.hash(self, name: [u8], rules: Rules) -> u64 {
+  claim result == @hash_of(@form(name, rules))
+
   if name.size <= rows.max_size and @fold(rows.load(name), rules) is some(folded) {
     return @hash_row(folded)
   }
@@ -151,13 +156,30 @@ pub inline fn Matcher.fold(self, typed: Padded, rules: Rules) -> Padded? {
   }
 }
 
-pub inline fn Matcher.hash_row(self, folded: Padded) -> u64 { @keys.hash_row(folded) }
+pub inline fn Matcher.hash_row(self, folded: Padded) -> u64 {
+  claim if folded.is_padded() { result == @hash_of(folded.bytes()) }
+
+  @keys.hash_row(folded)
+}
 
 pub fn Matcher.hash_by_pieces(self, name: [u8], rules: Rules) -> u64 {
-  var hasher = Hasher()
+  spec whole = @form(name, rules)
+  spec is_turkish = rules is :turkish
+
+  claim result == @hash_of(whole)
+
+  var hasher = Hasher(proof_only(whole))
   if rules is :exact {
-    for at in 0..name.size by 8 {
-      hasher.add(Piece { word: words.load(name, at), size: min(name.size - at, 8) }, @keys)
+    var at: Size = 0
+    while at < name.size {
+      invariant hasher.form == name
+        and hasher.is_on_track(@keys)
+        and hasher.size() == min(at, name.size)
+
+      piece = Piece { word: words.load(name, at), size: min(name.size - at, 8) }
+      proof forms.zeros_are_clean(piece)
+      hasher.add(piece, @keys)
+      at += 8
     }
 
     return hasher.finish(@keys)
@@ -166,15 +188,48 @@ pub fn Matcher.hash_by_pieces(self, name: [u8], rules: Rules) -> u64 {
   // A plain word needs no reader, as long as what follows it can't be an accent.
   var at: Size = 0
   while at + 8 < name.size and words.is_plain(name.load_le64(at) | u64(name[at + 8])) {
-    hasher.add_word(words.lower(name.load_le64(at), rules is :turkish), @keys)
+    invariant hasher.form == whole
+      and hasher.is_on_track(@keys)
+      and hasher.size() == at
+      and at % 8 == 0
+    invariant whole[at..] == form_from(name, at, @tables.value, is_turkish)
+
+    word = words.lower(name.load_le64(at), rules is :turkish)
+    proof plain_word_is_next(name, at, whole, @tables.value, is_turkish)
+    hasher.add_word(word, @keys)
     at += 8
   }
 
   var reader = Reader(at)
   loop {
+    invariant hasher.form == whole
+      and hasher.is_on_track(@keys)
+      and reader.is_in(name, @tables.value)
+    invariant whole[hasher.size()..] == reader.rest(name, @tables.value, is_turkish)
+
     piece = reader.next(name, @tables.value, rules is :turkish)
     if piece.size == 0 { return hasher.finish(@keys) }
+    prove every k in 0..piece.size { whole[hasher.size()..][k] == bytes_of(piece)[k] }
+    prove whole[hasher.size() + piece.size..] == whole[hasher.size()..][piece.size..]
     hasher.add(piece, @keys)
+  }
+}
+
+proof fn plain_word_is_next(name: [u8], at: Int, whole: [u8], tables: Tables, is_turkish: Bool) {
+  require 0 <= at <= whole.size and at + 8 < name.size
+  require words.is_plain(name.load_le64(at) | u64(name[at + 8]))
+  require whole[at..] == form_from(name, at, tables, is_turkish)
+  claim at + 8 <= whole.size and whole[at + 8..] == form_from(name, at + 8, tables, is_turkish)
+  claim words.is_loaded(words.lower(name.load_le64(at), is_turkish), whole, at)
+
+  word = name.load_le64(at)
+  prove words.is_plain(word) and name[at + 8] < 0x80
+  prove every k in 0..8 { byte_of(word, k) == name[at + k] }
+  prove every k in at..at + 8 { byte_of(word, k - at) == name[k] and name[k] < 0x80 }
+  forms.plain_letters_are_lowered(name, at, at + 8, tables, is_turkish)
+  prove whole[at + 8..] == whole[at..][8..]
+  prove every k in 0..8 {
+    whole[at + k] == whole[at..][k] and whole[at..][k] == lowered(name[at + k], is_turkish)
   }
 }
 

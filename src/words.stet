@@ -112,3 +112,15 @@ pub spec fn byte_of(word: u64, k: Int) -> u8 { u8.wrap(word >> (8 * k)) }
 pub spec fn lowered(byte: u8, keeps_i: Bool) -> u8 {
   if 'A' <= byte <= 'Z' and not (keeps_i and byte == 'I') { byte + 32 } else { byte }
 }
+
+pub proof fn bytes_make_a_word(a: u64, b: u64) {
+  claim if every k in 0..8 { byte_of(a, k) == byte_of(b, k) } { a == b } by bits
+}
+
+pub proof fn bytes_are_joined(low: u64, size: Int, high: u64) {
+  require 0 <= size < 8 and every k in 0..8 { k < size or byte_of(low, k) == 0 }
+  claim every k in 0..8 {
+    byte_of(low | (high <<% (8 * size)), k)
+      == if k < size { byte_of(low, k) } else { byte_of(high, k - size) }
+  } by bits
+}
