@@ -3,6 +3,8 @@
 // A list for each block would take 24 bytes to refer to, where an Extent takes 6. That's what lets
 // every folder's reference stay in the processor's cache.
 
+part proofs/arena
+
 pub const line_size = 64
 pub const max_lines = 128
 
@@ -21,7 +23,17 @@ pub inline fn Extent.start(self) -> Size { Int(@bits >> 8) * line_size }
 pub inline fn Extent.size(self) -> Size { Int(@bits & 0xff) * line_size }
 pub inline fn Extent.end(self) -> Size { @start() + @size() }
 
+// These are `start` and `end` for claims, where no number is too large.
+pub spec fn Extent.low(self) -> Int { Int(@bits) / 256 * line_size }
+pub spec fn Extent.high(self) -> Int { @low() + Int(@bits) % 256 * line_size }
+
+pub spec fn are_apart(a: Extent, b: Extent) -> Bool { a.high() <= b.low() or b.high() <= a.low() }
+
 inline fn extent_at(start: Size, lines: LineCount) -> Extent {
+  claim if start % line_size == 0 {
+    result.low() == start and result.high() == start + lines * line_size
+  }
+
   Extent { bits: (u64(start / line_size) << 8) | u64(lines) }
 }
 
@@ -32,22 +44,71 @@ pub type Arena {
   free_size: Size = 0,
   reserved_size: Size = 0,  // How far `bytes` can grow without moving.
   peak_size: Size = 0,      // The most that it has held since it last gave memory back.
+  // The free extents of each size, with the first to be used again at the end.
+  free: ProofOnly<List<List<Extent>>> = proof_only(range_list(0, max_lines + 1).map(_ => [])),
 }
 
-pub fn Arena.new() -> Arena { Arena {} }
+// Whether an extent is in use. The arena won't touch its bytes, or hand them out.
+pub spec fn Arena.holds(self, extent: Extent) -> Bool {
+  extent == nowhere or (@has_room_for(extent) and is_clear_of(@free, extent))
+}
+
+pub spec fn Arena.contents(self, extent: Extent) -> [u8] {
+  if extent.high() <= @bytes.size { @bytes[extent.low()..extent.high()] } else { [] }
+}
+
+// Whether this is `before` with one extent given up for another, and all the rest left alone.
+pub spec fn Arena.replaces(self, before: Arena, gone: Extent, new: Extent) -> Bool {
+  @is_sound() and @holds(new) and every other: Extent {
+    if before.holds(other) and are_apart(other, gone) {
+      @holds(other) and are_apart(other, new) and @contents(other) == before.contents(other)
+    }
+  }
+}
+
+// Whether this is `before`, packed.
+pub spec fn Arena.follows(self, before: Arena, moves: Moves) -> Bool {
+  @is_sound()
+    and moves.place_of(nowhere) == nowhere
+    and (every extent: Extent {
+      if before.holds(extent) {
+        @holds(moves.place_of(extent))
+          and @contents(moves.place_of(extent)) == before.contents(extent)
+      }
+    })
+    and every a: Extent {
+      every b: Extent {
+        if before.holds(a) and before.holds(b) and are_apart(a, b) {
+          are_apart(moves.place_of(a), moves.place_of(b))
+        }
+      }
+    }
+}
+
+pub fn Arena.new() -> Arena {
+  claim result.is_sound()
+
+  Arena {}
+}
 
 // The extent's bytes may be left over from an earlier use.
 pub inline fn Arena.allocate(edit self, lines: LineCount) -> Extent {
   require lines > 0
+  proved require @is_sound()
+  claim @replaces(old self, nowhere, result) and result.high() - result.low() == lines * line_size
 
+  spec before = self
   var start = @first_free[lines]
   if start == 0 {
     start = @bytes.size - margin
     if @bytes.size + lines * line_size > @reserved_size { @reserve() }
     @bytes.grow_by(lines * line_size, 0)
+    proof before.has_grown(self, extent_at(start, lines))
   } else {
     @first_free[lines] = Int(@bytes.load_le64(start))
     @free_size -= lines * line_size
+    @free = proof_only(@free.with_item_at(lines, @free[lines][..@free[lines].size - 1]))
+    proof before.has_popped(self, lines, extent_at(start, lines))
   }
 
   extent_at(start, lines)
@@ -56,17 +117,25 @@ pub inline fn Arena.allocate(edit self, lines: LineCount) -> Extent {
 // A list of a few megabytes grows by copying, and its old copies stay with the process. So the
 // arena crosses those sizes in long steps. Room that's only reserved takes no memory.
 fn Arena.reserve(edit self) {
+  claim identical(self, Arena { ..old self, reserved_size: @reserved_size })
+
   more = if 256 << 10 <= @bytes.size < 16 << 20 { 15 * @bytes.size } else { @bytes.size }
   @bytes.reserve_exact(more)
   @reserved_size = @bytes.size + more
 }
 
 pub inline fn Arena.release(edit self, extent: Extent) {
+  proved require @is_sound() and @holds(extent)
+  claim @replaces(old self, extent, nowhere)
+
   if extent == nowhere { return }
+  spec before = self
   lines = extent.size() / line_size
   @bytes.store_le64(extent.start(), u64(@first_free[lines]))
   @first_free[lines] = extent.start()
   @free_size += extent.size()
+  @free = proof_only(@free.with_item_at(lines, @free[lines] + [extent]))
+  proof before.has_pushed(self, lines, extent)
 }
 
 // Whether packing would free enough to pay for the work, which includes visiting `owners`.
@@ -76,44 +145,110 @@ pub inline fn Arena.is_sparse(self, owners: Size) -> Bool {
 
 // Closes the gaps between the extents in use. Each of those then has to be put through the result.
 pub fn Arena.pack(edit self) -> Moves {
+  proved require @is_sound()
+  claim @follows(old self, result)
+
+  spec before = self
+  gaps = @gaps()
+  var moves = List<Move>(), distance: Size = 0
+  for i, gap in gaps {
+    spec done = gaps[i..].first()?.low() else before.bytes.size
+
+    invariant identical(self, Arena { ..before, bytes: @bytes })
+    invariant before.is_packed_up_to(done, @bytes, moves, distance)
+
+    spec (bytes_before, moves_before) = (@bytes, moves)
+    distance += gap.size()
+    end = gaps.get(i + 1)?.start() else @bytes.size
+    @bytes.copy_items(gap.end(), gap.end() - distance, end - gap.end())
+    if end > gap.end() { moves.push(Move { start: gap.end(), distance }) }
+    prove every extent: Extent {
+      if before.holds(extent) {
+        extent.high() <= gap.low()
+          or (gap.high() <= extent.low() and (extent.high() <= end or end <= extent.low()))
+      }
+    }
+
+    proof before.gap_is_closed(gap, end, bytes_before, moves_before, @bytes, moves, distance)
+  }
+
+  spec packed = @bytes
+  @peak_size = max(@peak_size, @bytes.size)
+  @bytes.truncate(@bytes.size - distance)
+  @first_free.fill(0)
+  @free_size = 0
+  @free = proof_only(range_list(0, max_lines + 1).map(_ => []))
+  if @bytes.size < @peak_size / 2 {
+    @bytes.shrink_to_fit()
+    (@peak_size, @reserved_size) = (@bytes.size, @bytes.size)
+  }
+
+  proof before.is_packed(packed, self, Moves { moves }, distance)
+  Moves { moves }
+}
+
+// Returns the free extents, in order.
+fn Arena.gaps(self) -> List<Extent> {
+  proved require @is_sound()
+  claim every gap in result { @is_gap(gap) }
+  claim every j in 0..result.size {
+    every i in 0..j { result[i].high() <= result[j].low() }
+  }
+
   var gaps = List<Extent>()
   for lines, first in @first_free {
+    invariant every gap in gaps { @is_gap(gap) }
+    invariant are_all_apart(gaps)
+    invariant every gap in gaps { @is_clear_below(gap, lines, @free.get(lines)?.size else 0) }
+
     var start = first
+    spec var left = @free[lines].size
     while start != 0 {
+      invariant 0 <= left <= @free[lines].size and start == start_below(@free[lines], left)
+      invariant every gap in gaps { @is_gap(gap) and @is_clear_below(gap, lines, left) }
+      invariant are_all_apart(gaps)
+
+      spec left -= 1
+      proof @is_linked_at(lines, left)
+      prove extent_at(start, lines) == @free[lines][left]
       gaps.push(extent_at(start, lines))
       start = Int(@bytes.load_le64(start))
     }
   }
 
   gaps.sort_by_int(gap => gap.start())
-  var moves = List<Move>(), distance: Size = 0
-  for i, gap in gaps {
-    distance += gap.size()
-    end = gaps.get(i + 1)?.start() else @bytes.size
-    @bytes.copy_items(gap.end(), gap.end() - distance, end - gap.end())
-    if end > gap.end() { moves.push(Move { start: gap.end(), distance }) }
-  }
-
-  @peak_size = max(@peak_size, @bytes.size)
-  @bytes.truncate(@bytes.size - distance)
-  @first_free.fill(0)
-  @free_size = 0
-  if @bytes.size < @peak_size / 2 {
-    @bytes.shrink_to_fit()
-    (@peak_size, @reserved_size) = (@bytes.size, @bytes.size)
-  }
-
-  Moves { moves }
+  prove are_all_apart(gaps)
+  gaps
 }
 
 // The bytes from `start` to the next gap were moved down by `distance`.
 type Move { start: Size, distance: Size }
 
 pub type Moves { moves: List<Move> }
+  claim are_in_order(@moves)
+
+pub spec fn Moves.place_of(self, extent: Extent) -> Extent {
+  opaque
+
+  Extent { bits: u64.wrap(Int(extent.bits) - distance_at(@moves, extent.low()) / line_size * 256) }
+}
 
 // Returns where an extent is now.
 pub fn Moves.follow(self, extent: Extent) -> Extent {
-  passed = @moves.partition_point(move => move.start <= extent.start())
+  claim result == @place_of(extent)
+
+  start = extent.start()
+  passed = @moves.partition_point(move => move.start <= start)
+  prove every i in 0..@moves.size {
+    if i < passed {
+      @moves[i].start <= @moves[passed - 1].start
+    } else {
+      @moves[passed].start <= @moves[i].start
+    }
+  }
+
+  proof last_move_counts(@moves, extent.low(), passed)
+  proof unfold @place_of(extent)
   move = @moves.get(passed - 1) else return extent
-  extent_at(extent.start() - move.distance, extent.size() / line_size)
+  extent_at(start - move.distance, extent.size() / line_size)
 }
