@@ -14,9 +14,12 @@
 // instructions are waiting with it. So a change here should add as little as it can to
 // `first_candidate` and `entry_if_named`.
 
+part proofs/blocks
+
 import masks
 import ./arena { Arena, Extent, line_size, margin, max_lines, nowhere }
 import ./rows { Padded }
+import ./words { byte_of, word_at }
 
 pub const max_name_size = 4085
 
@@ -50,7 +53,13 @@ const number_masks: [u64; 8] = [
 
 const first_folder_form = 6
 
+inline fn kind_of(form: Form) -> Kind {
+  if form < first_folder_form { :file } else { :folder }
+}
+
 inline fn smallest_form(target: Target) -> Form {
+  claim kind_of(result) == target.kind and (target.number & number_masks[result]) == target.number
+
   size = ((target.number | 1).bit_width() + 7) / 8
   if target.kind is :folder {
     first_folder_form + Int(size > 3)
@@ -67,13 +76,42 @@ pub type OrderSize = Int where 0 <= it <= 7
 
 pub data Record { name: [u8], target: Target, order: Order = 0 }
 
+// What a caller put in a folder.
+pub spec data Named { name: List<u8>, target: Target }
+
+// What a block has in one slot.
+pub spec data Stored { named: Named, order: Int, tag: Int }
+
+pub spec fn Record.is_read_from(self, stored: Stored) -> Bool {
+  @name == stored.named.name and @target == stored.named.target and @order == stored.order
+}
+
+pub spec fn Record.named(self) -> Named { Named { name: @name, target: @target } }
+
+// Whether an extent is in use, and has a well-formed block.
+pub spec fn is_block_in(arena: Arena, extent: Extent) -> Bool {
+  arena.holds(extent) and is_block(arena.contents(extent))
+}
+
+// The records that an extent's bytes stand for, oldest first.
+pub spec fn stored_in(arena: Arena, extent: Extent, order_size: OrderSize) -> [Stored] {
+  decoded(arena.contents(extent), order_size)
+}
+
+pub spec fn stored_in_all(arena: Arena, extents: [Extent], order_size: OrderSize) -> [Stored] {
+  decreases extents.size
+
+  if extents.size == 0 { return [] }
+  stored_in(arena, extents[0], order_size) + stored_in_all(arena, extents[1..], order_size)
+}
+
 // How much of a block a record takes, with its slot.
 pub inline fn Record.size(self, order_size: OrderSize) -> Size {
   slot_size + @name.size + Int(number_sizes[smallest_form(@target)]) + order_size
 }
 
 // The high bit keeps a tag from matching the count.
-inline fn tag_of(hash: u64) -> u16 { u16.wrap(hash) | 0x8000 }
+pub inline fn tag_of(hash: u64) -> u16 { u16.wrap(hash) | 0x8000 }
 inline fn depth_of(locator: u16) -> Size { Int(locator >> form_bits) }
 inline fn form_of(locator: u16) -> Form { Int(locator & 7) }
 inline fn words_size(count: Size) -> Size { slot_size * (count + 1) }
@@ -82,14 +120,38 @@ type Count = Int where 0 <= it <= max_records
 
 // A block to read. Its slots are numbered from 1, in the order that their records were added.
 // `words` goes on past the real ones, as far as a full block's would.
-pub type Block { words: [u8], bytes: [u8], end: Size, order_size: OrderSize }
-  where words.size == 256
+pub type Block {
+  words: [u8],
+  bytes: [u8],
+  end: Size,
+  order_size: OrderSize,
+  image: ProofOnly<List<u8>>,  // The block's own bytes.
+} where words.size == 256
+
+pub spec fn Block.stored(self) -> [Stored] { decoded(@image, @order_size) }
 
 inline fn block_in(bytes: [u8], start: Size, end: Size, order_size: OrderSize) -> Block {
-  Block { words: bytes[start..start + 256], bytes, end, order_size }
+  claim result.order_size == order_size
+  claim if start <= end <= bytes.size {
+    result.image == bytes[start..end]
+      and if is_block(bytes[start..end])
+          and (start < end or every k in start..start + 4 { bytes[k] == 0 }) {
+            result.is_sound()
+          }
+  }
+
+  spec image = if start <= end <= bytes.size { bytes[start..end] } else { [] }
+  Block { words: bytes[start..start + 256], bytes, end, order_size, image: proof_only(image) }
 }
 
 pub inline fn open(arena: Arena, extent: Extent, order_size: OrderSize) -> Block {
+  claim result.order_size == order_size
+  claim if arena.is_sound() and is_block_in(arena, extent) {
+    result.is_sound()
+      and result.image == arena.contents(extent)
+      and result.stored() == stored_in(arena, extent, order_size)
+  }
+
   block_in(arena.bytes, extent.start(), extent.end(), order_size)
 }
 
@@ -101,10 +163,16 @@ pub inline fn prefetch(arena: Arena, extent: Extent) {
   }
 }
 
-pub inline fn Block.count(self) -> Count { Int(@words.load_le16(0)) }
+pub inline fn Block.count(self) -> Count {
+  claim if @is_sound() { result == count_in(@image) and result == @stored().size }
+
+  Int(@words.load_le16(0))
+}
 
 // Slot 0 has a locator too, whose depth is 0.
 inline fn Block.locator(self, slot: Int) -> u16 {
+  claim if @is_sound() and 0 <= slot <= count_in(@image) { result == locator_in(@image, slot) }
+
   @words.load_le16(word_size * (@count() + 1 + slot))
 }
 
@@ -112,19 +180,47 @@ inline fn Block.records_size(self) -> Size { depth_of(@locator(@count())) }
 
 // Returns a bit for each of the first 64 words that's equal to this hash's tag.
 inline fn Block.words_like(self, hash: u64) -> u64 {
+  claim every k in 0..64 { has_bit(result, k) == (word_in(@words, k) == tag_of(hash)) }
+
   tag = tag_of(hash)
   low = masks.bitmask_x32(k => @words.load_le16(word_size * k) == tag)
   high = masks.bitmask_x32(k => @words.load_le16(word_size * (32 + k)) == tag)
+  prove every k in 0..64 {
+    has_bit(u64(low) | (u64(high) << 32), k)
+      == if k < 32 { has_bit(u64(low), k) } else { has_bit(u64(high), k - 32) }
+  } by bits
+
   u64(low) | (u64(high) << 32)
 }
 
 // Returns a bit for each slot that has this hash's tag.
 pub inline fn Block.candidates(self, hash: u64) -> u64 {
+  claim if @is_sound() {
+    every slot in 0..64 {
+      has_bit(result, slot) == (@stored().get(slot - 1)?.tag == Int(tag_of(hash)))
+    }
+  }
+
+  proof slots_are_masked(@words_like(hash), @count())
+  proof if @is_sound() { @tags_are_words() }
   @words_like(hash) & ((u64(2) <<% @count()) -% 2)
 }
 
 pub inline fn Block.first_candidate(self, hash: u64) -> Int? {
+  claim if @is_sound() {
+    if result is some(slot) {
+      1 <= slot <= @stored().size
+    } else {
+      every stored in @stored() { stored.tag != tag_of(hash) }
+    }
+  }
+
+  proof if @is_sound() { @tags_are_words() }
   slot = masks.first_set_bit(@words_like(hash))
+  prove if @is_sound() and slot > @count() {
+    every i in 0..@stored().size { not has_bit(@words_like(hash), i + 1) }
+  }
+
   if slot <= @count() { slot } else { none }
 }
 
@@ -141,48 +237,99 @@ pub inline fn Block.name(self, slot: Int) -> [u8] {
 
 inline fn Block.target_at(self, bytes: [u8], at: Int, slot: Int) -> Target {
   form = form_of(@locator(slot))
-  kind: Kind = if form < first_folder_form { :file } else { :folder }
-  Target { kind, number: bytes.load_le64(at) & number_masks[form] }
+  Target { kind: kind_of(form), number: bytes.load_le64(at) & number_masks[form] }
 }
 
 pub inline fn Block.record(self, slot: Int) -> Record {
+  claim if @is_sound() and 1 <= slot <= @stored().size { result.is_read_from(@stored()[slot - 1]) }
+
   name = @name(slot)
   number_at = @end - depth_of(@locator(slot)) + name.size
   order_at = @end - depth_of(@locator(slot - 1)) - @order_size
   order = @bytes.load_le64(order_at) & ((u64(1) << (8 * @order_size)) - 1)
-  Record {
-    name,
-    target: @target_at(@bytes, number_at, slot),
-    order: if @order_size == 0 { slot - 1 } else { Int(order) },
+  target = @target_at(@bytes, number_at, slot)
+  proof if @is_sound() and 1 <= slot <= @stored().size {
+    @is_laid_out(slot, number_at - name.size, number_at, order_at)
+    number_is_masked(@bytes, number_at, form_of(@locator(slot)))
+    low_bytes_are_masked(@bytes, order_at, @order_size)
   }
+
+  Record { name, target, order: if @order_size == 0 { slot - 1 } else { Int(order) } }
 }
 
 // Returns a slot's name and target, if its name is exactly this one.
 pub inline fn Block.entry_if_named(self, slot: Int, name: Padded) -> ([u8], Target)? {
   from self
+  claim if @is_sound() and 1 <= slot <= @stored().size and result is some((typed, target)) {
+    typed == name.bytes() and @stored()[slot - 1].named == Named { name: typed, target }
+  }
 
   at = @end - depth_of(@locator(slot))
   window = @bytes[at..at + 72]
-  differences = masks.bitmask_x64(k => window[k] != name.row[k]) & ((u64(1) << name.size) - 1)
-  if differences != 0 or @name_size(slot) != name.size { return none }
+  differences = masks.bitmask_x64(k => window[k] != name.row[k])
+  if (differences & ((u64(1) << name.size) - 1)) != 0 or @name_size(slot) != name.size {
+    return none
+  }
+
+  prove every k in 0..64 { k >= name.size or not has_bit(differences, k) } by bits
+  proof if @is_sound() and 1 <= slot <= @stored().size {
+    form = form_of(@locator(slot))
+    @is_laid_out(slot, at, at + name.size, at + name.size + Int(number_sizes[form]))
+    number_is_masked(@bytes, at + name.size, form)
+    prove window.load_le64(name.size) == @bytes.load_le64(at + name.size)
+    prove window[..name.size] == @bytes[at..at + name.size]
+  }
+
   (window[..name.size], @target_at(window, name.size, slot))
 }
 
 // Goes through the records of a folder's blocks as they lie.
 pub type Records { arena: read Arena, block: Block, slot: Size = 0, rest: [Extent] }
 
+pub spec fn Records.unread(self) -> [Stored] {
+  @block.stored()[min(@slot, @block.stored().size)..]
+    + stored_in_all(@arena, @rest, @block.order_size)
+}
+
+pub spec fn Records.is_sound(self) -> Bool {
+  @arena.is_sound()
+    and @block.is_sound()
+    and @slot <= @block.stored().size
+    and every extent in @rest { is_block_in(@arena, extent) }
+}
+
 pub inline fn records(arena: Arena, extents: [Extent], order_size: OrderSize) -> Records {
+  proved require arena.is_sound() and every extent in extents { is_block_in(arena, extent) }
+  claim result.is_sound() and result.unread() == stored_in_all(arena, extents, order_size)
+
+  proof nowhere_is_empty(arena)
   Records { arena, block: open(arena, nowhere, order_size), rest: extents }
 }
 
 pub inline fn records_of_only(arena: Arena, extent: Extent) -> Records {
+  proved require arena.is_sound() and is_block_in(arena, extent)
+  claim result.is_sound() and result.unread() == stored_in(arena, extent, 0)
+
   prefetch(arena, extent)
   Records { arena, block: open(arena, extent, order_size: 0), rest: [] }
 }
 
 pub Records is Iterator {
   inline fn next(edit self) -> Record? {
+    spec before = (old self).unread()
+
+    claim if (old self).is_sound() {
+      @is_sound()
+        and if result is some(record) {
+          before.size > 0 and record.is_read_from(before[0]) and @unread() == before[1..]
+        } else {
+          before.size == 0
+        }
+    }
+
     while @slot == @block.count() {
+      invariant if (old self).is_sound() { @is_sound() and @unread() == before }
+
       @block = open(@arena, try @rest.first(), @block.order_size)
       @slot = 0
       @rest = @rest[1..]
@@ -201,12 +348,30 @@ pub fn Buffer.new() -> Buffer { Buffer {} }
 
 // Moves a block here, in place of the last one.
 pub fn Buffer.take_out(edit self, edit arena: Arena, extent: Extent) {
+  proved require arena.is_sound() and is_block_in(arena, extent)
+  claim arena.replaces(old arena, extent, nowhere) and @is_sound()
+  claim every size: OrderSize { @stored(size) == stored_in(old arena, extent, size) }
+
   @bytes.clear()
   @bytes.extend(arena.bytes[extent.start()..extent.end() + margin])
+  prove @bytes[..@bytes.size - margin] == arena.contents(extent)
   arena.release(extent)
 }
 
+pub spec fn Buffer.is_sound(self) -> Bool {
+  @bytes.size >= margin
+    and is_block(@bytes[..@bytes.size - margin])
+    and (@bytes.size > margin or every k in 0..4 { @bytes[k] == 0 })
+}
+
+pub spec fn Buffer.stored(self, order_size: OrderSize) -> [Stored] {
+  decoded(@bytes[..max(@bytes.size - margin, 0)], order_size)
+}
+
 pub inline fn Buffer.block(self, order_size: OrderSize) -> Block {
+  proved require @is_sound()
+  claim result.is_sound() and result.stored() == @stored(order_size)
+
   block_in(@bytes, 0, @bytes.size - margin, order_size)
 }
 

@@ -2,9 +2,9 @@ import ./rows
 
 const a_file = Target { kind: :file, number: 7 }
 
-type Stored = (List<u8>, Target, Order)
+type Kept = (List<u8>, Target, Order)
 
-fn contents(arena: Arena, extent: Extent, order_size: OrderSize) -> List<Stored> {
+fn contents(arena: Arena, extent: Extent, order_size: OrderSize) -> List<Kept> {
   records(arena, [extent], order_size).map(r => (r.name.list(), r.target, r.order))
 }
 
@@ -75,9 +75,9 @@ type NameSize = Int where 1 <= it <= max_name_size
 type Step = append(NameSize, u8, Target, Order) | append_short(u8, Target, u8) | remove(u8)
 
 test "a block agrees with a plain list" (steps: List<Step>) {
-  var arena = Arena(), extent = nowhere, model = List<Stored>()
+  var arena = Arena(), extent = nowhere, model = List<Kept>()
   for step in steps {
-    added: Stored? = match step {
+    added: Kept? = match step {
       :append(size, byte, target, order) => (List.filled(size, byte), target, order)
       :append_short(byte, target, order) => (List.filled(1 + byte % 9, byte), target, Int(order))
       :remove(pick) => {

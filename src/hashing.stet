@@ -6,7 +6,7 @@
 import ./forms { bytes_of, is_clean }
 import ./rows { Padded }
 import ./tables { Piece }
-import ./words { byte_of }
+import ./words { byte_of, word_at, word_is_unique }
 
 pub type Keys { words: [u64; 8] }
 
@@ -35,30 +35,8 @@ spec fn Keys.row_sum(self, form: [u8], first: Int, count: Int) -> u64 {
     return if first < 8 { 0 } else { mix(@row_sum(form, first - 8, 8), 0) }
   }
 
-  @row_sum(form, first, count - 1) +% scramble(word_at(form, first + count - 1), @words[count - 1])
-}
-
-spec fn word_at(form: [u8], number: Int) -> u64 {
-  opaque
-
-  claim words.is_loaded(result, form, 8 * number)
-
-  b = range_list(0, 8).map(k => form.get(8 * number + k) else 0)
-  u64(b[0])
-    | (u64(b[1]) << 8)
-    | (u64(b[2]) << 16)
-    | (u64(b[3]) << 24)
-    | (u64(b[4]) << 32)
-    | (u64(b[5]) << 40)
-    | (u64(b[6]) << 48)
-    | (u64(b[7]) << 56)
-}
-
-pub proof fn word_is_unique(word: u64, form: [u8], number: Int) {
-  require words.is_loaded(word, form, 8 * number)
-  claim word == word_at(form, number)
-
-  words.bytes_make_a_word(word, word_at(form, number))
+  @row_sum(form, first, count - 1)
+    +% scramble(word_at(form, 8 * (first + count - 1)), @words[count - 1])
 }
 
 pub inline fn Keys.hash_row(self, name: Padded) -> u64 {
@@ -69,11 +47,11 @@ pub inline fn Keys.hash_row(self, name: Padded) -> u64 {
   var loaded = [u64(0); 8], sum: u64 = 0
   for k in 0..8 {
     invariant if name.is_padded() {
-      every i in 0..k { loaded[i] == word_at(form, i) }
+      every i in 0..k { loaded[i] == word_at(form, 8 * i) }
     }
 
     loaded[k] = name.row.load_le64(8 * k)
-    proof if name.is_padded() { word_is_unique(loaded[k], form, k) }
+    proof if name.is_padded() { word_is_unique(loaded[k], form, 8 * k) }
   }
 
   proof unfold @row_sum(form, 0, 0)
@@ -145,7 +123,7 @@ pub inline fn Hasher.add_word(edit self, word: u64, keys: Keys) {
   claim identical(self, Hasher { ..old self, sum: @sum, word_count: @word_count })
   claim @word_count == count + 1
 
-  proof word_is_unique(word, @form, count)
+  proof word_is_unique(word, @form, 8 * count)
   proof unfold keys.row_sum(@form, count - count % 8, count % 8 + 1)
   proof unfold keys.row_sum(@form, count + 1, 0)
   @sum = @sum +% scramble(word, keys.words[@word_count & 7])
@@ -159,13 +137,13 @@ pub inline fn Hasher.finish(self, keys: Keys) -> u64 {
   proved require @is_on_track(keys) and @size() == @form.size
   claim result == keys.hash_of(@form)
 
-  proof word_is_unique(@pending, @form, @word_count)
+  proof word_is_unique(@pending, @form, 8 * @word_count)
   proof unfold keys.row_sum(@form, first, @word_count % 8 + 1)
   var sum = @sum +% scramble(@pending, keys.words[@word_count & 7])
   for k in (@word_count & 7) + 1..8 {
     invariant sum == keys.row_sum(@form, first, k)
 
-    proof word_is_unique(0, @form, first + k)
+    proof word_is_unique(0, @form, 8 * (first + k))
     proof unfold keys.row_sum(@form, first, k + 1)
     sum = sum +% scramble(0, keys.words[k])
   }

@@ -113,7 +113,31 @@ pub spec fn lowered(byte: u8, keeps_i: Bool) -> u8 {
   if 'A' <= byte <= 'Z' and not (keeps_i and byte == 'I') { byte + 32 } else { byte }
 }
 
-pub proof fn bytes_make_a_word(a: u64, b: u64) {
+// The eight bytes from `at` on, with zeros for those past the end.
+pub spec fn word_at(bytes: [u8], at: Int) -> u64 {
+  opaque
+
+  claim is_loaded(result, bytes, at)
+
+  b = range_list(0, 8).map(k => u64(bytes.get(at + k) else 0))
+  b[0]
+    | (b[1] << 8)
+    | (b[2] << 16)
+    | (b[3] << 24)
+    | (b[4] << 32)
+    | (b[5] << 40)
+    | (b[6] << 48)
+    | (b[7] << 56)
+}
+
+pub proof fn word_is_unique(word: u64, bytes: [u8], at: Int) {
+  require is_loaded(word, bytes, at)
+  claim word == word_at(bytes, at)
+
+  bytes_make_a_word(word, word_at(bytes, at))
+}
+
+proof fn bytes_make_a_word(a: u64, b: u64) {
   claim if every k in 0..8 { byte_of(a, k) == byte_of(b, k) } { a == b } by bits
 }
 
