@@ -17,7 +17,7 @@
 part proofs/blocks
 
 import masks
-import ./arena { Arena, Extent, line_size, margin, max_lines, nowhere }
+import ./arena { Arena, Extent, are_apart, line_size, margin, max_lines, nowhere }
 import ./rows { Padded }
 import ./words { byte_of, word_at }
 
@@ -383,23 +383,77 @@ pub inline fn append(
   hash: u64,
   record: Record,
 ) -> Extent? {
+  spec before = stored_in(old arena, extent, order_size)
+
   require record.order < 1 << (8 * order_size)
+  proved require arena.is_sound() and is_block_in(arena, extent)
+
+  // The record reads back as it was written, and changes no other, in this block or any other.
+  claim if result is some(home) {
+    order = if order_size == 0 { before.size } else { record.order }
+    arena.replaces(old arena, extent, home)
+      and is_block_in(arena, home)
+      and stored_in(arena, home, order_size)
+        == before + [Stored { named: record.named(), order, tag: tag_of(hash) }]
+  } else {
+    identical(arena, old arena)
+  }
 
   block = open(arena, extent, order_size)
   (count, depth) = (block.count(), block.records_size() + record.size(order_size) - slot_size)
   needed = words_size(count + 1) + depth
   if count == max_records or needed > max_lines * line_size { return none }
+  spec first = arena
   home = if needed > extent.size() { resize(edit arena, extent, needed) } else { extent }
 
+  spec resized = arena
+  prove resized.replaces(first, extent, home) and is_block_in(resized, home)
+  prove has_same_slots(resized.contents(home), first.contents(extent))
+  write_record(edit arena.bytes[home.start()..home.end()], count, depth, order_size, hash, record)
+  proof resized.is_written(arena, home)
+  proof slots_decide(resized.contents(home), first.contents(extent), order_size)
+  home
+}
+
+// Adds a record that starts at `depth` to a block that has `count`, and has room for it.
+inline fn write_record(
+  edit bytes: [u8],
+  count: Count,
+  depth: Size,
+  order_size: OrderSize,
+  hash: u64,
+  record: Record,
+) {
+  proved require is_block(bytes) and count == count_in(bytes) and count < max_records
+  proved require depth
+    == depth_in(bytes, count)
+      + record.name.size
+      + Int(number_sizes[smallest_form(record.target)])
+      + order_size
+  proved require words_size(count + 1) + depth <= bytes.size
+    and record.order < 1 << (8 * order_size)
+  claim is_block(bytes)
+  claim decoded(bytes, order_size)
+    == decoded(old bytes, order_size) + [
+      Stored {
+        named: record.named(),
+        order: if order_size == 0 { count } else { record.order },
+        tag: tag_of(hash),
+      },
+    ]
+
   // The locators move up, to make room for another tag.
-  edit bytes = arena.bytes[home.start()..home.end()]
+  spec before = bytes
   form = smallest_form(record.target)
   tag_at = word_size * (count + 1)
   bytes.copy_items(tag_at, tag_at + word_size, tag_at)
   bytes.store_le16(0, u16(count + 1))
   bytes.store_le16(tag_at, tag_of(hash))
   bytes.store_le16(words_size(count + 1) - word_size, u16((depth << form_bits) | form))
+  prove ((depth << form_bits) | form) == 8 * depth + form
+  prove has_new_words(bytes, before, tag_of(hash), 8 * depth + form)
 
+  spec worded = bytes
   number_size = Int(number_sizes[form])
   name_at = bytes.size - depth
   number_at = name_at + record.name.size
@@ -407,49 +461,178 @@ pub inline fn append(
   bytes[name_at..number_at].copy_from(record.name)
   bytes[number_at..order_at].copy_from(record.target.number.le_bytes()[..number_size])
   bytes[order_at..order_at + order_size].copy_from(u64(record.order).le_bytes()[..order_size])
-  home
+  prove every k in 0..bytes.size {
+    name_at <= k < order_at + order_size or bytes[k] == worded[k]
+  }
+
+  prove every i in 0..2 * count + 4 { word_in(bytes, i) == word_in(worded, i) }
+  proof slot_is_added(bytes, before, tag_of(hash), depth, form)
+  spec written = bytes[name_at..order_at + order_size]
+  prove written
+    == record.name
+      + record.target.number.le_bytes()[..number_size]
+      + u64(record.order).le_bytes()[..order_size]
+  proof record_reads_back(slot_in(bytes, count + 1), record, form, order_size, count)
+  prove every i in 0..count {
+    decoded(bytes, order_size)[i] == decoded(before, order_size)[i]
+  }
 }
 
 // Removes a record, and returns where the block is now. The later slots are renumbered.
 pub fn remove(edit arena: Arena, extent: Extent, slot: Int) -> Extent {
+  proved require arena.is_sound() and is_block_in(arena, extent)
+  proved require 1 <= slot <= stored_in(arena, extent, 0).size
+  claim arena.replaces(old arena, extent, result) and is_block_in(arena, result)
+  claim every size: OrderSize {
+    lacks_only(stored_in(arena, result, size), stored_in(old arena, extent, size), slot - 1, size)
+  }
+
   block = open(arena, extent, order_size: 0)
   count = block.count()
   if count == 1 {
     arena.release(extent)
+    proof nowhere_is_empty(arena)
     return nowhere
   }
 
+  spec first = arena
   (depth, deepest) = (depth_of(block.locator(slot)), block.records_size())
   size = depth - depth_of(block.locator(slot - 1))
-  edit bytes = arena.bytes[extent.start()..extent.end()]
+  cut_out(edit arena.bytes[extent.start()..extent.end()], count, slot, depth, size, deepest)
+  proof first.is_written(arena, extent)
+
+  spec cut = arena
+  used = words_size(count - 1) + deepest - size
+  home = if used + line_size <= extent.size() / 2 {
+    resize(edit arena, extent, used)
+  } else {
+    extent
+  }
+
+  prove every order_size: OrderSize {
+    stored_in(arena, home, order_size) == stored_in(cut, extent, order_size)
+  } by {
+    slots_decide(arena.contents(home), cut.contents(extent), order_size)
+  }
+
+  home
+}
+
+// Whether `after` is `before` without one record.
+pub spec fn lacks_only(
+  after: [Stored],
+  before: [Stored],
+  gone: Int,
+  order_size: OrderSize,
+) -> Bool {
+  after.size == before.size - 1 and every i in 0..after.size {
+    was = before[if i < gone { i } else { i + 1 }]
+    after[i] == Stored { ..was, order: if order_size == 0 { i } else { was.order } }
+  }
+}
+
+// Takes out the record of `size` bytes that starts at `depth`.
+inline fn cut_out(
+  edit bytes: [u8],
+  count: Count,
+  slot: Int,
+  depth: Size,
+  size: Size,
+  deepest: Size,
+) {
+  proved require is_block(bytes) and count == count_in(bytes) and 1 <= slot <= count
+  proved require depth == depth_in(bytes, slot) and size == depth - depth_in(bytes, slot - 1)
+  proved require deepest == depth_in(bytes, count)
+  claim is_block(bytes)
+    and count_in(bytes) == count - 1
+    and depth_in(bytes, count - 1) == deepest - size
+  claim every order_size: OrderSize {
+    lacks_only(decoded(bytes, order_size), decoded(old bytes, order_size), slot - 1, order_size)
+  }
+
+  spec before = bytes
   bytes.copy_items(bytes.size - deepest, bytes.size - deepest + size, deepest - depth)
+  spec moved = bytes
+  prove every i in 0..2 * count + 2 { word_in(moved, i) == word_in(before, i) }
 
   // The words between its tag and its locator move down by one, and the later ones by two.
   bytes.store_le16(0, u16(count - 1))
   bytes.copy_items(word_size * (slot + 1), word_size * slot, word_size * count)
   for word in count + slot..2 * count {
+    invariant bytes.size == before.size
+    invariant every i in 0..word { word_in(bytes, i) == word_without(before, slot, i) }
+    invariant every k in 2 * word..bytes.size { bytes[k] == moved[k] }
+
+    spec earlier = bytes
     locator = bytes.load_le16(word_size * (word + 2))
+    prove locator == word_in(moved, word + 2)
     bytes.store_le16(word_size * word, locator - u16(size << form_bits))
+    prove every i in 0..word { word_in(bytes, i) == word_in(earlier, i) }
   }
 
-  used = words_size(count - 1) + deepest - size
-  if used + line_size <= extent.size() / 2 { resize(edit arena, extent, used) } else { extent }
+  proof slot_is_removed(bytes, before, slot)
 }
 
 // Gives a block's records the tags of new hashes, oldest first.
 pub fn retag(edit arena: Arena, extent: Extent, hashes: [u64]) {
+  spec before = stored_in(old arena, extent, 0)
+
+  proved require arena.is_sound() and is_block_in(arena, extent) and hashes.size == before.size
+  claim arena.replaces(old arena, extent, extent) and is_block_in(arena, extent)
+  claim stored_in(arena, extent, 0).size == before.size
+  claim every i in 0..before.size {
+    stored_in(arena, extent, 0)[i] == Stored { ..before[i], tag: tag_of(hashes[i]) }
+  }
+
+  spec first = arena
   for i, hash in hashes {
+    invariant arena.has_layout_of(first)
+    invariant every k in 0..arena.bytes.size {
+      extent.low() + 2 <= k < extent.low() + 2 * (i + 1) or arena.bytes[k] == first.bytes[k]
+    }
+
+    invariant every j in 0..i {
+      arena.bytes.load_le16(extent.low() + 2 * (j + 1)) == tag_of(hashes[j])
+    }
+
     arena.bytes.store_le16(extent.start() + word_size * (i + 1), tag_of(hash))
+  }
+
+  proof first.is_written(arena, extent)
+  proof only_tags_differ(arena.contents(extent), first.contents(extent))
+  prove every j in 0..hashes.size {
+    word_in(arena.contents(extent), j + 1) == arena.bytes.load_le16(extent.low() + 2 * (j + 1))
   }
 }
 
 // Moves a block to the smallest extent that has this many bytes.
 fn resize(edit arena: Arena, extent: Extent, size: Size) -> Extent {
+  spec image = (old arena).contents(extent)
+
+  proved require arena.is_sound() and is_block_in(arena, extent)
+  proved require size >= 4 * (count_in(image) + 1) + depth_in(image, count_in(image))
+  claim arena.replaces(old arena, extent, result) and is_block_in(arena, result)
+  claim arena.contents(result).size >= size and has_same_slots(arena.contents(result), image)
+
   block = open(arena, extent, order_size: 0)
   (count, depth) = (block.count(), block.records_size())
   moved = arena.allocate(size.ceil_div(line_size))
+  spec allocated = arena
+  prove allocated.contents(extent) == image and are_apart(extent, moved)
+  prove every k in 0..words_size(count) {
+    allocated.bytes[extent.low() + k] == (image.get(k) else 0)
+  }
+
   arena.bytes.copy_items(extent.start(), moved.start(), words_size(count))
   arena.bytes.copy_items(extent.end() - depth, moved.end() - depth, depth)
+  proof allocated.is_written(arena, moved)
+  spec copied = arena.contents(moved)
+  prove every k in 1..depth + 1 {
+    copied[copied.size - k] == allocated.contents(extent)[image.size - k]
+  }
+
+  proof ends_are_copied(copied, image)
+  prove are_apart(moved, extent) and arena.holds(extent)
   arena.release(extent)
   moved
 }

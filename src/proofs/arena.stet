@@ -58,10 +58,14 @@ pub spec fn are_all_apart(extents: [Extent]) -> Bool {
   }
 }
 
+// Whether only the values of its bytes differ.
+pub spec fn Arena.has_layout_of(self, other: Arena) -> Bool {
+  @bytes.size == other.bytes.size and @first_free == other.first_free and @free == other.free
+}
+
 // A write inside an extent that's in use changes nothing else.
 pub proof fn Arena.is_written(self, after: Arena, extent: Extent) {
-  require @is_sound() and @holds(extent) and identical(after, Arena { ..self, bytes: after.bytes })
-  require after.bytes.size == @bytes.size
+  require @is_sound() and @holds(extent) and after.has_layout_of(self)
   require every k in 0..@bytes.size {
     extent.low() <= k < extent.high() or after.bytes[k] == @bytes[k]
   }

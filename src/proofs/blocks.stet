@@ -129,3 +129,184 @@ proof fn low_bytes_are_masked(bytes: [u8], at: Int, size: OrderSize) {
   prove every k in 0..8 { byte_of(word, k) == bytes[at + k] }
   words.word_is_unique(words.first_bytes(word, size), bytes[at..at + size], 0)
 }
+
+spec fn has_same_slots(image: [u8], other: [u8]) -> Bool {
+  count = count_in(other)
+  count_in(image) == count
+    and depth_in(image, count) == depth_in(other, count)
+    and every slot in 1..count + 1 { slot_in(image, slot) == slot_in(other, slot) }
+}
+
+proof fn slots_decide(image: [u8], other: [u8], order_size: OrderSize) {
+  require has_same_slots(image, other)
+  claim decoded(image, order_size) == decoded(other, order_size)
+}
+
+// A block may be any size, as long as its words and its records are at its two ends.
+proof fn ends_are_copied(image: [u8], other: [u8]) {
+  spec count = count_in(other)
+
+  require is_block(other)
+  require 4 * (count + 1) + depth_in(other, count) <= image.size <= max_lines * line_size
+  require every k in 0..4 * (count + 1) { image[k] == (other.get(k) else 0) }
+  require every k in 1..depth_in(other, count) + 1 {
+    image[image.size - k] == other[other.size - k]
+  }
+
+  claim is_block(image) and has_same_slots(image, other)
+
+  prove every i in 0..2 * count + 2 { word_in(image, i) == word_in(other, i) }
+  prove count_in(image) == count
+  prove every slot in 0..count + 1 { locator_in(image, slot) == locator_in(other, slot) }
+  prove every slot in 1..count + 1 { slot_in(image, slot) == slot_in(other, slot) } by {
+    record_is_copied(image, slot, other, slot)
+  }
+}
+
+// Two slots have the same record if they have the same bytes.
+proof fn record_is_copied(image: [u8], slot: Int, other: [u8], other_slot: Int) {
+  spec (depth, other_depth) = (depth_in(image, slot), depth_in(other, other_slot))
+  spec size = depth - depth_in(image, slot - 1)
+
+  require size >= 0 and size == other_depth - depth_in(other, other_slot - 1)
+  require depth <= image.size and other_depth <= other.size
+  require every k in 0..size {
+    image[image.size - depth + k] == other[other.size - other_depth + k]
+  }
+
+  claim slot_in(image, slot).bytes == slot_in(other, other_slot).bytes
+}
+
+spec fn has_new_words(image: [u8], before: [u8], tag: Int, locator: Int) -> Bool {
+  count = count_in(before)
+  count_in(image) == count + 1
+    and word_in(image, count + 1) == tag
+    and word_in(image, 2 * count + 3) == locator
+    and (every i in 1..count + 1 { word_in(image, i) == word_in(before, i) })
+    and every i in count + 2..2 * count + 3 { word_in(image, i) == word_in(before, i - 1) }
+}
+
+proof fn slot_is_added(image: [u8], before: [u8], tag: Int, depth: Int, form: Form) {
+  spec count = count_in(before)
+  spec records_at = before.size - depth_in(before, count)
+
+  require is_block(before) and count < max_records and image.size == before.size
+  require depth_in(before, count) <= depth and 4 * (count + 2) + depth <= image.size
+  require has_new_words(image, before, tag, 8 * depth + form)
+  require every k in records_at..image.size { image[k] == before[k] }
+
+  claim is_block(image) and count_in(image) == count + 1
+  claim every slot in 1..count + 1 { slot_in(image, slot) == slot_in(before, slot) }
+  claim slot_in(image, count + 1)
+    == Slot { tag, form, bytes: image[image.size - depth..records_at] }
+
+  prove every slot in 0..count + 1 { locator_in(image, slot) == locator_in(before, slot) }
+  prove depth_in(image, count + 1) == depth
+  prove every slot in 1..count + 1 { slot_in(image, slot) == slot_in(before, slot) } by {
+    record_is_copied(image, slot, before, slot)
+  }
+}
+
+proof fn record_reads_back(
+  slot: Slot,
+  record: Record,
+  form: Form,
+  order_size: OrderSize,
+  position: Int,
+) {
+  spec number = record.target.number.le_bytes()[..Int(number_sizes[form])]
+  spec order = u64(record.order).le_bytes()[..order_size]
+
+  require slot.form == form and slot.bytes == record.name + number + order
+  require kind_of(form) == record.target.kind and record.order < 1 << (8 * order_size)
+  require (record.target.number & number_masks[form]) == record.target.number
+
+  claim slot.decoded(order_size, position) == Stored {
+    named: record.named(),
+    order: if order_size == 0 { position } else { record.order },
+    tag: slot.tag,
+  }
+
+  order_at = record.name.size + number.size
+  prove slot.bytes[..record.name.size] == record.name
+  prove slot.bytes[record.name.size..order_at] == number and slot.bytes[order_at..] == order
+  prove record.target.number.le_bytes().load_le64(0) == record.target.number
+  prove u64(record.order).le_bytes().load_le64(0) == u64(record.order)
+  prove (u64(record.order) & ((u64(1) << (8 * order_size)) - 1)) == u64(record.order) by {
+    cases order_size
+  }
+
+  number_is_masked(record.target.number.le_bytes(), 0, form)
+  low_bytes_are_masked(u64(record.order).le_bytes(), 0, order_size)
+}
+
+// What each word becomes when a slot is removed.
+spec fn word_without(image: [u8], slot: Int, i: Int) -> Int {
+  count = count_in(image)
+  if i == 0 { return count - 1 }
+  if i < slot { return word_in(image, i) }
+  if i < count + slot { return word_in(image, i + 1) }
+  word_in(image, i + 2) - 8 * (depth_in(image, slot) - depth_in(image, slot - 1))
+}
+
+proof fn slot_is_removed(image: [u8], before: [u8], gone: Int) {
+  spec count = count_in(before)
+  spec size = depth_in(before, gone) - depth_in(before, gone - 1)
+  spec gone_end = before.size - depth_in(before, gone - 1)
+
+  require is_block(before) and 1 <= gone <= count and image.size == before.size
+  require every i in 0..2 * count { word_in(image, i) == word_without(before, gone, i) }
+  require every k in before.size - depth_in(before, count) + size..image.size {
+    image[k] == before[if k < gone_end { k - size } else { k }]
+  }
+
+  claim is_block(image) and count_in(image) == count - 1
+  claim depth_in(image, count - 1) == depth_in(before, count) - size
+  claim every slot in 1..count {
+    slot_in(image, slot) == slot_in(before, if slot < gone { slot } else { slot + 1 })
+  }
+
+  prove count_in(image) == count - 1
+  prove every slot in 0..count {
+    locator_in(image, slot)
+      == if slot < gone {
+        locator_in(before, slot)
+      } else {
+        locator_in(before, slot + 1) - 8 * size
+      }
+  }
+
+  prove every slot in 0..count {
+    depth_in(image, slot)
+      == if slot < gone { depth_in(before, slot) } else { depth_in(before, slot + 1) - size }
+  }
+
+  prove is_block(image)
+  prove every slot in 1..gone { slot_in(image, slot) == slot_in(before, slot) } by {
+    record_is_copied(image, slot, before, slot)
+  }
+
+  prove every slot in gone..count { slot_in(image, slot) == slot_in(before, slot + 1) } by {
+    record_is_copied(image, slot, before, slot + 1)
+  }
+}
+
+proof fn only_tags_differ(image: [u8], before: [u8]) {
+  spec count = count_in(before)
+
+  require is_block(before) and image.size == before.size
+  require every k in 0..image.size { 2 <= k < 2 * (count + 1) or image[k] == before[k] }
+
+  claim is_block(image) and count_in(image) == count
+  claim every slot in 1..count + 1 {
+    slot_in(image, slot) == Slot { ..slot_in(before, slot), tag: word_in(image, slot) }
+  }
+
+  prove count_in(image) == count
+  prove every slot in 0..count + 1 { locator_in(image, slot) == locator_in(before, slot) }
+  prove every slot in 1..count + 1 {
+    slot_in(image, slot).bytes == slot_in(before, slot).bytes
+  } by {
+    record_is_copied(image, slot, before, slot)
+  }
+}
