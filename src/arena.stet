@@ -29,6 +29,10 @@ pub spec fn Extent.high(self) -> Int { @low() + Int(@bits) % 256 * line_size }
 
 pub spec fn are_apart(a: Extent, b: Extent) -> Bool { a.high() <= b.low() or b.high() <= a.low() }
 
+pub spec fn is_apart_from_all(extent: Extent, others: [Extent]) -> Bool {
+  every i in 0..others.size { are_apart(extent, others[i]) }
+}
+
 inline fn extent_at(start: Size, lines: LineCount) -> Extent {
   claim if start % line_size == 0 {
     result.low() == start and result.high() == start + lines * line_size
@@ -62,6 +66,15 @@ pub spec fn Arena.replaces(self, before: Arena, gone: Extent, new: Extent) -> Bo
   @is_sound() and @holds(new) and every other: Extent {
     if before.holds(other) and are_apart(other, gone) {
       @holds(other) and are_apart(other, new) and @contents(other) == before.contents(other)
+    }
+  }
+}
+
+// The same, for several extents.
+pub spec fn Arena.replaces_all(self, before: Arena, gone: [Extent], new: [Extent]) -> Bool {
+  @is_sound() and every other: Extent {
+    if before.holds(other) and is_apart_from_all(other, gone) {
+      @holds(other) and is_apart_from_all(other, new) and @contents(other) == before.contents(other)
     }
   }
 }

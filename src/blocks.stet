@@ -18,6 +18,7 @@ part proofs/blocks
 
 import masks
 import ./arena { Arena, Extent, are_apart, line_size, margin, max_lines, nowhere }
+import ./matching { Hashing }
 import ./rows { Padded }
 import ./words { byte_of, word_at }
 
@@ -87,6 +88,11 @@ pub spec fn Record.is_read_from(self, stored: Stored) -> Bool {
 }
 
 pub spec fn Record.named(self) -> Named { Named { name: @name, target: @target } }
+
+pub spec fn are_hashes_of(hashes: [u64], records: [Stored], hashing: Hashing) -> Bool {
+  hashes.size == records.size
+    and every k in 0..hashes.size { hashes[k] == hashing.of(records[k].named.name) }
+}
 
 // Whether an extent is in use, and has a well-formed block.
 pub spec fn is_block_in(arena: Arena, extent: Extent) -> Bool {

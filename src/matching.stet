@@ -128,6 +128,12 @@ pub fn Matcher.same(self, a: [u8], b: [u8], rules: Rules) -> Bool {
 // A hash depends only on the folded form, so names that are the same have the same hash.
 pub spec fn Matcher.hash_of(self, folded: [u8]) -> u64 { @keys.hash_of(folded) }
 
+// How a folder hashes its names.
+pub spec data Hashing { matcher: Matcher, rules: Rules }
+
+pub spec fn Hashing.form(self, name: [u8]) -> [u8] { @matcher.form(name, @rules) }
+pub spec fn Hashing.of(self, name: [u8]) -> u64 { @matcher.hash_of(@form(name)) }
+
 // This is only fast inside a `simd fn`.
 pub inline fn Matcher.hash(self, name: [u8], rules: Rules) -> u64 {
   claim result == @hash_of(@form(name, rules))
