@@ -1,25 +1,90 @@
 // Finds the names in a folder that some rules would merge, from their hashes under those rules.
 
-import ./blocks { Record }
+part proofs/clashes
+
+import ./blocks { Named, Record }
 import ./errors { Clash }
-import ./matching { Matcher, Rules }
+import ./listings { Listing }
+import ./matching { Hashing, Matcher, Rules }
+
+// Whether these are all the groups of two or more equal names, each whole and each once.
+pub spec fn are_clashes_of(groups: [Clash], names: [Named], hashing: Hashing) -> Bool {
+  (every clash in groups {
+    clash.names.size > 1
+      and clash.names == equal_names(names, form_of(clash.names, hashing), hashing)
+  })
+    and (every j in 0..names.size {
+      every i in 0..j {
+        form = hashing.form(names[i].name)
+        hashing.form(names[j].name) != form
+          or any clash in groups { form_of(clash.names, hashing) == form }
+      }
+    })
+    and every j in 0..groups.size {
+      every i in 0..j {
+        form_of(groups[i].names, hashing) != form_of(groups[j].names, hashing)
+      }
+    }
+}
+
+// The names that have this folded form, in order.
+pub spec fn equal_names(names: [Named], form: [u8], hashing: Hashing) -> [List<u8>] {
+  decreases names.size
+
+  last = names.last() else return []
+  earlier = equal_names(names[..names.size - 1], form, hashing)
+  if hashing.form(last.name) == form { earlier + [last.name] } else { earlier }
+}
+
+pub spec fn form_of(names: [List<u8>], hashing: Hashing) -> [u8] {
+  hashing.form(names.first() else [])
+}
 
 // Returns the position of every hash that's there more than once, in order, and perhaps a few more.
 pub fn repeats(hashes: [u64]) -> List<Size> {
+  claim every j in 0..result.size {
+    every i in 0..j { result[i] < result[j] }
+  }
+
+  claim every j in 0..hashes.size {
+    every i in 0..j { hashes[i] != hashes[j] or (result.has(i) and result.has(j)) }
+  }
+
   // A slot is 0 while it's free. Then it has a hash's high bits, and its position plus one.
   position_bits = (u64(1) << u64(hashes.size).bit_width()) - 1
   var slots = List.filled(hashes.size + hashes.size / 2 + 64, u64(0)), found = List<Size>()
+  spec size = slots.size
+  spec var stops = List<Int>()
   for position, hash in hashes {
+    invariant slots.size == size and stops.size == position
+    invariant every i in 0..position { is_first_match(slots, stops[i], hashes[i], position_bits) }
+    invariant every i in 0..position {
+      owner = Int(slots[stops[i]] & position_bits) - 1
+      owner == i or (found.has(i) and found.has(owner))
+    }
+
     var at = Int(hash.mul_high(u64(slots.size)))
     while slots[at] != 0 and (slots[at] ^ hash) > position_bits {
+      invariant 0 <= at < size and are_passed(slots, at, hash, position_bits)
+
       at = if at + 1 == slots.size { 0 } else { at + 1 }
     }
 
+    spec stops = stops + [at]
     if slots[at] == 0 {
+      proof position_fits(hash, position, hashes.size, position_bits)
       slots[at] = (hash & ~position_bits) | u64(position + 1)
     } else {
       found.extend([Int(slots[at] & position_bits) - 1, position])
     }
+  }
+
+  prove every j in 0..hashes.size {
+    every i in 0..j { hashes[i] != hashes[j] or stops[i] == stops[j] }
+  }
+
+  prove every j in 0..hashes.size {
+    every i in 0..j { hashes[i] != hashes[j] or (found.has(i) and found.has(j)) }
   }
 
   if found.is_empty() { return found }
@@ -31,26 +96,103 @@ pub fn repeats(hashes: [u64]) -> List<Size> {
 // A record whose hash is repeated.
 pub data Suspect { record: Record, hash: u64 }
 
+// Whether these are records of the listing, each once, that include every name that clashes.
+pub spec fn cover(suspects: [Suspect], listing: Listing, hashing: Hashing) -> Bool {
+  (every suspect in suspects {
+    listing.at(suspect.record.order) == some(suspect.record.named())
+      and suspect.hash == hashing.of(suspect.record.name)
+  })
+    and (every j in 0..suspects.size {
+      every i in 0..j { suspects[i].record.order != suspects[j].record.order }
+    })
+    and every order in 0..listing.entries.size {
+      every other in 0..listing.entries.size {
+        if clash_at(listing, order, other, hashing) {
+          any suspect in suspects { suspect.record.order == order }
+        }
+      }
+    }
+}
+
+pub spec fn clash_at(listing: Listing, order: Int, other: Int, hashing: Hashing) -> Bool {
+  order != other
+    and listing.at(order) is some(a)
+    and listing.at(other) is some(b)
+    and hashing.form(a.name) == hashing.form(b.name)
+}
+
 // Returns the groups of equal names, in listing order.
-pub fn group(take suspects: List<Suspect>, rules: Rules, matcher: Matcher) -> List<Clash> {
+pub fn group(
+  take suspects: List<Suspect>,
+  rules: Rules,
+  matcher: Matcher,
+  listing: ProofOnly<Listing>,
+) -> List<Clash> {
+  spec hashing = Hashing { matcher, rules }
+
+  proved require cover(suspects, listing, hashing)
+  claim are_clashes_of(result, listing.names(), hashing)
+
   suspects.sort_by_int(suspect => suspect.record.order)
+  prove cover(suspects, listing, hashing)
+  spec named = names_of(suspects)
 
   // Names that differ can share a hash, and then the later group goes under the next free key.
   var groups = Map<u64, List<List<u8>>>()
-  for suspect in suspects {
+  spec var keys = List<u64>()
+  for i, suspect in suspects {
+    invariant keys.size == i and are_grouped(groups, named[..i], keys, hashing)
+
     name = suspect.record.name
     var key = suspect.hash
     while groups.get(key) is some(names) and not matcher.same(names[0], name, rules) {
+      invariant are_others_before(groups, key, hashing.form(name), hashing)
+
       key = key +% 1
     }
 
+    spec before = groups
     groups.get_or_insert(key, []).push(name.list())
+    proof name_is_grouped(before, groups, named[..i], named[i], keys, key, hashing)
+    prove named[..i + 1] == named[..i] + [named[i]]
+    spec keys = keys + [key]
   }
 
+  prove named[..suspects.size] == named
+  spec grouped = groups
+  proof forms_have_one_key(groups, named, keys, hashing)
   var clashes = List<Clash>()
-  for _, edit names in groups {
-    if names.size > 1 { clashes.push(Clash { names: names.take() }) }
+  for _, names in groups {
+    invariant every clash in clashes {
+      every key, others in grouped {
+        not _rest.has(key) or form_of(clash.names, hashing) != form_of(others, hashing)
+      }
+    }
+
+    invariant every j in 0..clashes.size {
+      every i in 0..j {
+        form_of(clashes[i].names, hashing) != form_of(clashes[j].names, hashing)
+      }
+    }
+
+    if names.size > 1 { clashes.push(Clash { names }) }
   }
 
+  prove every clash in clashes {
+    any _, names in grouped { clash.names == names and names.size > 1 }
+  }
+
+  prove every _, names in grouped {
+    names.size < 2 or any clash in clashes { clash.names == names }
+  }
+
+  prove every j in 0..clashes.size {
+    every i in 0..j {
+      form_of(clashes[i].names, hashing) != form_of(clashes[j].names, hashing)
+    }
+  }
+
+  prove have_all_pairs(clashes, named, hashing)
+  proof suspects_are_enough(clashes, suspects, listing, hashing)
   clashes
 }

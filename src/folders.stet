@@ -11,6 +11,7 @@ import ./clashes { Suspect }
 import ./errors { Clash, Error }
 import ./heads { Head, Heads, Position }
 import ./index { Index }
+import ./listings { Listing }
 import ./matching { Matcher, Rules }
 import ./rows
 
@@ -46,6 +47,12 @@ pub inline fn Folders.count(self, folder: Position) -> Size {
 
 inline fn Folders.only_block(self, head: Head) -> Block {
   blocks.open(@arena, head.block(), order_size: 0)
+}
+
+spec fn Folders.listing(self, folder: Position) -> Listing {
+  head = @heads.at(folder)
+  if head.index() is some(number) { return @indexes[number].listing }
+  listings.without_gaps(blocks.stored_in(@arena, head.block(), 0).map(stored => stored.named))
 }
 
 // Starts to fetch a folder's names, if they're in one block.
@@ -289,7 +296,7 @@ fn Folders.clashes(self, folder: Position, rules: Rules, hashes: [u64]) -> List<
     position += 1
   }
 
-  clashes.group(suspects, rules, @matcher)
+  clashes.group(suspects, rules, @matcher, proof_only(@listing(folder)))
 }
 
 pub fn Folders.set_rules(edit self, folder: Position, rules: Rules) fails Error {
