@@ -22,3 +22,9 @@ test "a number is never given out twice, even when a position runs out of genera
   expect heads.size() == 2
   for number in numbers { expect heads.position_of(number) is none }
 }
+
+test "a number with an odd generation doesn't lead to a head that isn't in use" {
+  var heads = Heads()
+  heads.remove(try heads.position_of(heads.add(:turkish)))
+  expect heads.position_of(one_generation) is none
+}
