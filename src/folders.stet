@@ -4,55 +4,121 @@
 // for memory. The layout lets it wait only once. A folder's head is small enough to stay in the
 // cache, and leads to the one block that can have the name, which is fetched whole.
 
+part proofs/folders
+
 import masks
-import ./arena { Arena, Extent, nowhere }
-import ./blocks { Block, Buffer, OrderSize, Record, Records, Target, max_name_size }
-import ./clashes { Suspect }
+import ./arena { Arena, Extent, Moves, is_apart_from_all, nowhere }
+import ./blocks {
+  Block, Buffer, Named, OrderSize, Record, Records, Stored, Target, are_hashes_of, is_block_in,
+  max_name_size, stored_in,
+}
+import ./clashes { Suspect, are_clashes_of, are_distinct }
 import ./errors { Clash, Error }
 import ./heads { Head, Heads, Position }
 import ./index { Index }
 import ./listings { Listing }
-import ./matching { Matcher, Rules }
+import ./matching { Hashing, Matcher, Rules }
 import ./rows
 
-// Each record has the tag, and is in the block, that its folder's rules give its name's hash.
 pub type Folders {
   pub readonly heads: Heads = Heads(),
   indexes: List<Index> = [],
   unused_indexes: List<Size> = [],
   arena: Arena = Arena(),
-  matcher: Matcher,
+  pub readonly matcher: Matcher,
+  // What each folder has been given, as it was typed and in listing order.
+  pub readonly names: ProofOnly<List<List<Named>>> = proof_only([]),
+}
+  // The blocks hold just those names. Each record has the tag, and is in the block, that its
+  // folder's rules give its name's hash.
+  claim are_kept(@heads.all, @indexes, @arena, @matcher, @names)
+  claim are_unused(@unused_indexes, @heads.all, @indexes.size)
+  // No folder holds two names that are equal under its own rules.
+  claim every folder in 0..@names.size {
+    are_distinct(@names[folder], Hashing { matcher: @matcher, rules: @heads.all[folder].rules() })
+  }
+  claim every folder in 0..@names.size {
+    every named in @names[folder] { named.name.size > 0 }
+  }
+
+pub spec fn Folders.hashing(self, folder: Position) -> Hashing {
+  require folder < @heads.all.size
+
+  Hashing { matcher: @matcher, rules: @heads.all[folder].rules() }
 }
 
-pub fn Folders.new(take matcher: Matcher) -> Folders { Folders { matcher } }
+// Whether it has the same folders, under the same rules.
+pub spec fn Folders.is_like(self, before: Folders) -> Bool {
+  identical(@matcher, before.matcher)
+    and @heads.all.size == before.heads.all.size
+    and every folder in 0..@heads.all.size { @heads.all[folder].is_like(before.heads.all[folder]) }
+}
+
+// Whether no other folder has changed. This one may be new.
+pub spec fn Folders.differs_only_at(self, folder: Position, before: Folders) -> Bool {
+  identical(@matcher, before.matcher)
+    and @heads.all.size == max(before.heads.all.size, folder + 1)
+    and folder <= before.heads.all.size
+    and every other in 0..before.heads.all.size {
+      other == folder
+        or (@heads.all[other].is_like(before.heads.all[other])
+          and @names[other] == before.names[other])
+    }
+}
+
+pub fn Folders.new(take matcher: Matcher) -> Folders {
+  claim result.names.size == 0 and identical(result.matcher, matcher)
+
+  Folders { matcher }
+}
 
 // Makes an empty folder, and returns its number, which no other folder will ever have.
-pub fn Folders.create(edit self, rules: Rules) -> u64 { @heads.add(rules) }
+pub fn Folders.create(edit self, rules: Rules) -> u64 {
+  claim @heads.position_of(result) is some(folder)
+    and @differs_only_at(folder, old self)
+    and @names[folder].size == 0
+    and @rules(folder) == rules
+    and (folder == old @names.size or not (old @heads.all)[folder].is_in_use())
+
+  number = @heads.add(rules)
+  spec folder = @heads.position_of(number) else 0
+  @names =
+    proof_only(if folder == @names.size { @names + [[]] } else { @names.with_item_at(folder, []) })
+  proof empties_one(old self, folder, @heads.all, @indexes, @names)
+  number
+}
 
 pub fn Folders.delete_empty(edit self, folder: Position) {
+  proved require folder < @names.size
+    and @heads.all[folder].is_in_use()
+    and @names[folder].size == 0
+  claim @differs_only_at(folder, old self) and not @heads.all[folder].is_in_use()
+  claim every other in 0..@names.size {
+    every place: Place {
+      other == folder or @rank(other, place) == (old self).rank(other, place)
+    }
+  }
+
   if @heads.at(folder).index() is some(number) {
     @indexes[number] = Index()
     @unused_indexes.push(number)
   }
 
   @heads.remove(folder)
+  proof empties_one(old self, folder, @heads.all, @indexes, @names)
 }
 
 pub inline fn Folders.rules(self, folder: Position) -> Rules { @heads.at(folder).rules() }
 
 pub inline fn Folders.count(self, folder: Position) -> Size {
+  claim folder < @names.size and result == @names[folder].size
+
   head = @heads.at(folder)
   if head.index() is some(number) { @indexes[number].count } else { @only_block(head).count() }
 }
 
 inline fn Folders.only_block(self, head: Head) -> Block {
   blocks.open(@arena, head.block(), order_size: 0)
-}
-
-spec fn Folders.listing(self, folder: Position) -> Listing {
-  head = @heads.at(folder)
-  if head.index() is some(number) { return @indexes[number].listing }
-  listings.without_gaps(blocks.stored_in(@arena, head.block(), 0).map(stored => stored.named))
 }
 
 // Starts to fetch a folder's names, if they're in one block.
@@ -69,10 +135,38 @@ pub data Found { place: Place, name: [u8], target: Target }
 // A search's answer, and the hash of the name that it was for.
 data Search { found: Found?, hash: u64 }
 
+// Where the record at a place is in its folder's listing, or -1 if there's none there.
+pub spec fn Folders.rank(self, folder: Position, place: Place) -> Int {
+  require folder < @heads.all.size
+
+  if @heads.all[folder].index() is some(number) {
+    @indexes.get(number)?.rank_at(place.block, place.slot) else -1
+  } else if place.block == 0 and 1 <= place.slot <= @names[folder].size {
+    place.slot - 1
+  } else {
+    -1
+  }
+}
+
+pub spec fn is_free(names: [Named], name: [u8], hashing: Hashing) -> Bool {
+  every named in names { hashing.form(named.name) != hashing.form(name) }
+}
+
+// A search returns the entry whose name is equal, exactly as it was typed, if there is one.
+pub spec fn Folders.is_answer(self, folder: Position, name: [u8], answer: Found?) -> Bool {
+  if folder >= @heads.all.size { return false }
+  found = answer else return is_free(@names[folder], name, @hashing(folder))
+  rank = @rank(folder, found.place)
+  0 <= rank < @names[folder].size
+    and @names[folder][rank] == Named { name: found.name, target: found.target }
+    and @hashing(folder).form(found.name) == @hashing(folder).form(name)
+}
+
 // Returns the record whose name is equal to this one. It's only fast inside a `simd fn`.
 pub inline fn Folders.find(self, folder: Position, name: [u8]) -> Found? {
   from self
   claim never allocates
+  claim @is_answer(folder, name, result)
 
   name.prefetch(0)
   @prefetch(folder)
@@ -81,6 +175,7 @@ pub inline fn Folders.find(self, folder: Position, name: [u8]) -> Found? {
 
 inline fn Folders.search(self, folder: Position, name: [u8]) -> Search {
   from self
+  claim @is_answer(folder, name, result.found) and result.hash == @hashing(folder).of(name)
 
   @search_in_rows(folder, name) else @search_by_pieces(folder, name)
 }
@@ -88,6 +183,9 @@ inline fn Folders.search(self, folder: Position, name: [u8]) -> Search {
 // Settles the usual search, with no loop over records, or else returns none.
 inline fn Folders.search_in_rows(self, folder: Position, name: [u8]) -> Search? {
   from self
+  claim if result is some(search) {
+    @is_answer(folder, name, search.found) and search.hash == @hashing(folder).of(name)
+  }
 
   if name.size > rows.max_size { return none }
   typed = rows.load(name)
@@ -107,11 +205,26 @@ inline fn Folders.search_in_rows(self, folder: Position, name: [u8]) -> Search? 
   }
 
   block = blocks.open(@arena, extent, order_size)
+  spec hashing = @hashing(folder)
+  prove hash == hashing.of(name) and block.is_sound()
+  prove if head.index() is some(number) {
+    block.stored() == @indexes[number].stored[position]
+  } else {
+    are_in_order(block.stored(), @names[folder], hashing)
+  }
+
   slot = block.first_candidate(hash) else {
+    proof if head.index() is some(number) and is_only_block {
+      nothing_is_missed(@indexes[number], name, hashing)
+    }
+
     return if is_only_block { Search { found: none, hash } } else { none }
   }
 
   place = Place { block: position, slot }
+  proof if head.index() is some(number) { @indexes[number].is_listed(position, slot) }
+  prove 0 <= @rank(folder, place) < @names[folder].size
+    and @names[folder][@rank(folder, place)] == block.stored()[slot - 1].named
   if block.entry_if_named(slot, typed) is some((stored, target)) {
     return Search { found: Found { place, name: stored, target }, hash }
   }
@@ -129,6 +242,7 @@ inline fn Folders.search_in_rows(self, folder: Position, name: [u8]) -> Search? 
 // from being inlined, which would crowd the usual search out of its registers.
 simd fn Folders.search_by_pieces(self, folder: Position, name: [u8]) -> Search {
   from self
+  claim @is_answer(folder, name, result.found) and result.hash == @hashing(folder).of(name)
 
   head = @heads.at(folder)
   hash = @matcher.hash_by_pieces(name, head.rules())
@@ -139,13 +253,22 @@ simd fn Folders.search_by_pieces(self, folder: Position, name: [u8]) -> Search {
 
   index = @indexes[number]
   var position = index.home(hash)
-  for _ in 0..=index.longest_probe {
+  spec hashing = @hashing(folder)
+  for _probe in 0..index.longest_probe + 1 {
+    invariant position < index.blocks.size
+      and (_probe >= index.blocks.size or index.probe_to(position, hash) == _probe)
+    invariant every passed in 0..index.blocks.size {
+      index.probe_to(passed, hash) >= _probe or has_no_match(index.stored[passed], name, hashing)
+    }
+
     blocks.prefetch(@arena, index.blocks[position])
     found = @search_block(index.block(@arena, position), position, name, hash, head.rules())
+    proof if found is some(record) { index.is_listed(position, record.place.slot) }
     if found is not none { return Search { found, hash } }
     position = index.after(position)
   }
 
+  proof nothing_is_missed(index, name, hashing)
   Search { found: none, hash }
 }
 
@@ -157,10 +280,29 @@ inline fn Folders.search_block(
   hash: u64,
   rules: Rules,
 ) -> Found? {
+  spec hashing = Hashing { matcher: @matcher, rules }
+
   from self, block
+  proved require block.is_sound() and hash == hashing.of(name)
+  claim if result is some(found) {
+    found.place.block == position
+      and 1 <= found.place.slot <= block.stored().size
+      and block.stored()[found.place.slot - 1].named
+        == Named { name: found.name, target: found.target }
+      and hashing.form(found.name) == hashing.form(name)
+  } else {
+    has_no_match(block.stored(), name, hashing)
+  }
 
   var candidates = block.candidates(hash)
   while candidates != 0 {
+    invariant every k in 0..64 { not has_bit(candidates, k) or 1 <= k <= block.stored().size }
+    invariant every i in 0..block.stored().size {
+      has_bit(candidates, i + 1)
+        or block.stored()[i].tag != blocks.tag_of(hash)
+        or hashing.form(block.stored()[i].named.name) != hashing.form(name)
+    }
+
     slot = masks.first_set_bit(candidates)
     record = block.record(slot)
     if @matcher.same(record.name, name, rules) {
@@ -180,8 +322,19 @@ inline fn Folders.search_block(
 // Returns the name's hash, if it's a good name and no record but `except` has an equal one.
 pub simd fn Folders.check_free(self, folder: Position, name: [u8], except: Place?) -> u64
     fails Error {
-  claim if except is none {
-    succeeds == (is_good_name(name) and @find(folder, name) is none)
+  spec names = @names[folder]
+  spec hashing = @hashing(folder)
+
+  proved require folder < @names.size and if except is some(place) { @rank(folder, place) >= 0 }
+  claim succeeds
+    == (is_good_name(name) and every rank in 0..names.size {
+      hashing.form(names[rank].name) != hashing.form(name)
+        or (except is some(place) and rank == @rank(folder, place))
+    })
+
+  claim if succeeds { result == hashing.of(name) }
+  claim if fails :taken(holder) {
+    hashing.form(holder) == hashing.form(name) and any named in names { named.name == holder }
   }
 
   @prefetch(folder)
@@ -189,6 +342,10 @@ pub simd fn Folders.check_free(self, folder: Position, name: [u8], except: Place
   if name.is_empty() or name == ".".bytes or name == "..".bytes or has_slash { fail :bad_name }
   if name.size > max_name_size { fail :name_too_long }
   search = @search(folder, name)
+  proof if search.found is some(holder) and except is some(place) {
+    @has_one_place(folder, holder.place, place)
+  }
+
   if search.found is some(holder) and holder.place != except { fail :taken(holder.name.list()) }
 
   search.hash
@@ -197,29 +354,52 @@ pub simd fn Folders.check_free(self, folder: Position, name: [u8], except: Place
 // Adds a name at the end of the listing. `hash` is what `check_free` returned for it.
 pub fn Folders.insert(edit self, folder: Position, name: [u8], hash: u64, target: Target) {
   require 1 <= name.size <= max_name_size
+  proved require folder < @names.size and hash == @hashing(folder).of(name)
+  proved require is_free(@names[folder], name, @hashing(folder))
+  claim @is_like(old self)
+  claim @names == (old @names).with_item_at(folder, (old @names)[folder] + [Named { name, target }])
 
+  spec names = @names.with_item_at(folder, @names[folder] + [Named { name, target }])
   head = @heads.at(folder)
   if head.index() is none {
     if blocks.append(edit @arena, head.block(), 0, hash, Record { name, target }) is some(extent) {
       @heads.set(folder, head.with_block(extent))
+      @names = proof_only(names)
+      proof changes_one(old self, folder, @heads.all, @indexes, @arena, @names)
       return @pack_if_sparse()
     }
   }
 
   number = head.index() else @give_index(folder)
-  edit index = @indexes[number]
-  index.add(edit @arena, hash, Record { name, target, order: index.next_order })
-  if index.needs_rebuild() { @rebuild(folder, number) }
+  spec indexed = self
+  order = @indexes[number].next_order
+  proof @indexes[number].listing.gains(order, Named { name, target })
+  @indexes[number].add(edit @arena, hash, Record { name, target, order })
+  @names = proof_only(names)
+  proof changes_one(indexed, folder, @heads.all, @indexes, @arena, @names)
+  if @indexes[number].needs_rebuild() { @rebuild(folder, number) }
   @pack_if_sparse()
 }
 
 pub fn Folders.remove(edit self, folder: Position, place: Place) {
+  spec rank = (old self).rank(folder, place)
+
+  proved require folder < @names.size and 0 <= rank < @names[folder].size
+  claim @is_like(old self)
+  claim @names == (old @names).with_item_at(folder, (old @names)[folder].without(rank))
+
+  spec names = @names.with_item_at(folder, @names[folder].without(rank))
+  prove are_distinct(names[folder], @hashing(folder))
   head = @heads.at(folder)
   if head.index() is some(number) {
     @indexes[number].remove(edit @arena, place.block, place.slot)
+    @names = proof_only(names)
+    proof changes_one(old self, folder, @heads.all, @indexes, @arena, @names)
     if @indexes[number].needs_rebuild() { @rebuild(folder, number) }
   } else {
     @heads.set(folder, head.with_block(blocks.remove(edit @arena, head.block(), place.slot)))
+    @names = proof_only(names)
+    proof changes_one(old self, folder, @heads.all, @indexes, @arena, @names)
   }
 
   @pack_if_sparse()
@@ -227,36 +407,68 @@ pub fn Folders.remove(edit self, folder: Position, place: Place) {
 
 // Spreads a folder's one block over several, and returns the number of their index.
 fn Folders.give_index(edit self, folder: Position) -> Size {
+  proved require folder < @names.size and @heads.all[folder].index() is none
+  claim @is_like(old self) and @names == old @names and @heads.all[folder].index() == result
+
   head = @heads.at(folder)
+  spec (names, hashing) = (@names[folder], @hashing(folder))
   hashes = @hashes(folder, head.rules())
   var index = Index(hashes.size, head.block().size()), buffer = Buffer()
   buffer.take_out(edit @arena, head.block())
   block = buffer.block(order_size: 0)
-  for i, hash in hashes { index.add(edit @arena, hash, block.record(i + 1)) }
+  proof blocks.nowhere_is_empty(@arena)
+  prove are_in_order(block.stored(), names, hashing)
+  for i, hash in hashes {
+    invariant index.is_in(@arena) and @arena.replaces_all(old @arena, [head.block()], index.blocks)
+    invariant index.is_placed_by(hashing)
+      and index.next_order == i
+      and index.listing.names() == names[..i]
+
+    proof index.listing.gains(i, names[i])
+    index.add(edit @arena, hash, block.record(i + 1))
+  }
 
   number = @unused_indexes.pop() else @indexes.size
   if number == @indexes.size { @indexes.push(index) } else { @indexes[number] = index }
   @heads.set(folder, head.with_index(number))
+  proof changes_one(old self, folder, @heads.all, @indexes, @arena, @names)
   number
 }
 
 fn Folders.rebuild(edit self, folder: Position, number: Size) {
+  proved require folder < @names.size and @heads.all[folder].index() == number
+  claim @is_like(old self) and @names == old @names
+
   hashes = @hashes(folder, @rules(folder))
   @indexes[number].rebuild(edit @arena, hashes)
+  proof changes_one(old self, folder, @heads.all, @indexes, @arena, @names)
 }
 
 inline fn Folders.pack_if_sparse(edit self) {
+  claim @is_like(old self) and @names == old @names
+
   if @arena.is_sparse(owners: @heads.size()) { @pack() }
 }
 
 fn Folders.pack(edit self) {
+  claim @is_like(old self) and @names == old @names
+
   moves = @arena.pack()
   @heads.follow(moves)
-  for edit index in @indexes { index.follow(moves) }
+  follow_all(edit @indexes, moves)
+  proof is_packed(old self, @heads.all, @indexes, @arena, moves)
+}
+
+fn follow_all(edit indexes: [Index], moves: Moves) {
+  claim every number in 0..indexes.size { indexes[number].follows((old indexes)[number], moves) }
+
+  for edit index in indexes { index.follow(moves) }
 }
 
 // Goes through a folder's records as they lie in its blocks. Each has its order in the listing.
 pub inline fn Folders.records(self, folder: Position) -> Records {
+  claim folder < @names.size and result.is_sound() and result.unread() == @stored(folder)
+
   head = @heads.at(folder)
   number = head.index() else return blocks.records_of_only(@arena, head.block())
   @indexes[number].records(@arena)
@@ -264,6 +476,8 @@ pub inline fn Folders.records(self, folder: Position) -> Records {
 
 // Every record's order is less than this, which is at most about twice the number of records.
 pub inline fn Folders.order_limit(self, folder: Position) -> Size {
+  claim folder < @names.size and result == @listing(folder).entries.size
+
   if @heads.at(folder).index() is some(number) {
     @indexes[number].next_order
   } else {
@@ -273,22 +487,55 @@ pub inline fn Folders.order_limit(self, folder: Position) -> Size {
 
 // Returns the hash of each name under some rules, in the order of `records`.
 simd fn Folders.hashes(self, folder: Position, rules: Rules) -> List<u64> {
+  spec hashing = Hashing { matcher: @matcher, rules }
+
+  claim folder < @names.size and are_hashes_of(result, @stored(folder), hashing)
+
   var hashes = List<u64>()
   hashes.reserve_exact(@count(folder))
-  for record in @records(folder) { hashes.push(@matcher.hash(record.name, rules)) }
+  spec all = @stored(folder)
+  for record in @records(folder) {
+    invariant _rest.is_sound() and hashes.size <= all.size and _rest.unread() == all[hashes.size..]
+    invariant every k in 0..hashes.size { hashes[k] == hashing.of(all[k].named.name) }
+
+    prove record.is_read_from(all[hashes.size])
+    hashes.push(@matcher.hash(record.name, rules))
+  }
+
   hashes
 }
 
 // Returns every group of names that these rules would merge, in the order of their first names.
 pub fn Folders.preview_rules(self, folder: Position, rules: Rules) -> List<Clash> {
+  claim folder < @names.size
+    and are_clashes_of(result, @names[folder], Hashing { matcher: @matcher, rules })
+
   @clashes(folder, rules, @hashes(folder, rules))
 }
 
 fn Folders.clashes(self, folder: Position, rules: Rules, hashes: [u64]) -> List<Clash> {
+  spec hashing = Hashing { matcher: @matcher, rules }
+
+  proved require folder < @names.size and are_hashes_of(hashes, @stored(folder), hashing)
+  claim are_clashes_of(result, @names[folder], hashing)
+
+  spec (all, listing) = (@stored(folder), @listing(folder))
+  proof @has_its_records(folder)
   repeats = clashes.repeats(hashes)
+  proof clashes_are_repeats(all, listing, hashes, repeats, hashing)
   if repeats.is_empty() { return [] }
   var suspects = List<Suspect>(), position = 0
   for record in @records(folder) {
+    invariant _rest.is_sound() and 0 <= position <= all.size and _rest.unread() == all[position..]
+    invariant suspects.size <= repeats.size
+      and (repeats.get(suspects.size) else position) >= position
+    invariant every k in 0..suspects.size {
+      repeats[k] < position
+        and suspects[k].record.is_read_from(all[repeats[k]])
+        and suspects[k].hash == hashes[repeats[k]]
+    }
+
+    prove record.is_read_from(all[position])
     if repeats.get(suspects.size) == position {
       suspects.push(Suspect { record, hash: hashes[position] })
     }
@@ -296,29 +543,42 @@ fn Folders.clashes(self, folder: Position, rules: Rules, hashes: [u64]) -> List<
     position += 1
   }
 
-  clashes.group(suspects, rules, @matcher, proof_only(@listing(folder)))
+  prove every k in 0..repeats.size { repeats[k] >= all.size or k < suspects.size }
+  clashes.group(suspects, rules, @matcher, proof_only(listing))
 }
 
 pub fn Folders.set_rules(edit self, folder: Position, rules: Rules) fails Error {
   spec previewed = (old self).preview_rules(folder, rules)
+  spec hashing = Hashing { matcher: old @matcher, rules }
 
+  proved require folder < @names.size
   claim succeeds == previewed.is_empty()
-  claim if fails { fails :clashes(reported) and reported == previewed }
+  claim succeeds == are_distinct((old @names)[folder], hashing)
+  claim if fails {
+    fails :clashes(reported)
+      and reported == previewed
+      and are_clashes_of(reported, @names[folder], hashing)
+  }
+
   claim if fails { identical(self, old self) } else { @rules(folder) == rules }
+  claim @names == old @names and @differs_only_at(folder, old self)
+  claim @heads.all[folder].generation() == (old @heads.all)[folder].generation()
 
   hashes = @hashes(folder, rules)
   groups = @clashes(folder, rules, hashes)
+  proof clashes.clashes_are_real(groups, @names[folder], hashing)
   if not groups.is_empty() { fail :clashes(groups) }
 
   head = @heads.at(folder)
   if head.index() is some(number) {
     @indexes[number].rebuild(edit @arena, hashes)
-    @pack_if_sparse()
   } else {
     blocks.retag(edit @arena, head.block(), hashes)
   }
 
-  @heads.set(folder, @heads.at(folder).with_rules(rules))
+  @heads.set(folder, head.with_rules(rules))
+  proof changes_one(old self, folder, @heads.all, @indexes, @arena, @names)
+  @pack_if_sparse()
 }
 
 pub spec fn is_good_name(name: [u8]) -> Bool {
