@@ -3,12 +3,16 @@
 
 pub module
 
-import ./src/blocks { Target }
+part src/contents
+
+import ./src/blocks { Named, Target }
 import ./src/builtin
+import ./src/clashes { are_clashes_of, are_distinct }
 import ./src/errors
-import ./src/folders { Folders, Place, is_good_name }
+import ./src/folders { Folders, Place, is_free, is_good_name }
 import ./src/heads { Position }
-import ./src/matching { Matcher }
+import ./src/listings { Listing }
+import ./src/matching { Hashing, Matcher }
 import ./src/rows
 import ./src/tables as letters
 
@@ -65,10 +69,16 @@ pub type Volume {
   folders: Folders,
   parents: List<Position>,  // For each folder's position. The root is its own parent.
 }
+  claim every method { identical(@folders.matcher, old @folders.matcher) }
 
 // Makes a volume with an empty root folder. The seed only affects speed: if people might choose
 // names to slow the index down, pass a random one.
 pub fn Volume.new(rules: Rules, take tables: Tables = builtin.compiled, seed: u64 = 0) -> Volume {
+  claim identical(result.tables(), tables)
+  claim every id: FolderId {
+    result.contents(id) == if id == result.root { some(Contents { rules }) } else { none }
+  }
+
   var folders = Folders(Matcher(tables, seed))
   root = FolderId { number: folders.create(rules) }
   Volume { root, folders, parents: [0] }
@@ -76,10 +86,10 @@ pub fn Volume.new(rules: Rules, take tables: Tables = builtin.compiled, seed: u6
 
 pub fn Volume.add_file(edit self, parent: FolderId, name: [u8], number: u64) fails Error {
   claim if fails { identical(self, old self) }
-  claim if (old self).position_of(parent) is not none {
-    if (old self).find(parent, name) returns found {
-      succeeds == (is_good_name(name) and found is none)
-    }
+  claim succeeds == (old self).can_add(parent, name)
+  claim if succeeds {
+    @contents(parent) == (old self).contents(parent)?.plus(name, :file(number))
+      and every id: FolderId { id == parent or @contents(id) == (old self).contents(id) }
   }
 
   folder = @folder(parent)
@@ -91,6 +101,15 @@ pub fn Volume.add_file(edit self, parent: FolderId, name: [u8], number: u64) fai
 pub fn Volume.make_folder(edit self, parent: FolderId, name: [u8], rules: Rules? = none) -> FolderId
     fails Error {
   claim if fails { identical(self, old self) }
+  claim succeeds == (old self).can_add(parent, name)
+  claim if succeeds and (old self).contents(parent) is some(before) {
+    @contents(parent) == before.plus(name, :folder(result))
+      and (old self).contents(result) is none
+      and @contents(result) == Contents { rules: rules else before.rules }
+      and every id: FolderId {
+        id == parent or id == result or @contents(id) == (old self).contents(id)
+      }
+  }
 
   outer = @folder(parent)
   hash = @folders.check_free(outer, name, except: none)
@@ -105,7 +124,12 @@ pub fn Volume.make_folder(edit self, parent: FolderId, name: [u8], rules: Rules?
 pub simd fn Volume.find(self, parent: FolderId, name: [u8]) -> Entry? {
   from self
   claim never allocates
+  claim (result is none) == (@entry(parent, name) is none)
+  claim if result is some(entry) {
+    @entry(parent, name) is some(named) and entry.stands_for(named)
+  }
 
+  proof @has_one_entry(parent, name)
   found = try @folders.find(try @position_of(parent), name)
   Entry { name: found.name, node: node_of(found.target) }
 }
@@ -114,11 +138,19 @@ pub simd fn Volume.find(self, parent: FolderId, name: [u8]) -> Entry? {
 // Extra slashes are passed over. "." and ".." have no special meaning, and find nothing.
 pub simd fn Volume.resolve(self, path: [u8]) -> Node? {
   claim never allocates
+  claim result == @follow(path, :folder(@root))
 
   var target = Target { kind: :folder, number: @root.number }
   var at: Size = 0
   while at < path.size {
+    invariant @follow(path[min(at, path.size)..], node_of(target)) == @follow(path, :folder(@root))
+
     part = path[at..at + rows.find_or_end(path[at..], '/')]
+    prove part == path[at..][..part.size]
+      and part.size == (path[at..].find('/') else path.size - at)
+    prove path[at..][min(part.size + 1, path.size - at)..]
+      == path[min(at + part.size + 1, path.size)..]
+    proof @has_one_entry(FolderId { number: target.number }, part)
     at += part.size + 1
     if part.is_empty() { continue }
     if target.kind is :file { return none }
@@ -130,12 +162,34 @@ pub simd fn Volume.resolve(self, path: [u8]) -> Node? {
 
 // Returns a folder's entries, in the order that they got their names.
 pub fn Volume.list(self, id: FolderId) -> List<Entry> fails Error {
-  folder = @folder(id)
-  var entries = List.filled(@folders.order_limit(folder), Entry { name: "", node: :file(0) })
-  for record in @folders.records(folder) {
-    entries[record.order] = Entry { name: record.name, node: node_of(record.target) }
+  claim succeeds == (@contents(id) is not none)
+
+  // A listing has the exact bytes that were typed.
+  claim if succeeds {
+    @contents(id) is some(contents) and stand_for(result, contents.names)
   }
 
+  folder = @folder(id)
+  var entries = List.filled(@folders.order_limit(folder), Entry { name: "", node: :file(0) })
+  spec (all, listing) = (@folders.stored(folder), @folders.listing(folder))
+  spec var done = 0
+  proof @folders.has_its_records(folder)
+  for record in @folders.records(folder) {
+    invariant _rest.is_sound() and 0 <= done <= all.size and _rest.unread() == all[done..]
+    invariant entries.size == listing.entries.size
+    invariant every k in 0..done { entries[all[k].order].stands_for(all[k].named) }
+    invariant every order in 0..entries.size {
+      listing.at(order) is not none or entries[order].name.is_empty()
+    }
+
+    prove record.is_read_from(all[done])
+    entries[record.order] = Entry { name: record.name, node: node_of(record.target) }
+    spec done += 1
+  }
+
+  proof listing.has_ranks()
+  proof gaps_are_dropped(entries, listing, entries.size)
+  prove entries[..entries.size] == entries
   if entries.size > @folders.count(folder) { entries.retain(entry => not entry.name.is_empty()) }
   entries
 }
@@ -143,7 +197,20 @@ pub fn Volume.list(self, id: FolderId) -> List<Entry> fails Error {
 // Removes a file or an empty folder, and returns what the name stood for.
 pub fn Volume.remove(edit self, parent: FolderId, name: [u8]) -> Node fails Error {
   claim if fails { identical(self, old self) }
+  claim succeeds
+    == ((old self).entry(parent, name) is some(named)
+      and if node_of(named.target) is :folder(id) { (old self).contents(id)?.names.size == 0 })
+  claim if succeeds {
+    (old self).entry(parent, name) is some(named)
+      and result == node_of(named.target)
+      and @contents(parent) == (old self).contents_without(parent, name)
+      and every id: FolderId {
+        id == parent
+          or @contents(id) == if result == :folder(id) { none } else { (old self).contents(id) }
+      }
+  }
 
+  proof @has_one_entry(parent, name)
   folder = @folder(parent)
   (place, target) = @locate(folder, name)
   node = node_of(target)
@@ -161,8 +228,26 @@ pub fn Volume.remove(edit self, parent: FolderId, name: [u8]) -> Node fails Erro
 // name may be another spelling of the old one. A folder that's moved keeps its rules.
 pub fn Volume.rename(edit self, parent: FolderId, name: [u8], new_parent: FolderId, new_name: [u8])
     fails Error {
-  claim if fails { identical(self, old self) }
+  spec moved_entry = (old self).entry(parent, name)
+  spec left = (old self).contents_without(parent, name)
+  spec receiver = if new_parent == parent { left } else { (old self).contents(new_parent) }
 
+  claim if fails { identical(self, old self) }
+  claim if fails :into_itself {
+    moved_entry?.target.kind == :folder
+  } else {
+    succeeds == (moved_entry is not none and (old self).has_room(receiver, new_name))
+  }
+
+  claim if succeeds and moved_entry is some(named) {
+    @contents(new_parent) == receiver?.plus(new_name, node_of(named.target))
+      and (new_parent == parent or @contents(parent) == left)
+      and every id: FolderId {
+        id == parent or id == new_parent or @contents(id) == (old self).contents(id)
+      }
+  }
+
+  proof @has_one_entry(parent, name)
   source = @folder(parent)
   new_name.prefetch(0)
   if @position_of(new_parent) is some(folder) { @folders.prefetch(folder) }
@@ -171,6 +256,11 @@ pub fn Volume.rename(edit self, parent: FolderId, name: [u8], new_parent: Folder
   moved_folder = if node_of(target) is :folder(id) { some(@listed_folder(id)) } else { none }
   if moved_folder is some(moved) and @is_within(destination, moved) { fail :into_itself }
   itself = if destination == source { some(place) } else { none }
+  spec (names, rank) = (@folders.names[source], @folders.rank(source, place))
+  prove every i in 0..names.size {
+    i == rank or names.without(rank)[if i < rank { i } else { i - 1 }] == names[i]
+  }
+
   hash = @folders.check_free(destination, new_name, except: itself)
 
   @folders.remove(source, place)
@@ -178,12 +268,24 @@ pub fn Volume.rename(edit self, parent: FolderId, name: [u8], new_parent: Folder
   if moved_folder is some(moved) { @parents[moved] = destination }
 }
 
-pub fn Volume.rules(self, id: FolderId) -> Rules fails Error { @folders.rules(@folder(id)) }
+pub fn Volume.rules(self, id: FolderId) -> Rules fails Error {
+  claim if @contents(id) is some(contents) {
+    succeeds and result == contents.rules
+  } else {
+    fails :no_such_folder
+  }
+
+  @folders.rules(@folder(id))
+}
 
 // Returns every group of a folder's names that these rules would merge.
 pub fn Volume.preview_rules(self, id: FolderId, rules: Rules) -> List<Clash> fails Error {
   claim if @position_of(id) is some(folder) {
     succeeds and result == @folders.preview_rules(folder, rules)
+  }
+
+  claim if succeeds {
+    @contents(id) is some(contents) and are_clashes_of(result, contents.names, @hashing(rules))
   }
 
   @folders.preview_rules(@folder(id), rules)
@@ -196,6 +298,21 @@ pub fn Volume.set_rules(edit self, id: FolderId, rules: Rules) fails Error {
   claim if (old self).position_of(id) is some(folder) {
     previewed = (old self).folders.preview_rules(folder, rules)
     if previewed.is_empty() { succeeds } else { fails :clashes(reported) and reported == previewed }
+  }
+
+  // A change that would merge names is refused, and every clashing group is reported.
+  claim if (old self).contents(id) is some(before) {
+    if are_distinct(before.names, @hashing(rules)) {
+      succeeds and @contents(id) == Contents { rules, names: before.names }
+    } else {
+      fails :clashes(reported) and are_clashes_of(reported, before.names, @hashing(rules))
+    }
+  } else {
+    fails :no_such_folder
+  }
+
+  claim every other: FolderId {
+    other == id or @contents(other) == (old self).contents(other)
   }
 
   @folders.set_rules(@folder(id), rules)
@@ -216,6 +333,18 @@ inline fn Volume.listed_folder(self, id: FolderId) -> Position {
 
 // Returns where a name's record is, and what it stands for.
 simd fn Volume.locate(self, folder: Position, name: [u8]) -> (Place, Target) fails Error {
+  claim folder < @folders.names.size
+  claim succeeds == not is_free(@folders.names[folder], name, @folders.hashing(folder))
+  claim if succeeds {
+    rank = @folders.rank(folder, result.0)
+    0 <= rank < @folders.names[folder].size
+      and @folders.names[folder][rank].target == result.1
+      and @folders.hashing(folder).form(@folders.names[folder][rank].name)
+        == @folders.hashing(folder).form(name)
+  } else {
+    fails :not_found
+  }
+
   found = @folders.find(folder, name) else fail :not_found
   (found.place, found.target)
 }

@@ -109,7 +109,7 @@ inline fn after(piece: Piece, count: words.ByteCount) -> Piece {
 }
 
 // What a volume needs to hash and compare its names.
-pub type Matcher { tables: Frozen<Tables>, keys: Keys }
+pub type Matcher { pub readonly tables: Frozen<Tables>, keys: Keys }
 
 pub fn Matcher.new(take tables: Tables, seed: u64) -> Matcher {
   Matcher { tables: Frozen.of(tables), keys: Keys(seed) }
