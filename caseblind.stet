@@ -36,6 +36,7 @@ pub const max_name_size = blocks.max_name_size
 // Whether two names are equal under these rules.
 pub fn same(a: [u8], b: [u8], rules: Rules, tables: Tables = builtin.compiled) -> Bool {
   claim never allocates
+  claim never panics
   claim result == (matching.form(a, rules, tables) == matching.form(b, rules, tables))
 
   // This says what that comes to for plain names, without the tables or the folded forms.
@@ -124,6 +125,7 @@ pub fn Volume.make_folder(edit self, parent: FolderId, name: [u8], rules: Rules?
 pub simd fn Volume.find(self, parent: FolderId, name: [u8]) -> Entry? {
   from self
   claim never allocates
+  claim never panics
   claim (result is none) == (@entry(parent, name) is none)
   claim if result is some(entry) {
     @entry(parent, name) is some(named) and entry.stands_for(named)
@@ -333,7 +335,7 @@ inline fn Volume.listed_folder(self, id: FolderId) -> Position {
 
 // Returns where a name's record is, and what it stands for.
 simd fn Volume.locate(self, folder: Position, name: [u8]) -> (Place, Target) fails Error {
-  claim folder < @folders.names.size
+  proved require folder < @folders.names.size
   claim succeeds == not is_free(@folders.names[folder], name, @folders.hashing(folder))
   claim if succeeds {
     rank = @folders.rank(folder, result.0)

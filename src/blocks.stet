@@ -140,7 +140,8 @@ inline fn block_in(bytes: [u8], start: Size, end: Size, order_size: OrderSize) -
   claim result.order_size == order_size
   claim if start <= end <= bytes.size {
     result.image == bytes[start..end]
-      and if is_block(bytes[start..end])
+      and if end + margin <= bytes.size
+          and is_block(bytes[start..end])
           and (start < end or every k in start..start + 4 { bytes[k] == 0 }) {
             result.is_sound()
           }

@@ -156,6 +156,7 @@ fn Reader.start_letter(
   spec accents = accents_in(name, old @at, end, tables)
 
   proved require letter_at(name, @at, tables) == letter and size == utf8_width(name[@at])
+  claim never panics
   claim @at == end and is_clean(result) and result.size > 0
   claim @run is some(run)
     and run.is_in(name, tables)
@@ -186,6 +187,7 @@ fn Reader.start_letter(
     first = turkish_i(first_above)
     run.drops_dot = first_above == dot_above
   } else if first.size == 0 {
+    proof forms.first_accent_shows(accents, 0)
     first = (run.next(name, tables) else panic("a letter with no base is an accent")).piece
   }
 
@@ -228,9 +230,18 @@ spec fn AccentRun.rest(self, name: [u8], tables: Tables) -> [u8] {
     + in_order(accents_in(name, @start, @end, tables), @class + 1, @drops_dot)
 }
 
+// Whether name[at..end] is empty, or is a letter from the tables and all the accents after it.
+spec fn leads_to(name: [u8], at: Int, end: Int, tables: Tables) -> Bool {
+  at == end
+    or (letter_at(name, at, tables) is not none
+      and accents_end(name, at + utf8_width(name[at]), tables) == end)
+}
+
 // No accent that this pass has seen has a class between `class` and `next_class`.
 spec fn AccentRun.is_in(self, name: [u8], tables: Tables) -> Bool {
-  0 <= @class < @next_class <= no_class
+  leads_to(name, @start, @end, tables)
+    and leads_to(name, @at, @end, tables)
+    and 0 <= @class < @next_class <= no_class
     and @used <= (letter_at(name, @at, tables)?.accent_count else 0)
     and every accent in accents_in(name, @start, @end, tables) {
       if @class < accent.class < @next_class { @unseen(name, tables).has(accent) }
@@ -241,6 +252,7 @@ fn AccentRun.next(edit self, name: [u8], tables: Tables) -> Accent? {
   spec before = (old self).rest(name, tables)
 
   proved require @is_in(name, tables)
+  claim never panics
   claim @is_in(name, tables)
   claim if result is some(accent) {
     accent.piece.size > 0

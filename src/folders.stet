@@ -165,7 +165,9 @@ pub spec fn Folders.is_answer(self, folder: Position, name: [u8], answer: Found?
 // Returns the record whose name is equal to this one. It's only fast inside a `simd fn`.
 pub inline fn Folders.find(self, folder: Position, name: [u8]) -> Found? {
   from self
+  proved require folder < @names.size
   claim never allocates
+  claim never panics
   claim @is_answer(folder, name, result)
 
   name.prefetch(0)
@@ -175,6 +177,8 @@ pub inline fn Folders.find(self, folder: Position, name: [u8]) -> Found? {
 
 inline fn Folders.search(self, folder: Position, name: [u8]) -> Search {
   from self
+  proved require folder < @names.size
+  claim never panics
   claim @is_answer(folder, name, result.found) and result.hash == @hashing(folder).of(name)
 
   @search_in_rows(folder, name) else @search_by_pieces(folder, name)
@@ -183,6 +187,8 @@ inline fn Folders.search(self, folder: Position, name: [u8]) -> Search {
 // Settles the usual search, with no loop over records, or else returns none.
 inline fn Folders.search_in_rows(self, folder: Position, name: [u8]) -> Search? {
   from self
+  proved require folder < @names.size
+  claim never panics
   claim if result is some(search) {
     @is_answer(folder, name, search.found) and search.hash == @hashing(folder).of(name)
   }
@@ -225,6 +231,7 @@ inline fn Folders.search_in_rows(self, folder: Position, name: [u8]) -> Search? 
   proof if head.index() is some(number) { @indexes[number].is_listed(position, slot) }
   prove 0 <= @rank(folder, place) < @names[folder].size
     and @names[folder][@rank(folder, place)] == block.stored()[slot - 1].named
+  prove block.is_readable(slot)
   if block.entry_if_named(slot, typed) is some((stored, target)) {
     return Search { found: Found { place, name: stored, target }, hash }
   }
@@ -242,6 +249,8 @@ inline fn Folders.search_in_rows(self, folder: Position, name: [u8]) -> Search? 
 // from being inlined, which would crowd the usual search out of its registers.
 simd fn Folders.search_by_pieces(self, folder: Position, name: [u8]) -> Search {
   from self
+  proved require folder < @names.size
+  claim never panics
   claim @is_answer(folder, name, result.found) and result.hash == @hashing(folder).of(name)
 
   head = @heads.at(folder)
@@ -259,6 +268,12 @@ simd fn Folders.search_by_pieces(self, folder: Position, name: [u8]) -> Search {
       and (_probe >= index.blocks.size or index.probe_to(position, hash) == _probe)
     invariant every passed in 0..index.blocks.size {
       index.probe_to(passed, hash) >= _probe or has_no_match(index.stored[passed], name, hashing)
+    }
+
+    prove every i in 0..index.stored[position].size {
+      index.stored[position][i].named.name.size > 0
+    } by {
+      index.is_listed(position, i + 1)
     }
 
     blocks.prefetch(@arena, index.blocks[position])
@@ -284,6 +299,8 @@ inline fn Folders.search_block(
 
   from self, block
   proved require block.is_sound() and hash == hashing.of(name)
+  proved require every stored in block.stored() { stored.named.name.size > 0 }
+  claim never panics
   claim if result is some(found) {
     found.place.block == position
       and 1 <= found.place.slot <= block.stored().size
@@ -304,6 +321,7 @@ inline fn Folders.search_block(
     }
 
     slot = masks.first_set_bit(candidates)
+    prove block.is_readable(slot)
     record = block.record(slot)
     if @matcher.same(record.name, name, rules) {
       return Found {

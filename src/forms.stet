@@ -268,3 +268,74 @@ pub proof fn dotted_i_is_i(name: [u8], at: Int, tables: Tables) {
   unfold in_order(accents[1..], 256, false)
   unfold form_from(name, at, tables, true)
 }
+
+pub proof fn first_accent_shows(accents: [Accent], class: Int) {
+  require accents.size > 0 and accents[0].piece.size > 0 and class <= accents[0].class
+  decreases 256 - class
+  claim in_order(accents, class, false).size > 0
+
+  if class < accents[0].class { first_accent_shows(accents, class + 1) }
+  unfold in_order(accents, class, false)
+}
+
+// A character has a base and at most three accents, of at most eight bytes each.
+pub proof fn form_is_bounded(name: [u8], at: Int, tables: Tables, is_turkish: Bool) {
+  require 0 <= at <= name.size
+  decreases name.size - at
+  claim form_from(name, at, tables, is_turkish).size <= 32 * (name.size - at)
+
+  unfold form_from(name, at, tables, is_turkish)
+  if at == name.size { return }
+  form_is_bounded(name, at + 1, tables, is_turkish)
+  if not utf8_whole(name, at) { return }
+  next = at + utf8_width(name[at])
+  end = accents_end(name, next, tables)
+  form_is_bounded(name, next, tables, is_turkish)
+  form_is_bounded(name, end, tables, is_turkish)
+  accents_are_bounded(name, at, end, tables)
+  order_is_bounded(accents_in(name, at, end, tables), 0, false)
+  order_is_bounded(accents_in(name, at, end, tables), 0, true)
+}
+
+proof fn accents_are_bounded(name: [u8], at: Int, end: Int, tables: Tables) {
+  decreases end - at
+  claim accents_in(name, at, end, tables).size <= 3 * max(end - at, 0)
+
+  if at < end and letter_at(name, at, tables) is not none {
+    accents_are_bounded(name, at + utf8_width(name[at]), end, tables)
+  }
+}
+
+spec fn count_from(accents: [Accent], class: Int) -> Int {
+  decreases accents.size
+  claim 0 <= result <= accents.size
+
+  if accents.size == 0 {
+    0
+  } else {
+    Int(accents[0].class >= class) + count_from(accents[1..], class)
+  }
+}
+
+proof fn order_is_bounded(accents: [Accent], class: Int, drops_dot: Bool) {
+  decreases 256 - class
+  claim in_order(accents, class, drops_dot).size <= 8 * count_from(accents, class)
+
+  if class < 256 {
+    order_is_bounded(accents, class + 1, drops_dot)
+    class_is_bounded(accents, class, drops_dot and class == class_above)
+  }
+
+  unfold in_order(accents, class, drops_dot)
+}
+
+proof fn class_is_bounded(accents: [Accent], class: Int, drops_first: Bool) {
+  decreases accents.size
+  claim of_class(accents, class, drops_first).size
+    <= 8 * (count_from(accents, class) - count_from(accents, class + 1))
+
+  if accents.size > 0 {
+    class_is_bounded(accents[1..], class, drops_first)
+    class_is_bounded(accents[1..], class, false)
+  }
+}

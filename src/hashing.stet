@@ -81,7 +81,7 @@ type PendingSize = Int where 0 <= it < 8
 pub spec fn Hasher.size(self) -> Int { 8 * @word_count + @pending_size }
 
 pub spec fn Hasher.is_on_track(self, keys: Keys) -> Bool {
-  @size() <= @form.size
+  @size() <= @form.size < 1 << 56
     and @sum == keys.row_sum(@form, @word_count - @word_count % 8, @word_count % 8)
     and every k in 0..8 {
       byte_of(@pending, k) == if k < @pending_size { @form[8 * @word_count + k] } else { 0 }
@@ -90,7 +90,9 @@ pub spec fn Hasher.is_on_track(self, keys: Keys) -> Bool {
 
 pub inline fn Hasher.new(form: ProofOnly<List<u8>>) -> Hasher {
   claim result.form == form and result.size() == 0
-  claim every keys: Keys { result.is_on_track(keys) } by { unfold keys.row_sum(form, 0, 0) }
+  claim every keys: Keys { form.size >= 1 << 56 or result.is_on_track(keys) } by {
+    unfold keys.row_sum(form, 0, 0)
+  }
 
   Hasher { form }
 }

@@ -18,6 +18,7 @@ pub spec fn form(name: [u8], rules: Rules, tables: Tables) -> [u8] {
 
 pub simd fn same(a: [u8], b: [u8], rules: Rules, tables: Tables) -> Bool {
   claim never allocates
+  claim never panics
   claim result == (form(a, rules, tables) == form(b, rules, tables))
 
   if (a.size | b.size) <= rows.max_size {
@@ -147,7 +148,8 @@ pub inline fn Matcher.hash(self, name: [u8], rules: Rules) -> u64 {
 
 // Returns none if a row can't fold this name.
 pub inline fn Matcher.fold(self, typed: Padded, rules: Rules) -> Padded? {
-  claim if typed.is_padded() and result is some(folded) {
+  proved require typed.is_padded()
+  claim if result is some(folded) {
     folded.is_padded() and folded.bytes() == @form(typed.bytes(), rules)
   }
 
@@ -172,8 +174,10 @@ pub fn Matcher.hash_by_pieces(self, name: [u8], rules: Rules) -> u64 {
   spec whole = @form(name, rules)
   spec is_turkish = rules is :turkish
 
+  claim never panics
   claim result == @hash_of(whole)
 
+  proof forms.form_is_bounded(name, 0, @tables.value, is_turkish)
   var hasher = Hasher(proof_only(whole))
   if rules is :exact {
     var at: Size = 0

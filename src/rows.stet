@@ -126,7 +126,9 @@ pub inline fn lower(name: Padded, shortcuts: Shortcuts) -> Padded {
 
 // Returns none if the name needs the Reader.
 pub inline fn fold(name: Padded, shortcuts: Shortcuts) -> Padded? {
-  claim if name.is_padded() and result is some(folded) {
+  proved require name.is_padded()
+  claim never panics
+  claim if result is some(folded) {
     fits(name.row, shortcuts)
       and folded.is_padded()
       and folded.bytes() == lanes_from(name.row, 0, name.size, shortcuts)
@@ -165,18 +167,13 @@ pub inline fn fold(name: Padded, shortcuts: Shortcuts) -> Padded? {
   known = bitmask_x64(k => before[k] == expected[k])
   if ((trails ^ (leads <<% 1)) | (trails & ~known)) != 0 { return none }
   proof pairs_are_whole(high, leads, known)
-  prove if name.is_padded() {
-    every k in 0..64 { is_paired(typed, k, shortcuts) }
-  }
+  prove every k in 0..64 { is_paired(typed, k, shortcuts) }
 
   row = where_set(leads, moved_down(firsts), row)
-  prove if name.is_padded() {
-    every k in 0..64 { row[k] == looked_up(typed, k, shortcuts) }
-  }
+  prove every k in 0..64 { row[k] == looked_up(typed, k, shortcuts) }
 
   var gaps = bitmask_x64(k => row[k] == nothing)
 
-  spec is_done = name.is_padded()
   accents = bitmask_x64(k => typed[k] == accent_lead)
   prove if accents == 0 {
     every k in 0..64 { not has_bit(accents, k) }
@@ -191,59 +188,48 @@ pub inline fn fold(name: Padded, shortcuts: Shortcuts) -> Padded? {
     proof accents_are_simple(accents, high, capitals, dots, gaps)
     row = where_set(after_i >> 1, ['i'; 64], row)
     gaps |= after_i <<% 1
-    prove if is_done {
-      every k in 0..64 { is_simple_accent(typed, k, shortcuts) }
-    }
+    prove every k in 0..64 { is_simple_accent(typed, k, shortcuts) }
 
-    prove if is_done {
-      every k in 0..64 { is_lane(row, gaps, k, lane(typed, k, shortcuts)) }
-    }
+    prove every k in 0..64 { is_lane(row, gaps, k, lane(typed, k, shortcuts)) }
   }
 
-  prove if is_done {
-    every k in 0..64 { is_simple_accent(typed, k, shortcuts) }
-  }
+  prove every k in 0..64 { is_simple_accent(typed, k, shortcuts) }
 
-  prove if is_done {
-    every k in 0..64 { is_lane(row, gaps, k, lane(typed, k, shortcuts)) }
-  }
+  prove every k in 0..64 { is_lane(row, gaps, k, lane(typed, k, shortcuts)) }
 
-  proof if is_done { lanes_are_kept(typed, row, gaps, 0, name.size, shortcuts) }
+  proof lanes_are_kept(typed, row, gaps, 0, name.size, shortcuts)
   without(Padded { row, size: name.size }, gaps)
 }
 
 // Removes the bytes whose bits are set, and moves the rest down.
 inline fn without(whole: Padded, gaps: u64) -> Padded {
-  spec is_clear = is_clear_from(whole.row, gaps, whole.size)
   spec wanted = kept(whole.row, gaps, 0, whole.size)
 
-  claim if is_clear { result.is_padded() and result.bytes() == wanted }
+  proved require is_clear_from(whole.row, gaps, whole.size)
+  claim never panics
+  claim result.is_padded() and result.bytes() == wanted
 
   var row = whole.row, left = gaps
   size = whole.size - gaps.count_ones()
 
   // Few names have more gaps than this, and closing one that isn't there costs less than a branch.
   for _ in 0..3 {
-    invariant if is_clear { closes_to(row, left, size + left.count_ones(), wanted) }
+    invariant closes_to(row, left, size + left.count_ones(), wanted)
 
     spec (row_before, before) = (row, left)
     close_first_gap(edit row, edit left)
-    proof if is_clear {
-      gap_is_closed(row_before, before, row, left, size + before.count_ones(), wanted)
-    }
+    proof gap_is_closed(row_before, before, row, left, size + before.count_ones(), wanted)
   }
 
   while left != 0 {
-    invariant if is_clear { closes_to(row, left, size + left.count_ones(), wanted) }
+    invariant closes_to(row, left, size + left.count_ones(), wanted)
 
     spec (row_before, before) = (row, left)
     close_first_gap(edit row, edit left)
-    proof if is_clear {
-      gap_is_closed(row_before, before, row, left, size + before.count_ones(), wanted)
-    }
+    proof gap_is_closed(row_before, before, row, left, size + before.count_ones(), wanted)
   }
 
-  proof if is_clear { all_are_kept(row, 0, size) }
+  proof all_are_kept(row, 0, size)
   Padded { row, size }
 }
 

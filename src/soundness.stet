@@ -40,6 +40,7 @@ internal spec fn Letter.is_sound(self) -> Bool {
 
 internal spec fn Letter.has_sound_parts(self) -> Bool {
   is_clean(@base)
+    and (@base.size > 0 or @accent_count > 0)
     and forms.is_sorted(own_accents(self))
     and every accent in own_accents(self) { accent.piece.size > 0 and is_clean(accent.piece) }
 }
@@ -169,6 +170,7 @@ fn Letter.passes_check(self) -> Bool {
 
   accents = @accents[..@accent_count]
   @base.passes_check()
+    and (@base.size > 0 or @accent_count > 0)
     and accents.all(accent => accent.piece.size > 0 and accent.piece.passes_check())
     and (every i in 1..accents.size { accents[i - 1].class <= accents[i].class })
     and @english == @whole(false)

@@ -57,7 +57,7 @@ spec fn decoded(image: [u8], order_size: OrderSize) -> [Stored] {
 
 pub spec fn Block.is_sound(self) -> Bool {
   is_block(@image)
-    and @image.size <= @end <= @bytes.size
+    and @image.size <= @end <= @bytes.size - margin
     and @image == @bytes[@end - @image.size..@end]
     and every k in 0..4 * (count_in(@image) + 1) { @words[k] == (@image.get(k) else 0) }
 }
@@ -77,6 +77,11 @@ proof fn slots_are_masked(like: u64, count: Count) {
   claim every k in 0..64 {
     has_bit(like & ((u64(2) <<% count) -% 2), k) == (1 <= k <= count and has_bit(like, k))
   } by bits
+}
+
+// A slot that has a name can be read without going out of bounds.
+pub spec fn Block.is_readable(self, slot: Int) -> Bool {
+  @is_sound() and 1 <= slot <= @stored().size and @stored()[slot - 1].named.name.size > 0
 }
 
 proof fn Block.is_laid_out(self, slot: Int, name_at: Int, number_at: Int, order_at: Int) {
