@@ -70,7 +70,9 @@ pub type Volume {
   folders: Folders,
   parents: List<Position>,  // For each folder's position. The root is its own parent.
 }
-  claim every method { identical(@folders.matcher, old @folders.matcher) }
+  claim every method {
+    @root == old @root and identical(@folders.matcher, old @folders.matcher)
+  }
 
 // Makes a volume with an empty root folder. The seed only affects speed: if people might choose
 // names to slow the index down, pass a random one.
@@ -359,6 +361,8 @@ fn Volume.is_within(self, inner: Position, outer: Position) -> Bool {
 }
 
 inline fn node_of(target: Target) -> Node {
+  claim target_of(result) == target
+
   match target.kind {
     :file => :file(target.number)
     :folder => :folder(FolderId { number: target.number })

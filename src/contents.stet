@@ -11,13 +11,15 @@ spec fn Volume.contents(self, id: FolderId) -> Contents? {
   Contents { rules: @folders.rules(folder), names: @folders.names[folder] }
 }
 
-spec fn Contents.plus(self, name: [u8], node: Node) -> Contents {
-  target = match node {
+spec fn target_of(node: Node) -> Target {
+  match node {
     :file(number) => Target { kind: :file, number }
     :folder(id) => Target { kind: :folder, number: id.number }
   }
+}
 
-  Contents { rules: @rules, names: @names + [Named { name, target }] }
+spec fn Contents.plus(self, name: [u8], node: Node) -> Contents {
+  Contents { rules: @rules, names: @names + [Named { name, target: target_of(node) }] }
 }
 
 spec fn Volume.tables(self) -> Tables { @folders.matcher.tables.value }
