@@ -131,3 +131,20 @@ test "large folders agree with plain maps" (seed: u64, steps: [Step; 10]) {
     world.check()
   }
 }
+
+// An index has just enough bytes for the orders that it can reach before it's rebuilt.
+test "renames don't use up a folder's orders, however full it is" {
+  (count, padding) = (each(3, 24, 63, 64, 72, 73, 144), "-".repeat(each(0, 130)))
+  var volume = Volume(:turkish)
+  root = volume.root
+  for n in 0..200 { volume.add_file(root, "{n}{padding}", u64(n)) }
+  for n in count..200 { _ = volume.remove(root, "{n}{padding}") }
+  for n in 0..400 {
+    volume.rename(root, "{n}{padding}", root, "{n + count}{padding}")
+  }
+
+  expect volume.list(root).map(entry => (entry.name.utf8_lossy(), entry.node)) == List.filled_by(
+    count,
+    i => ("{400 + i}{padding}", caseblind.Node.file(u64((400 + i) % count))),
+  )
+}
