@@ -121,7 +121,6 @@ pub inline fn Arena.allocate(edit self, lines: LineCount) -> Extent {
     @first_free[lines] = Int(@bytes.load_le64(start))
     @free_size -= lines * line_size
     @free = proof_only(@free.with_item_at(lines, @free[lines][..@free[lines].size - 1]))
-    proof before.has_popped(self, lines, extent_at(start, lines))
   }
 
   extent_at(start, lines)
@@ -167,22 +166,20 @@ pub fn Arena.pack(edit self) -> Moves {
   for i, gap in gaps {
     spec done = gaps[i..].first()?.low() else before.bytes.size
 
-    invariant identical(self, Arena { ..before, bytes: @bytes })
     invariant before.is_packed_up_to(done, @bytes, moves, distance)
 
-    spec (bytes_before, moves_before) = (@bytes, moves)
     distance += gap.size()
     end = gaps.get(i + 1)?.start() else @bytes.size
     @bytes.copy_items(gap.end(), gap.end() - distance, end - gap.end())
     if end > gap.end() { moves.push(Move { start: gap.end(), distance }) }
+
+    // No extent in use crosses a gap, so each is moved whole or not at all.
     prove every extent: Extent {
       if before.holds(extent) {
         extent.high() <= gap.low()
           or (gap.high() <= extent.low() and (extent.high() <= end or end <= extent.low()))
       }
     }
-
-    proof before.gap_is_closed(gap, end, bytes_before, moves_before, @bytes, moves, distance)
   }
 
   spec packed = @bytes
@@ -210,10 +207,6 @@ fn Arena.gaps(self) -> List<Extent> {
 
   var gaps = List<Extent>()
   for lines, first in @first_free {
-    invariant every gap in gaps { @is_gap(gap) }
-    invariant are_all_apart(gaps)
-    invariant every gap in gaps { @is_clear_below(gap, lines, @free.get(lines)?.size else 0) }
-
     var start = first
     spec var left = @free[lines].size
     while start != 0 {
@@ -223,7 +216,6 @@ fn Arena.gaps(self) -> List<Extent> {
 
       spec left -= 1
       proof @is_linked_at(lines, left)
-      prove extent_at(start, lines) == @free[lines][left]
       gaps.push(extent_at(start, lines))
       start = Int(@bytes.load_le64(start))
     }
@@ -252,16 +244,8 @@ pub fn Moves.follow(self, extent: Extent) -> Extent {
 
   start = extent.start()
   passed = @moves.partition_point(move => move.start <= start)
-  prove every i in 0..@moves.size {
-    if i < passed {
-      @moves[i].start <= @moves[passed - 1].start
-    } else {
-      @moves[passed].start <= @moves[i].start
-    }
-  }
 
   proof last_move_counts(@moves, extent.low(), passed)
-  proof unfold @place_of(extent)
   move = @moves.get(passed - 1) else return extent
   extent_at(start - move.distance, extent.size() / line_size)
 }

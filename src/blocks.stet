@@ -192,10 +192,6 @@ inline fn Block.words_like(self, hash: u64) -> u64 {
   tag = tag_of(hash)
   low = masks.bitmask_x32(k => @words.load_le16(word_size * k) == tag)
   high = masks.bitmask_x32(k => @words.load_le16(word_size * (32 + k)) == tag)
-  prove every k in 0..64 {
-    has_bit(u64(low) | (u64(high) << 32), k)
-      == if k < 32 { has_bit(u64(low), k) } else { has_bit(u64(high), k - 32) }
-  } by bits
 
   u64(low) | (u64(high) << 32)
 }
@@ -309,7 +305,6 @@ pub inline fn records(arena: Arena, extents: [Extent], order_size: OrderSize) ->
   proved require arena.is_sound() and every extent in extents { is_block_in(arena, extent) }
   claim result.is_sound() and result.unread() == stored_in_all(arena, extents, order_size)
 
-  proof nowhere_is_empty(arena)
   Records { arena, block: open(arena, nowhere, order_size), rest: extents }
 }
 
@@ -361,7 +356,6 @@ pub fn Buffer.take_out(edit self, edit arena: Arena, extent: Extent) {
 
   @bytes.clear()
   @bytes.extend(arena.bytes[extent.start()..extent.end() + margin])
-  prove @bytes[..@bytes.size - margin] == arena.contents(extent)
   arena.release(extent)
 }
 
@@ -457,10 +451,7 @@ inline fn write_record(
   bytes.store_le16(0, u16(count + 1))
   bytes.store_le16(tag_at, tag_of(hash))
   bytes.store_le16(words_size(count + 1) - word_size, u16((depth << form_bits) | form))
-  prove ((depth << form_bits) | form) == 8 * depth + form
-  prove has_new_words(bytes, before, tag_of(hash), 8 * depth + form)
 
-  spec worded = bytes
   number_size = Int(number_sizes[form])
   name_at = bytes.size - depth
   number_at = name_at + record.name.size
@@ -468,11 +459,7 @@ inline fn write_record(
   bytes[name_at..number_at].copy_from(record.name)
   bytes[number_at..order_at].copy_from(record.target.number.le_bytes()[..number_size])
   bytes[order_at..order_at + order_size].copy_from(u64(record.order).le_bytes()[..order_size])
-  prove every k in 0..bytes.size {
-    name_at <= k < order_at + order_size or bytes[k] == worded[k]
-  }
 
-  prove every i in 0..2 * count + 4 { word_in(bytes, i) == word_in(worded, i) }
   proof slot_is_added(bytes, before, tag_of(hash), depth, form)
   spec written = bytes[name_at..order_at + order_size]
   prove written
@@ -480,9 +467,6 @@ inline fn write_record(
       + record.target.number.le_bytes()[..number_size]
       + u64(record.order).le_bytes()[..order_size]
   proof record_reads_back(slot_in(bytes, count + 1), record, form, order_size, count)
-  prove every i in 0..count {
-    decoded(bytes, order_size)[i] == decoded(before, order_size)[i]
-  }
 }
 
 // Removes a record, and returns where the block is now. The later slots are renumbered.
@@ -625,18 +609,11 @@ fn resize(edit arena: Arena, extent: Extent, size: Size) -> Extent {
   (count, depth) = (block.count(), block.records_size())
   moved = arena.allocate(size.ceil_div(line_size))
   spec allocated = arena
-  prove allocated.contents(extent) == image and are_apart(extent, moved)
-  prove every k in 0..words_size(count) {
-    allocated.bytes[extent.low() + k] == (image.get(k) else 0)
-  }
 
   arena.bytes.copy_items(extent.start(), moved.start(), words_size(count))
   arena.bytes.copy_items(extent.end() - depth, moved.end() - depth, depth)
   proof allocated.is_written(arena, moved)
   spec copied = arena.contents(moved)
-  prove every k in 1..depth + 1 {
-    copied[copied.size - k] == allocated.contents(extent)[image.size - k]
-  }
 
   proof ends_are_copied(copied, image)
   prove are_apart(moved, extent) and arena.holds(extent)

@@ -107,8 +107,6 @@ pub proof fn Volume.finds_what_it_lists(self, id: FolderId, spelling: [u8]) {
     } else {
       @find(id, spelling) is none
     }
-
-    prove every i in 0..entries.size { (@find(id, spelling) == entries[i]) == (rank == i) }
   }
 }
 
@@ -138,8 +136,5 @@ proof fn gaps_are_dropped(entries: [Entry], listing: Listing, end: Int) {
 
   claim stand_for(kept, listing.names_before(end)) and (kept.size < end or kept == entries[..end])
 
-  if end > 0 {
-    gaps_are_dropped(entries, listing, end - 1)
-    prove entries[..end] == entries[..end - 1] + [entries[end - 1]]
-  }
+  if end > 0 { gaps_are_dropped(entries, listing, end - 1) }
 }

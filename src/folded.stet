@@ -80,14 +80,9 @@ inline fn plain_piece(name: [u8], at: Size, word: u64, tables: Tables, is_turkis
   }
 
   piece = Piece { word: words.lower(words.first_bytes(word, count), is_turkish), size: count }
-  prove every k in 0..count { name[at + k] < 0x80 }
-  prove every k in 0..8 {
-    byte_of(piece.word, k) == if k < count { lowered(name[at + k], is_turkish) } else { 0 }
-  }
 
   proof forms.plain_letters_are_lowered(name, at, at + count, tables, is_turkish)
   proof forms.zeros_are_clean(piece)
-  prove bytes_of(piece) == name[at..at + count].map(byte => lowered(byte, is_turkish))
   piece
 }
 
@@ -99,7 +94,6 @@ inline fn decode(name: [u8], at: Size, word: u64) -> (Int, words.ByteCount)? {
     code == forms.code_at(name, at) and size == utf8_width(name[at])
   }
 
-  prove byte_of(word, 0) == name[at] and byte_of(word, 1) == (name.get(at + 1) else 0)
   proof two_bytes_decode(word)
   if (word & 0xc0e0) == 0x80c0 and (word & 0x1e) != 0 {
     return (Int(((word & 0x1f) << 6) | ((word >> 8) & 0x3f)), 2)
@@ -121,7 +115,6 @@ proof fn two_bytes_decode(word: u64) {
 inline fn starts_accent(name: [u8], at: Size, tables: Tables) -> Bool {
   claim if not result { accents_end(name, at, tables) == at }
 
-  proof if at < name.size and utf8_whole(name, at) { forms.lead_is_first(name, at) }
   at < name.size and tables.may_start_accent(name[at])
 }
 
@@ -182,7 +175,6 @@ fn Reader.start_letter(
   var run = AccentRun { start, end: @at, at: start }, first = letter.base
   proof unfold in_order(accents, 0, false)
   proof unfold in_order(accents, 0, true)
-  prove run.unseen(name, tables) == accents
   if is_turkish and letter.is_dotless_i {
     first = turkish_i(first_above)
     run.drops_dot = first_above == dot_above

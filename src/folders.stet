@@ -434,7 +434,6 @@ fn Folders.give_index(edit self, folder: Position) -> Size {
   var index = Index(hashes.size, head.block().size()), buffer = Buffer()
   buffer.take_out(edit @arena, head.block())
   block = buffer.block(order_size: 0)
-  proof blocks.nowhere_is_empty(@arena)
   prove are_in_order(block.stored(), names, hashing)
   for i, hash in hashes {
     invariant index.is_in(@arena) and @arena.replaces_all(old @arena, [head.block()], index.blocks)
@@ -516,7 +515,6 @@ simd fn Folders.hashes(self, folder: Position, rules: Rules) -> List<u64> {
     invariant _rest.is_sound() and hashes.size <= all.size and _rest.unread() == all[hashes.size..]
     invariant every k in 0..hashes.size { hashes[k] == hashing.of(all[k].named.name) }
 
-    prove record.is_read_from(all[hashes.size])
     hashes.push(@matcher.hash(record.name, rules))
   }
 
@@ -553,7 +551,6 @@ fn Folders.clashes(self, folder: Position, rules: Rules, hashes: [u64]) -> List<
         and suspects[k].hash == hashes[repeats[k]]
     }
 
-    prove record.is_read_from(all[position])
     if repeats.get(suspects.size) == position {
       suspects.push(Suspect { record, hash: hashes[position] })
     }

@@ -2,7 +2,7 @@
 //
 // Two names are equal when their forms are. folded.stet describes a form's bytes.
 
-import ./tables { Accent, Letter, Piece, Tables, class_above, dot_above, lead_of }
+import ./tables { Accent, Letter, Piece, Tables, class_above, dot_above }
 import ./words { byte_of, lowered }
 
 // The folded form of name[at..].
@@ -132,7 +132,6 @@ pub proof fn classes_are_skipped(accents: [Accent], class: Int, next: Int, drops
   if class < next {
     class_is_absent(accents, class, drops_dot and class == class_above)
     classes_are_skipped(accents, class + 1, next, drops_dot)
-    unfold in_order(accents, class, drops_dot)
   }
 }
 
@@ -147,18 +146,13 @@ pub proof fn dot_is_behind(accents: [Accent], class: Int) {
   claim in_order(accents, class, true) == in_order(accents, class, false)
 
   if class < 256 { dot_is_behind(accents, class + 1) }
-  unfold in_order(accents, class, true)
-  unfold in_order(accents, class, false)
 }
 
 pub proof fn first_above_of_join(a: [Accent], b: [Accent]) {
   decreases a.size
   claim first_above_in(a + b) == (first_above_in(a) else first_above_in(b))
 
-  if a.size > 0 {
-    first_above_of_join(a[1..], b)
-    prove (a + b)[1..] == a[1..] + b
-  }
+  if a.size > 0 { first_above_of_join(a[1..], b) }
 }
 
 pub spec fn is_sorted(accents: [Accent]) -> Bool {
@@ -181,34 +175,11 @@ pub proof fn lowest_comes_first(accents: [Accent], drops_dot: Bool) {
   classes_are_skipped(accents, 0, class, drops_dot)
   classes_are_skipped(accents[1..], 0, class, drops_dot)
   classes_are_skipped(accents[1..], 0, class, false)
-  first_is_behind(accents, class + 1, drops_dot)
   if class == class_above { dot_is_behind(accents[1..], class + 1) }
-  unfold in_order(accents, class, drops_dot)
-  unfold in_order(accents[1..], class, drops_dot)
-  unfold in_order(accents[1..], class, false)
-}
-
-proof fn first_is_behind(accents: [Accent], class: Int, drops_dot: Bool) {
-  require accents.size > 0 and accents[0].class < class
-  decreases 256 - class
-  claim in_order(accents, class, drops_dot) == in_order(accents[1..], class, drops_dot)
-
-  if class < 256 { first_is_behind(accents, class + 1, drops_dot) }
-  unfold in_order(accents, class, drops_dot)
-  unfold in_order(accents[1..], class, drops_dot)
 }
 
 pub proof fn zeros_are_clean(piece: Piece) {
   claim is_clean(piece) == every k in 0..8 { k < piece.size or byte_of(piece.word, k) == 0 } by bits
-}
-
-pub proof fn lead_is_first(name: [u8], at: Int) {
-  require 0 <= at < name.size and utf8_whole(name, at)
-  claim if name[at] < 0x80 {
-    code_at(name, at) < 0x80
-  } else {
-    lead_of(code_at(name, at)) == name[at]
-  }
 }
 
 // Plain letters are just lowered, unless the last is a Turkish I that an accent follows.
@@ -233,8 +204,6 @@ pub proof fn plain_letters_are_lowered(
   if at < end {
     plain_letters_are_lowered(name, at + 1, end, tables, is_turkish)
     plain_letter_is_lowered(name, at, tables, is_turkish)
-    prove name[at..end].map(byte => lowered(byte, is_turkish))
-      == [lowered(name[at], is_turkish)] + name[at + 1..end].map(byte => lowered(byte, is_turkish))
   }
 }
 
@@ -244,12 +213,9 @@ pub proof fn plain_letter_is_lowered(name: [u8], at: Int, tables: Tables, is_tur
   claim form_from(name, at, tables, is_turkish)
     == [lowered(name[at], is_turkish)] + form_from(name, at + 1, tables, is_turkish)
 
-  unfold form_from(name, at, tables, is_turkish)
   if is_turkish and name[at] == 'I' {
     accents = accents_in(name, at, at + 1, tables)
-    prove accents.size == 0
     classes_are_skipped(accents, 0, 256, false)
-    unfold in_order(accents, 256, false)
   }
 }
 
@@ -260,13 +226,8 @@ pub proof fn dotted_i_is_i(name: [u8], at: Int, tables: Tables) {
   claim form_from(name, at, tables, true) == [u8('i')] + form_from(name, at + 3, tables, true)
 
   accents = accents_in(name, at, at + 3, tables)
-  prove code_at(name, at + 1) == 0x307 and accents_end(name, at + 1, tables) == at + 3
-  prove accents_in(name, at + 1, at + 3, tables) == [dot_above]
-  prove accents == [dot_above]
   lowest_comes_first(accents, true)
   classes_are_skipped(accents[1..], 0, 256, false)
-  unfold in_order(accents[1..], 256, false)
-  unfold form_from(name, at, tables, true)
 }
 
 pub proof fn first_accent_shows(accents: [Accent], class: Int) {
@@ -275,7 +236,6 @@ pub proof fn first_accent_shows(accents: [Accent], class: Int) {
   claim in_order(accents, class, false).size > 0
 
   if class < accents[0].class { first_accent_shows(accents, class + 1) }
-  unfold in_order(accents, class, false)
 }
 
 // A character has a base and at most three accents, of at most eight bytes each.
@@ -284,7 +244,6 @@ pub proof fn form_is_bounded(name: [u8], at: Int, tables: Tables, is_turkish: Bo
   decreases name.size - at
   claim form_from(name, at, tables, is_turkish).size <= 32 * (name.size - at)
 
-  unfold form_from(name, at, tables, is_turkish)
   if at == name.size { return }
   form_is_bounded(name, at + 1, tables, is_turkish)
   if not utf8_whole(name, at) { return }
@@ -294,7 +253,6 @@ pub proof fn form_is_bounded(name: [u8], at: Int, tables: Tables, is_turkish: Bo
   form_is_bounded(name, end, tables, is_turkish)
   accents_are_bounded(name, at, end, tables)
   order_is_bounded(accents_in(name, at, end, tables), 0, false)
-  order_is_bounded(accents_in(name, at, end, tables), 0, true)
 }
 
 proof fn accents_are_bounded(name: [u8], at: Int, end: Int, tables: Tables) {
@@ -325,8 +283,6 @@ proof fn order_is_bounded(accents: [Accent], class: Int, drops_dot: Bool) {
     order_is_bounded(accents, class + 1, drops_dot)
     class_is_bounded(accents, class, drops_dot and class == class_above)
   }
-
-  unfold in_order(accents, class, drops_dot)
 }
 
 proof fn class_is_bounded(accents: [Accent], class: Int, drops_first: Bool) {

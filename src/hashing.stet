@@ -54,15 +54,12 @@ pub inline fn Keys.hash_row(self, name: Padded) -> u64 {
     proof if name.is_padded() { word_is_unique(loaded[k], form, 8 * k) }
   }
 
-  proof unfold @row_sum(form, 0, 0)
   for k in 0..8 {
     invariant if name.is_padded() { sum == @row_sum(form, 0, k) }
 
     sum = sum +% scramble(loaded[k], @words[k])
-    proof unfold @row_sum(form, 0, k + 1)
   }
 
-  proof unfold @hash_of(form)
   finish(sum, name.size)
 }
 
@@ -90,9 +87,7 @@ pub spec fn Hasher.is_on_track(self, keys: Keys) -> Bool {
 
 pub inline fn Hasher.new(form: ProofOnly<List<u8>>) -> Hasher {
   claim result.form == form and result.size() == 0
-  claim every keys: Keys { form.size >= 1 << 56 or result.is_on_track(keys) } by {
-    unfold keys.row_sum(form, 0, 0)
-  }
+  claim every keys: Keys { form.size >= 1 << 56 or result.is_on_track(keys) }
 
   Hasher { form }
 }
@@ -140,13 +135,11 @@ pub inline fn Hasher.finish(self, keys: Keys) -> u64 {
   claim result == keys.hash_of(@form)
 
   proof word_is_unique(@pending, @form, 8 * @word_count)
-  proof unfold keys.row_sum(@form, first, @word_count % 8 + 1)
   var sum = @sum +% scramble(@pending, keys.words[@word_count & 7])
   for k in (@word_count & 7) + 1..8 {
     invariant sum == keys.row_sum(@form, first, k)
 
     proof word_is_unique(0, @form, 8 * (first + k))
-    proof unfold keys.row_sum(@form, first, k + 1)
     sum = sum +% scramble(0, keys.words[k])
   }
 

@@ -158,11 +158,6 @@ pub fn Heads.follow(edit self, moves: Moves) {
   claim every position in 0..@all.size { @all[position].follows((old @all)[position], moves) }
 
   for position in 0..@all.size {
-    invariant @unused == old @unused and @all.size == old @all.size
-    invariant every p in 0..@all.size {
-      if p < position { @all[p].follows((old @all)[p], moves) } else { @all[p] == (old @all)[p] }
-    }
-
     head = @all[position]
     if head.index() is none { @all[position] = head.with_block(moves.follow(head.block())) }
   }

@@ -212,9 +212,10 @@ pub fn Index.rebuild(edit self, edit arena: Arena, hashes: [u64]) {
   proof blocks.nowhere_is_empty(arena)
   before = replace(edit self, Index(@count, @size))
   var buffer = Buffer()
-  prove before.blocks[0..] == before.blocks
   for position, extent in before.blocks {
     invariant @is_in(arena) and arena.replaces_all(old arena, before.blocks[..position], @blocks)
+
+    // The records that have been added are under their new orders, and the others' are free.
     invariant @is_on_the_way(goal, all, new_orders)
     invariant all[@count..]
       == stored_in_all(old arena, before.blocks[position..], before.order_size)
@@ -229,18 +230,12 @@ pub fn Index.rebuild(edit self, edit arena: Arena, hashes: [u64]) {
     buffer.take_out(edit arena, extent)
     block = buffer.block(before.order_size)
     spec first = @count
-    prove before.blocks[position..][1..] == before.blocks[position + 1..]
     prove all[first..]
       == block.stored() + stored_in_all(old arena, before.blocks[position + 1..], before.order_size)
-    prove every i in 0..block.stored().size { all[first + i] == all[first..][i] }
-    prove all[first + block.stored().size..] == all[first..][block.stored().size..]
     for slot in 1..block.count() + 1 {
       invariant @is_in(arena)
         and arena.replaces_all(old arena, before.blocks[..position + 1], @blocks)
       invariant @is_on_the_way(goal, all, new_orders) and @count == first + slot - 1
-      invariant every hashing: Hashing {
-        if are_hashes_of(hashes, all, hashing) { @is_placed_by(hashing) }
-      }
 
       record = block.record(slot)
       prove record.is_read_from(all[@count])
@@ -249,7 +244,6 @@ pub fn Index.rebuild(edit self, edit arena: Arena, hashes: [u64]) {
     }
   }
 
-  prove before.blocks[..before.blocks.size] == before.blocks
   proof @listing.is_complete(goal)
 }
 
@@ -268,13 +262,14 @@ fn Index.orders_without_gaps(self, arena: Arena) -> List<Order> {
     invariant orders.size == @next_order and every k in 0..done { orders[all[k].order] == 1 }
     invariant every order in 0..orders.size { orders[order] <= Int(@listing.at(order) is not none) }
 
-    prove record.is_read_from(all[done])
     orders[record.order] = 1
     spec done += 1
   }
 
   for order in 0..orders.size {
     invariant orders.size == @next_order and earlier == @listing.rank(order)
+
+    // An order that's done has its rank, and a later one still says whether it has a record.
     invariant every o in 0..orders.size {
       orders[o] == if o < order { @listing.rank(o) } else { Int(@listing.at(o) is not none) }
     }

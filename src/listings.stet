@@ -76,23 +76,16 @@ pub proof fn Listing.grows_by_order(self, order: Int, later: Int) {
 pub proof fn Listing.has_rank(self, order: Int) {
   require @at(order) is not none
   claim @rank(order) < @names().size and @at(order) == some(@names()[@rank(order)])
-
-  @grows_by_order(order + 1, @entries.size)
-  prove @names()[@rank(order)] == @names()[..@rank(order + 1)][@rank(order)]
 }
 
 pub proof fn Listing.has_ranks(self) {
   claim every order in 0..@entries.size {
     @entries[order] is none
       or (@rank(order) < @names().size and @entries[order] == some(@names()[@rank(order)]))
-  } by {
-    @has_rank(order)
   }
 
   claim every later in 0..@entries.size {
     every order in 0..later { @entries[order] is none or @rank(order) < @rank(later) }
-  } by {
-    @grows_by_order(order + 1, later)
   }
 }
 
@@ -123,11 +116,7 @@ proof fn Listing.has_one_more_before(self, fewer: Listing, order: Int, end: Int)
   claim @rank(order) < @rank(end)
     and fewer.names_before(end) == @names_before(end).without(@rank(order))
 
-  if end == order + 1 {
-    @agrees_before(fewer, order)
-  } else {
-    @has_one_more_before(fewer, order, end - 1)
-  }
+  if end > order + 1 { @has_one_more_before(fewer, order, end - 1) }
 }
 
 pub proof fn Listing.loses(self, order: Int) {
@@ -148,10 +137,6 @@ pub proof fn Listing.gains(self, order: Int, named: Named) {
 
   more.has_one_more_before(self, order, more.entries.size)
   @grows_by_order(@entries.size, more.entries.size)
-  if order >= @entries.size {
-    @agrees_before(more, order)
-    @grows_by_order(@entries.size, order)
-  }
 }
 
 pub proof fn has_no_gaps(names: [Named], end: Int) {

@@ -66,26 +66,21 @@ fn same_from(start: Size, a: [u8], b: [u8], is_turkish: Bool, tables: Tables) ->
     spec a_rest = bytes_of(a_piece) + a_reader.rest(a, tables, is_turkish)
     spec b_rest = bytes_of(b_piece) + b_reader.rest(b, tables, is_turkish)
 
-    invariant a_reader.is_in(a, tables) and b_reader.is_in(b, tables)
     invariant (a_rest == b_rest)
       == (form_from(a, start, tables, is_turkish) == form_from(b, start, tables, is_turkish))
 
+    // Reading a piece doesn't change what's left of either name's form.
     spec a_before = bytes_of(a_piece) + a_reader.rest(a, tables, is_turkish)
     spec b_before = bytes_of(b_piece) + b_reader.rest(b, tables, is_turkish)
     if a_piece.size == 0 { a_piece = a_reader.next(a, tables, is_turkish) }
     if b_piece.size == 0 { b_piece = b_reader.next(b, tables, is_turkish) }
     shared = min(a_piece.size, b_piece.size)
     prove a_before == bytes_of(a_piece) + a_reader.rest(a, tables, is_turkish)
-    prove b_before == bytes_of(b_piece) + b_reader.rest(b, tables, is_turkish)
+      and b_before == bytes_of(b_piece) + b_reader.rest(b, tables, is_turkish)
     if shared == 0 { return a_piece.size == b_piece.size }
-    prove a_before[..shared] == bytes_of(a_piece)[..shared]
-      and b_before[..shared] == bytes_of(b_piece)[..shared]
     if not starts_alike(a_piece, b_piece, shared) { return false }
     a_piece = after(a_piece, shared)
     b_piece = after(b_piece, shared)
-    prove a_before[shared..] == bytes_of(a_piece) + a_reader.rest(a, tables, is_turkish)
-    prove b_before[shared..] == bytes_of(b_piece) + b_reader.rest(b, tables, is_turkish)
-    prove (a_before == b_before) == (a_before[shared..] == b_before[shared..])
   }
 }
 
@@ -95,9 +90,6 @@ inline fn starts_alike(a: Piece, b: Piece, count: words.ByteCount) -> Bool {
 
   prove (words.first_bytes(a.word ^ b.word, count) == 0)
     == every k in 0..8 { k >= count or byte_of(a.word, k) == byte_of(b.word, k) } by bits
-  prove every k in 0..count {
-    bytes_of(a)[..count][k] == byte_of(a.word, k) and bytes_of(b)[..count][k] == byte_of(b.word, k)
-  }
 
   words.first_bytes(a.word ^ b.word, count) == 0
 }
@@ -235,9 +227,7 @@ proof fn plain_word_is_next(name: [u8], at: Int, whole: [u8], tables: Tables, is
   word = name.load_le64(at)
   prove words.is_plain(word) and name[at + 8] < 0x80
   prove every k in 0..8 { byte_of(word, k) == name[at + k] }
-  prove every k in at..at + 8 { byte_of(word, k - at) == name[k] and name[k] < 0x80 }
   forms.plain_letters_are_lowered(name, at, at + 8, tables, is_turkish)
-  prove whole[at + 8..] == whole[at..][8..]
   prove every k in 0..8 {
     whole[at + k] == whole[at..][k] and whole[at..][k] == lowered(name[at + k], is_turkish)
   }
@@ -253,10 +243,6 @@ proof fn plain_start_is_skipped(a: [u8], b: [u8], start: Int, tables: Tables, is
 
   forms.plain_letters_are_lowered(a, 0, start, tables, is_turkish)
   forms.plain_letters_are_lowered(b, 0, start, tables, is_turkish)
-  prove a[0..start].map(byte => lowered(byte, is_turkish))
-    == b[0..start].map(byte => lowered(byte, is_turkish))
-  prove form_from(a, start, tables, is_turkish) == form_from(a, 0, tables, is_turkish)[start..]
-  prove form_from(b, start, tables, is_turkish) == form_from(b, 0, tables, is_turkish)[start..]
 }
 
 proof fn plain_row_is_lowered(typed: Padded, tables: Tables, is_turkish: Bool) {
@@ -268,11 +254,7 @@ proof fn plain_row_is_lowered(typed: Padded, tables: Tables, is_turkish: Bool) {
 
   if typed.is_padded() and rows.high_bytes(typed) == 0 {
     name = typed.bytes()
-    tables.shortcuts_are_sound(is_turkish, 0, 0)
-    prove every k in 0..64 { not has_bit(rows.high_bytes(typed), k) }
     forms.plain_letters_are_lowered(name, 0, name.size, tables, is_turkish)
-    unfold form_from(name, name.size, tables, is_turkish)
-    prove small.bytes() == name[0..name.size].map(byte => lowered(byte, is_turkish))
   }
 }
 
@@ -302,9 +284,5 @@ pub proof fn plain_names_are_lowered(a: [u8], b: [u8], rules: Rules, tables: Tab
   if are_plain and rules is not :exact {
     forms.plain_letters_are_lowered(a, 0, a.size, tables, is_turkish)
     forms.plain_letters_are_lowered(b, 0, b.size, tables, is_turkish)
-    unfold form_from(a, a.size, tables, is_turkish)
-    unfold form_from(b, b.size, tables, is_turkish)
-    prove form(a, rules, tables) == a.map(byte => lowered(byte, is_turkish))
-    prove form(b, rules, tables) == b.map(byte => lowered(byte, is_turkish))
   }
 }

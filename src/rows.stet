@@ -52,10 +52,6 @@ pub inline fn find_or_end(bytes: [u8], byte: u8) -> Size {
 pub inline fn are_equal(a: Padded, b: Padded) -> Bool {
   claim if a.is_padded() and b.is_padded() { result == (a.bytes() == b.bytes()) }
 
-  spec differences = bitmask_x64(k => a.row[k] != b.row[k])
-  prove (differences == 0) == every k in 0..64 { not has_bit(differences, k) } by bits
-  prove (differences == 0) == every k in 0..64 { a.row[k] == b.row[k] }
-  prove every k in 0..a.size { a.bytes()[k] == a.row[k] }
   (bitmask_x64(k => a.row[k] != b.row[k]) | u64(a.size ^ b.size)) == 0
 }
 
@@ -115,8 +111,6 @@ pub inline fn lower(name: Padded, shortcuts: Shortcuts) -> Padded {
   typed = name.row
   var row = [u8(0); 64]
   for k in 0..64 {
-    invariant every i in 0..k { row[i] == lowered(typed[i], shortcuts.is_turkish()) }
-
     is_lowered = (typed[k] -% 'A' < 26) & (typed[k] != shortcuts.kept_capital)
     row[k] = if is_lowered { typed[k] | 0x20 } else { typed[k] }
   }
@@ -141,20 +135,6 @@ pub inline fn fold(name: Padded, shortcuts: Shortcuts) -> Padded? {
   // A character is looked up in the lane of its second byte.
   var expected = [u8(0); 64], firsts = [u8(0); 64]
   for k in 0..64 {
-    invariant every i in 0..k {
-      slot = slot_of(before[i], typed[i])
-      expected[i] == shortcuts.leads[slot]
-        and firsts[i] == shortcuts.firsts[slot]
-        and row[i]
-          == if typed[i] >= 0x80 {
-            shortcuts.seconds[slot]
-          } else {
-            lowered(typed[i], shortcuts.is_turkish())
-          }
-    }
-
-    invariant every i in k..64 { row[i] == lowered(typed[i], shortcuts.is_turkish()) }
-
     slot = slot_of(before[k], typed[k])
     expected[k] = shortcuts.leads[slot]
     firsts[k] = shortcuts.firsts[slot]
@@ -166,7 +146,6 @@ pub inline fn fold(name: Padded, shortcuts: Shortcuts) -> Padded? {
   trails = high & ~leads
   known = bitmask_x64(k => before[k] == expected[k])
   if ((trails ^ (leads <<% 1)) | (trails & ~known)) != 0 { return none }
-  proof pairs_are_whole(high, leads, known)
   prove every k in 0..64 { is_paired(typed, k, shortcuts) }
 
   row = where_set(leads, moved_down(firsts), row)
@@ -185,15 +164,9 @@ pub inline fn fold(name: Padded, shortcuts: Shortcuts) -> Padded? {
     after_i = accents & capitals
     dots = bitmask_x64(k => typed[k] == 0x87)
     if ((accents & (high <<% 1)) | (after_i & ~(dots >> 1))) != 0 { return none }
-    proof accents_are_simple(accents, high, capitals, dots, gaps)
     row = where_set(after_i >> 1, ['i'; 64], row)
     gaps |= after_i <<% 1
-    prove every k in 0..64 { is_simple_accent(typed, k, shortcuts) }
-
-    prove every k in 0..64 { is_lane(row, gaps, k, lane(typed, k, shortcuts)) }
   }
-
-  prove every k in 0..64 { is_simple_accent(typed, k, shortcuts) }
 
   prove every k in 0..64 { is_lane(row, gaps, k, lane(typed, k, shortcuts)) }
 
@@ -214,8 +187,6 @@ inline fn without(whole: Padded, gaps: u64) -> Padded {
 
   // Few names have more gaps than this, and closing one that isn't there costs less than a branch.
   for _ in 0..3 {
-    invariant closes_to(row, left, size + left.count_ones(), wanted)
-
     spec (row_before, before) = (row, left)
     close_first_gap(edit row, edit left)
     proof gap_is_closed(row_before, before, row, left, size + before.count_ones(), wanted)

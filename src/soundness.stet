@@ -114,9 +114,7 @@ fn Alphabet.check_shortcut(self, shortcuts: Shortcuts, lead: u8, trail: u8) -> B
   letter = @letter_of(code) else return (first, second) == (lead, trail) and lead != accent_lead
   whole = if shortcuts.is_turkish() { letter.turkish } else { letter.english }
   (low, high) = (u8.wrap(whole.word), u8.wrap(whole.word >> 8))
-  prove letter.is_sound() or not @is_sound()
   prove if whole.size == 1 { bytes_of(whole) == [low] }
-  prove if whole.size == 2 { bytes_of(whole) == [low, high] }
   (letter.base.size == 0) == (lead == accent_lead)
     and if first == rows.nothing {
       (whole.size, low) == (1, second)
@@ -135,8 +133,6 @@ fn Alphabet.passes_check(self) -> Bool {
   }
 
   for code in 0..@positions.size {
-    invariant every earlier in 0..code { @announces(earlier) }
-
     if @letter_of(code)?.base.size == 0 {
       if code < 0x80 or not @accent_leads[first_byte(code)] { return false }
     }

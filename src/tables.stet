@@ -62,7 +62,6 @@ pub const dot_above = Accent { piece: piece_of('\u{307}'), class: class_above }
 pub fn Letter.first_above(self) -> Accent? {
   claim result == first_above_in(own_accents(self))
 
-  proof unfold first_above_in(own_accents(self)) 4
   @accents[..@accent_count].first_where(accent => accent.class == class_above)
 }
 
@@ -195,7 +194,6 @@ fn Letter.whole(self, is_turkish: Bool) -> Piece {
     }
 
     proof if @has_sound_parts() { forms.lowest_comes_first(accents[i..], drops_dot) }
-    prove accents[i..][1..] == accents[i + 1..]
     if drops_dot and accent.class == class_above {
       drops_dot = false
     } else {
@@ -204,7 +202,6 @@ fn Letter.whole(self, is_turkish: Bool) -> Piece {
   }
 
   proof forms.classes_are_skipped(accents[accents.size..], 0, 256, drops_dot)
-  proof unfold in_order(accents[accents.size..], 256, drops_dot)
   whole
 }
 

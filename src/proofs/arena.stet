@@ -71,12 +71,6 @@ pub proof fn Arena.is_written(self, after: Arena, extent: Extent) {
   }
 
   claim after.replaces(self, extent, extent)
-
-  unfold @is_sound()
-  unfold after.is_sound()
-  prove every lines in 0..max_lines + 1 {
-    every i in 0..@free[lines].size { after.is_linked(lines, i) }
-  }
 }
 
 proof fn Arena.has_grown(self, after: Arena, extent: Extent) {
@@ -85,37 +79,6 @@ proof fn Arena.has_grown(self, after: Arena, extent: Extent) {
   require extent.low() < extent.high() <= extent.low() + max_lines * line_size
   require every k in 0..@bytes.size { after.bytes[k] == @bytes[k] }
   claim after.replaces(self, nowhere, extent)
-
-  unfold @is_sound()
-  unfold after.is_sound()
-  prove every lines in 0..max_lines + 1 {
-    every i in 0..@free[lines].size { after.is_linked(lines, i) }
-  }
-}
-
-proof fn Arena.has_popped(self, after: Arena, lines: LineCount, extent: Extent) {
-  require @is_sound() and @free.size == max_lines + 1 and after.bytes == @bytes
-  require @free[lines].size > 0 and extent == @free[lines][@free[lines].size - 1]
-  require after.free == @free.with_item_at(lines, @free[lines][..@free[lines].size - 1])
-  require every n in 0..max_lines + 1 {
-    after.first_free[n]
-      == if n == lines { start_below(@free[lines], @free[lines].size - 1) } else { @first_free[n] }
-  }
-
-  claim after.replaces(self, nowhere, extent)
-
-  unfold @is_sound()
-  unfold after.is_sound()
-  prove every n in 0..max_lines + 1 {
-    every i in 0..after.free[n].size { after.free[n][i] == @free[n][i] }
-  }
-
-  prove every n in 0..max_lines + 1 {
-    every i in 0..after.free[n].size { @is_linked(n, i) and after.is_linked(n, i) }
-  }
-
-  prove are_separate(after.free)
-  prove after.holds(extent)
 }
 
 proof fn Arena.has_pushed(self, after: Arena, lines: LineCount, extent: Extent) {
@@ -133,7 +96,6 @@ proof fn Arena.has_pushed(self, after: Arena, lines: LineCount, extent: Extent) 
 
   claim after.replaces(self, extent, nowhere)
 
-  unfold @is_sound()
   unfold after.is_sound()
   prove every n in 0..max_lines + 1 {
     every i in 0..after.free[n].size {
@@ -144,9 +106,6 @@ proof fn Arena.has_pushed(self, after: Arena, lines: LineCount, extent: Extent) 
   prove every n in 0..max_lines + 1 {
     every i in 0..@free[n].size { @is_linked(n, i) and after.is_linked(n, i) }
   }
-
-  prove after.is_linked(lines, @free[lines].size)
-  prove are_separate(after.free)
 }
 
 proof fn Arena.is_linked_at(self, lines: Int, i: Int) {
@@ -154,8 +113,6 @@ proof fn Arena.is_linked_at(self, lines: Int, i: Int) {
   claim @is_linked(lines, i)
     and @is_gap(@free[lines][i])
     and @is_clear_below(@free[lines][i], lines, i)
-
-  unfold @is_sound()
 }
 
 spec fn Arena.is_gap(self, gap: Extent) -> Bool {
@@ -228,43 +185,6 @@ spec fn Arena.is_packed_up_to(self, done: Int, bytes: [u8], moves: [Move], dista
     }
 }
 
-proof fn Arena.gap_is_closed(
-  self,
-  gap: Extent,
-  end: Int,
-  bytes: [u8],
-  moves: [Move],
-  next: [u8],
-  next_moves: [Move],
-  distance: Size,
-) {
-  require @has_room_for(gap) and gap.high() <= end <= @bytes.size and next.size == @bytes.size
-  require end == @bytes.size or end + margin <= @bytes.size
-  require @is_packed_up_to(gap.low(), bytes, moves, distance - (gap.high() - gap.low()))
-  require every extent: Extent {
-    if @holds(extent) {
-      extent.high() <= gap.low()
-        or (gap.high() <= extent.low() and (extent.high() <= end or end <= extent.low()))
-    }
-  }
-
-  require next_moves
-    == if end > gap.high() { moves + [Move { start: gap.high(), distance }] } else { moves }
-  require every k in 0..next.size {
-    next[k] == if gap.high() <= k + distance < end { bytes[k + distance] } else { bytes[k] }
-  }
-
-  claim @is_packed_up_to(end, next, next_moves, distance)
-
-  prove (end > gap.high()) == (next_moves.size > moves.size) and next_moves[..moves.size] == moves
-  prove every extent: Extent {
-    if extent.low() < end {
-      distance_at(next_moves, extent.low())
-        == if extent.low() >= gap.high() { distance } else { distance_at(moves, extent.low()) }
-    }
-  }
-}
-
 proof fn Arena.is_packed(self, packed: [u8], after: Arena, moves: Moves, distance: Int) {
   require @is_sound() and @is_packed_up_to(@bytes.size, packed, moves.moves, distance)
   require after.bytes == packed[..packed.size - distance] and after.free.size == max_lines + 1
@@ -274,17 +194,5 @@ proof fn Arena.is_packed(self, packed: [u8], after: Arena, moves: Moves, distanc
 
   claim after.follows(self, moves)
 
-  unfold @is_sound()
-  unfold after.is_sound()
   last_move_counts(moves.moves, 0, 0)
-  unfold moves.place_of(nowhere)
-  prove every extent: Extent {
-    if @holds(extent) {
-      shift = distance_at(moves.moves, extent.low())
-      moves.place_of(extent).low() == extent.low() - shift
-        and moves.place_of(extent).high() == extent.high() - shift
-    }
-  } by {
-    unfold moves.place_of(extent)
-  }
 }

@@ -102,37 +102,17 @@ proof fn Block.is_laid_out(self, slot: Int, name_at: Int, number_at: Int, order_
     } else {
       Int(word_at(@bytes[order_at..order_at + @order_size], 0))
     }
-
-  bytes = slot_in(@image, slot).bytes
-  prove depth_in(@image, slot) <= depth_in(@image, count_in(@image))
-  prove bytes == @bytes[name_at..order_at + @order_size]
-  prove bytes[..number_at - name_at] == @bytes[name_at..number_at]
-  prove bytes[number_at - name_at..order_at - name_at] == @bytes[number_at..order_at]
-  prove bytes[order_at - name_at..] == @bytes[order_at..order_at + @order_size]
 }
 
 proof fn number_is_masked(bytes: [u8], at: Int, form: Form) {
   require 0 <= at and at + 8 <= bytes.size
   claim (bytes.load_le64(at) & number_masks[form])
     == word_at(bytes[at..at + Int(number_sizes[form])], 0)
-
-  size = Int(number_sizes[form])
-  if size < 8 {
-    prove number_masks[form] == (u64(1) << (8 * size)) - 1 by { cases form }
-    low_bytes_are_masked(bytes, at, size)
-  } else {
-    words.word_is_unique(bytes.load_le64(at), bytes[at..at + 8], 0)
-  }
 }
 
 proof fn low_bytes_are_masked(bytes: [u8], at: Int, size: OrderSize) {
   require 0 <= at and at + 8 <= bytes.size
   claim (bytes.load_le64(at) & ((u64(1) << (8 * size)) - 1)) == word_at(bytes[at..at + size], 0)
-
-  word = bytes.load_le64(at)
-  prove words.first_bytes(word, size) == (word & ((u64(1) << (8 * size)) - 1))
-  prove every k in 0..8 { byte_of(word, k) == bytes[at + k] }
-  words.word_is_unique(words.first_bytes(word, size), bytes[at..at + size], 0)
 }
 
 spec fn has_same_slots(image: [u8], other: [u8]) -> Bool {
@@ -159,27 +139,6 @@ proof fn ends_are_copied(image: [u8], other: [u8]) {
   }
 
   claim is_block(image) and has_same_slots(image, other)
-
-  prove every i in 0..2 * count + 2 { word_in(image, i) == word_in(other, i) }
-  prove count_in(image) == count
-  prove every slot in 0..count + 1 { locator_in(image, slot) == locator_in(other, slot) }
-  prove every slot in 1..count + 1 { slot_in(image, slot) == slot_in(other, slot) } by {
-    record_is_copied(image, slot, other, slot)
-  }
-}
-
-// Two slots have the same record if they have the same bytes.
-proof fn record_is_copied(image: [u8], slot: Int, other: [u8], other_slot: Int) {
-  spec (depth, other_depth) = (depth_in(image, slot), depth_in(other, other_slot))
-  spec size = depth - depth_in(image, slot - 1)
-
-  require size >= 0 and size == other_depth - depth_in(other, other_slot - 1)
-  require depth <= image.size and other_depth <= other.size
-  require every k in 0..size {
-    image[image.size - depth + k] == other[other.size - other_depth + k]
-  }
-
-  claim slot_in(image, slot).bytes == slot_in(other, other_slot).bytes
 }
 
 spec fn has_new_words(image: [u8], before: [u8], tag: Int, locator: Int) -> Bool {
@@ -204,12 +163,6 @@ proof fn slot_is_added(image: [u8], before: [u8], tag: Int, depth: Int, form: Fo
   claim every slot in 1..count + 1 { slot_in(image, slot) == slot_in(before, slot) }
   claim slot_in(image, count + 1)
     == Slot { tag, form, bytes: image[image.size - depth..records_at] }
-
-  prove every slot in 0..count + 1 { locator_in(image, slot) == locator_in(before, slot) }
-  prove depth_in(image, count + 1) == depth
-  prove every slot in 1..count + 1 { slot_in(image, slot) == slot_in(before, slot) } by {
-    record_is_copied(image, slot, before, slot)
-  }
 }
 
 proof fn record_reads_back(
@@ -241,7 +194,6 @@ proof fn record_reads_back(
     cases order_size
   }
 
-  number_is_masked(record.target.number.le_bytes(), 0, form)
   low_bytes_are_masked(u64(record.order).le_bytes(), 0, order_size)
 }
 
@@ -286,14 +238,7 @@ proof fn slot_is_removed(image: [u8], before: [u8], gone: Int) {
       == if slot < gone { depth_in(before, slot) } else { depth_in(before, slot + 1) - size }
   }
 
-  prove is_block(image)
-  prove every slot in 1..gone { slot_in(image, slot) == slot_in(before, slot) } by {
-    record_is_copied(image, slot, before, slot)
-  }
-
-  prove every slot in gone..count { slot_in(image, slot) == slot_in(before, slot + 1) } by {
-    record_is_copied(image, slot, before, slot + 1)
-  }
+  prove every slot in 1..gone { slot_in(image, slot) == slot_in(before, slot) }
 }
 
 proof fn only_tags_differ(image: [u8], before: [u8]) {
@@ -305,13 +250,5 @@ proof fn only_tags_differ(image: [u8], before: [u8]) {
   claim is_block(image) and count_in(image) == count
   claim every slot in 1..count + 1 {
     slot_in(image, slot) == Slot { ..slot_in(before, slot), tag: word_in(image, slot) }
-  }
-
-  prove count_in(image) == count
-  prove every slot in 0..count + 1 { locator_in(image, slot) == locator_in(before, slot) }
-  prove every slot in 1..count + 1 {
-    slot_in(image, slot).bytes == slot_in(before, slot).bytes
-  } by {
-    record_is_copied(image, slot, before, slot)
   }
 }

@@ -147,10 +147,7 @@ proof fn equals_are_counted(names: [Named], form: [u8], hashing: Hashing) {
     == any i in 0..names.size { hashing.form(names[i].name) == form }
   claim (equal_names(names, form, hashing).size > 1) == has_pair(names, form, hashing)
 
-  if names.size > 0 {
-    equals_are_counted(names[..names.size - 1], form, hashing)
-    prove every i in 0..names.size - 1 { names[..names.size - 1][i] == names[i] }
-  }
+  if names.size > 0 { equals_are_counted(names[..names.size - 1], form, hashing) }
 }
 
 // Every name that has an equal is in one of the groups.
@@ -192,11 +189,8 @@ proof fn equals_are_suspects(
     == equal_names(listing.names_before(end), form, hashing)
 
   if end == 0 { return }
-  earlier = listing.names_before(end - 1)
-  prove listing.names_before(end)[..earlier.size] == earlier
   if count > 0 and suspects[count - 1].record.order == end - 1 {
     equals_are_suspects(suspects, count - 1, listing, end - 1, form, hashing)
-    prove names_of(suspects)[..count][..count - 1] == names_of(suspects)[..count - 1]
   } else {
     equals_are_suspects(suspects, count, listing, end - 1, form, hashing)
   }
@@ -217,14 +211,7 @@ proof fn clash_is_whole(
   claim equal_names(names_of(suspects), form, hashing)
     == equal_names(listing.names(), form, hashing)
 
-  prove every o in 0..listing.entries.size {
-    if listing.at(o) is some(named) and hashing.form(named.name) == form {
-      clash_at(listing, o, if o == order { other } else { order }, hashing)
-    }
-  }
-
   equals_are_suspects(suspects, suspects.size, listing, listing.entries.size, form, hashing)
-  prove names_of(suspects)[..suspects.size] == names_of(suspects)
 }
 
 spec fn are_in_order(suspects: [Suspect]) -> Bool {
@@ -273,7 +260,6 @@ proof fn groups_agree(suspects: [Suspect], listing: Listing, form: [u8], hashing
     (order, other) =
       (listing.order_of(i, listing.entries.size), listing.order_of(j, listing.entries.size))
     listing.has_rank(order)
-    listing.has_rank(other)
     clash_is_whole(suspects, listing, order, other, form, hashing)
   }
 }

@@ -96,7 +96,6 @@ pub proof fn Folders.has_its_records(self, folder: Position) {
     @indexes[number].has_its_records(@arena)
   } else {
     listings.has_no_gaps(@names[folder], @names[folder].size)
-    prove every i in 0..@names[folder].size { @stored(folder)[i].order == i }
   }
 }
 
@@ -132,7 +131,6 @@ proof fn nothing_is_missed(index: Index, name: [u8], hashing: Hashing) {
   prove every rank in 0..names.size { hashing.form(names[rank].name) != hashing.form(name) } by {
     (position, slot) = index.place_of(rank)
     index.is_listed(position, slot)
-    prove index.stored[position][slot - 1].named == names[rank]
   }
 }
 
@@ -179,7 +177,6 @@ proof fn changes_one(
         and are_disjoint(extents_of(heads[other], indexes), extents_of(head, indexes))
     }
   } by {
-    prove are_separate(heads[other], before.heads.all[folder], before.indexes)
     stays_kept(
       heads[other],
       before.indexes,
@@ -217,16 +214,6 @@ proof fn stays_kept(
 
   claim is_kept(head, indexes, arena, matcher, names)
     and are_disjoint(extents_of(head, indexes), new)
-
-  extents = extents_of(head, were)
-  prove every i in 0..extents.size { before.holds(extents[i]) }
-  prove every i in 0..extents.size {
-    arena.holds(extents[i])
-      and arena.contents(extents[i]) == before.contents(extents[i])
-      and is_apart_from_all(extents[i], new)
-  }
-
-  if head.index() is none { prove extents[0] == head.block() }
 }
 
 // An empty folder may take the place of any other, or be added at the end.
@@ -252,13 +239,8 @@ proof fn empties_one(
 
   claim are_kept(heads, indexes, before.arena, before.matcher, names)
 
-  blocks.nowhere_is_empty(before.arena)
   prove every other in 0..heads.size {
     other == folder or extents_of(heads[other], indexes) == extents_of(heads[other], before.indexes)
-  }
-
-  prove every other in 0..heads.size {
-    is_kept(heads[other], indexes, before.arena, before.matcher, names[other])
   }
 }
 
@@ -368,7 +350,6 @@ proof fn clashes_are_repeats(
       every i in 0..j { hashing.form(names[i].name) != hashing.form(names[j].name) }
     } by {
       listing.has_rank(listing.order_of(i, end))
-      listing.has_rank(listing.order_of(j, end))
       prove clashes.clash_at(listing, listing.order_of(i, end), listing.order_of(j, end), hashing)
     }
   }

@@ -43,8 +43,6 @@ pub proof fn Index.is_listed(self, position: Int, slot: Int) {
   claim @place_of(@rank_at(position, slot)) == (position, slot)
 
   @listing.has_ranks()
-  (other, other_slot) = @place_of(@rank_at(position, slot))
-  prove @stored[other][other_slot - 1].order == @stored[position][slot - 1].order
 }
 
 // The records of the blocks from `first` on.
@@ -70,10 +68,7 @@ proof fn Index.has_records_from(self, arena: Arena, first: Int) {
   if first < @blocks.size {
     @has_records_from(arena, first + 1)
     later = stored_in_all(arena, @blocks[first + 1..], @order_size)
-    prove @blocks[first..][1..] == @blocks[first + 1..]
     prove records == @stored[first] + later
-    prove every k in 0..later.size { records[@stored[first].size + k] == later[k] }
-    prove every k in 0..@stored[first].size { records[k] == @stored[first][k] }
   }
 }
 
@@ -82,7 +77,6 @@ pub proof fn Index.has_its_records(self, arena: Arena) {
   claim @listing.is_made_of(@all_stored(arena))
 
   @has_records_from(arena, 0)
-  prove @blocks[0..] == @blocks and @stored[0..] == @stored
 }
 
 // What a rebuild turns an order into.

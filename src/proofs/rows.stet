@@ -109,12 +109,9 @@ proof fn gap_is_closed(row: Row, gaps: u64, next: Row, left: u64, end: Int, want
   claim closes_to(next, left, end - Int(gaps != 0), wanted)
 
   first = gaps.trailing_zeros()
-  prove gaps == 0 or has_bit(gaps, first) by bits
-  prove every k in 0..64 { k >= first or not has_bit(gaps, k) } by bits
   if gaps == 0 {
     prove next == row and left == 0
   } else {
-    prove first < end
     rest_is_kept(row, gaps, next, left, first, 0, end)
   }
 }
@@ -130,7 +127,6 @@ proof fn rest_is_kept(row: Row, gaps: u64, next: Row, left: u64, first: Int, at:
   claim kept(next, left, at, end - 1) == kept(row, gaps, if at <= first { at } else { at + 1 }, end)
 
   if at + 1 < end { rest_is_kept(row, gaps, next, left, first, at + 1, end) }
-  unfold kept(row, gaps, at, end) 2
 }
 
 proof fn all_are_kept(row: Row, at: Int, end: Int) {
@@ -148,33 +144,6 @@ proof fn lanes_are_kept(typed: Row, row: Row, gaps: u64, at: Int, end: Int, shor
   claim kept(row, gaps, at, end) == lanes_from(typed, at, end, shortcuts)
 
   if at < end { lanes_are_kept(typed, row, gaps, at + 1, end, shortcuts) }
-  unfold lanes_from(typed, at, end, shortcuts)
-}
-
-proof fn pairs_are_whole(high: u64, leads: u64, known: u64) {
-  require (((high & ~leads) ^ (leads <<% 1)) | ((high & ~leads) & ~known)) == 0
-  claim every k in 0..64 {
-    (has_bit(high, k) and not has_bit(leads, k)) == has_bit(leads, k - 1)
-      and (has_bit(known, k) or not has_bit(leads, k - 1))
-  } by bits
-}
-
-proof fn accents_are_simple(accents: u64, high: u64, kept_i: u64, dots: u64, gaps: u64) {
-  spec after_i = accents & kept_i
-
-  require ((accents & (high <<% 1)) | (after_i & ~(dots >> 1))) == 0
-
-  claim every k in 0..64 {
-    if has_bit(accents, k) {
-      not has_bit(high, k - 1) and (has_bit(dots, k + 1) or not has_bit(kept_i, k))
-    }
-  } by bits
-
-  claim every k in 0..64 {
-    has_bit(after_i >> 1, k) == (has_bit(accents, k + 1) and has_bit(kept_i, k + 1))
-      and has_bit(gaps | (after_i <<% 1), k)
-        == (has_bit(gaps, k) or (has_bit(accents, k - 1) and has_bit(kept_i, k - 1)))
-  } by bits
 }
 
 // The lanes of a name that fits, from the start of any of its characters, give its folded form.
@@ -189,12 +158,7 @@ pub proof fn lanes_are_form(typed: Padded, name: [u8], at: Int, tables: Tables, 
   claim lanes_from(typed.row, at, name.size, shortcuts) == form_from(name, at, tables, is_turkish)
 
   row = typed.row
-  tables.shortcuts_are_sound(is_turkish, 0, 0)
-  if at == name.size {
-    unfold lanes_from(row, at, name.size, shortcuts)
-    unfold form_from(name, at, tables, is_turkish)
-    return
-  }
+  if at == name.size { return }
 
   next = at + if is_accented_i(row, at, shortcuts) { 3 } else if row[at] < 0x80 { 1 } else { 2 }
   step_is_form(typed, name, at, next, tables, is_turkish)
@@ -248,12 +212,8 @@ proof fn step_is_form(
     tables.shortcuts_are_sound(is_turkish, name[at], name[at + 1])
     prove utf8_whole(name, at)
     prove name[at..at + 2] == [name[at], name[at + 1]]
-    if letter_at(name, at, tables) is some(letter) {
-      prove accents_in(name, at, next, tables) == own_accents(letter)
-    }
 
     unfold form_from(name, at, tables, is_turkish)
-    unfold lanes_from(row, at + 1, name.size, shortcuts)
   }
 }
 
