@@ -49,7 +49,8 @@ pub fn Rows.fold(self, name: [u8], is_turkish: Bool) -> List<Part> {
   for i, part in parts {
     if part.class > 0 and i > 0 { continue }
     var base = part
-    var marks = parts[i + Int(part.class == 0)..].split_where(next => next.class == 0)[0].list()
+    rest = parts[i + Int(part.class == 0)..]
+    var marks = rest[..rest.find_where(next => next.class == 0) else rest.size].list()
     marks.sort_by(mark => mark.class)
     if is_turkish and (base.code == Int('I') or base.code == Int('ı')) {
       above = marks.find_where(mark => mark.class == dot.class)
