@@ -1,3 +1,4 @@
+import ./builtin
 import ./model
 
 const acute = AccentRow { mark: '\u{301}', class: 230, bases: "EÇ", composed: "ÉḈ" }
@@ -43,6 +44,14 @@ test "rows can't redefine a fixed letter" {
   expect Tables.new([row], []) fails TableError.conflict(capital)
   expect Tables.new([], [AccentRow { mark: '^', class: 230 }]) fails :conflict('^')
   expect Tables.new([], [AccentRow { mark: '\u{307}', class: 1 }]) fails :conflict('\u{307}')
+}
+
+test "rows can't make one letter both an I and an i" {
+  expect Tables.new([CaseRow { capitals: "ⅠⅠ", smalls: each("Ii", "iI") }], []) fails :conflict('Ⅰ')
+
+  // The built-in rows pair the two Cyrillic letters, which this row would keep apart in Turkish.
+  latin = CaseRow { capitals: "\u{406}\u{456}", smalls: "Ii" }
+  expect Tables.new(builtin.cases + [latin], builtin.accents) fails :conflict('\u{406}')
 }
 
 test "rows that make no sense are refused" {
