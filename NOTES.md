@@ -23,4 +23,5 @@
 - Under English rules, İ matches i with a combining dot, as in Unicode. Under Turkish rules, İ, i, and I or ı with a combining dot all match, but i with a combining dot is another name.
 - The limit on a name's size is for storing it. A longer spelling still finds it.
 - In a path, extra slashes are passed over, and "." and ".." find nothing.
-- Supplied tables can't redefine ASCII, ı, İ or the combining dot above, or build more than three accents into one character. Rows that contradict each other are refused.
+- Supplied tables can't redefine ASCII, ı, İ or the combining dot above, or build more than three accents into one character. Rows that contradict each other, under English or Turkish rules, are refused.
+- A case row may pair I with i, with or without an accent, but that doesn't change Turkish rules. A row that pairs I with ı, or İ with i, is refused, since it would redefine them for English.

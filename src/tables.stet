@@ -96,11 +96,13 @@ pub fn Tables.new(cases: [CaseRow], accents: [AccentRow]) -> Tables fails TableE
   for c in ['I', 'ı'] { alphabet.add(c, base_letter(c)) }
   for c, _ in definitions { alphabet.add(c, expand(definitions, c)) }
 
-  // A pair was passed over if its capital already had a meaning, so the two have to agree.
+  // A pair was passed over if its capital already had a meaning, so the two have to agree. A row
+  // may repeat the English pair of I and i, but can't make another letter both of them.
   for (capital, small) in pairs {
-    if not folds_alike(expand(definitions, capital), expand(definitions, small)) {
-      fail :conflict(capital)
-    }
+    (a, b) = (expand(definitions, capital), expand(definitions, small))
+    is_both =
+      definitions.get(capital) is some(:like(_)) and a.differs_from_i() != b.differs_from_i()
+    if is_both or not folds_alike(a, b) { fail :conflict(capital) }
   }
 
   var shortcuts = [Shortcuts(is_turkish: false), Shortcuts(is_turkish: true)]
@@ -284,7 +286,13 @@ fn with_accents(bare: Letter, outermost_first: [Accent], c: Char) -> Letter {
   letter
 }
 
+// Whether English rules call them equal.
 fn folds_alike(a: Letter, b: Letter) -> Bool { a.base == b.base and a.accents == b.accents }
+
+// Whether it's an I that Turkish rules keep apart from an i with the same accents.
+fn Letter.differs_from_i(self) -> Bool {
+  @is_dotless_i and (@first_above() else dot_above) == dot_above
+}
 
 fn piece_of(c: Char) -> Piece {
   bytes = utf8(c)
