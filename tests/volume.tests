@@ -68,6 +68,19 @@ test "a program can add to the tables" {
   expect volume.resolve("բ/գ") == :file(1)
 }
 
+test "dots in a path find nothing, even if the tables call a name equal to them" {
+  tables = Tables([CaseRow { capitals: "\u{ff0e}", smalls: "." }], [])  // A full-width stop.
+  var volume = Volume(:turkish, tables)
+  (dots, wide) = each((".", "\u{ff0e}"), ("..", "\u{ff0e}\u{ff0e}"))
+  inner = volume.make_folder(volume.root, wide)
+  volume.add_file(inner, "not\u{ff0e}txt", 1)
+  volume.add_file(inner, wide, 2)
+
+  expect volume.resolve(each(dots, "{dots}/not.txt", "{wide}/{dots}")) is none
+  expect volume.resolve("{wide}/not.txt") == :file(1)
+    and volume.resolve("{wide}/{wide}") == :file(2)
+}
+
 test "a move is checked under the rules of the folder that it goes to" {
   var volume = Volume(:turkish)
   root = volume.root
