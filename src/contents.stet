@@ -57,7 +57,7 @@ spec fn Volume.has_room(self, folder: Contents?, name: [u8]) -> Bool {
 
 spec fn Volume.can_add(self, id: FolderId, name: [u8]) -> Bool { @has_room(@contents(id), name) }
 
-// What a path leads to from here.
+// What a path leads to from here. One with a part that's "." or ".." leads nowhere.
 spec fn Volume.follow(self, path: [u8], here: Node) -> Node? {
   decreases path.size
 
@@ -65,6 +65,7 @@ spec fn Volume.follow(self, path: [u8], here: Node) -> Node? {
   end = path.find('/') else path.size
   rest = path[min(end + 1, path.size)..]
   if end == 0 { return @follow(rest, here) }
+  if end <= 2 and path[..end].all(byte => byte == '.') { return none }
   :folder(id) = here else return none
   @follow(rest, node_of((try @entry(id, path[..end])).target))
 }
