@@ -157,7 +157,9 @@ pub simd fn Volume.resolve(self, path: [u8]) -> Node? {
     proof @has_one_entry(FolderId { number: target.number }, part)
     at += part.size + 1
     if part.is_empty() { continue }
-    if target.kind is :file { return none }
+
+    // Dots can't be stored, but supplied tables may call another name equal to them.
+    if target.kind is :file or part == ".".bytes or part == "..".bytes { return none }
     target = (try @folders.find(@listed_folder(FolderId { number: target.number }), part)).target
   }
 
