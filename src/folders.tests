@@ -86,6 +86,18 @@ test "renaming over and over needs no more blocks" {
   expect folder.names() == ["draft 2000"] and folder.folders.arena.bytes.size <= 8192
 }
 
+test "a removed folder's index is used again" {
+  var folder = folder_of(:turkish, [])
+  for _ in 0..3 {
+    for n in 0..100 { folder.add("{n}", a_file) }
+    for n in 0..100 { folder.remove(try folder.find("{n}")) }
+    folder.folders.delete_empty(only)
+    _ = folder.folders.create(:turkish)
+  }
+
+  expect folder.folders.indexes.size == 1
+}
+
 fn Folder.preview_text(self, rules: Rules) -> List<Text> {
   @preview_rules(rules).map(clash => "{clash}")
 }
