@@ -1,12 +1,7 @@
 # Notes
 
 ## Open questions about the spec
-- **Who supplies the tables?** SPEC.md says "small supplied tables", and none came with it. The package supplies a set, and a program can supply its own instead.
-- **Are accents ignored?** No. In Turkish, ş and s are different letters. The accent table only makes a letter equal to the same letter typed with a combining accent.
-- **Is Î the capital of î in Turkish?** Yes, so MİLLÎ matches millî. Unicode's caseless match would split Î into a dotless I and an accent, and keep the two words apart. Here any accent above an I stands in place of its dot.
-- **Should a volume need a seed?** It defaults to 0, and then anyone can work out names that share a hash, so the time to add them grows with the square of their number: 20,000 take about 3 s, against 3 ms with another seed. The package could require a seed, which every caller would have to add, or draw one itself, which would make it use the Random port.
-- **Should a folder's id be refused by another volume?** It isn't. It leads to whichever folder has that number there, with no error. To refuse it, each volume would need an identity, from its caller or from the Random port.
-- **Should i with a combining dot match i in Turkish?** It doesn't, so the name that English software makes by lowering İZMİR doesn't find İZMİR. Dropping that dot would join the two, and would merge names that a Turkish folder keeps apart today.
+None.
 
 ## Rules that must always hold
 1. A listing gives back exactly the bytes that were typed.
@@ -15,6 +10,9 @@
 4. A rule change that would merge names is refused, and every clashing group is reported. A preview reports the same groups.
 5. A call that's refused changes nothing.
 6. Comparing names allocates nothing.
+7. Two names that matched in an earlier version still match, under the same rules and tables.
+8. A volume gives memory back when most of its names are removed.
+9. Every volume has a seed from its caller, which affects only speed. The package uses no port.
 
 ## Other rules that a user would notice
 - A listing is in the order that entries got their names, so a renamed entry moves to the end. Clashing groups, and the names in each, are in listing order.
@@ -24,7 +22,10 @@
 - Case goes letter for letter, so ß matches ẞ but not ss.
 - Only a mark that's in the tables counts as an accent. Any other is a character of its own.
 - Accents of different classes, such as one above and one below, match in either order. Two of the same class don't.
-- Under English rules, İ matches i with a combining dot, as in Unicode. Under Turkish rules, İ, i, and I or ı with a combining dot all match, but i with a combining dot is another name.
+- Under English rules, İ matches i with one combining dot, as in Unicode, and every dot counts.
+- Under Turkish rules, any number of combining dots above on an i, İ, I or ı count for nothing, except that they make an I or ı dotted. So do those on a letter that the tables make one of the four. An accent of another class may come before or after the dots.
+- No other accent is ignored. A dot after another accent above is still an accent, and so is a dot on any other letter.
+- Under Turkish rules, any accent above an I stands in place of its dot, so Î matches î, unlike in Unicode's caseless match.
 - An accent below an I doesn't stand in for its dot, so under Turkish rules Į doesn't match į.
 - The limit on a name's size is for storing it. A longer spelling still finds it.
 - In a path, extra slashes are passed over, and "." and ".." find nothing, even if supplied tables call some name equal to them.
