@@ -74,9 +74,10 @@ pub type Volume {
     @root == old @root and identical(@folders.matcher, old @folders.matcher)
   }
 
-// Makes a volume with an empty root folder. The seed only affects speed: if people might choose
-// names to slow the index down, pass a random one.
-pub fn Volume.new(rules: Rules, take tables: Tables = builtin.compiled, seed: u64 = 0) -> Volume {
+// Makes a volume with an empty root folder. The seed only affects speed, but anyone who knows it
+// can choose names that slow the index down. So pass a random one, except to repeat a test.
+pub fn Volume.new(rules: Rules, take tables: Tables = builtin.compiled, seed: u64) -> Volume
+    uses nothing {
   claim identical(result.tables(), tables)
   claim every id: FolderId {
     result.contents(id) == if id == result.root { some(Contents { rules }) } else { none }

@@ -26,7 +26,7 @@ fn time_each<E>(title: Str, work: fn() fails E) fails E {
 fn time_folder(before: Str, after: Str, other_before: Str, other_after: Str) {
   typed = List.filled_by(folder_size, n => "{before}{n}{after}")
   others = List.filled_by(folder_size, n => "{other_before}{n}{other_after}")
-  var volume = Volume(:turkish)
+  var volume = Volume(:turkish, seed: 0)
   root = volume.root
   Console.print("Names like {typed[2027]}")
   time_each("add", () => for n, name in typed { volume.add_file(root, name, u64(n)) })
@@ -56,7 +56,7 @@ fn time_tiny_volumes() {
   time_each(
     "volumes of ten names",
     () => for _ in 0..folder_size / names.size {
-      var volume = Volume(:turkish)
+      var volume = Volume(:turkish, seed: 0)
       for name in names { volume.add_file(volume.root, name, 1) }
       for name in names { _ = volume.remove(volume.root, name) }
     },

@@ -93,7 +93,7 @@ fn change_all(edit volume: Volume, ids: [FolderId]) -> u64 {
 }
 
 fn run_round(plan: Plan, edit tally: Tally) {
-  var volume = Volume(:turkish), ids: List<FolderId> = [volume.root]
+  var volume = Volume(:turkish, seed: 0), ids: List<FolderId> = [volume.root]
   entries = plan.files.size + plan.folders.size
   tally.time("add", entries, () => add_all(edit volume, plan, edit ids))
   tally.time("find", passes * plan.lookups.size, () => {

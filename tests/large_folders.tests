@@ -135,7 +135,7 @@ test "large folders agree with plain maps" (seed: u64, steps: [Step; 10]) {
 // An index has just enough bytes for the orders that it can reach before it's rebuilt.
 test "renames don't use up a folder's orders, however full it is" {
   (count, padding) = (each(3, 24, 63, 64, 72, 73, 144), "-".repeat(each(0, 130)))
-  var volume = Volume(:turkish)
+  var volume = Volume(:turkish, seed: 0)
   root = volume.root
   for n in 0..200 { volume.add_file(root, "{n}{padding}", u64(n)) }
   for n in count..200 { _ = volume.remove(root, "{n}{padding}") }

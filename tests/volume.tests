@@ -6,7 +6,7 @@ fn names(volume: Volume, id: FolderId) -> List<Text> {
 }
 
 test "each part of a path is matched under its own folder's rules" {
-  var volume = Volume(:turkish)
+  var volume = Volume(:turkish, seed: 0)
   class = volume.make_folder(volume.root, "Sınıf")
   english = volume.make_folder(class, "İngilizce", rules: :english)
   code = volume.make_folder(english, "Scripts", rules: :exact)
@@ -30,7 +30,7 @@ test "each part of a path is matched under its own folder's rules" {
 }
 
 test "a listing has the bytes that were typed, even if they aren't UTF-8" {
-  var volume = Volume(:turkish)
+  var volume = Volume(:turkish, seed: 0)
   typed: List<List<u8>> = [copy "ÇAG\u{306}".bytes, [0xdd, 'Z'], copy " a\0 ".bytes]
   for name in typed { volume.add_file(volume.root, name, u64.max_value()) }
   expect volume.list(volume.root).map(entry => entry.name.list()) == typed
@@ -39,14 +39,14 @@ test "a listing has the bytes that were typed, even if they aren't UTF-8" {
 }
 
 test "files and folders share their names" {
-  var volume = Volume(:turkish)
+  var volume = Volume(:turkish, seed: 0)
   volume.add_file(volume.root, "Arşiv", 1)
   expect volume.make_folder(volume.root, "ARŞİV") fails :taken(_)
   expect names(volume, volume.root) == ["Arşiv"]
 }
 
 test "a rule change covers one folder" {
-  var volume = Volume(:turkish)
+  var volume = Volume(:turkish, seed: 0)
   inner = volume.make_folder(volume.root, "Dil")
   volume.add_file(inner, "SIR", 1)
   volume.add_file(inner, "sir", 2)
@@ -63,14 +63,14 @@ test "a program can add to the tables" {
   expect not caseblind.same("ԱԲԳ IŞIK", "աբգ ışık", :turkish)
   expect caseblind.same("ԱԲԳ IŞIK", "աբգ ışık", :turkish, tables)
 
-  var volume = Volume(:turkish, tables)
+  var volume = Volume(:turkish, tables, seed: 0)
   volume.add_file(volume.make_folder(volume.root, "Բ"), "Գ", 1)
   expect volume.resolve("բ/գ") == :file(1)
 }
 
 test "dots in a path find nothing, even if the tables call a name equal to them" {
   tables = Tables([CaseRow { capitals: "\u{ff0e}", smalls: "." }], [])  // A full-width stop.
-  var volume = Volume(:turkish, tables)
+  var volume = Volume(:turkish, tables, seed: 0)
   (dots, wide) = each((".", "\u{ff0e}"), ("..", "\u{ff0e}\u{ff0e}"))
   inner = volume.make_folder(volume.root, wide)
   volume.add_file(inner, "not\u{ff0e}txt", 1)
@@ -82,7 +82,7 @@ test "dots in a path find nothing, even if the tables call a name equal to them"
 }
 
 test "a move is checked under the rules of the folder that it goes to" {
-  var volume = Volume(:turkish)
+  var volume = Volume(:turkish, seed: 0)
   root = volume.root
   english = volume.make_folder(root, "English", rules: :english)
   volume.add_file(english, "list", 1)
@@ -95,7 +95,7 @@ test "a move is checked under the rules of the folder that it goes to" {
 }
 
 test "a folder can't be moved inside itself, even after other moves" {
-  var volume = Volume(:turkish)
+  var volume = Volume(:turkish, seed: 0)
   root = volume.root
   a = volume.make_folder(root, "a")
   b = volume.make_folder(root, "b")
@@ -106,7 +106,7 @@ test "a folder can't be moved inside itself, even after other moves" {
 }
 
 test "only an empty folder is removed, and its id then finds nothing" {
-  var volume = Volume(:turkish)
+  var volume = Volume(:turkish, seed: 0)
   gone = volume.make_folder(volume.root, "Eski")
   volume.add_file(gone, "Yazı", 1)
   expect volume.remove(volume.root, "ESKİ") fails :not_empty
