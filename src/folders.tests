@@ -1,3 +1,4 @@
+import sim
 import ./builtin
 
 const a_file = Target { kind: :file, number: 1 }
@@ -78,6 +79,26 @@ test "packing keeps the rest in order, and gives the space back" {
   }
 
   expect folder.folders.arena.bytes.size <= 8192
+}
+
+// A list doesn't tell its capacity, but it only allocates if it's asked for more room than it has.
+fn Folder.holds_less_than(edit self, size: Size) -> Bool {
+  edit bytes = @folders.arena.bytes
+  bytes.size < size and sim.bytes_allocated(() => bytes.reserve_exact(size - bytes.size)) > 0
+}
+
+test "memory is given back when most of the names are removed" {
+  (count, left) = (2000, each(0, 200))
+  var folder = folder_of(:turkish, [])
+  for n in 0..count { folder.add("Işık ödevi {n}.odt", a_file) }
+  full = folder.folders.arena.bytes.size
+  for _ in 0..2 {
+    folder.set_rules(:english)
+    folder.set_rules(:turkish)
+  }
+
+  for n in left..count { folder.remove(try folder.find("Işık ödevi {n}.odt")) }
+  expect folder.holds_less_than(full / 2)
 }
 
 test "renaming over and over needs no more blocks" {
