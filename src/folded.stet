@@ -1,7 +1,8 @@
 // Reads a name's folded form in pieces, without storing it.
 //
-// Each letter is its small base, followed by its accents in order of class. A character that isn't
-// in the tables stands for itself. The form is UTF-8, apart from three things:
+// Each letter is its small base, followed by its accents in order of class. Under Turkish rules, an
+// i leaves out the dots that come before any other accent above. A character that isn't in the
+// tables stands for itself. The form is UTF-8, apart from three things:
 // - Under Turkish rules, ı is written as a capital I, so that plain letters keep their size.
 // - A common accent is written as its last byte alone, so that Turkish letters keep theirs.
 // - A byte that isn't valid UTF-8 has 0xff before it, which tells it from such an accent.
@@ -10,7 +11,7 @@ import ./forms {
   accents_end, accents_in, bytes_of, first_above_in, form_from, in_order, is_clean, letter_at,
   of_class, own_accents,
 }
-import ./tables { Accent, Letter, Piece, Tables, class_above, dot_above, piece_of_utf8, turkish_i }
+import ./tables { Accent, Letter, Piece, Tables, class_above, dot_above, piece_of_utf8 }
 import ./words { byte_of, lowered }
 
 pub type Reader { at: Size = 0, run: AccentRun? = none }
@@ -70,13 +71,15 @@ inline fn plain_piece(name: [u8], at: Size, word: u64, tables: Tables, is_turkis
   claim is_clean(result) and at + result.size <= name.size
   claim form_from(name, at, tables, is_turkish)
     == bytes_of(result) + form_from(name, at + result.size, tables, is_turkish)
-  claim if result.size == 0 { name[at] >= 0x80 or (is_turkish and name[at] == 'I') }
+  claim if result.size == 0 { name[at] >= 0x80 or (is_turkish and name[at] is 'I' | 'i') }
 
   var count = min(words.plain_count(word), name.size - at)
 
   // An accent after an I decides which letter it is, so that I has to be read with its accents.
+  // An i only has to be if it may have dots to drop.
   if is_turkish and count > 0 and starts_accent(name, at + count, tables) {
-    if name[at + count - 1] == 'I' { count -= 1 }
+    last = name[at + count - 1]
+    if last == 'I' or (last == 'i' and may_start_dots(name, at + count, tables)) { count -= 1 }
   }
 
   piece = Piece { word: words.lower(words.first_bytes(word, count), is_turkish), size: count }
@@ -116,6 +119,23 @@ inline fn starts_accent(name: [u8], at: Size, tables: Tables) -> Bool {
   claim if not result { accents_end(name, at, tables) == at }
 
   at < name.size and tables.may_start_accent(name[at])
+}
+
+// Whether the accents at `start` may have a dot. It decodes nothing, so other accents stay fast.
+inline fn may_start_dots(name: [u8], start: Size, tables: Tables) -> Bool {
+  proved require start <= name.size
+  claim result or not forms.starts_dots(name, start, tables)
+
+  var at = start
+  while at < name.size and name[at] >= 0x80 {
+    invariant every k in start..at { not tables.may_end_dot(name[k]) }
+
+    if tables.may_end_dot(name[at]) { return true }
+    at += 1
+  }
+
+  proof forms.dots_show(name, start, at, tables)
+  false
 }
 
 inline fn Reader.copy_stray_byte(edit self, word: u64) -> Piece {
@@ -175,9 +195,9 @@ fn Reader.start_letter(
   var run = AccentRun { start, end: @at, at: start }, first = letter.base
   proof unfold in_order(accents, 0, false)
   proof unfold in_order(accents, 0, true)
-  if is_turkish and letter.is_dotless_i {
-    first = turkish_i(first_above)
-    run.drops_dot = first_above == dot_above
+  if is_turkish and letter.is_any_i() {
+    first = letter.turkish_i(first_above)
+    run.drops_dots = true
   } else if first.size == 0 {
     proof forms.first_accent_shows(accents, 0)
     first = (run.next(name, tables) else panic("a letter with no base is an accent")).piece
@@ -207,7 +227,7 @@ type AccentRun {
   used: Size = 0,  // How many accents of the character at `at` this pass has seen.
   class: Int = 0,  // The class that this pass returns. The first pass only finds the lowest.
   next_class: Int = no_class,
-  drops_dot: Bool = false,  // Whether the first accent above has become the dot of an i.
+  drops_dots: Bool = false,  // Whether it's on a Turkish i, and has returned no accent above yet.
 }
 
 // The accents that this pass has yet to see.
@@ -218,8 +238,8 @@ spec fn AccentRun.unseen(self, name: [u8], tables: Tables) -> [Accent] {
 
 // The folded form of the accents that haven't been returned yet.
 spec fn AccentRun.rest(self, name: [u8], tables: Tables) -> [u8] {
-  of_class(@unseen(name, tables), @class, @drops_dot and @class == class_above)
-    + in_order(accents_in(name, @start, @end, tables), @class + 1, @drops_dot)
+  of_class(@unseen(name, tables), @class, @drops_dots and @class == class_above)
+    + in_order(accents_in(name, @start, @end, tables), @class + 1, @drops_dots)
 }
 
 // Whether name[at..end] is empty, or is a letter from the tables and all the accents after it.
@@ -240,7 +260,7 @@ spec fn AccentRun.is_in(self, name: [u8], tables: Tables) -> Bool {
     }
 }
 
-fn AccentRun.next(edit self, name: [u8], tables: Tables) -> Accent? {
+inline fn AccentRun.next(edit self, name: [u8], tables: Tables) -> Accent? {
   spec before = (old self).rest(name, tables)
 
   proved require @is_in(name, tables)
@@ -273,9 +293,13 @@ fn AccentRun.next(edit self, name: [u8], tables: Tables) -> Accent? {
         if accent.class > @class {
           @next_class = min(@next_class, accent.class)
         } else if accent.class == @class {
-          if not (@drops_dot and @class == class_above) { return accent }
-          @drops_dot = false
-          proof forms.dot_is_behind(accents_in(name, @start, @end, tables), @class + 1)
+          if @drops_dots and @class == class_above {
+            if accent == dot_above { continue }
+            @drops_dots = false
+            proof forms.dot_is_behind(accents_in(name, @start, @end, tables), @class + 1)
+          }
+
+          return accent
         }
       }
 
@@ -286,8 +310,8 @@ fn AccentRun.next(edit self, name: [u8], tables: Tables) -> Accent? {
     }
 
     spec accents = accents_in(name, @start, @end, tables)
-    proof forms.classes_are_skipped(accents, @class + 1, @next_class, @drops_dot)
-    proof unfold in_order(accents, @next_class, @drops_dot)
+    proof forms.classes_are_skipped(accents, @class + 1, @next_class, @drops_dots)
+    proof unfold in_order(accents, @next_class, @drops_dots)
     if @next_class == no_class { return none }
     @class = @next_class
     @next_class = no_class

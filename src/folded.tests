@@ -22,7 +22,10 @@ test "an I is read with its accents, wherever it falls in a word" {
   (typed, folded) = each(
     ("I\u{307}z", "iz"),
     ("I\u{323}\u{307}", "i\u{323}"),
-    ("I\u{307}\u{307}", "i\u{307}"),
+    ("I\u{307}\u{307}", "i"),
+    ("i\u{307}z", "iz"),
+    ("i\u{323}\u{307}\u{307}\u{302}\u{307}", "i\u{323}\u{302}\u{307}"),
+    ("i\u{302}\u{323}", "i\u{323}\u{302}"),
     ("I\u{302}\u{307}", "i\u{302}\u{307}"),
     ("I\u{323}", "ı\u{323}"),
     ("Îş", "i\u{302}s\u{327}"),

@@ -12,7 +12,7 @@ pub spec fn form_from(name: [u8], at: Int, tables: Tables, is_turkish: Bool) -> 
   decreases name.size - at
 
   if not (0 <= at < name.size) { return [] }
-  if name[at] < 0x80 and not (is_turkish and name[at] == 'I') {
+  if name[at] < 0x80 and not (is_turkish and name[at] is 'I' | 'i') {
     return [lowered(name[at], false)] + form_from(name, at + 1, tables, is_turkish)
   }
 
@@ -36,9 +36,9 @@ pub spec fn as_written(utf8: [u8]) -> [u8] {
 
 // The form of a letter with all of its accents, both built in and typed after it.
 pub spec fn letter_form(letter: Letter, accents: [Accent], is_turkish: Bool) -> [u8] {
-  if is_turkish and letter.is_dotless_i {
-    above = first_above_in(accents)
-    [if above is none { u8('I') } else { u8('i') }] + in_order(accents, 0, above == dot_above)
+  if is_turkish and letter.is_any_i() {
+    is_dotless = letter.is_dotless_i and first_above_in(accents) is none
+    [if is_dotless { u8('I') } else { u8('i') }] + in_order(accents, 0, true)
   } else {
     bytes_of(letter.base) + in_order(accents, 0, false)
   }
@@ -51,24 +51,24 @@ pub spec fn first_above_in(accents: [Accent]) -> Accent? {
   if accents[0].class == class_above { some(accents[0]) } else { first_above_in(accents[1..]) }
 }
 
-// The accents of this class, and then of each higher one. With `drops_dot`, the first accent above
-// is left out.
-pub spec fn in_order(accents: [Accent], class: Int, drops_dot: Bool) -> [u8] {
+// The accents of this class, and then of each higher one. With `drops_dots`, the dots that come
+// before any other accent above are left out.
+pub spec fn in_order(accents: [Accent], class: Int, drops_dots: Bool) -> [u8] {
   opaque
 
   decreases 256 - class
 
   if class >= 256 { return [] }
-  of_class(accents, class, drops_dot and class == class_above)
-    + in_order(accents, class + 1, drops_dot)
+  of_class(accents, class, drops_dots and class == class_above)
+    + in_order(accents, class + 1, drops_dots)
 }
 
-pub spec fn of_class(accents: [Accent], class: Int, drops_first: Bool) -> [u8] {
+pub spec fn of_class(accents: [Accent], class: Int, drops_dots: Bool) -> [u8] {
   decreases accents.size
 
   if accents.size == 0 { return [] }
-  if accents[0].class != class { return of_class(accents[1..], class, drops_first) }
-  if drops_first { return of_class(accents[1..], class, false) }
+  if accents[0].class != class { return of_class(accents[1..], class, drops_dots) }
+  if drops_dots and accents[0] == dot_above { return of_class(accents[1..], class, true) }
   bytes_of(accents[0].piece) + of_class(accents[1..], class, false)
 }
 
@@ -79,6 +79,11 @@ pub spec fn accents_end(name: [u8], at: Int, tables: Tables) -> Int {
 
   mark = letter_at(name, at, tables) else return at
   if mark.base.size > 0 { at } else { accents_end(name, at + utf8_width(name[at]), tables) }
+}
+
+// Whether the first accent above, of the combining accents that start at `at`, is a dot.
+pub spec fn starts_dots(name: [u8], at: Int, tables: Tables) -> Bool {
+  first_above_in(accents_in(name, at, accents_end(name, at, tables), tables)) == dot_above
 }
 
 // The accents of the characters in name[at..end], as they were typed.
@@ -123,21 +128,21 @@ pub spec fn is_clean(piece: Piece) -> Bool {
   piece.size == 8 or piece.word >> (8 * piece.size) == 0
 }
 
-pub proof fn classes_are_skipped(accents: [Accent], class: Int, next: Int, drops_dot: Bool) {
+pub proof fn classes_are_skipped(accents: [Accent], class: Int, next: Int, drops_dots: Bool) {
   require class <= next <= 256
   require every accent in accents { not (class <= accent.class < next) }
   decreases next - class
-  claim in_order(accents, class, drops_dot) == in_order(accents, next, drops_dot)
+  claim in_order(accents, class, drops_dots) == in_order(accents, next, drops_dots)
 
   if class < next {
-    class_is_absent(accents, class, drops_dot and class == class_above)
-    classes_are_skipped(accents, class + 1, next, drops_dot)
+    class_is_absent(accents, class, drops_dots and class == class_above)
+    classes_are_skipped(accents, class + 1, next, drops_dots)
   }
 }
 
-pub proof fn class_is_absent(accents: [Accent], class: Int, drops_first: Bool) {
+pub proof fn class_is_absent(accents: [Accent], class: Int, drops_dots: Bool) {
   require every accent in accents { accent.class != class }
-  claim of_class(accents, class, drops_first) == []
+  claim of_class(accents, class, drops_dots) == []
 }
 
 pub proof fn dot_is_behind(accents: [Accent], class: Int) {
@@ -162,18 +167,19 @@ pub spec fn is_sorted(accents: [Accent]) -> Bool {
 }
 
 // Accents that are already in order of class are written as they stand.
-pub proof fn lowest_comes_first(accents: [Accent], drops_dot: Bool) {
+pub proof fn lowest_comes_first(accents: [Accent], drops_dots: Bool) {
   require accents.size > 0 and is_sorted(accents)
-  claim in_order(accents, 0, drops_dot)
-    == if drops_dot and accents[0].class == class_above {
-      in_order(accents[1..], 0, false)
+  claim in_order(accents, 0, drops_dots)
+    == if drops_dots and accents[0] == dot_above {
+      in_order(accents[1..], 0, true)
     } else {
-      bytes_of(accents[0].piece) + in_order(accents[1..], 0, drops_dot)
+      bytes_of(accents[0].piece)
+        + in_order(accents[1..], 0, drops_dots and accents[0].class != class_above)
     }
 
   class = Int(accents[0].class)
-  classes_are_skipped(accents, 0, class, drops_dot)
-  classes_are_skipped(accents[1..], 0, class, drops_dot)
+  classes_are_skipped(accents, 0, class, drops_dots)
+  classes_are_skipped(accents[1..], 0, class, drops_dots)
   classes_are_skipped(accents[1..], 0, class, false)
   if class == class_above { dot_is_behind(accents[1..], class + 1) }
 }
@@ -182,7 +188,8 @@ pub proof fn zeros_are_clean(piece: Piece) {
   claim is_clean(piece) == every k in 0..8 { k < piece.size or byte_of(piece.word, k) == 0 } by bits
 }
 
-// Plain letters are just lowered, unless the last is a Turkish I that an accent follows.
+// Plain letters are just lowered, unless the last is a Turkish I that an accent follows, or a
+// Turkish i that a dot does.
 pub proof fn plain_letters_are_lowered(
   name: [u8],
   at: Int,
@@ -196,6 +203,7 @@ pub proof fn plain_letters_are_lowered(
     accents_end(name, end, tables) == end
   }
 
+  require if at < end and is_turkish and name[end - 1] == 'i' { not starts_dots(name, end, tables) }
   decreases end - at
   claim form_from(name, at, tables, is_turkish)
     == name[at..end].map(byte => lowered(byte, is_turkish))
@@ -210,24 +218,79 @@ pub proof fn plain_letters_are_lowered(
 pub proof fn plain_letter_is_lowered(name: [u8], at: Int, tables: Tables, is_turkish: Bool) {
   require 0 <= at < name.size and name[at] < 0x80
   require if is_turkish and name[at] == 'I' { accents_end(name, at + 1, tables) == at + 1 }
+  require if is_turkish and name[at] == 'i' { not starts_dots(name, at + 1, tables) }
   claim form_from(name, at, tables, is_turkish)
     == [lowered(name[at], is_turkish)] + form_from(name, at + 1, tables, is_turkish)
 
   if is_turkish and name[at] == 'I' {
     accents = accents_in(name, at, at + 1, tables)
-    classes_are_skipped(accents, 0, 256, false)
+    classes_are_skipped(accents, 0, 256, true)
+  } else if is_turkish and name[at] == 'i' {
+    end = accents_end(name, at + 1, tables)
+    accents = accents_in(name, at + 1, end, tables)
+    prove accents_in(name, at, end, tables) == accents
+    no_dot_is_dropped(accents, 0)
+    accents_come_first(name, at + 1, tables)
   }
 }
 
-// Under Turkish rules, an I with a combining dot and no other accent is an i.
+// Accents that aren't read with a letter are put in order all the same.
+proof fn accents_come_first(name: [u8], at: Int, tables: Tables) {
+  spec end = accents_end(name, at, tables)
+
+  claim form_from(name, at, tables, true)
+    == in_order(accents_in(name, at, end, tables), 0, false) + form_from(name, end, tables, true)
+
+  if end == at {
+    classes_are_skipped(accents_in(name, at, end, tables), 0, 256, false)
+  } else {
+    unfold form_from(name, at, tables, true)
+  }
+}
+
+proof fn no_dot_is_dropped(accents: [Accent], class: Int) {
+  require first_above_in(accents) != dot_above
+  decreases 256 - class
+  claim in_order(accents, class, true) == in_order(accents, class, false)
+
+  if class == class_above { no_dot_is_above(accents) }
+  if class < 256 { no_dot_is_dropped(accents, class + 1) }
+}
+
+proof fn no_dot_is_above(accents: [Accent]) {
+  require first_above_in(accents) != dot_above
+  decreases accents.size
+  claim of_class(accents, class_above, true) == of_class(accents, class_above, false)
+
+  if accents.size > 0 and accents[0].class != class_above { no_dot_is_above(accents[1..]) }
+}
+
+// A dot among the accents at `at` shows in its last byte, which comes before the next plain one.
+pub proof fn dots_show(name: [u8], at: Int, end: Int, tables: Tables) {
+  require 0 <= at <= end <= name.size and (end == name.size or name[end] < 0x80)
+  require every k in at..end { not tables.may_end_dot(name[k]) }
+  decreases end - at
+  claim not starts_dots(name, at, tables)
+
+  mark = letter_at(name, at, tables) else return
+  if mark.base.size > 0 { return }
+  next = at + utf8_width(name[at])
+  dots_show(name, next, end, tables)
+  first_above_of_join(
+    own_accents(mark),
+    accents_in(name, next, accents_end(name, next, tables), tables),
+  )
+}
+
+// Under Turkish rules, an I or i with a combining dot and no other accent is an i.
 pub proof fn dotted_i_is_i(name: [u8], at: Int, tables: Tables) {
   require 0 <= at and at + 3 <= name.size and accents_end(name, at + 3, tables) == at + 3
-  require name[at] == 'I' and name[at + 1] == 0xcc and name[at + 2] == 0x87
+  require name[at] is 'I' | 'i' and name[at + 1] == 0xcc and name[at + 2] == 0x87
   claim form_from(name, at, tables, true) == [u8('i')] + form_from(name, at + 3, tables, true)
 
   accents = accents_in(name, at, at + 3, tables)
   lowest_comes_first(accents, true)
-  classes_are_skipped(accents[1..], 0, 256, false)
+  classes_are_skipped(accents[1..], 0, 256, true)
 }
 
 pub proof fn first_accent_shows(accents: [Accent], class: Int) {
@@ -253,6 +316,7 @@ pub proof fn form_is_bounded(name: [u8], at: Int, tables: Tables, is_turkish: Bo
   form_is_bounded(name, end, tables, is_turkish)
   accents_are_bounded(name, at, end, tables)
   order_is_bounded(accents_in(name, at, end, tables), 0, false)
+  order_is_bounded(accents_in(name, at, end, tables), 0, true)
 }
 
 proof fn accents_are_bounded(name: [u8], at: Int, end: Int, tables: Tables) {
@@ -275,23 +339,23 @@ spec fn count_from(accents: [Accent], class: Int) -> Int {
   }
 }
 
-proof fn order_is_bounded(accents: [Accent], class: Int, drops_dot: Bool) {
+proof fn order_is_bounded(accents: [Accent], class: Int, drops_dots: Bool) {
   decreases 256 - class
-  claim in_order(accents, class, drops_dot).size <= 8 * count_from(accents, class)
+  claim in_order(accents, class, drops_dots).size <= 8 * count_from(accents, class)
 
   if class < 256 {
-    order_is_bounded(accents, class + 1, drops_dot)
-    class_is_bounded(accents, class, drops_dot and class == class_above)
+    order_is_bounded(accents, class + 1, drops_dots)
+    class_is_bounded(accents, class, drops_dots and class == class_above)
   }
 }
 
-proof fn class_is_bounded(accents: [Accent], class: Int, drops_first: Bool) {
+proof fn class_is_bounded(accents: [Accent], class: Int, drops_dots: Bool) {
   decreases accents.size
-  claim of_class(accents, class, drops_first).size
+  claim of_class(accents, class, drops_dots).size
     <= 8 * (count_from(accents, class) - count_from(accents, class + 1))
 
   if accents.size > 0 {
-    class_is_bounded(accents[1..], class, drops_first)
+    class_is_bounded(accents[1..], class, drops_dots)
     class_is_bounded(accents[1..], class, false)
   }
 }

@@ -19,7 +19,7 @@ test equal_under {
   "I\u{307}zmir", "İZMiR"       => "english turkish"
   "MİLLÎ", "millî"              => "turkish"
   "FILE.TXT", "file.txt"        => "english"
-  "İzmir", "i\u{307}zmir"       => "english"
+  "İzmir", "i\u{307}zmir"       => "english turkish"
   "sıra", "sira"                => ""
   "şu", "su"                    => ""
   "straße", "STRASSE"           => ""
@@ -70,6 +70,9 @@ test "a difference is seen at every position" {
     ("I", "ı"),
     ("I\u{307}", "i"),
     ("I\u{307}", "I"),
+    ("i\u{307}", "i"),
+    ("i\u{307}\u{307}", "İ"),
+    ("i\u{302}\u{307}", "î"),
     ("I\u{307}\u{302}", "I\u{302}"),
     ("Ş", "s\u{327}"),
     ("s", "ş"),

@@ -11,11 +11,11 @@ pub fn fold(name: [u8], is_turkish: Bool) -> List<u8> {
 
   var chars = unicode.nfd(name.utf8_lossy()).char_list(), out = "", at = 0
   while at < chars.size {
-    if is_turkish and chars[at] is 'I' | 'ı' {
+    if is_turkish and chars[at] is 'I' | 'ı' | 'i' {
       var next = at + 1
       while next < chars.size and under.has(chars[next]) { next += 1 }
-      is_dotted = next < chars.size and over.has(chars[next])
-      if is_dotted and chars[next] == '\u{307}' { chars.remove(next) }
+      is_dotted = chars[at] == 'i' or (next < chars.size and over.has(chars[next]))
+      while chars.get(next) == '\u{307}' { chars.remove(next) }
       out.add(if is_dotted { "i" } else { "ı" })
     } else {
       out.push_char(unicode.fold_char(chars[at]))
@@ -55,10 +55,10 @@ const under = "\u{323}\u{326}\u{327}\u{328}\u{32e}\u{331}".char_list()
 
 // Each line has spellings that are equal under some rules, or that nearly are.
 const lookalikes: List<Text> = [
-  "i I ı İ i\u{307} I\u{307} ı\u{307}",
+  "i I ı İ i\u{307} I\u{307} ı\u{307} İ\u{307} i\u{307}\u{307}",
   "i I ı İ",
-  "î Î i\u{302} I\u{302} ı\u{302} İ\u{302}",
-  "į Į I\u{328} ı\u{328} İ\u{328} Į\u{307} I\u{307}\u{328}",
+  "î Î i\u{302} I\u{302} ı\u{302} İ\u{302} i\u{307}\u{302} î\u{307}",
+  "į Į I\u{328} ı\u{328} İ\u{328} Į\u{307} I\u{307}\u{328} į\u{307} i\u{307}\u{328}\u{307}",
   "ş Ş s\u{327} S\u{327} ș s",
   "ğ Ğ g\u{306} G\u{306}",
   "ç\u{301} Ć\u{327} c\u{327}\u{301} C\u{301}\u{327}",

@@ -52,10 +52,10 @@ pub fn Rows.fold(self, name: [u8], is_turkish: Bool) -> List<Part> {
     rest = parts[i + Int(part.class == 0)..]
     var marks = rest[..rest.find_where(next => next.class == 0) else rest.size].list()
     marks.sort_by(mark => mark.class)
-    if is_turkish and (base.code == Int('I') or base.code == Int('ı')) {
+    if is_turkish and "Iıi".chars.any(c => base.code == Int(c)) {
       above = marks.find_where(mark => mark.class == dot.class)
-      base.code = Int(if above is none { 'ı' } else { 'i' })
-      if above is some(first) and marks[first] == dot { marks.remove(first) }
+      base.code = Int(if above is none and base.code != Int('i') { 'ı' } else { 'i' })
+      while above is some(first) and marks.get(first) == dot { marks.remove(first) }
     } else if Int('A') <= base.code <= Int('Z') {
       base.code += 32
     }

@@ -159,13 +159,19 @@ pub inline fn fold(name: Padded, shortcuts: Shortcuts) -> Padded? {
   }
 
   if accents != 0 {
-    // The one accent that's handled after a Turkish I is the dot, which makes it an i.
+    // The one accent that's handled after a Turkish I is the dot, which makes it an i. It's
+    // dropped there, and after a Turkish i.
     capitals = bitmask_x64(k => before[k] == shortcuts.kept_capital)
-    after_i = accents & capitals
-    dots = bitmask_x64(k => typed[k] == 0x87)
-    if ((accents & (high <<% 1)) | (after_i & ~(dots >> 1))) != 0 { return none }
-    row = where_set(after_i >> 1, ['i'; 64], row)
-    gaps |= after_i <<% 1
+    smalls = bitmask_x64(k => before[k] == (shortcuts.kept_capital | 0x20))
+    dots = accents & (bitmask_x64(k => typed[k] == 0x87) >> 1)
+    if ((accents & (high <<% 1)) | (accents & capitals & ~dots)) != 0 { return none }
+    dropped = dots & (capitals | smalls)
+    prove every k in 0..64 {
+      has_bit(dropped, k) == is_accented_i(typed, k - 1, shortcuts)
+    }
+
+    row = where_set(dropped >> 1, ['i'; 64], row)
+    gaps |= dropped <<% 1
   }
 
   prove every k in 0..64 { is_lane(row, gaps, k, lane(typed, k, shortcuts)) }

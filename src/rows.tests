@@ -26,6 +26,8 @@ test "a row folds the Turkish alphabet, however it's typed" {
     "c\u{327}G\u{306}I\u{307}o\u{308}a\u{302}",
     "ı".repeat(31),
     "I\u{307}".repeat(21),
+    "i\u{307}".repeat(21),
+    "milli\u{302}",
   )
 
   expect folds(name, each(false, true))
@@ -43,7 +45,7 @@ test "a row agrees with the Reader on every two bytes that end in a high one" {
 }
 
 test "a row agrees with the Reader wherever a letter falls" {
-  letter = each("ı", "İ", "ş", "I\u{307}", "S\u{327}", "\u{307}")
+  letter = each("ı", "İ", "ş", "I\u{307}", "i\u{307}", "S\u{327}", "\u{307}")
   for before in 0..=max_size - letter.size {
     for behind in [0, max_size - letter.size - before] {
       expect folds("I".repeat(before) + letter + "Y".repeat(behind), false)

@@ -9,15 +9,20 @@ spec fn Alphabet.is_sound(self) -> Bool {
     and @entry(Int('I')) is some(i)
     and i.is_dotless_i
     and i.accent_count == 0
+    and @entry(Int('i'))?.is_small_i() == true
     and @entry(0x307) is some(dot)
     and dot.base.size == 0
     and own_accents(dot) == [dot_above]
 }
 
-// If this character is a combining accent, its first byte says so.
+internal fn Letter.is_small_i(self) -> Bool {
+  @is_any_i() and not @is_dotless_i and @accent_count == 0
+}
+
+// If this character is a combining accent, its first byte says so. If it's a dot, so does its last.
 spec fn Alphabet.announces(self, code: Int) -> Bool {
   if @entry(code) is some(mark) and mark.base.size == 0 {
-    code >= 0x80 and @accent_leads[lead_of(code)]
+    code >= 0x80 and @accent_leads[lead_of(code)] and if mark.is_dot() { @dot_ends[trail_of(code)] }
   }
 }
 
@@ -34,13 +39,16 @@ internal spec fn lead_of(code: Int) -> u8 {
   )
 }
 
+// The last byte of a character's UTF-8, unless it's ASCII.
+internal spec fn trail_of(code: Int) -> u8 { u8.wrap(0x80 + code % 0x40) }
+
 internal spec fn Letter.is_sound(self) -> Bool {
   @has_sound_parts() and @is_whole(@english, false) and @is_whole(@turkish, true)
 }
 
 internal spec fn Letter.has_sound_parts(self) -> Bool {
   is_clean(@base)
-    and (@base.size > 0 or @accent_count > 0)
+    and (@base.size > 0 or (@accent_count > 0 and not @is_dotless_i))
     and forms.is_sorted(own_accents(self))
     and every accent in own_accents(self) { accent.piece.size > 0 and is_clean(accent.piece) }
 }
@@ -51,7 +59,7 @@ internal spec fn Letter.is_whole(self, piece: Piece, is_turkish: Bool) -> Bool {
 }
 
 // A shortcut gives what the Reader would for its character alone. Its first byte says whether it's
-// an accent.
+// an accent, and under Turkish rules its second says whether that's a dot.
 spec fn Alphabet.agrees(self, shortcuts: Shortcuts, lead: u8, trail: u8) -> Bool {
   if lead >= 0xc0 and 0x80 <= trail < 0xc0 and shortcuts.get(lead, trail) is some((first, second)) {
     form = rows.unless_nothing(first) + rows.unless_nothing(second)
@@ -61,6 +69,7 @@ spec fn Alphabet.agrees(self, shortcuts: Shortcuts, lead: u8, trail: u8) -> Bool
       and if @entry(code) is some(letter) {
         form == letter_form(letter, own_accents(letter), shortcuts.is_turkish())
           and (letter.base.size == 0) == (lead == accent_lead)
+          and if shortcuts.is_turkish() and letter.is_dot() { code == 0x307 }
       } else {
         form == [lead, trail] and lead != accent_lead
       }
@@ -112,6 +121,7 @@ fn Alphabet.check_shortcut(self, shortcuts: Shortcuts, lead: u8, trail: u8) -> B
   if lead is not 0xc2..=0xdf or second == rows.nothing { return false }
   if code == 0x307 and first != rows.nothing { return false }
   letter = @letter_of(code) else return (first, second) == (lead, trail) and lead != accent_lead
+  if shortcuts.is_turkish() and letter.is_dot() and code != 0x307 { return false }
   whole = if shortcuts.is_turkish() { letter.turkish } else { letter.english }
   (low, high) = (u8.wrap(whole.word), u8.wrap(whole.word >> 8))
   prove if whole.size == 1 { bytes_of(whole) == [low] }
@@ -133,14 +143,16 @@ fn Alphabet.passes_check(self) -> Bool {
   }
 
   for code in 0..@positions.size {
-    if @letter_of(code)?.base.size == 0 {
+    if @letter_of(code) is some(mark) and mark.base.size == 0 {
       if code < 0x80 or not @accent_leads[first_byte(code)] { return false }
+      if mark.is_dot() and not @dot_ends[last_byte(code)] { return false }
     }
   }
 
   @letter_of(Int('I')) is some(i)
     and i.is_dotless_i
     and i.accent_count == 0
+    and @letter_of(Int('i'))?.is_small_i() == true
     and @letter_of(0x307) is some(dot)
     and dot.base.size == 0
     and dot.accent_count == 1
@@ -161,12 +173,18 @@ fn first_byte(code: Size) -> u8 {
   u8.wrap(prefix + (code >> shift))
 }
 
+fn last_byte(code: Size) -> u8 {
+  claim result == trail_of(code)
+
+  u8(0x80 + code % 0x40)
+}
+
 fn Letter.passes_check(self) -> Bool {
   claim if result { @is_sound() }
 
   accents = @accents[..@accent_count]
   @base.passes_check()
-    and (@base.size > 0 or @accent_count > 0)
+    and (@base.size > 0 or (@accent_count > 0 and not @is_dotless_i))
     and accents.all(accent => accent.piece.size > 0 and accent.piece.passes_check())
     and (every i in 1..accents.size { accents[i - 1].class <= accents[i].class })
     and @english == @whole(false)

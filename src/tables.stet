@@ -65,10 +65,17 @@ pub fn Letter.first_above(self) -> Accent? {
   @accents[..@accent_count].first_where(accent => accent.class == class_above)
 }
 
-// The Turkish base of an I or ı. A dot above makes it i. So does any other accent above, which
-// takes the dot's place: the capital of î is Î. With neither it's dotless, which is folded to I.
-pub fn turkish_i(first_above: Accent?) -> Piece {
-  Piece { word: if first_above is none { 'I' } else { 'i' }, size: 1 }
+// Whether it's the combining dot above, or a mark that the tables make from one.
+pub fn Letter.is_dot(self) -> Bool { @base.size == 0 and @first_above() == dot_above }
+
+// Whether the base is I, ı or i, whose dots Turkish rules drop.
+pub fn Letter.is_any_i(self) -> Bool { @is_dotless_i or @base == Piece { word: 'i', size: 1 } }
+
+// The Turkish base of an I, ı or i. A dot above makes it i. So does any other accent above, which
+// takes the dot's place: the capital of î is Î. With neither, an I or ı is dotless, which is folded
+// to I.
+pub fn Letter.turkish_i(self, first_above: Accent?) -> Piece {
+  Piece { word: if @is_dotless_i and first_above is none { 'I' } else { 'i' }, size: 1 }
 }
 
 // How the tables are compiled isn't proved, so each set is checked once, as it's made.
@@ -80,6 +87,7 @@ type Alphabet {
   // For each code point, its position in `letters` plus one, or 0 if it's not in the tables.
   positions: List<u32> = [],
   accent_leads: [Bool; 256] = [false; 256],
+  dot_ends: [Bool; 256] = [false; 256],
 }
 
 // ASCII, ı, İ and the dot above are fixed, whatever the rows say: the rules depend on them.
@@ -93,7 +101,7 @@ pub fn Tables.new(cases: [CaseRow], accents: [AccentRow]) -> Tables fails TableE
   }
 
   var alphabet = Alphabet {}
-  for c in ['I', 'ı'] { alphabet.add(c, base_letter(c)) }
+  for c in ['I', 'ı', 'i'] { alphabet.add(c, base_letter(c)) }
   for c, _ in definitions { alphabet.add(c, expand(definitions, c)) }
 
   // A pair was passed over if its capital already had a meaning, so the two have to agree. A row
@@ -124,6 +132,9 @@ fn Alphabet.offer_shortcut(self, c: Char, edit shortcuts: [Shortcuts; 2]) {
   // A row tells an accent by its first byte.
   if (letter.base.size == 0) != (bytes[0] == accent_lead) { return }
   shortcuts[0].offer(bytes[0], bytes[1], letter.english)
+
+  // A row only knows U+0307 as a dot, so any other is left to the Reader.
+  if letter.is_dot() and c != '\u{307}' { return }
   shortcuts[1].offer(bytes[0], bytes[1], letter.turkish)
 }
 
@@ -131,7 +142,7 @@ internal inline fn Tables.shortcuts_for(self, is_turkish: Bool) -> read Shortcut
   @shortcuts[Int(is_turkish)]
 }
 
-// Returns none for a character that folds to itself, and for all of ASCII but I.
+// Returns none for a character that folds to itself, and for all of ASCII but I and i.
 internal inline fn Tables.letter(self, c: Char) -> read Letter? { @letter_of(Int(c)) }
 
 internal inline fn Tables.letter_of(self, code: Int) -> read Letter? {
@@ -145,7 +156,9 @@ internal spec fn Tables.entry(self, code: Int) -> Letter? {
 
   claim if result is some(letter) { letter.is_sound() }
   claim if result is some(mark) and mark.base.size == 0 {
-    code >= 0x80 and @may_start_accent(lead_of(code))
+    code >= 0x80
+      and @may_start_accent(lead_of(code))
+      and if mark.is_dot() { @may_end_dot(trail_of(code)) }
   }
 
   claim if code == 0x307 {
@@ -153,6 +166,7 @@ internal spec fn Tables.entry(self, code: Int) -> Letter? {
   }
 
   claim if code == 'I' { result is some(i) and i.is_dotless_i and i.accent_count == 0 }
+  claim if code == 'i' { result is some(i) and i.is_small_i() }
 
   @alphabet.entry(code)
 }
@@ -171,39 +185,37 @@ inline fn Alphabet.letter_of(self, code: Int) -> read Letter? {
 // Whether the UTF-8 of any combining accent begins with this byte.
 internal inline fn Tables.may_start_accent(self, byte: u8) -> Bool { @alphabet.accent_leads[byte] }
 
+// Whether the UTF-8 of any combining dot ends with this byte.
+internal inline fn Tables.may_end_dot(self, byte: u8) -> Bool { @alphabet.dot_ends[byte] }
+
 fn Alphabet.add(edit self, c: Char, letter: Letter) {
   @letters.push(Letter { ..letter, english: letter.whole(false), turkish: letter.whole(true) })
   @positions.grow_to(Int(c) + 1, 0)
   @positions[Int(c)] = u32(@letters.size)
   if letter.base.size == 0 { @accent_leads[utf8(c)[0]] = true }
+  if letter.is_dot() { @dot_ends[last_byte(Int(c))] = true }
 }
 
 fn Letter.whole(self, is_turkish: Bool) -> Piece {
   claim if @has_sound_parts() { @is_whole(result, is_turkish) }
 
-  var whole = @base, drops_dot = false
-  if is_turkish and @is_dotless_i {
-    whole = turkish_i(@first_above())
-    drops_dot = @first_above() == dot_above
-  }
-
+  var drops_dots = is_turkish and @is_any_i()
+  var whole = if drops_dots { @turkish_i(@first_above()) } else { @base }
   spec accents = own_accents(self)
   for i, accent in @accents[..@accent_count] {
     invariant if @has_sound_parts() {
       is_clean(whole)
-        and bytes_of(whole) + in_order(accents[i..], 0, drops_dot)
+        and bytes_of(whole) + in_order(accents[i..], 0, drops_dots)
           == letter_form(self, accents, is_turkish)
     }
 
-    proof if @has_sound_parts() { forms.lowest_comes_first(accents[i..], drops_dot) }
-    if drops_dot and accent.class == class_above {
-      drops_dot = false
-    } else {
-      whole = joined(whole, accent.piece) else return Piece {}
-    }
+    proof if @has_sound_parts() { forms.lowest_comes_first(accents[i..], drops_dots) }
+    if drops_dots and accent == dot_above { continue }
+    if accent.class == class_above { drops_dots = false }
+    whole = joined(whole, accent.piece) else return Piece {}
   }
 
-  proof forms.classes_are_skipped(accents[accents.size..], 0, 256, drops_dot)
+  proof forms.classes_are_skipped(accents[accents.size..], 0, 256, drops_dots)
   whole
 }
 
@@ -290,9 +302,7 @@ fn with_accents(bare: Letter, outermost_first: [Accent], c: Char) -> Letter {
 fn folds_alike(a: Letter, b: Letter) -> Bool { a.base == b.base and a.accents == b.accents }
 
 // Whether it's an I that Turkish rules keep apart from an i with the same accents.
-fn Letter.differs_from_i(self) -> Bool {
-  @is_dotless_i and (@first_above() else dot_above) == dot_above
-}
+fn Letter.differs_from_i(self) -> Bool { @is_dotless_i and @first_above() is none }
 
 fn piece_of(c: Char) -> Piece {
   bytes = utf8(c)

@@ -22,8 +22,11 @@ spec fn is_simple_accent(typed: Row, k: Int, shortcuts: Shortcuts) -> Bool {
   }
 }
 
+// A Turkish I with any accent, or a Turkish i with the dot.
 spec fn is_accented_i(typed: Row, k: Int, shortcuts: Shortcuts) -> Bool {
-  shortcuts.is_turkish() and byte_at(typed, k) == 'I' and byte_at(typed, k + 1) == accent_lead
+  shortcuts.is_turkish()
+    and byte_at(typed, k + 1) == accent_lead
+    and (byte_at(typed, k) == 'I' or (byte_at(typed, k) == 'i' and byte_at(typed, k + 2) == 0x87))
 }
 
 pub spec fn fits(typed: Row, shortcuts: Shortcuts) -> Bool {
@@ -206,6 +209,10 @@ proof fn step_is_form(
     unfold lanes_from(row, at + 1, name.size, shortcuts)
     unfold lanes_from(row, at + 2, name.size, shortcuts)
   } else if row[at] < 0x80 {
+    if is_turkish and row[at] == 'i' and row[next] == accent_lead {
+      no_dot_follows(typed, name, next, tables)
+    }
+
     forms.plain_letter_is_lowered(name, at, tables, is_turkish)
   } else {
     prove name[at] == row[at] and name[at + 1] == row[at + 1]
@@ -215,6 +222,23 @@ proof fn step_is_form(
 
     unfold form_from(name, at, tables, is_turkish)
   }
+}
+
+proof fn no_dot_follows(typed: Padded, name: [u8], at: Int, tables: Tables) {
+  spec shortcuts = tables.shortcuts_for(true)
+
+  require typed.holds(name) and fits(typed.row, shortcuts)
+  require 0 <= at < name.size and typed.row[at] == accent_lead and typed.row[at + 1] != 0x87
+
+  claim not forms.starts_dots(name, at, tables)
+
+  prove is_paired(typed.row, at, shortcuts)
+  prove at + 2 <= name.size and name[at] == typed.row[at] and name[at + 1] == typed.row[at + 1]
+  prove is_paired(typed.row, at + 2, shortcuts) and is_simple_accent(typed.row, at + 2, shortcuts)
+  tables.shortcuts_are_sound(true, name[at], name[at + 1])
+  no_accent_follows(typed, name, at + 2, tables, true)
+  mark = letter_at(name, at, tables) else return
+  prove accents_in(name, at, at + 2, tables) == own_accents(mark)
 }
 
 proof fn no_accent_follows(typed: Padded, name: [u8], at: Int, tables: Tables, is_turkish: Bool) {
