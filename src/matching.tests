@@ -123,3 +123,18 @@ test "any rows give the answers that their model does" (seed: u64) {
     }
   }
 }
+
+test "names that matched before dots were dropped from an i still match" (_run: u64) {
+  (supplied, tables) = row_model.any_rows()
+  marks = ["", "\u{307}", "\u{302}", "\u{328}"]
+  var first_names = Map<List<row_model.Part>, Text>()
+  for letter in "iIıİîÎįş".chars {
+    for first in marks {
+      for second in marks {
+        name = "{letter}{first}{second}"
+        key = supplied.fold(name, is_turkish: true, is_earlier: true)
+        expect same(name, first_names.get_or_insert(key, name), :turkish, tables)
+      }
+    }
+  }
+}

@@ -32,7 +32,9 @@ fn Rows.parts(self, c: Char) -> List<Part> {
   [Part { code: Int(c) }]
 }
 
-pub fn Rows.fold(self, name: [u8], is_turkish: Bool) -> List<Part> {
+// With `is_earlier`, it follows the first version's rule, which dropped one dot from an I or ı, and
+// none from an i.
+pub fn Rows.fold(self, name: [u8], is_turkish: Bool, is_earlier: Bool = false) -> List<Part> {
   var parts = List<Part>(), at = 0
   while at < name.size {
     (c, size) = name.decode_char(at) else {
@@ -52,10 +54,13 @@ pub fn Rows.fold(self, name: [u8], is_turkish: Bool) -> List<Part> {
     rest = parts[i + Int(part.class == 0)..]
     var marks = rest[..rest.find_where(next => next.class == 0) else rest.size].list()
     marks.sort_by(mark => mark.class)
-    if is_turkish and "Iıi".chars.any(c => base.code == Int(c)) {
+    if is_turkish and (if is_earlier { "Iı" } else { "Iıi" }).chars.any(c => base.code == Int(c)) {
       above = marks.find_where(mark => mark.class == dot.class)
       base.code = Int(if above is none and base.code != Int('i') { 'ı' } else { 'i' })
-      while above is some(first) and marks.get(first) == dot { marks.remove(first) }
+      while above is some(first) and marks.get(first) == dot {
+        marks.remove(first)
+        if is_earlier { break }
+      }
     } else if Int('A') <= base.code <= Int('Z') {
       base.code += 32
     }
