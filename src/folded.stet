@@ -128,8 +128,6 @@ inline fn may_start_dots(name: [u8], start: Size, tables: Tables) -> Bool {
 
   var at = start
   while at < name.size and name[at] >= 0x80 {
-    invariant every k in start..at { not tables.may_end_dot(name[k]) }
-
     if tables.may_end_dot(name[at]) { return true }
     at += 1
   }

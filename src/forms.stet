@@ -228,7 +228,6 @@ pub proof fn plain_letter_is_lowered(name: [u8], at: Int, tables: Tables, is_tur
   } else if is_turkish and name[at] == 'i' {
     end = accents_end(name, at + 1, tables)
     accents = accents_in(name, at + 1, end, tables)
-    prove accents_in(name, at, end, tables) == accents
     no_dot_is_dropped(accents, 0)
     accents_come_first(name, at + 1, tables)
   }
@@ -243,8 +242,6 @@ proof fn accents_come_first(name: [u8], at: Int, tables: Tables) {
 
   if end == at {
     classes_are_skipped(accents_in(name, at, end, tables), 0, 256, false)
-  } else {
-    unfold form_from(name, at, tables, true)
   }
 }
 
@@ -316,7 +313,6 @@ pub proof fn form_is_bounded(name: [u8], at: Int, tables: Tables, is_turkish: Bo
   form_is_bounded(name, end, tables, is_turkish)
   accents_are_bounded(name, at, end, tables)
   order_is_bounded(accents_in(name, at, end, tables), 0, false)
-  order_is_bounded(accents_in(name, at, end, tables), 0, true)
 }
 
 proof fn accents_are_bounded(name: [u8], at: Int, end: Int, tables: Tables) {

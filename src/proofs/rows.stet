@@ -232,13 +232,9 @@ proof fn no_dot_follows(typed: Padded, name: [u8], at: Int, tables: Tables) {
 
   claim not forms.starts_dots(name, at, tables)
 
-  prove is_paired(typed.row, at, shortcuts)
   prove at + 2 <= name.size and name[at] == typed.row[at] and name[at + 1] == typed.row[at + 1]
-  prove is_paired(typed.row, at + 2, shortcuts) and is_simple_accent(typed.row, at + 2, shortcuts)
   tables.shortcuts_are_sound(true, name[at], name[at + 1])
   no_accent_follows(typed, name, at + 2, tables, true)
-  mark = letter_at(name, at, tables) else return
-  prove accents_in(name, at, at + 2, tables) == own_accents(mark)
 }
 
 proof fn no_accent_follows(typed: Padded, name: [u8], at: Int, tables: Tables, is_turkish: Bool) {
