@@ -13,11 +13,21 @@ None.
 7. Two names that matched in an earlier version still match, under the same rules and tables.
 8. A volume gives memory back when most of its names are removed.
 9. Every volume has a seed from its caller, which affects only speed. The package uses no port.
+10. A tree is switched whole or not at all, and no folder outside it changes.
+11. Settling loses no entry, and renames just those that it reports, exactly as the plan said.
+12. Following a folder's path leads to that folder.
+13. The time and memory of a call on a tree grow in step with the number of names, however deep the tree or large a group.
 
 ## Other rules that a user would notice
 - A listing is in the order that entries got their names, so a renamed entry moves to the end. Clashing groups, and the names in each, are in listing order.
-- A rule change covers one folder, and not the folders inside it. A folder that's moved keeps its rules and its id.
+- `set_rules` covers one folder, and not the folders inside it. A folder that's moved keeps its rules and its id.
 - A removed folder's id is never used again. `find` returns none for it, and the other calls fail with `:no_such_folder`.
+- A skipped folder's own name belongs to its parent, so it can still clash and be renamed.
+- Skipping the starting folder leaves an empty tree. Skipping a folder outside it, even one above it, has no effect. If either kind has been removed, the call fails with `:no_such_folder`.
+- In tree order a folder comes first, and then each of its subfolders with all that's inside it, by the listing as it was before the call. A tree's clashes are reported in that order, and its renames in that order and then in the old listing order.
+- A new name is the entry's own bytes with " (N)" put in. For a file, that goes before the last ".", unless there's none or it's the name's first byte. Otherwise, and always for a folder, it goes at the end. A character that supplied tables call equal to "." doesn't count as one.
+- N is the lowest whole number from 2 for which the new name is free. It's free if, under the new rules, it equals no name that its folder held before the call and none given there since. The old rules don't count.
+- If a new name would be too long to store, the whole call is refused, with the folder's id and the old name of the first such entry.
 - A byte that isn't valid UTF-8 is kept, and only matches itself.
 - Case goes letter for letter, so ß matches ẞ but not ss.
 - Only a mark that's in the tables counts as an accent. Any other is a character of its own.
