@@ -69,6 +69,8 @@ pub type Volume {
   pub readonly root: FolderId,
   folders: Folders,
   parents: List<Position>,  // For each folder's position. The root is its own parent.
+  // A copy of each folder's name, by position, so that a path needn't search the parents for them.
+  folder_names: List<List<u8>>,
 }
   claim every method {
     @root == old @root and identical(@folders.matcher, old @folders.matcher)
@@ -85,7 +87,7 @@ pub fn Volume.new(rules: Rules, take tables: Tables = builtin.compiled, seed: u6
 
   var folders = Folders(Matcher(tables, seed))
   root = FolderId { number: folders.create(rules) }
-  Volume { root, folders, parents: [0] }
+  Volume { root, folders, parents: [0], folder_names: [[]] }
 }
 
 pub fn Volume.add_file(edit self, parent: FolderId, name: [u8], number: u64) fails Error {
@@ -120,7 +122,8 @@ pub fn Volume.make_folder(edit self, parent: FolderId, name: [u8], rules: Rules?
   id = FolderId { number: @folders.create(rules else @folders.rules(outer)) }
   @folders.insert(outer, name, hash, Target { kind: :folder, number: id.number })
   @parents.grow_to(@folders.heads.size(), 0)
-  @parents[@listed_folder(id)] = outer
+  @folder_names.grow_to(@folders.heads.size(), [])
+  @set_parent(@listed_folder(id), outer, name)
   id
 }
 
@@ -165,6 +168,20 @@ pub simd fn Volume.resolve(self, path: [u8]) -> Node? {
   }
 
   node_of(target)
+}
+
+// Returns a folder's path from the root: the names as typed, with a "/" between each and the next.
+pub fn Volume.path(self, id: FolderId) -> List<u8> fails Error {
+  claim if @contents(id) is none { fails :no_such_folder } else { succeeds }
+
+  var folder = @folder(id), names = List<[u8]>()
+  while folder != @parents[folder] {
+    names.push(@folder_names[folder])
+    folder = @parents[folder]
+  }
+
+  names.reverse()
+  names.join("/")
 }
 
 // Returns a folder's entries, in the order that they got their names.
@@ -225,6 +242,7 @@ pub fn Volume.remove(edit self, parent: FolderId, name: [u8]) -> Node fails Erro
     inner = @listed_folder(id)
     if @folders.count(inner) > 0 { fail :not_empty }
     @folders.delete_empty(inner)
+    @folder_names[inner] = []
   }
 
   @folders.remove(folder, place)
@@ -272,7 +290,7 @@ pub fn Volume.rename(edit self, parent: FolderId, name: [u8], new_parent: Folder
 
   @folders.remove(source, place)
   @folders.insert(destination, new_name, hash, target)
-  if moved_folder is some(moved) { @parents[moved] = destination }
+  if moved_folder is some(moved) { @set_parent(moved, destination, new_name) }
 }
 
 pub fn Volume.rules(self, id: FolderId) -> Rules fails Error {
@@ -354,6 +372,11 @@ simd fn Volume.locate(self, folder: Position, name: [u8]) -> (Place, Target) fai
 
   found = @folders.find(folder, name) else fail :not_found
   (found.place, found.target)
+}
+
+inline fn Volume.set_parent(edit self, folder: Position, parent: Position, name: [u8]) {
+  @parents[folder] = parent
+  @folder_names[folder] = name.list()
 }
 
 // Whether `inner` is `outer`, or is anywhere inside it.

@@ -5,3 +5,10 @@ test "a seed separates names that were chosen to share a hash" {
   matcher = Volume(:turkish, seed: seed).folders.matcher
   expect (matcher.hash(first, :turkish) == matcher.hash(second, :turkish)) == (seed == 0)
 }
+
+test "a removed folder's name isn't kept" {
+  var volume = Volume(:turkish, seed: 0)
+  _ = volume.make_folder(volume.root, "Eski")
+  _ = volume.remove(volume.root, "Eski")
+  expect volume.folder_names.all(name => name.is_empty())
+}

@@ -177,10 +177,11 @@ fn World.check_a_path(self) {
   }
 }
 
-// Resolves the whole path of every entry, however deep it is.
+// Resolves the whole path of every entry, however deep it is, and asks for every folder's.
 fn World.check_paths(self, id: FolderId, path: [u8]) {
+  expect @volume.path(id) == path and @volume.resolve(path) == :folder(id)
   for entry in @folders[id].entries {
-    longer = concat([path, "/", entry.name.bytes])
+    longer = concat([path, if path.is_empty() { "" } else { "/" }, entry.name.bytes])
     expect @volume.resolve(longer) == entry.node
     if entry.node is :folder(inner) { @check_paths(inner, longer) }
   }

@@ -119,3 +119,21 @@ test "only an empty folder is removed, and its id then finds nothing" {
   expect volume.list(gone) fails :no_such_folder
   expect volume.add_file(gone, "x", 3) fails :no_such_folder
 }
+
+test "a folder's path has the names as typed, and follows its moves" {
+  var volume = Volume(:turkish, seed: 0)
+  root = volume.root
+  class = volume.make_folder(root, "Sınıf")
+  art = volume.make_folder(class, "Resim")
+  archive = volume.make_folder(root, "Arşiv")
+  expect volume.path(root).is_empty() and volume.path(art) == "Sınıf/Resim".bytes
+
+  volume.rename(root, "SINIF", archive, "9A")
+  expect volume.rename(archive, "9a", root, "ARŞİV") fails :taken(_)
+  expect volume.path(art) == "Arşiv/9A/Resim".bytes
+
+  _ = volume.remove(class, "resim")
+  music = volume.make_folder(root, "Müzik")  // This is given the removed folder's position.
+  expect volume.path(art) fails :no_such_folder
+  expect volume.path(music) == "Müzik".bytes
+}
