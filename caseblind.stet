@@ -3,7 +3,7 @@
 
 pub module
 
-part src/contents
+part src/contents, src/trees
 
 import ./src/blocks { Named, Target }
 import ./src/builtin
@@ -19,6 +19,7 @@ import ./src/tables as letters
 pub type Rules = matching.Rules
 pub type Error = errors.Error
 pub type Clash = errors.Clash
+pub type FolderClashes = errors.FolderClashes
 
 pub type Tables = letters.Tables
 pub type CaseRow = letters.CaseRow

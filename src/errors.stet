@@ -1,5 +1,6 @@
 // The reasons that a call is refused.
 
+import ../caseblind { FolderId }
 import ./blocks { max_name_size }
 
 // Two or more names, as typed and in listing order, that some rules would call equal.
@@ -8,6 +9,9 @@ pub data Clash { names: List<List<u8>> }
 Clash is Shown {
   fn text(self) -> Text { @names.map(name => "\"{name.utf8_lossy()}\"").join(" = ") }
 }
+
+// A folder of a tree, and every group of its names that some rules would merge.
+pub data FolderClashes { folder: FolderId, groups: List<Clash> }
 
 pub type Error =
   | bad_name  // It's empty, "." or "..", or has a "/", so a path couldn't name it.
@@ -18,6 +22,7 @@ pub type Error =
   | not_empty
   | into_itself
   | clashes(List<Clash>)  // The new rules would merge each of these groups.
+  | tree_clashes(List<FolderClashes>)
 
 Error is Shown {
   fn text(self) -> Text {
@@ -30,6 +35,8 @@ Error is Shown {
       :not_empty => "only an empty folder can be removed"
       :into_itself => "a folder can't be moved inside itself"
       :clashes(groups) => "those rules would merge {groups.map(group => "{group}").join(", ")}"
+      :tree_clashes(report) =>
+        "those rules would merge names in {report.size.with_noun("folder", "folders")}"
     }
   }
 }

@@ -1,5 +1,5 @@
 // Runs random calls on a volume and on plain lists of names, and compares the two after each one.
-import caseblind { Clash, Error, FolderId, Node, Rules, Volume }
+import caseblind { Clash, Error, FolderClashes, FolderId, Node, Rules, Volume }
 import sim
 import ../src/model
 import ../src/row_model { Part, Rows }
@@ -52,6 +52,17 @@ fn ModelFolder.clashes(self, rules: Rules) -> List<Clash> {
 fn World.holds(self, outer: FolderId, inner: FolderId) -> Bool {
   outer == inner
     or @folders[outer].entries.any(entry => entry.node is :folder(id) and @holds(id, inner))
+}
+
+fn World.tree(self, start: FolderId, skip: [FolderId]) -> List<FolderId> fails Error {
+  if not @folders.has(start) or not skip.all(id => @folders.has(id)) { fail :no_such_folder }
+  if skip.has(start) { return [] }
+  var tree: List<FolderId> = [start]
+  for entry in @folders[start].entries {
+    if entry.node is :folder(inner) { tree += @tree(inner, skip) }
+  }
+
+  tree
 }
 
 fn World.take_entry(edit self, id: FolderId, name: Name) -> Node fails Error {
@@ -119,7 +130,33 @@ fn World.make_folder(edit self, id: FolderId, name: Name, rules: Rules?) {
   )
 }
 
-type Step = add_file(u64) | make_folder(Rules?) | remove | rename | set_rules(Rules)
+fn World.any_skips(self) -> List<FolderId> { List.filled_by(Sim.below(3), _ => sim.one_of(@ids)) }
+
+fn World.switch_tree(edit self, start: FolderId, rules: Rules, skip: [FolderId]) {
+  previewed = some(@volume.preview_tree(start, rules, skip)) catch :no_such_folder { none }
+  @both(
+    (edit volume) => volume.switch_tree(start, rules, skip),
+    (edit world) => {
+      var report = List<FolderClashes>()
+      for id in world.tree(start, skip) {
+        groups = world.folders[id].clashes(rules)
+        if groups.size > 0 { report.push(FolderClashes { folder: id, groups }) }
+        world.folders[id].rules = rules
+      }
+
+      expect previewed == report
+      if report.size > 0 { fail :tree_clashes(report) }
+    },
+  )
+}
+
+type Step =
+  | add_file(u64)
+  | make_folder(Rules?)
+  | remove
+  | rename
+  | set_rules(Rules)
+  | switch_tree(Rules)
 
 fn World.take_step(edit self, step: Step) {
   id = @any_folder()
@@ -156,6 +193,7 @@ fn World.take_step(edit self, step: Step) {
         folder.rules = rules
       },
     )
+    :switch_tree(rules) => @switch_tree(id, rules, @any_skips())
   }
 }
 

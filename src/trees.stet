@@ -1,0 +1,59 @@
+// The calls that change the rules of a whole tree of folders.
+//
+// A tree is a starting folder and every folder inside it, without the ones to skip and all that's
+// inside those.
+
+part of caseblind
+
+// Returns each folder of the tree that has names which these rules would merge, in tree order.
+pub fn Volume.preview_tree(
+  self,
+  start: FolderId,
+  rules: Rules,
+  skip: [FolderId] = [],
+) -> List<FolderClashes> fails Error {
+  @clashes_in(@tree(start, skip), rules)
+}
+
+// Gives every folder of the tree these rules. If that would merge any names, it changes nothing,
+// and fails with :tree_clashes and the report that `preview_tree` returns.
+pub fn Volume.switch_tree(edit self, start: FolderId, rules: Rules, skip: [FolderId] = [])
+    fails Error {
+  tree = @tree(start, skip)
+  report = @clashes_in(tree, rules)
+  if not report.is_empty() { fail :tree_clashes(report) }
+  @switch_all(tree, rules)
+}
+
+// Returns a tree's folders in tree order: each is followed by its subfolders, in listing order,
+// with all that's inside them. It doesn't recurse, since a tree may be deeper than the stack.
+fn Volume.tree(self, start: FolderId, skip: [FolderId]) -> List<FolderId> fails Error {
+  if skip.any(id => @position_of(id) is none) { fail :no_such_folder }
+  skipped = Set.of(skip)
+  var tree = List<FolderId>(), waiting: List<FolderId> = [start]
+  while waiting.pop() is some(id) {
+    if skipped.has(id) { continue }
+    tree.push(id)
+    for entry in reverse @list(id) {
+      if entry.node is :folder(inner) { waiting.push(inner) }
+    }
+  }
+
+  tree
+}
+
+fn Volume.clashes_in(self, tree: [FolderId], rules: Rules) -> List<FolderClashes> fails Error {
+  var report = List<FolderClashes>()
+  for folder in tree {
+    groups = @preview_rules(folder, rules)
+    if not groups.is_empty() { report.push(FolderClashes { folder, groups }) }
+  }
+
+  report
+}
+
+fn Volume.switch_all(edit self, tree: [FolderId], rules: Rules) {
+  for id in tree {
+    @set_rules(id, rules) catch _ { panic("a tree is only switched once it has no clashes") }
+  }
+}
