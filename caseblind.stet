@@ -3,7 +3,7 @@
 
 pub module
 
-part src/contents, src/trees
+part src/contents, src/new_names, src/trees
 
 import ./src/blocks { Named, Target }
 import ./src/builtin

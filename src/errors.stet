@@ -23,6 +23,7 @@ pub type Error =
   | into_itself
   | clashes(List<Clash>)  // The new rules would merge each of these groups.
   | tree_clashes(List<FolderClashes>)
+  | new_name_too_long(FolderId, List<u8>)  // This folder's entry has no room for a number.
 
 Error is Shown {
   fn text(self) -> Text {
@@ -37,6 +38,8 @@ Error is Shown {
       :clashes(groups) => "those rules would merge {groups.map(group => "{group}").join(", ")}"
       :tree_clashes(report) =>
         "those rules would merge names in {report.size.with_noun("folder", "folders")}"
+      :new_name_too_long(_, name) =>
+        "a new name for \"{name.utf8_lossy()}\" would be longer than {max_name_size} bytes"
     }
   }
 }

@@ -118,6 +118,18 @@ pub fn Matcher.same(self, a: [u8], b: [u8], rules: Rules) -> Bool {
   same(a, b, rules, @tables.value)
 }
 
+// Writes out a name's folded form, to be kept as a key. `same` is the way to compare two names.
+pub fn Matcher.folded(self, name: [u8], rules: Rules) -> List<u8> {
+  if rules is :exact { return name.list() }
+  var reader = Reader(), written = List<u8>()
+  written.reserve(name.size)
+  loop {
+    piece = reader.next(name, @tables.value, rules is :turkish)
+    if piece.size == 0 { return written }
+    written.extend(piece.word.le_bytes()[..piece.size])
+  }
+}
+
 // A hash depends only on the folded form, so names that are the same have the same hash.
 pub spec fn Matcher.hash_of(self, folded: [u8]) -> u64 { @keys.hash_of(folded) }
 

@@ -46,6 +46,7 @@ fn check(a: [u8], b: [u8], rules: Rules, seed: u64) {
 
   matcher = Matcher(builtin.compiled, seed)
   expect matcher.hash(a, rules) == matcher.hash_by_pieces(a, rules)
+  expect (matcher.folded(a, rules) == matcher.folded(b, rules)) == expected
   if expected { expect matcher.hash(a, rules) == matcher.hash(b, rules) }
 }
 

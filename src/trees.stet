@@ -25,6 +25,12 @@ pub fn Volume.switch_tree(edit self, start: FolderId, rules: Rules, skip: [Folde
   @switch_all(tree, rules)
 }
 
+// Returns the renames that would settle the tree's clashes, in tree order and then listing order.
+pub fn Volume.plan_tree(self, start: FolderId, rules: Rules, skip: [FolderId] = []) -> List<Rename>
+    fails Error {
+  @renames_in(@tree(start, skip), rules)
+}
+
 // Returns a tree's folders in tree order: each is followed by its subfolders, in listing order,
 // with all that's inside them. It doesn't recurse, since a tree may be deeper than the stack.
 fn Volume.tree(self, start: FolderId, skip: [FolderId]) -> List<FolderId> fails Error {
@@ -50,6 +56,17 @@ fn Volume.clashes_in(self, tree: [FolderId], rules: Rules) -> List<FolderClashes
   }
 
   report
+}
+
+fn Volume.renames_in(self, tree: [FolderId], rules: Rules) -> List<Rename> fails Error {
+  var renames = List<Rename>()
+  for id in tree {
+    // Most folders have no clash, and a preview is the quicker way to find that out.
+    if @preview_rules(id, rules).is_empty() { continue }
+    renames.append(plan_folder(id, @list(id), rules, @folders.matcher))
+  }
+
+  renames
 }
 
 fn Volume.switch_all(edit self, tree: [FolderId], rules: Rules) {
