@@ -280,7 +280,12 @@ pub fn Volume.rename(edit self, parent: FolderId, name: [u8], new_parent: Folder
   (place, target) = @locate(source, name)
   destination = @folder(new_parent)
   moved_folder = if node_of(target) is :folder(id) { some(@listed_folder(id)) } else { none }
-  if moved_folder is some(moved) and @is_within(destination, moved) { fail :into_itself }
+
+  // This walks up to the root, so a folder that stays in its parent is spared it.
+  if destination != source and moved_folder is some(moved) and @is_within(destination, moved) {
+    fail :into_itself
+  }
+
   itself = if destination == source { some(place) } else { none }
   spec (names, rank) = (@folders.names[source], @folders.rank(source, place))
   prove every i in 0..names.size {

@@ -25,7 +25,28 @@ pub fn Volume.switch_tree(edit self, start: FolderId, rules: Rules, skip: [Folde
   @switch_all(tree, rules)
 }
 
-// Returns the renames that would settle the tree's clashes, in tree order and then listing order.
+// Renames the tree's clashing entries, and gives every folder of it these rules. It returns the
+// renames, in tree order and then in the old listing order. If a new name would be too long, it
+// changes nothing, and fails with :new_name_too_long.
+pub fn Volume.settle_tree(
+  edit self,
+  start: FolderId,
+  rules: Rules,
+  skip: [FolderId] = [],
+) -> List<Rename> fails Error {
+  tree = @tree(start, skip)
+  renames = @renames_in(tree, rules)
+  for rename in renames {
+    @carry_out(rename) catch _ {
+      panic("a plan renames entries that are there to names that are free")
+    }
+  }
+
+  @switch_all(tree, rules)
+  renames
+}
+
+// Returns what `settle_tree` would, or fails as it would.
 pub fn Volume.plan_tree(self, start: FolderId, rules: Rules, skip: [FolderId] = []) -> List<Rename>
     fails Error {
   @renames_in(@tree(start, skip), rules)
@@ -67,6 +88,14 @@ fn Volume.renames_in(self, tree: [FolderId], rules: Rules) -> List<Rename> fails
   }
 
   renames
+}
+
+// This leaves the folder under exact rules, since its old ones may call the new name taken, and the
+// new ones can't hold it until its last clash has gone.
+fn Volume.carry_out(edit self, rename: Rename) fails Error {
+  id = rename.folder
+  if @rules(id) is not :exact { @set_rules(id, :exact) }
+  @rename(id, rename.old_name, id, rename.new_name)
 }
 
 fn Volume.switch_all(edit self, tree: [FolderId], rules: Rules) {

@@ -1,5 +1,5 @@
 // Switches whole trees, as a user of the package would.
-import caseblind { CaseRow, FolderClashes, FolderId, Rules, Tables, Volume }
+import caseblind { CaseRow, FolderClashes, FolderId, Rename, Rules, Tables, Volume }
 
 type School { volume: Volume, root: FolderId, a: FolderId, b: FolderId, code: FolderId }
 
@@ -66,6 +66,7 @@ test "skipping the starting folder leaves an empty tree" {
   var school = School()
   expect school.volume.preview_tree(school.a, :turkish, skip: [school.a]).is_empty()
   school.volume.switch_tree(school.a, :turkish, skip: [school.a])
+  expect school.volume.settle_tree(school.a, :turkish, skip: [school.a]).is_empty()
   expect school.is_as_new()
 }
 
@@ -81,6 +82,7 @@ test "a removed folder can't be started at or skipped" {
   expect volume.preview_tree(start, :turkish, skip) fails :no_such_folder
   expect volume.switch_tree(start, :turkish, skip) fails :no_such_folder
   expect volume.plan_tree(start, :turkish, skip) fails :no_such_folder
+  expect volume.settle_tree(start, :turkish, skip) fails :no_such_folder
 }
 
 fn root_with(rules: Rules, files: [Str]) -> Volume {
@@ -137,4 +139,92 @@ test "a name is too long by its own bytes and digits, and the first such is repo
   volume.add_file(volume.root, "II{tail} (9)", 9)
   expect volume.plan_tree(volume.root, :turkish) fails :new_name_too_long(_, second)
     and second == "II{tail}".bytes
+}
+
+fn renamed(folder: FolderId, old_name: [u8], new_name: [u8]) -> Rename {
+  Rename { folder, old_name: old_name.list(), new_name: new_name.list() }
+}
+
+// Settles the whole volume under Turkish rules, which has to go as planned.
+fn settle(edit volume: Volume, skip: [FolderId] = []) -> List<Rename> {
+  plan = volume.plan_tree(volume.root, :turkish, skip)
+  expect volume.settle_tree(volume.root, :turkish, skip) == plan
+  plan
+}
+
+test "the school is settled, apart from a folder that's skipped" {
+  var school = School()
+  expect settle(edit school.volume, skip: [school.code]) == [
+    renamed(school.root, "not.txt", "not (2).txt"),
+    renamed(school.a, "ışık.odt", "ışık (2).odt"),
+    renamed(school.b, "izmir.png", "izmir (2).png"),
+  ]
+
+  expect school.rules() == [:turkish, :turkish, :exact, :turkish]
+  expect names(school.volume, school.a) == ["Işık.odt", "kod", "ışık (2).odt"]
+  expect school.volume.resolve("9a/IŞIK (2).ODT") == :file(1)
+  expect school.volume.resolve("9a/KOD/makefile") == :file(1)
+  expect school.volume.resolve("9a/KOD/MAKEFILE") is none
+  expect settle(edit school.volume, skip: [school.code]).is_empty()
+}
+
+test "entries are renamed in listing order, past the names that are there" {
+  var volume = root_with(:exact, [
+    "Ödev.odt", "a.tar.gz", "A.tar.gz", "ödev.odt", "ÖDEV (2).odt", "ÖDEV.ODT", ".Gizli", ".gizli",
+  ])
+  root = volume.root
+  expect settle(edit volume) == [
+    renamed(root, "A.tar.gz", "A.tar (2).gz"),
+    renamed(root, "ödev.odt", "ödev (3).odt"),
+    renamed(root, "ÖDEV.ODT", "ÖDEV (4).ODT"),
+    renamed(root, ".gizli", ".gizli (2)"),
+  ]
+
+  expect names(volume, root) == [
+    "Ödev.odt", "a.tar.gz", "ÖDEV (2).odt", ".Gizli", "A.tar (2).gz", "ödev (3).odt",
+    "ÖDEV (4).ODT", ".gizli (2)",
+  ]
+}
+
+test "the old rules don't make a new name taken" {
+  var volume = root_with(:english, ["İz", "iz", "Iz (2)"])
+  expect settle(edit volume) == [renamed(volume.root, "iz", "iz (2)")]
+}
+
+test "a name that ends in a number gets another" {
+  var volume = root_with(:exact, ["a", "A", "a (2)", "A (2)"])
+  root = volume.root
+  expect settle(edit volume) == [renamed(root, "A", "A (3)"), renamed(root, "A (2)", "A (2) (2)")]
+}
+
+test "a folder that's renamed keeps its id, even if it's skipped" {
+  var volume = root_with(:exact, ["v1.0"])
+  inner = volume.make_folder(volume.root, "V1.0")
+  add_files(edit volume, inner, ["x", "X"])
+  first = renamed(volume.root, "V1.0", "V1.0 (2)")
+  if each(false, true) {
+    expect settle(edit volume, skip: [inner]) == [first]
+    expect volume.rules(inner) == :exact and names(volume, inner) == ["x", "X"]
+  } else {
+    expect settle(edit volume) == [first, renamed(inner, "X", "X (2)")]
+  }
+
+  expect volume.path(inner) == "V1.0 (2)".bytes and volume.resolve("v1.0 (2)") == :folder(inner)
+}
+
+test "a new name that's too long refuses the whole call" {
+  var volume = root_with(:exact, ["x", "X"])
+  root = volume.root
+  long = volume.make_folder(root, "uzun")
+  size = each(4081, 4082)
+  add_files(edit volume, long, ["b".repeat(size), "B".repeat(size)])
+  if size == 4081 {
+    expect settle(edit volume).map(rename => rename.new_name.size) == [5, 4085]
+    return
+  }
+
+  refusal = caseblind.Error.new_name_too_long(long, "B".repeat(size).into_bytes())
+  expect volume.plan_tree(root, :turkish) fails planned and planned == refusal
+  expect volume.settle_tree(root, :turkish) fails settled and settled == refusal
+  expect volume.rules(root) == :exact and names(volume, root) == ["x", "X", "uzun"]
 }
