@@ -1,5 +1,7 @@
 // Runs random calls on a volume and on plain lists of names, and compares the two after each one.
-import caseblind { Clash, Error, FolderClashes, FolderId, Node, Rules, Volume }
+import caseblind {
+  CaseRow, Clash, Error, FolderClashes, FolderId, Node, Rename, Rules, Tables, Volume,
+}
 import sim
 import ../src/model
 import ../src/row_model { Part, Rows }
@@ -150,6 +152,65 @@ fn World.switch_tree(edit self, start: FolderId, rules: Rules, skip: [FolderId])
   )
 }
 
+fn numbered(entry: ModelEntry, number: Int) -> List<u8> {
+  (stem, extension) = entry.name.bytes.cut_last('.')
+  if entry.node is :file(_) and extension is some(rest) and not stem.is_empty() {
+    concat([stem, " ({number}).", rest])
+  } else {
+    concat([entry.name.bytes, " ({number})"])
+  }
+}
+
+fn World.settle_folder(edit self, id: FolderId, rules: Rules) -> List<Rename> fails Error {
+  entries = copy @folders[id].entries
+  var taken = entries.map(entry => entry.name), renames = List<Rename>()
+  var stayed = List<ModelEntry>(), moved = List<ModelEntry>()
+  for i, entry in entries {
+    if not entries[..i].any(earlier => is_equal(earlier.name, entry.name, rules)) {
+      stayed.push(entry)
+      continue
+    }
+
+    var number = 2, name = @name(numbered(entry, number))
+    while taken.any(other => is_equal(other, name, rules)) {
+      number += 1
+      name = @name(numbered(entry, number))
+    }
+
+    if name.bytes.size > 4085 { fail :new_name_too_long(id, entry.name.bytes) }
+    renames.push(Rename { folder: id, old_name: entry.name.bytes, new_name: name.bytes })
+    moved.push(ModelEntry { name, node: entry.node })
+    taken.push(name)
+  }
+
+  @folders[id] = ModelFolder { rules, entries: stayed + moved }
+  renames
+}
+
+fn World.settle_tree(edit self, start: FolderId, rules: Rules, skip: [FolderId]) {
+  var refusal: Error? = none
+  plan = @volume.plan_tree(start, rules, skip) catch e {
+    refusal = e
+    []
+  }
+
+  @both(
+    (edit volume) => {
+      settled = volume.settle_tree(start, rules, skip) catch e {
+        expect refusal == e
+        fail e
+      }
+
+      expect refusal is none and settled == plan
+    },
+    (edit world) => {
+      var renames = List<Rename>()
+      for id in world.tree(start, skip) { renames += world.settle_folder(id, rules) }
+      expect renames == plan
+    },
+  )
+}
+
 type Step =
   | add_file(u64)
   | make_folder(Rules?)
@@ -157,6 +218,7 @@ type Step =
   | rename
   | set_rules(Rules)
   | switch_tree(Rules)
+  | settle_tree(Rules)
 
 fn World.take_step(edit self, step: Step) {
   id = @any_folder()
@@ -194,6 +256,7 @@ fn World.take_step(edit self, step: Step) {
       },
     )
     :switch_tree(rules) => @switch_tree(id, rules, @any_skips())
+    :settle_tree(rules) => @settle_tree(id, rules, @any_skips())
   }
 }
 
@@ -287,4 +350,36 @@ test "so do subfolders in a large folder" (rules: Rules, seed: u64, steps: [Step
   }
 
   world.run(steps)
+}
+
+// These often clash, with each other and with the names that settling would like to give.
+fn numbered_lookalike() -> List<u8> {
+  var name = sim.one_of(["i", "I", "ı", "İ", "I", "i", ".i", ".I"]).bytes.list()
+  for _ in 0..Sim.below(3) {
+    name.extend(sim.one_of([" (2)", " (3)", ".k", ".K", "\u{ff0e}k"]))
+  }
+
+  name
+}
+
+test "so does a tree that's full of clashes" (seed: u64, targets: [Rules; 3]) {
+  // These tables call a full-width stop equal to a dot.
+  rows = Rows { cases: [CaseRow { capitals: "\u{ff0e}", smalls: "." }], accents: [] }
+  var world = World(Volume(:exact, Tables(rows.cases, rows.accents), seed), rows, :exact)
+  for rules in targets {
+    for number in 0..25 {
+      (id, name) = (world.any_folder(), world.name(numbered_lookalike()))
+      if Sim.below(5) == 0 {
+        world.make_folder(id, name, sim.one_of(Rules.all))
+      } else {
+        world.add_file(id, name, u64(number))
+      }
+    }
+
+    (start, skip) = (world.any_folder(), world.any_skips())
+    world.switch_tree(start, rules, skip)
+    world.check()
+    world.settle_tree(start, rules, skip)
+    world.check()
+  }
 }
