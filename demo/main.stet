@@ -1,9 +1,13 @@
-// A class folder was made under English rules, and a teacher switches it to Turkish ones.
+// A school's folders were made under English rules, and it moves all but one to Turkish ones.
 import caseblind { FolderId, Volume }
+
+fn shown_path(volume: Volume, folder: FolderId) -> Text { "/{volume.path(folder).utf8_lossy()}" }
 
 fn print_listing(volume: Volume, folder: FolderId) {
   names = volume.list(folder).map(entry => entry.name.utf8_lossy())
-  Console.print("Under {volume.rules(folder)} rules: {names.join(", ")}")
+  Console.print(
+    "{shown_path(volume, folder)}, under {volume.rules(folder)} rules: {names.join(", ")}"
+  )
 }
 
 fn print_lookup(volume: Volume, path: Str) {
@@ -15,25 +19,38 @@ fn print_lookup(volume: Volume, path: Str) {
 }
 
 fn main() {
-  var volume = Volume(:turkish, seed: u64(Random.below(1 << 62)))
-  class = volume.make_folder(volume.root, "Sınıf", rules: :english)
-  for number, name in ["Işık.odt", "İzmir.png", "ışık.odt", "izmir.png", "Millî.txt"] {
+  var volume = Volume(:english, seed: u64(Random.below(1 << 62)))
+  root = volume.root
+  class = volume.make_folder(root, "Sınıf")
+  for number, name in ["Işık.odt", "ışık.odt", "IŞIK (2).odt", "Millî.txt"] {
     volume.add_file(class, name, u64(number))
   }
+
+  pictures = volume.make_folder(class, "Resim")
+  volume.add_file(pictures, "İzmir.png", 4)
+  volume.add_file(pictures, "izmir.png", 5)
+  code = volume.make_folder(class, "kod", rules: :exact)
+  volume.add_file(code, "Makefile", 6)
+  volume.add_file(code, "makefile", 7)
 
   print_listing(volume, class)
   print_lookup(volume, "SINIF/MİLLÎ.txt")
 
   // Nothing changes until every clash is settled.
-  volume.set_rules(class, :turkish) catch e { Console.print("Refused: {e}") }
-  for clash in volume.preview_rules(class, :turkish) {
-    for i, name in clash.names[1..] {
-      volume.rename(class, name, class, concat(["({i + 2}) ", name]))
+  volume.switch_tree(root, :turkish, skip: [code]) catch e { Console.print("Refused: {e}") }
+  for clashes in volume.preview_tree(root, :turkish, skip: [code]) {
+    for group in clashes.groups {
+      Console.print("  {shown_path(volume, clashes.folder)}: {group}")
     }
   }
 
-  volume.set_rules(class, :turkish)
-  print_listing(volume, class)
+  Console.print("Settled:")
+  for rename in volume.settle_tree(root, :turkish, skip: [code]) {
+    change = "{rename.old_name.utf8_lossy()} is now {rename.new_name.utf8_lossy()}"
+    Console.print("  {shown_path(volume, rename.folder)}: {change}")
+  }
+
+  for folder in [class, pictures, code] { print_listing(volume, folder) }
   print_lookup(volume, "SINIF/MİLLÎ.txt")
-  volume.add_file(class, "IŞIK.ODT", 5) catch e { Console.print("Refused: {e}") }
+  volume.add_file(class, "IŞIK.ODT", 8) catch e { Console.print("Refused: {e}") }
 }

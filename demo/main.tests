@@ -1,15 +1,22 @@
 import system { FakeLog, FakeStdout }
 
-test "the class folder ends up under Turkish rules" {
+test "the school ends up under Turkish rules" {
   var stdout = FakeStdout.new()
   code = with Console = edit stdout, Log = FakeLog.new() { main() }
   expect code == 0
   expect stdout.out.utf8_lossy().lines() == [
-    "Under english rules: Işık.odt, İzmir.png, ışık.odt, izmir.png, Millî.txt",
+    "/Sınıf, under english rules: Işık.odt, ışık.odt, IŞIK (2).odt, Millî.txt, Resim, kod",
     "  SINIF/MİLLÎ.txt isn't there",
-    `Refused: those rules would merge "Işık.odt" = "ışık.odt", "İzmir.png" = "izmir.png"`,
-    "Under turkish rules: Işık.odt, İzmir.png, Millî.txt, (2) ışık.odt, (2) izmir.png",
-    "  SINIF/MİLLÎ.txt is file 4",
+    "Refused: those rules would merge names in 2 folders",
+    `  /Sınıf: "Işık.odt" = "ışık.odt"`,
+    `  /Sınıf/Resim: "İzmir.png" = "izmir.png"`,
+    "Settled:",
+    "  /Sınıf: ışık.odt is now ışık (3).odt",
+    "  /Sınıf/Resim: izmir.png is now izmir (2).png",
+    "/Sınıf, under turkish rules: Işık.odt, IŞIK (2).odt, Millî.txt, Resim, kod, ışık (3).odt",
+    "/Sınıf/Resim, under turkish rules: İzmir.png, izmir (2).png",
+    "/Sınıf/kod, under exact rules: Makefile, makefile",
+    "  SINIF/MİLLÎ.txt is file 3",
     `Refused: the folder already has "Işık.odt"`,
   ]
 }
