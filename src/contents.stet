@@ -78,6 +78,115 @@ spec fn stand_for(entries: [Entry], names: [Named]) -> Bool {
   entries.size == names.size and every i in 0..names.size { entries[i].stands_for(names[i]) }
 }
 
+spec fn Volume.all_exist(self, start: FolderId, skip: [FolderId]) -> Bool {
+  @contents(start) is not none and every id in skip { @contents(id) is not none }
+}
+
+spec fn Volume.names(self, id: FolderId) -> [Named] { @contents(id)?.names else [] }
+
+spec fn Volume.holds(self, outer: FolderId, inner: FolderId) -> Bool {
+  any named in @names(outer) { node_of(named.target) == :folder(inner) }
+}
+
+// Whether these are just the folders that can be reached from `start` without entering a skipped
+// one.
+spec fn Volume.is_tree(self, tree: [FolderId], start: FolderId, skip: [FolderId]) -> Bool {
+  @is_partial_tree(tree, [], start, skip)
+}
+
+// The same, but for the folders that are waiting and all that's inside them.
+spec fn Volume.is_partial_tree(
+  self,
+  tree: [FolderId],
+  waiting: [FolderId],
+  start: FolderId,
+  skip: [FolderId],
+) -> Bool {
+  (skip.has(start) or tree.has(start) or waiting.has(start))
+    and (every id in tree { @contents(id) is not none and not skip.has(id) })
+    and (every id in tree {
+      every named in @names(id) {
+        if node_of(named.target) is :folder(inner) {
+          skip.has(inner) or tree.has(inner) or waiting.has(inner)
+        }
+      }
+    })
+    and (every j in 0..tree.size {
+      tree[j] == start or any i in 0..j { @holds(tree[i], tree[j]) }
+    })
+    and every id in waiting {
+      id == start or any outer in tree { @holds(outer, id) }
+    }
+}
+
+// Whether this is `before`, with these rules for the tree's folders.
+spec fn Volume.has_switched(self, before: Volume, tree: [FolderId], rules: Rules) -> Bool {
+  every id: FolderId {
+    @contents(id)
+      == if tree.has(id) {
+        some(Contents { rules, names: before.names(id) })
+      } else {
+        before.contents(id)
+      }
+  }
+}
+
+spec fn Volume.has_clash(self, id: FolderId, rules: Rules) -> Bool {
+  not are_distinct(@names(id), @hashing(rules))
+}
+
+// Whether this has just the folders of the tree that have clashes, with all of their groups.
+spec fn Volume.is_report(self, report: [FolderClashes], tree: [FolderId], rules: Rules) -> Bool {
+  (every clashes in report {
+    tree.has(clashes.folder)
+      and @has_clash(clashes.folder, rules)
+      and are_clashes_of(clashes.groups, @names(clashes.folder), @hashing(rules))
+  })
+    and every id in tree {
+      not @has_clash(id, rules) or any clashes in report { clashes.folder == id }
+    }
+}
+
+// Whether this name is listed after one that's equal to it.
+spec fn repeats_a_name(name: [u8], names: [Named], hashing: Hashing) -> Bool {
+  any j in 0..names.size {
+    names[j].name == name and any i in 0..j { hashing.form(names[i].name) == hashing.form(name) }
+  }
+}
+
+spec fn Rename.settles(self, names: [Named], hashing: Hashing) -> Bool {
+  repeats_a_name(@old_name, names, hashing) and is_free(names, @new_name, hashing)
+}
+
+// Renames the entry that has exactly the old name. This is none if there's no such entry.
+spec fn moved_to_end(names: [Named], rename: Rename) -> List<Named>? {
+  rank = try names.find_where(named => named.name == rename.old_name)
+  names.without(rank) + [Named { name: rename.new_name, target: names[rank].target }]
+}
+
+// A folder's entries after those of these renames that are its own.
+spec fn renamed(names: [Named], id: FolderId, renames: [Rename]) -> List<Named>? {
+  decreases renames.size
+
+  last = renames.last() else return names
+  earlier = try renamed(names, id, renames[..renames.size - 1])
+  if last.folder == id { moved_to_end(earlier, last) } else { earlier }
+}
+
+// How many of these entries stand for this file or folder.
+spec fn count_of(names: [Named], target: Target) -> Int {
+  names.count(named => named.target == target)
+}
+
+proof fn renames_lose_nothing(names: [Named], id: FolderId, renames: [Rename]) {
+  decreases renames.size
+  claim if renamed(names, id, renames) is some(after) {
+    every target: Target { count_of(after, target) == count_of(names, target) }
+  }
+
+  if renames.size > 0 { renames_lose_nothing(names, id, renames[..renames.size - 1]) }
+}
+
 // No folder holds two names that are equal under its own rules.
 pub proof fn Volume.lists_no_equal_names(self, id: FolderId) {
   claim if @list(id) returns entries and @rules(id) returns rules {

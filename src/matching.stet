@@ -120,12 +120,18 @@ pub fn Matcher.same(self, a: [u8], b: [u8], rules: Rules) -> Bool {
 
 // Writes out a name's folded form, to be kept as a key. `same` is the way to compare two names.
 pub fn Matcher.folded(self, name: [u8], rules: Rules) -> List<u8> {
+  claim result == @form(name, rules)
+
   if rules is :exact { return name.list() }
   var reader = Reader(), written = List<u8>()
   written.reserve(name.size)
   loop {
+    invariant reader.is_in(name, @tables.value)
+    invariant written + reader.rest(name, @tables.value, rules is :turkish) == @form(name, rules)
+
     piece = reader.next(name, @tables.value, rules is :turkish)
     if piece.size == 0 { return written }
+    prove piece.word.le_bytes()[..piece.size] == bytes_of(piece)
     written.extend(piece.word.le_bytes()[..piece.size])
   }
 }
