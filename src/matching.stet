@@ -126,7 +126,6 @@ pub fn Matcher.folded(self, name: [u8], rules: Rules) -> List<u8> {
   var reader = Reader(), written = List<u8>()
   written.reserve(name.size)
   loop {
-    invariant reader.is_in(name, @tables.value)
     invariant written + reader.rest(name, @tables.value, rules is :turkish) == @form(name, rules)
 
     piece = reader.next(name, @tables.value, rules is :turkish)

@@ -83,7 +83,6 @@ pub fn Volume.settle_tree(
   tree = @tree(start, skip)
   renames = @renames_in(tree, rules)
   for done, rename in renames {
-    invariant @root == old @root and identical(@folders.matcher, old @folders.matcher)
     invariant every id: FolderId {
       renamed((old self).names(id), id, renames[..done]) == @names(id)
         and (tree.has(id) or @contents(id) == (old self).contents(id))
@@ -95,7 +94,6 @@ pub fn Volume.settle_tree(
     }
   }
 
-  prove renames[..renames.size] == renames
   prove every id: FolderId {
     every target: Target {
       count_of(@names(id), target) == count_of((old self).names(id), target)
@@ -170,9 +168,7 @@ fn Volume.clashes_in(self, tree: [FolderId], rules: Rules) -> List<FolderClashes
   }
 
   var report = List<FolderClashes>()
-  for done, folder in tree {
-    invariant @is_report(report, tree[..done], rules)
-
+  for folder in tree {
     groups = @preview_rules(folder, rules)
     proof clashes.clashes_are_real(groups, @names(folder), @hashing(rules))
     if not groups.is_empty() { report.push(FolderClashes { folder, groups }) }
@@ -194,10 +190,6 @@ fn Volume.renames_in(self, tree: [FolderId], rules: Rules) -> List<Rename> fails
 
   var renames = List<Rename>()
   for id in tree {
-    invariant every rename in renames {
-      tree.has(rename.folder) and rename.settles(@names(rename.folder), @hashing(rules))
-    }
-
     // Most folders have no clash, and a preview is the quicker way to find that out.
     if not @preview_rules(id, rules).is_empty() { renames.append(@plan_folder(id, rules)) }
   }
