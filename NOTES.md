@@ -1,12 +1,13 @@
 # Notes
 
 ## Open questions about the spec
-None.
+- Is it all right that ı matches i in an extension, so that `Ali.Sıra` and `Ali.Sira` can't share a Turkish folder? The ticket only names I and i. But `a.gıf` already matched `a.GIF`, which rule 7 keeps, and `a.GIF` now matches `a.gif`.
+- Should a character that supplied tables call equal to "." start an extension when names are compared? For now it does, and can be the last ".". Otherwise `a.GIF` would stop matching the same name typed with that character, against rule 7. The built-in tables have no such character.
 
 ## Rules that must always hold
 1. A listing gives back exactly the bytes that were typed.
 2. No folder holds two names that are equal under its own rules.
-3. A name is found by every spelling that its folder's rules call equal, and by no other. In Turkish, I goes with ı and İ goes with i.
+3. A name is found by every spelling that its folder's rules call equal, and by no other. In Turkish, I goes with ı and İ goes with i, and in an extension all four go together.
 4. A rule change that would merge names is refused, and every clashing group is reported. A preview reports the same groups.
 5. A call that's refused changes nothing.
 6. Comparing names allocates nothing.
@@ -17,6 +18,7 @@ None.
 11. Settling loses no entry, and renames just those that it reports, exactly as the plan said.
 12. Following a folder's path leads to that folder.
 13. The time and memory of a call on a tree grow in step with the number of names, however deep the tree or large a group.
+14. Under Turkish rules, a name whose extension is in plain letters is found with that extension in any mix of cases.
 
 ## Other rules that a user would notice
 - A listing is in the order that entries got their names, so a renamed entry moves to the end. Clashing groups, and the names in each, are in listing order.
@@ -25,7 +27,7 @@ None.
 - A skipped folder's own name belongs to its parent, so it can still clash and be renamed.
 - Skipping the starting folder leaves an empty tree. Skipping a folder outside it, even one above it, has no effect. If either kind has been removed, the call fails with `:no_such_folder`.
 - In tree order a folder comes first, and then each of its subfolders with all that's inside it, by the listing as it was before the call. A tree's clashes are reported in that order, and its renames in that order and then in the old listing order.
-- A new name is the entry's own bytes with " (N)" put in. For a file, that goes before the last ".", unless there's none or it's the name's first byte. Otherwise, and always for a folder, it goes at the end. A character that supplied tables call equal to "." doesn't count as one.
+- A new name is the entry's own bytes with " (N)" put in. For a file, that goes before the last ".", unless there's none or it's the name's first byte. Otherwise, and always for a folder, it goes at the end. Here, a character that supplied tables call equal to "." doesn't count as one.
 - N is the lowest whole number from 2 for which the new name is free. It's free if, under the new rules, it equals no name that its folder held before the call and none given there since. The old rules don't count.
 - If a new name would be too long to store, the whole call is refused, with the folder's id and the old name of the first such entry.
 - A byte that isn't valid UTF-8 is kept, and only matches itself.
@@ -36,7 +38,8 @@ None.
 - Under Turkish rules, any number of combining dots above on an i, İ, I or ı count for nothing, except that they make an I or ı dotted. So do those on a letter that the tables make one of the four. An accent of another class may come before or after the dots.
 - No other accent is ignored. A dot after another accent above is still an accent, and so is a dot on any other letter.
 - Under Turkish rules, any accent above an I stands in place of its dot, so Î matches î, unlike in Unicode's caseless match.
-- An accent below an I doesn't stand in for its dot, so under Turkish rules Į doesn't match į.
+- An accent below an I doesn't stand in for its dot, so under Turkish rules Į doesn't match į. That holds in an extension too, since an I with an accent isn't a plain one, however it's typed.
+- When names are compared, a letter that supplied tables make from "." and accents counts as a "." too.
 - The limit on a name's size is for storing it. A longer spelling still finds it.
 - In a path, extra slashes are passed over, and "." and ".." find nothing, even if supplied tables call some name equal to them.
 - Supplied tables can't redefine ASCII, ı, İ or the combining dot above, or build more than three accents into one character. Rows that contradict each other, under English or Turkish rules, are refused.
