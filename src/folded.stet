@@ -3,7 +3,7 @@
 // Each letter is its small base, followed by its accents in order of class. Under Turkish rules, an
 // i leaves out the dots that come before any other accent above. A character that isn't in the
 // tables stands for itself. The form is UTF-8, apart from three things:
-// - Under Turkish rules, ı is written as a capital I, so that plain letters keep their size.
+// - Under Turkish rules, an ı with no accent is written as I, so plain letters keep their size.
 // - A common accent is written as its last byte alone, so that Turkish letters keep theirs.
 // - A byte that isn't valid UTF-8 has 0xff before it, which tells it from such an accent.
 
@@ -194,7 +194,8 @@ fn Reader.start_letter(
   proof unfold in_order(accents, 0, false)
   proof unfold in_order(accents, 0, true)
   if is_turkish and letter.is_any_i() {
-    first = letter.turkish_i(first_above)
+    first =
+      letter.turkish_i(first_above, has_accents: letter.accent_count > 0 or @at > start + size)
     run.drops_dots = true
   } else if first.size == 0 {
     proof forms.first_accent_shows(accents, 0)

@@ -34,6 +34,20 @@ test "an I is read with its accents, wherever it falls in a word" {
   expect fold(before + typed, true) == (before + folded).bytes
 }
 
+test "a dotless i is only written as a capital when it has no accent" {
+  (typed, base) = each(
+    ("I", "I"),
+    ("ı", "I"),
+    ("I\u{305}", "I"),  // This mark isn't in the tables.
+    ("Į", "ı"),
+    ("I\u{328}", "ı"),
+    ("ı\u{323}", "ı"),
+  )
+
+  var reader = Reader()
+  expect reader.next(typed, builtin.compiled, true).word.le_bytes().starts_with(base)
+}
+
 test "any number of accents are put in order" {
   typed = "É" + "\u{302}\u{323}\u{327}".repeat(500)
   ordered = "e" + "\u{327}".repeat(500) + "\u{323}".repeat(500) + "\u{301}" + "\u{302}".repeat(500)

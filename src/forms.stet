@@ -2,7 +2,7 @@
 //
 // Two names are equal when their forms are. folded.stet describes a form's bytes.
 
-import ./tables { Accent, Letter, Piece, Tables, class_above, dot_above }
+import ./tables { Accent, Letter, Piece, Tables, class_above, dot_above, dotless_i }
 import ./words { byte_of, lowered }
 
 // The folded form of name[at..].
@@ -38,6 +38,7 @@ pub spec fn as_written(utf8: [u8]) -> [u8] {
 pub spec fn letter_form(letter: Letter, accents: [Accent], is_turkish: Bool) -> [u8] {
   if is_turkish and letter.is_any_i() {
     is_dotless = letter.is_dotless_i and first_above_in(accents) is none
+    if is_dotless and accents.size > 0 { return bytes_of(dotless_i) + in_order(accents, 0, true) }
     [if is_dotless { u8('I') } else { u8('i') }] + in_order(accents, 0, true)
   } else {
     bytes_of(letter.base) + in_order(accents, 0, false)

@@ -58,6 +58,7 @@ pub data Letter {
 }
 
 pub const dot_above = Accent { piece: piece_of('\u{307}'), class: class_above }
+pub const dotless_i = piece_of('ı')
 
 pub fn Letter.first_above(self) -> Accent? {
   claim result == first_above_in(own_accents(self))
@@ -72,10 +73,11 @@ pub fn Letter.is_dot(self) -> Bool { @base.size == 0 and @first_above() == dot_a
 pub fn Letter.is_any_i(self) -> Bool { @is_dotless_i or @base == Piece { word: 'i', size: 1 } }
 
 // The Turkish base of an I, ı or i. A dot above makes it i. So does any other accent above, which
-// takes the dot's place: the capital of î is Î. With neither, an I or ı is dotless, which is folded
-// to I.
-pub fn Letter.turkish_i(self, first_above: Accent?) -> Piece {
-  Piece { word: if @is_dotless_i and first_above is none { 'I' } else { 'i' }, size: 1 }
+// takes the dot's place: the capital of î is Î. With neither, an I or ı is dotless. That's folded
+// to I if it has no accents, and otherwise to ı.
+pub fn Letter.turkish_i(self, first_above: Accent?, has_accents: Bool) -> Piece {
+  if not @is_dotless_i or first_above is not none { return Piece { word: 'i', size: 1 } }
+  if has_accents { dotless_i } else { Piece { word: 'I', size: 1 } }
 }
 
 // How the tables are compiled isn't proved, so each set is checked once, as it's made.
@@ -200,7 +202,7 @@ fn Letter.whole(self, is_turkish: Bool) -> Piece {
   claim if @has_sound_parts() { @is_whole(result, is_turkish) }
 
   var drops_dots = is_turkish and @is_any_i()
-  var whole = if drops_dots { @turkish_i(@first_above()) } else { @base }
+  var whole = if drops_dots { @turkish_i(@first_above(), @accent_count > 0) } else { @base }
   spec accents = own_accents(self)
   for i, accent in @accents[..@accent_count] {
     invariant if @has_sound_parts() {
