@@ -45,10 +45,10 @@ fn Volume.plan_folder(self, folder: FolderId, rules: Rules) -> List<Rename> fail
 // The names in here are folded under the new rules.
 type Numbering {
   taken: Set<List<u8>> = Set(),
-  // The last N that was put between each stem and extension. None below it is free, so a large
-  // group doesn't try them all again. One N for a group wouldn't do, since a file and a folder with
-  // equal names take theirs in different places.
-  last_numbers: Map<(List<u8>, List<u8>), Int> = Map(),
+  // The last N that was put at each place in a name. None below it is free, so a large group
+  // doesn't try them all again. One N for a group wouldn't do, since a file and a folder with equal
+  // names take theirs in different places.
+  last_numbers: Map<(List<u8>, Size), Int> = Map(),
 }
 
 // Returns the entry's name with the lowest N that's free, which is then taken.
@@ -58,7 +58,9 @@ fn Numbering.give_name(edit self, entry: Entry, rules: Rules, matcher: Matcher) 
 
   at = entry.number_position()
   (stem, extension) = (entry.name[..at], entry.name[at..])
-  key = (matcher.folded(stem, rules), matcher.folded(extension, rules))
+
+  // The name is folded whole, since either part alone would have a different extension.
+  key = (matcher.folded(concat([stem, " ()", extension]), rules), matcher.folded(stem, rules).size)
   var number = @last_numbers.get(key) else 1
   loop {
     invariant @taken == old @taken
