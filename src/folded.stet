@@ -14,7 +14,7 @@ import ./forms {
 import ./tables { Accent, Letter, Piece, Tables, class_above, dot_above, piece_of_utf8 }
 import ./words { byte_of, lowered }
 
-pub type Reader { at: Size = 0, run: AccentRun? = none }
+pub type Reader { pub readonly at: Size = 0, run: AccentRun? = none }
 
 // The part of the name's folded form that hasn't been read yet.
 pub spec fn Reader.rest(self, name: [u8], tables: Tables, is_turkish: Bool) -> [u8] {

@@ -69,6 +69,9 @@ pub fn Letter.first_above(self) -> Accent? {
 // Whether it's the combining dot above, or a mark that the tables make from one.
 pub fn Letter.is_dot(self) -> Bool { @base.size == 0 and @first_above() == dot_above }
 
+// Whether the base is ".", so that it can start an extension.
+pub fn Letter.is_stop(self) -> Bool { @base == Piece { word: '.', size: 1 } }
+
 // Whether the base is I, ı or i, whose dots Turkish rules drop.
 pub fn Letter.is_any_i(self) -> Bool { @is_dotless_i or @base == Piece { word: 'i', size: 1 } }
 
@@ -90,6 +93,7 @@ type Alphabet {
   positions: List<u32> = [],
   accent_leads: [Bool; 256] = [false; 256],
   dot_ends: [Bool; 256] = [false; 256],
+  has_other_stops: Bool = false,
 }
 
 // ASCII, ı, İ and the dot above are fixed, whatever the rows say: the rules depend on them.
@@ -190,12 +194,16 @@ internal inline fn Tables.may_start_accent(self, byte: u8) -> Bool { @alphabet.a
 // Whether the UTF-8 of any combining dot ends with this byte.
 internal inline fn Tables.may_end_dot(self, byte: u8) -> Bool { @alphabet.dot_ends[byte] }
 
+// Whether any character but "." itself is a stop.
+internal inline fn Tables.has_other_stops(self) -> Bool { @alphabet.has_other_stops }
+
 fn Alphabet.add(edit self, c: Char, letter: Letter) {
   @letters.push(Letter { ..letter, english: letter.whole(false), turkish: letter.whole(true) })
   @positions.grow_to(Int(c) + 1, 0)
   @positions[Int(c)] = u32(@letters.size)
   if letter.base.size == 0 { @accent_leads[utf8(c)[0]] = true }
   if letter.is_dot() { @dot_ends[last_byte(Int(c))] = true }
+  if letter.is_stop() { @has_other_stops = true }
 }
 
 fn Letter.whole(self, is_turkish: Bool) -> Piece {

@@ -67,6 +67,24 @@ pub inline fn lower(word: u64, keeps_i: Bool) -> u64 {
   word | ((from_a & ~past_z & not_kept & high_bits) >> 2)
 }
 
+// Lowers each I that has no "." after it.
+pub inline fn lower_last_i(word: u64) -> u64 {
+  word | ((bytes_equal_to(word, 'I') & ~up_to_last(bytes_equal_to(word, '.'))) >> 2)
+}
+
+// Sets the high bit of each byte that has this value, and no other bit.
+inline fn bytes_equal_to(word: u64, byte: u8) -> u64 {
+  differences = word ^ (ones * u64(byte))
+  ~(((differences & ~high_bits) + ~high_bits) | differences) & high_bits
+}
+
+// Copies each byte's bits into all the bytes before it.
+inline fn up_to_last(marks: u64) -> u64 {
+  by_two = marks | (marks >> 8)
+  by_four = by_two | (by_two >> 16)
+  by_four | (by_four >> 32)
+}
+
 // Counts the bytes at the start of two names that are ASCII, and equal once they're lowered.
 pub inline fn equal_plain_count(a: [u8], b: [u8], keeps_i: Bool) -> Size {
   claim result <= a.size and result <= b.size

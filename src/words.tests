@@ -23,3 +23,11 @@ test "the equal plain bytes end at the first that differs, or isn't ASCII" {
     expect equal_plain_count(a, b, true) == if is_equal { a.size } else { before }
   }
 }
+
+test "an I is lowered if no stop follows it, whatever bytes are near" (word: u64) {
+  alike: [u8] = ['I', 'I', '.', 'H', '/', 0, 0xc9, 0xae]
+  bytes = word.le_bytes().map(byte => alike[byte % 8])
+  expected =
+    List.filled_by(8, k => if bytes[k] == 'I' and not bytes[k..].has('.') { 'i' } else { bytes[k] })
+  expect lower_last_i(load(bytes, 0)) == load(expected, 0)
+}
