@@ -42,11 +42,22 @@ pub fn same(a: [u8], b: [u8], rules: Rules, tables: Tables = builtin.compiled) -
 
   // This says what that comes to for plain names, without the tables or the folded forms.
   claim if (every byte in a { byte < 0x80 }) and (every byte in b { byte < 0x80 }) {
-    result == (a.size == b.size and every i in 0..a.size { is_same_letter(a[i], b[i], rules) })
+    result
+      == (a.size == b.size
+        and every i in 0..a.size { is_same_letter(a[i], b[i], rules_at(a, i, rules)) })
   }
 
   proof matching.plain_names_are_lowered(a, b, rules, tables)
   matching.same(a, b, rules, tables)
+}
+
+// Turkish rules match a plain extension the English way.
+spec fn rules_at(name: [u8], at: Int, rules: Rules) -> Rules {
+  if rules is :turkish and name.find_last('.') is some(stop) and 0 < stop < at {
+    :english
+  } else {
+    rules
+  }
 }
 
 spec fn is_same_letter(x: u8, y: u8, rules: Rules) -> Bool {

@@ -67,7 +67,7 @@ test "a program's own tables may have long letters and accents" {
 test "it agrees with the model" (shape: List<u8>, is_turkish: Bool) {
   for _ in 0..4 {
     name = model.spell(shape)
-    expect fold(name, is_turkish) == model.fold(name, is_turkish)
+    expect fold(name, is_turkish) == model.fold_letters(name, is_turkish)
   }
 }
 
@@ -77,7 +77,7 @@ test "it agrees with the model on every three of the awkward characters" {
     for b in awkward {
       for c in awkward {
         for is_turkish in [false, true] {
-          expect fold("{a}{b}{c}", is_turkish) == model.fold("{a}{b}{c}", is_turkish)
+          expect fold("{a}{b}{c}", is_turkish) == model.fold_letters("{a}{b}{c}", is_turkish)
         }
       }
     }

@@ -5,7 +5,24 @@
 import ./tables { Accent, Letter, Piece, Tables, class_above, dot_above, dotless_i }
 import ./words { byte_of, lowered }
 
-// The folded form of name[at..].
+// Under Turkish rules, this is the last step in folding a name.
+pub spec fn with_extension_lowered(form: [u8]) -> [u8] {
+  if has_extension(form) { with_last_i_lowered(form) } else { form }
+}
+
+pub spec fn has_extension(form: [u8]) -> Bool { has_stop_from(form, 1) }
+
+pub spec fn has_stop_from(form: [u8], start: Int) -> Bool {
+  any k in 0..form.size { k >= start and form[k] == '.' }
+}
+
+// Lowers each I that has no "." after it.
+pub spec fn with_last_i_lowered(form: [u8]) -> [u8] {
+  range_list(0, form.size)
+    .map(k => if form[k] == 'I' and not has_stop_from(form, k) { 'i' } else { form[k] })
+}
+
+// The folded form of the letters in name[at..].
 pub spec fn form_from(name: [u8], at: Int, tables: Tables, is_turkish: Bool) -> [u8] {
   opaque
 

@@ -1,5 +1,6 @@
 // Compares and hashes names by their folded forms.
 
+import ./extensions { Extension }
 import ./folded { Reader }
 import ./forms { bytes_of, form_from, is_clean }
 import ./hashing { Hasher, Keys }
@@ -8,12 +9,17 @@ import ./tables { Piece, Tables }
 import ./words { byte_of, lowered }
 
 // `exact` compares bytes. The other two ignore case and how an accent was typed, and differ only in
-// their I's: English pairs I with i, and Turkish pairs I with ı and İ with i.
+// their I's: English pairs I with i, and Turkish pairs I with ı and İ with i. In an extension,
+// Turkish pairs I with i as well, so all four match there.
 pub type Rules = exact | english | turkish
 
 // Two names are equal under some rules when they have the same form under them.
 pub spec fn form(name: [u8], rules: Rules, tables: Tables) -> [u8] {
-  if rules is :exact { name } else { form_from(name, 0, tables, rules is :turkish) }
+  match rules {
+    :exact => name
+    :english => form_from(name, 0, tables, false)
+    :turkish => forms.with_extension_lowered(form_from(name, 0, tables, true))
+  }
 }
 
 pub simd fn same(a: [u8], b: [u8], rules: Rules, tables: Tables) -> Bool {
@@ -29,17 +35,23 @@ pub simd fn same(a: [u8], b: [u8], rules: Rules, tables: Tables) -> Bool {
     if (rows.high_bytes(a_typed) | rows.high_bytes(b_typed)) == 0 {
       proof plain_row_is_lowered(a_typed, tables, rules is :turkish)
       proof plain_row_is_lowered(b_typed, tables, rules is :turkish)
-      return rows.are_equal(rows.lower(a_typed, shortcuts), rows.lower(b_typed, shortcuts))
+      return same_rows(rows.lower(a_typed, shortcuts), rows.lower(b_typed, shortcuts), rules)
     }
 
     if rows.fold(a_typed, shortcuts) is some(x) and rows.fold(b_typed, shortcuts) is some(y) {
       proof row_is_folded(a_typed, tables, rules is :turkish)
       proof row_is_folded(b_typed, tables, rules is :turkish)
-      return rows.are_equal(x, y)
+      return same_rows(x, y, rules)
     }
   }
 
   same_by_pieces(a, b, rules, tables)
+}
+
+// Compares two names whose letters have been folded.
+inline fn same_rows(a: Padded, b: Padded, rules: Rules) -> Bool {
+  rows.are_equal(a, b)
+    or (rules is :turkish and rows.are_equal(rows.lower_extension(a), rows.lower_extension(b)))
 }
 
 // This takes names of any size, with any characters.
@@ -60,6 +72,8 @@ fn same_from(start: Size, a: [u8], b: [u8], is_turkish: Bool, tables: Tables) ->
   claim result
     == (form_from(a, start, tables, is_turkish) == form_from(b, start, tables, is_turkish))
 
+  (a_extension, b_extension) = (Extension(a, tables, is_turkish), Extension(b, tables, is_turkish))
+
   // The two names may split into pieces at different places, so each keeps what's left of its last.
   var a_reader = Reader(start), b_reader = Reader(start), a_piece = Piece {}, b_piece = Piece {}
   loop {
@@ -72,8 +86,14 @@ fn same_from(start: Size, a: [u8], b: [u8], is_turkish: Bool, tables: Tables) ->
     // Reading a piece doesn't change what's left of either name's form.
     spec a_before = bytes_of(a_piece) + a_reader.rest(a, tables, is_turkish)
     spec b_before = bytes_of(b_piece) + b_reader.rest(b, tables, is_turkish)
-    if a_piece.size == 0 { a_piece = a_reader.next(a, tables, is_turkish) }
-    if b_piece.size == 0 { b_piece = b_reader.next(b, tables, is_turkish) }
+    if a_piece.size == 0 {
+      a_piece = a_extension.read(edit a_reader, a, tables, is_turkish)
+    }
+
+    if b_piece.size == 0 {
+      b_piece = b_extension.read(edit b_reader, b, tables, is_turkish)
+    }
+
     shared = min(a_piece.size, b_piece.size)
     prove a_before == bytes_of(a_piece) + a_reader.rest(a, tables, is_turkish)
       and b_before == bytes_of(b_piece) + b_reader.rest(b, tables, is_turkish)
@@ -123,12 +143,13 @@ pub fn Matcher.folded(self, name: [u8], rules: Rules) -> List<u8> {
   claim result == @form(name, rules)
 
   if rules is :exact { return name.list() }
+  extension = Extension(name, @tables.value, rules is :turkish)
   var reader = Reader(), written = List<u8>()
   written.reserve(name.size)
   loop {
     invariant written + reader.rest(name, @tables.value, rules is :turkish) == @form(name, rules)
 
-    piece = reader.next(name, @tables.value, rules is :turkish)
+    piece = extension.read(edit reader, name, @tables.value, rules is :turkish)
     if piece.size == 0 { return written }
     prove piece.word.le_bytes()[..piece.size] == bytes_of(piece)
     written.extend(piece.word.le_bytes()[..piece.size])
@@ -166,11 +187,13 @@ pub inline fn Matcher.fold(self, typed: Padded, rules: Rules) -> Padded? {
   proof plain_row_is_lowered(typed, @tables.value, rules is :turkish)
   proof row_is_folded(typed, @tables.value, rules is :turkish)
   shortcuts = @tables.shortcuts_for(rules is :turkish)
-  if rows.high_bytes(typed) == 0 {
+  letters = if rows.high_bytes(typed) == 0 {
     rows.lower(typed, shortcuts)
   } else {
-    rows.fold(typed, shortcuts)
+    try rows.fold(typed, shortcuts)
   }
+
+  if rules is :turkish { rows.lower_extension(letters) } else { letters }
 }
 
 pub inline fn Matcher.hash_row(self, folded: Padded) -> u64 {
@@ -204,6 +227,8 @@ pub fn Matcher.hash_by_pieces(self, name: [u8], rules: Rules) -> u64 {
     return hasher.finish(@keys)
   }
 
+  extension = Extension(name, @tables.value, rules is :turkish)
+
   // A plain word needs no reader, as long as what follows it can't be an accent.
   var at: Size = 0
   while at + 8 < name.size and words.is_plain(name.load_le64(at) | u64(name[at + 8])) {
@@ -213,7 +238,7 @@ pub fn Matcher.hash_by_pieces(self, name: [u8], rules: Rules) -> u64 {
       and at % 8 == 0
     invariant whole[at..] == form_from(name, at, @tables.value, is_turkish)
 
-    word = words.lower(name.load_le64(at), rules is :turkish)
+    word = extension.lower(words.lower(name.load_le64(at), rules is :turkish), end: at + 8)
     proof plain_word_is_next(name, at, whole, @tables.value, is_turkish)
     hasher.add_word(word, @keys)
     at += 8
@@ -226,7 +251,7 @@ pub fn Matcher.hash_by_pieces(self, name: [u8], rules: Rules) -> u64 {
       and reader.is_in(name, @tables.value)
     invariant whole[hasher.size()..] == reader.rest(name, @tables.value, is_turkish)
 
-    piece = reader.next(name, @tables.value, rules is :turkish)
+    piece = extension.read(edit reader, name, @tables.value, rules is :turkish)
     if piece.size == 0 { return hasher.finish(@keys) }
     prove every k in 0..piece.size { whole[hasher.size()..][k] == bytes_of(piece)[k] }
     prove whole[hasher.size() + piece.size..] == whole[hasher.size()..][piece.size..]

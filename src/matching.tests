@@ -19,6 +19,21 @@ test equal_under {
   "I\u{307}zmir", "İZMiR"       => "english turkish"
   "MİLLÎ", "millî"              => "turkish"
   "FILE.TXT", "file.txt"        => "english"
+  "resim.GIF", "resim.gif"      => "english turkish"
+  "ARŞİV.ZIP", "arşiv.zip"      => "turkish"
+  "IŞIK.TIFF", "ışık.tiff"      => "turkish"
+  "a.InI", "A.iNi"              => "english turkish"
+  ".gizli.INI", ".GİZLİ.ini"    => "turkish"
+  "SIRA.GIF", "sıra.gif"        => "turkish"
+  "SIRA.GIF", "sira.gif"        => "english"
+  "GIF", "gif"                  => "english"
+  ".GIT", ".git"                => "english"
+  "a.ZIP.txt", "a.zip.txt"      => "english"
+  "a.ZIP.", "a.zip."            => "english"
+  "resim.GIF", "resim.tif"      => ""
+  "a.GIF", "a.gıf"              => "turkish"
+  "a.gıf", "a.GİF"              => "turkish"
+  "a.Į", "a.į"                  => "english"
   "İzmir", "i\u{307}zmir"       => "english turkish"
   "sıra", "sira"                => ""
   "şu", "su"                    => ""
@@ -78,6 +93,11 @@ test "a difference is seen at every position" {
     ("Ş", "s\u{327}"),
     ("s", "ş"),
     ("", "\0"),
+    (".I", ".i"),
+    ("I.", "i."),
+    (".I.", ".i."),
+    (".ıyyyyyyyyI", ".İyyyyyyyyi"),
+    (".I\u{328}", ".i\u{328}"),
   )
   for before in List.filled_by(18, n => n) + [55, 60, 61, 62, 63, 64, 127] {
     for behind in [0, 1, 7, 8, 9] {

@@ -5,8 +5,19 @@ import unicode
 
 // Returns a name's folded form.
 pub fn fold(name: [u8], is_turkish: Bool) -> List<u8> {
+  if is_turkish and name.cut_last('.') is (stem, some(extension)) and not stem.is_empty() {
+    return fold_letters(stem, true) + ['.'] + fold_letters(extension, true, is_extension: true)
+  }
+
+  fold_letters(name, is_turkish)
+}
+
+// In an extension, an I with no accent is an i. So is an ı, which has always matched that I.
+pub fn fold_letters(name: [u8], is_turkish: Bool, is_extension: Bool = false) -> List<u8> {
   if name.find_invalid_utf8() is some(bad) {
-    return fold(name[..bad], is_turkish) + [name[bad]] + fold(name[bad + 1..], is_turkish)
+    return fold_letters(name[..bad], is_turkish, is_extension)
+      + [name[bad]]
+      + fold_letters(name[bad + 1..], is_turkish, is_extension)
   }
 
   var chars = unicode.nfd(name.utf8_lossy()).char_list(), out = "", at = 0
@@ -16,7 +27,7 @@ pub fn fold(name: [u8], is_turkish: Bool) -> List<u8> {
       while next < chars.size and under.has(chars[next]) { next += 1 }
       is_dotted = chars[at] == 'i' or (next < chars.size and over.has(chars[next]))
       while chars.get(next) == '\u{307}' { chars.remove(next) }
-      out.add(if is_dotted { "i" } else { "ı" })
+      out.add(if is_dotted or (is_extension and next == at + 1) { "i" } else { "ı" })
     } else {
       out.push_char(unicode.fold_char(chars[at]))
     }
@@ -76,6 +87,9 @@ const lookalikes: List<Text> = [
   "rapor-2027-ocak.txt RAPOR-2027-OCAK.TXT",
   "\u{307} \u{302} \u{323} \u{327}",
   "日 😀",
+  ". . . \u{ff0e}",
+  ".GIF .gif .gıf .GİF",
+  ".I .i .ı .Į .į I i",
 ]
 
 const stray_bytes: [u8] = [0x87, 0xc4, 0xcc, 0xfd, 0xe2]

@@ -33,7 +33,7 @@ fn Rows.parts(self, c: Char) -> List<Part> {
 }
 
 // With `is_earlier`, it follows the first version's rule, which dropped one dot from an I or ı, and
-// none from an i.
+// none from an i, and which had no rule for extensions.
 pub fn Rows.fold(self, name: [u8], is_turkish: Bool, is_earlier: Bool = false) -> List<Part> {
   var parts = List<Part>(), at = 0
   while at < name.size {
@@ -47,6 +47,7 @@ pub fn Rows.fold(self, name: [u8], is_turkish: Bool, is_earlier: Bool = false) -
     at += size
   }
 
+  stop = parts.find_last(Part { code: Int('.') }) else 0
   var out = List<Part>()
   for i, part in parts {
     if part.class > 0 and i > 0 { continue }
@@ -57,6 +58,7 @@ pub fn Rows.fold(self, name: [u8], is_turkish: Bool, is_earlier: Bool = false) -
     if is_turkish and (if is_earlier { "Iı" } else { "Iıi" }).chars.any(c => base.code == Int(c)) {
       above = marks.find_where(mark => mark.class == dot.class)
       base.code = Int(if above is none and base.code != Int('i') { 'ı' } else { 'i' })
+      if 0 < stop < i and marks.is_empty() and not is_earlier { base.code = Int('i') }
       while above is some(first) and marks.get(first) == dot {
         marks.remove(first)
         if is_earlier { break }
@@ -73,9 +75,9 @@ pub fn Rows.fold(self, name: [u8], is_turkish: Bool, is_earlier: Bool = false) -
 }
 
 // These are in `model.spell`'s names, so rows that are made of them change which names are equal.
-const movable = "îÎįşŞșğçσΣə日😀\u{301}\u{302}\u{327}\u{328}".char_list()
+const movable = "îÎįşŞșğçσΣə日😀\u{ff0e}\u{301}\u{302}\u{327}\u{328}".char_list()
 
-const anchors = movable + "iIıİsSz\0\u{307}".char_list()
+const anchors = movable + "iIıİsSz..\0\u{307}".char_list()
 
 // Returns the built-in rows with a few more, or else a few rows at random.
 pub fn any_rows() -> (Rows, Tables) {

@@ -180,6 +180,19 @@ pub inline fn fold(name: Padded, shortcuts: Shortcuts) -> Padded? {
   without(Padded { row, size: name.size }, gaps)
 }
 
+// Lowers the I's in a folded name's extension, as extensions.stet does for the Reader.
+pub inline fn lower_extension(folded: Padded) -> Padded {
+  letters = folded.row
+  stops = bitmask_x64(k => letters[k] == '.')
+  start = u8(if stops > 1 { stops.bit_width() } else { 64 })
+  var row = [u8(0); 64]
+  for k in 0..64 {
+    row[k] = if (u8(k) >= start) & (letters[k] == 'I') { 'i' } else { letters[k] }
+  }
+
+  Padded { row, size: folded.size }
+}
+
 // Removes the bytes whose bits are set, and moves the rest down.
 inline fn without(whole: Padded, gaps: u64) -> Padded {
   spec wanted = kept(whole.row, gaps, 0, whole.size)

@@ -1,0 +1,63 @@
+// Under Turkish rules, an extension matches whatever its case. src/matching.tests has more pairs.
+import caseblind { Clash, FolderId, Volume, same }
+
+fn names(volume: Volume, id: FolderId) -> List<Text> {
+  volume.list(id).map(entry => entry.name.utf8_lossy())
+}
+
+fn exact_root(files: [Str]) -> Volume {
+  var volume = Volume(:exact, seed: 0)
+  for i, name in files { volume.add_file(volume.root, name, u64(i)) }
+  volume
+}
+
+test "a picture is still found once its folder is switched to Turkish rules" {
+  var volume = Volume(:english, seed: 0)
+  root = volume.root
+  volume.add_file(root, "foto.GIF", 1)
+  volume.set_rules(root, :turkish)
+  expect volume.find(root, "foto.gif")?.node == :file(1)
+  expect volume.add_file(root, "foto.gif", 2) fails :taken(_)
+}
+
+test "paths, adding, renaming and removing all match an extension" {
+  var volume = Volume(:turkish, seed: 0)
+  backup = volume.make_folder(volume.root, "Yedek.ZIP")
+  volume.add_file(backup, "Resim.GIF", 1)
+  expect volume.resolve("yedek.zip/RESİM.gif") == :file(1)
+  expect volume.add_file(backup, "resim.gif", 2) fails :taken(holder)
+    and holder == "Resim.GIF".bytes
+  volume.rename(backup, "resim.gif", backup, "Resim.gif")
+  expect names(volume, backup) == ["Resim.gif"]
+  expect volume.remove(backup, "resim.GIF") == :file(1) and names(volume, backup).is_empty()
+}
+
+test "each part of a path has its own extension" {
+  var volume = Volume(:turkish, seed: 0)
+  volume.add_file(volume.make_folder(volume.root, "a.ZIP"), "SIRA", 1)
+  expect volume.resolve("a.zip/sıra") == :file(1) and volume.resolve("a.zip/sira") is none
+}
+
+test "a rule change reports names that differ in their extension's case" {
+  var volume = exact_root(["a.GIF", "b.txt", "a.gif"])
+  groups = [Clash { names: [copy "a.GIF".bytes, copy "a.gif".bytes] }].list()
+  expect volume.preview_rules(volume.root, :turkish) == groups
+  expect volume.set_rules(volume.root, :turkish) fails :clashes(reported) and reported == groups
+}
+
+test "settling passes over a number that's taken in another case" {
+  var volume = exact_root(["a.GIF", "a.gif", "a (2).GIF"])
+  renames = volume.settle_tree(volume.root, :turkish)
+  expect renames.map(rename => (rename.old_name.utf8_lossy(), rename.new_name.utf8_lossy()))
+    == [("a.gif", "a (3).gif")]
+  expect names(volume, volume.root) == ["a.GIF", "a (2).GIF", "a (3).gif"]
+}
+
+test "names and extensions may be long" {
+  var volume = Volume(:turkish, seed: 0)
+  volume.add_file(volume.root, "b".repeat(4081) + ".GIF", 1)
+  expect volume.find(volume.root, "B".repeat(4081) + ".gif")?.node == :file(1)
+
+  (capitals, smalls) = ("a." + "I".repeat(100), "a." + "i".repeat(100))
+  expect same(capitals, smalls, :turkish) and not same(capitals + ".x", smalls + ".x", :turkish)
+}
