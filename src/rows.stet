@@ -184,13 +184,14 @@ pub inline fn fold(name: Padded, shortcuts: Shortcuts) -> Padded? {
 pub inline fn lower_extension(folded: Padded) -> Padded {
   letters = folded.row
   stops = bitmask_x64(k => letters[k] == '.')
-  start = u8(if stops > 1 { stops.bit_width() } else { 64 })
-  var row = [u8(0); 64]
-  for k in 0..64 {
-    row[k] = if (u8(k) >= start) & (letters[k] == 'I') { 'i' } else { letters[k] }
-  }
+  capitals = bitmask_x64(k => letters[k] == 'I')
 
-  Padded { row, size: folded.size }
+  // The larger mask has the later bit, so most names take just this test.
+  if capitals <= stops or stops <= 1 { return folded }
+  Padded {
+    row: where_set(capitals & (u64.max_value() <<% stops.bit_width()), ['i'; 64], letters),
+    size: folded.size,
+  }
 }
 
 // Removes the bytes whose bits are set, and moves the rest down.

@@ -69,7 +69,9 @@ pub inline fn lower(word: u64, keeps_i: Bool) -> u64 {
 
 // Lowers each I that has no "." after it.
 pub inline fn lower_last_i(word: u64) -> u64 {
-  word | ((bytes_equal_to(word, 'I') & ~up_to_last(bytes_equal_to(word, '.'))) >> 2)
+  capitals = bytes_equal_to(word, 'I')
+  if capitals == 0 { return word }
+  word | ((capitals & ~up_to_last(bytes_equal_to(word, '.'))) >> 2)
 }
 
 // Sets the high bit of each byte that has this value, and no other bit.
