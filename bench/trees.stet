@@ -58,6 +58,26 @@ fn mixed_group(edit volume: Volume) {
   check("the last folder's name", renames[renames.size - 1].new_name.ends_with(".R (65537)"))
 }
 
+// These names differ only in the I's of their extensions.
+fn group_of_extensions(edit volume: Volume) {
+  for n in 0..1 << 17 {
+    volume.add_file(volume.root, concat(["a.", spelling("i".repeat(17), n)]), u64(n))
+  }
+
+  renames = volume.settle_tree(volume.root, :turkish)
+  check("the last new name", renames[131_070].new_name == "a (131072).{"I".repeat(17)}".bytes)
+}
+
+// These differ only in the I's before their extensions, so they mustn't share a hash.
+fn alike_but_apart(edit volume: Volume) {
+  volume.set_rules(volume.root, :turkish)
+  for n in 0..1 << 17 {
+    volume.add_file(volume.root, concat(["a.", spelling("i".repeat(17), n), ".GIF"]), u64(n))
+  }
+
+  check("the number of renames", volume.settle_tree(volume.root, :turkish).is_empty())
+}
+
 fn deep_tree(edit volume: Volume) {
   var deepest = volume.root
   for _ in 0..folder_count {
@@ -104,6 +124,8 @@ fn wide_tree(edit volume: Volume) {
 fn main() {
   timed("a large group", large_group)
   timed("a group of files and folders", mixed_group)
+  timed("a group of extensions", group_of_extensions)
+  timed("names that differ in their I's", alike_but_apart)
   timed("a deep tree", deep_tree)
   timed("a deep tree of clashing folders", deep_clashing_folders)
   timed("a wide tree", wide_tree)

@@ -2,6 +2,7 @@ import sim
 import ./builtin
 import ./model
 import ./row_model
+import ./tables { AccentRow, CaseRow }
 
 // Returns the rules that call two names equal.
 fn equal_under(a: Str, b: Str) -> Text {
@@ -158,4 +159,38 @@ test "names that matched before dots were dropped from an i still match" (_run: 
       }
     }
   }
+}
+
+test "names that matched before extensions had a rule still match" (_run: u64) {
+  (supplied, tables) = row_model.any_rows()
+  parts = [".", "\u{ff0e}", "I", "ı", "İ", "\u{328}"]
+  var first_names = Map<List<row_model.Part>, Text>()
+  for _ in 0..200 {
+    name = List.filled_by(1 + Sim.below(4), _ => sim.one_of(parts)).join("")
+    key = supplied.fold(name, is_turkish: true, is_earlier: true)
+    expect same(name, first_names.get_or_insert(key, name), :turkish, tables)
+  }
+}
+
+test "every short name of stops and I's matches just those that the model says" {
+  supplied = row_model.Rows {
+    cases: [CaseRow { capitals: "\u{ff0e}é", smalls: ".." }],  // A row has a shortcut for é.
+    accents: [AccentRow { mark: '\u{328}', class: 202 }],
+  }
+
+  matcher = Matcher(Tables(supplied.cases, supplied.accents), 0)
+  var names: List<Text> = [""], first_names = Map<List<row_model.Part>, Text>(), hashes = Set<u64>()
+  for _ in 0..4 {
+    names = names.flat_map(
+      name => [".", "\u{ff0e}", "é", "I", "ı", "i", "\u{328}"].map(part => name + part)
+    )
+    for name in names {
+      first = first_names.get_or_insert(supplied.fold(name, is_turkish: true), name)
+      expect matcher.same(name, first, :turkish)
+      hashes.add(matcher.hash(name, :turkish))
+      hashes.add(matcher.hash_by_pieces(name, :turkish))
+    }
+  }
+
+  expect hashes.size == first_names.size
 }

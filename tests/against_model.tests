@@ -94,7 +94,8 @@ fn World.both(edit self, real: fn(edit Volume) fails Error, plain: fn(edit World
 fn World.any_name(self) -> Name {
   if Sim.below(30) == 0 { return @name([]) }
   padding = if Sim.below(4) == 0 { 1500 } else { 0 }  // These fill blocks, and so cause packing.
-  @name(List.filled(padding, u8('x')) + model.spell([[u8(1), 1, 2, 4, 17][Sim.below(5)]]))
+  stem = List.filled(padding, u8('x')) + model.spell([[u8(1), 1, 2, 4, 17][Sim.below(5)]])
+  @name(if Sim.below(4) == 0 { stem + ['.'] + model.spell([1]) } else { stem })
 }
 
 // The oldest folders are favored, so that they fill up, and so is the newest, so that paths grow.
@@ -356,7 +357,7 @@ test "so do subfolders in a large folder" (rules: Rules, seed: u64, steps: [Step
 fn numbered_lookalike() -> List<u8> {
   var name = sim.one_of(["i", "I", "ı", "İ", "I", "i", ".i", ".I"]).bytes.list()
   for _ in 0..Sim.below(3) {
-    name.extend(sim.one_of([" (2)", " (3)", ".k", ".K", "\u{ff0e}k"]))
+    name.extend(sim.one_of([" (2)", " (3)", ".k", ".K", "\u{ff0e}k", ".i", ".I", "\u{ff0e}I"]))
   }
 
   name

@@ -1,5 +1,7 @@
 // Under Turkish rules, an extension matches whatever its case. src/matching.tests has more pairs.
-import caseblind { Clash, FolderId, Volume, same }
+import caseblind { CaseRow, Clash, FolderId, Tables, Volume, same }
+import sim
+import ../src/model
 
 fn names(volume: Volume, id: FolderId) -> List<Text> {
   volume.list(id).map(entry => entry.name.utf8_lossy())
@@ -60,4 +62,39 @@ test "names and extensions may be long" {
 
   (capitals, smalls) = ("a." + "I".repeat(100), "a." + "i".repeat(100))
   expect same(capitals, smalls, :turkish) and not same(capitals + ".x", smalls + ".x", :turkish)
+}
+
+test "names that differ before their extensions don't share their numbers" {
+  volume = exact_root(["a.ZIP.txt", "A.ZIP.txt", "a.zip.txt", "A.zip.txt"])
+  expect volume.plan_tree(volume.root, :turkish).map(rename => rename.new_name.utf8_lossy())
+    == ["A.ZIP (2).txt", "A.zip (2).txt"]
+}
+
+test "a plain extension is found in any mix of cases, whatever comes before it" (
+  shape: List<u8>,
+  seed: u64,
+) {
+  stem = model.spell([1]) + model.spell(shape.first_items(100))
+  letters = List.filled_by(sim.one_of([1, 3, 9, 70]), _ => sim.one_of("iiif2 ".bytes))
+  mixes = List.filled_by(2, _ => letters.map(c => sim.one_of([c, c.upper_ascii()])))
+  var volume = Volume(:turkish, seed: seed)
+  volume.add_file(volume.root, stem + ['.'] + mixes[0], 1)
+  expect volume.find(volume.root, stem + ['.'] + mixes[1])?.node == :file(1)
+}
+
+test "a Turkish word after a dot is still found by its Turkish spelling" {
+  var volume = Volume(:turkish, seed: 0)
+  (stored, sought) =
+    each(("Ayşe.Yılmaz", "AYŞE.YILMAZ"), ("9. SINIF", "9. sınıf"), ("a.İZ", "a.iz"))
+  folder = volume.make_folder(volume.root, stored)
+  expect volume.resolve(sought) == :folder(folder)
+}
+
+test "a name is still found with a character that the tables call equal to its dot" {
+  tables = Tables([CaseRow { capitals: "\u{ff0e}", smalls: "." }], [])  // A full-width stop.
+  var volume = Volume(:turkish, tables, seed: 0)
+  volume.add_file(volume.root, "a.I.GIF", 1)
+  (first, last) = (each(".", "\u{ff0e}"), each(".", "\u{ff0e}"))
+  expect volume.resolve("a{first}I{last}{each("GIF", "gıf", "gif")}") == :file(1)
+  expect volume.resolve("a{first}i{last}GIF") is none
 }
