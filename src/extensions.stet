@@ -4,27 +4,54 @@
 // Going by the form, and not by what was typed, means that names whose letters match always do. So
 // an ı is lowered along with an I, and a character that the tables make a stop counts as one.
 
+part proofs/extensions
+
 import ./folded { Reader }
-import ./tables { Piece, Tables }
-import ./words
+import ./forms {
+  accents_end, accents_in, bytes_of, form_from, has_extension, in_order, is_clean, last_stop,
+  letter_at, of_class, with_extension_lowered, with_last_i_lowered,
+}
+import ./tables { Accent, Piece, Tables }
+import ./words { byte_of, lowered }
 
 // `stop` is where the stop before the extension is, in the name as it was typed.
 pub type Extension { stop: Size }
 
 const no_extension = Extension { stop: 1 << 56 }
 
+// What it makes of its name's folded letters, from any point on.
+pub spec fn Extension.applied(self, letters: [u8]) -> [u8] {
+  if self == no_extension { letters } else { with_last_i_lowered(letters) }
+}
+
+pub spec fn Extension.is_of(self, name: [u8], tables: Tables, is_turkish: Bool) -> Bool {
+  (self != no_extension) == (is_turkish and has_extension(form_from(name, 0, tables, true)))
+    and (self == no_extension
+      or (is_stop_at(name, @stop, tables) and has_no_stop_from(name, @stop + 1, tables)))
+}
+
 // Only Turkish rules have extensions.
 pub inline fn Extension.new(name: [u8], tables: Tables, is_turkish: Bool) -> Extension {
+  claim result.is_of(name, tables, is_turkish)
+
   if not is_turkish { return no_extension }
   var stop = name.find_last('.') else 0
   if tables.has_other_stops() { stop = last_other_stop(name, stop, tables) }
+  proof extension_shows(name, tables)
   if stop > 0 { Extension { stop } } else { no_extension }
 }
 
 // Returns where the last character that the tables make a stop is, or `start` if none is after it.
 fn last_other_stop(name: [u8], start: Size, tables: Tables) -> Size {
+  claim never panics
+  claim start <= result and (result == start or is_stop_at(name, result, tables))
+  claim every at in result + 1..name.size { name[at] < 0x80 or not is_stop_at(name, at, tables) }
+
   for at in reverse start..name.size {
-    (c, _) = name.decode_char(at) else continue
+    invariant every k in at..name.size { name[k] < 0x80 or not is_stop_at(name, k, tables) }
+
+    if name[at] < 0x80 { continue }
+    (c, _) = folded.char_at(name, at) else continue
     if tables.letter(c) is some(letter) and letter.is_stop() { return at }
   }
 
@@ -39,7 +66,15 @@ pub inline fn Extension.read(
   tables: Tables,
   is_turkish: Bool,
 ) -> Piece {
+  spec before = @applied((old reader).rest(name, tables, is_turkish))
+
+  proved require @is_of(name, tables, is_turkish) and reader.is_in(name, tables)
+  claim reader.is_in(name, tables) and is_clean(result)
+  claim before == bytes_of(result) + @applied(reader.rest(name, tables, is_turkish))
+  claim if result.size == 0 { before.is_empty() }
+
   piece = reader.next(name, tables, is_turkish)
+  proof @piece_is_lowered(piece, reader, name, tables, is_turkish)
   Piece { word: @lower(piece.word, end: reader.at), size: piece.size }
 }
 

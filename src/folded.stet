@@ -26,6 +26,29 @@ pub spec fn Reader.is_in(self, name: [u8], tables: Tables) -> Bool {
   if @run is some(run) { run.is_in(name, tables) }
 }
 
+// The accents that it has yet to return have no "." in them.
+pub proof fn Reader.has_no_stop_pending(self, name: [u8], tables: Tables, is_turkish: Bool) {
+  spec rest = @rest(name, tables, is_turkish)
+  spec later = form_from(name, @at, tables, is_turkish)
+
+  claim (forms.last_stop(rest) >= 0) == (forms.last_stop(later) >= 0)
+
+  run = @run else return
+  forms.accents_hide_no_stop(name, run.at, run.end, tables)
+  forms.accents_hide_no_stop(name, run.start, run.end, tables)
+  forms.class_has_no_stop(
+    run.unseen(name, tables),
+    run.class,
+    run.drops_dots and run.class == class_above,
+  )
+  forms.order_has_no_stop(
+    accents_in(name, run.start, run.end, tables),
+    run.class + 1,
+    run.drops_dots,
+  )
+  forms.last_stop_of_join(run.rest(name, tables), later)
+}
+
 // `at` has to be the start of the name, or of an ASCII character in it.
 pub inline fn Reader.new(at: Size = 0) -> Reader { Reader { at } }
 
@@ -206,7 +229,7 @@ fn Reader.start_letter(
   first
 }
 
-inline fn char_at(name: [u8], at: Size) -> (Char, Size)? {
+pub inline fn char_at(name: [u8], at: Size) -> (Char, Size)? {
   claim (result is not none) == (at < name.size and utf8_whole(name, at))
   claim if result is some((c, size)) {
     Int(c) == forms.code_at(name, at) and size == utf8_width(name[at])

@@ -10,16 +10,29 @@ pub spec fn with_extension_lowered(form: [u8]) -> [u8] {
   if has_extension(form) { with_last_i_lowered(form) } else { form }
 }
 
-pub spec fn has_extension(form: [u8]) -> Bool { has_stop_from(form, 1) }
+pub spec fn has_extension(form: [u8]) -> Bool { last_stop(form) > 0 }
 
-pub spec fn has_stop_from(form: [u8], start: Int) -> Bool {
-  any k in 0..form.size { k >= start and form[k] == '.' }
+// Where the last "." is, or -1.
+pub spec fn last_stop(form: [u8]) -> Int {
+  opaque
+
+  claim -1 <= result < form.size and (result < 0 or form[result] == '.')
+  claim every k in 0..form.size { k <= result or form[k] != '.' }
+
+  form.find_last_where(byte => byte == '.') else -1
 }
 
 // Lowers each I that has no "." after it.
 pub spec fn with_last_i_lowered(form: [u8]) -> [u8] {
+  opaque
+
+  claim result.size == form.size
+  claim every k in 0..form.size {
+    result[k] == if form[k] == 'I' and k > last_stop(form) { 'i' } else { form[k] }
+  }
+
   range_list(0, form.size)
-    .map(k => if form[k] == 'I' and not has_stop_from(form, k) { 'i' } else { form[k] })
+    .map(k => if form[k] == 'I' and k > last_stop(form) { 'i' } else { form[k] })
 }
 
 // The folded form of the letters in name[at..].
@@ -371,5 +384,44 @@ proof fn class_is_bounded(accents: [Accent], class: Int, drops_dots: Bool) {
   if accents.size > 0 {
     class_is_bounded(accents[1..], class, drops_dots)
     class_is_bounded(accents[1..], class, false)
+  }
+}
+
+pub proof fn last_stop_of_join(a: [u8], b: [u8]) {
+  claim last_stop(a + b) == if last_stop(b) >= 0 { a.size + last_stop(b) } else { last_stop(a) }
+
+  prove if last_stop(b) >= 0 { (a + b)[a.size + last_stop(b)] == '.' }
+  prove if last_stop(a) >= 0 { (a + b)[last_stop(a)] == '.' }
+}
+
+pub proof fn accents_hide_no_stop(name: [u8], at: Int, end: Int, tables: Tables) {
+  decreases end - at
+  claim every accent in accents_in(name, at, end, tables) { accent.piece.has_no_stop() }
+
+  if at < end and letter_at(name, at, tables) is not none {
+    accents_hide_no_stop(name, at + utf8_width(name[at]), end, tables)
+  }
+}
+
+pub proof fn order_has_no_stop(accents: [Accent], class: Int, drops_dots: Bool) {
+  require every accent in accents { accent.piece.has_no_stop() }
+  decreases 256 - class
+  claim every byte in in_order(accents, class, drops_dots) { byte != '.' }
+
+  unfold in_order(accents, class, drops_dots)
+  if class < 256 {
+    class_has_no_stop(accents, class, drops_dots and class == class_above)
+    order_has_no_stop(accents, class + 1, drops_dots)
+  }
+}
+
+pub proof fn class_has_no_stop(accents: [Accent], class: Int, drops_dots: Bool) {
+  require every accent in accents { accent.piece.has_no_stop() }
+  decreases accents.size
+  claim every byte in of_class(accents, class, drops_dots) { byte != '.' }
+
+  if accents.size > 0 {
+    class_has_no_stop(accents[1..], class, drops_dots)
+    class_has_no_stop(accents[1..], class, false)
   }
 }

@@ -15,10 +15,16 @@ pub type Rules = exact | english | turkish
 
 // Two names are equal under some rules when they have the same form under them.
 pub spec fn form(name: [u8], rules: Rules, tables: Tables) -> [u8] {
-  match rules {
-    :exact => name
-    :english => form_from(name, 0, tables, false)
-    :turkish => forms.with_extension_lowered(form_from(name, 0, tables, true))
+  if rules is :exact { name } else { form_after(name, 0, tables, rules is :turkish) }
+}
+
+// The part of a name's form that comes from name[at..].
+spec fn form_after(name: [u8], at: Int, tables: Tables, is_turkish: Bool) -> [u8] {
+  letters = form_from(name, at, tables, is_turkish)
+  if is_turkish and forms.has_extension(form_from(name, 0, tables, true)) {
+    forms.with_last_i_lowered(letters)
+  } else {
+    letters
   }
 }
 
@@ -50,6 +56,15 @@ pub simd fn same(a: [u8], b: [u8], rules: Rules, tables: Tables) -> Bool {
 
 // Compares two names whose letters have been folded.
 inline fn same_rows(a: Padded, b: Padded, rules: Rules) -> Bool {
+  claim if a.is_padded() and b.is_padded() {
+    result
+      == if rules is :turkish {
+        forms.with_extension_lowered(a.bytes()) == forms.with_extension_lowered(b.bytes())
+      } else {
+        a.bytes() == b.bytes()
+      }
+  }
+
   rows.are_equal(a, b)
     or (rules is :turkish and rows.are_equal(rows.lower_extension(a), rows.lower_extension(b)))
 }
@@ -70,22 +85,22 @@ fn same_by_pieces(a: [u8], b: [u8], rules: Rules, tables: Tables) -> Bool {
 
 fn same_from(start: Size, a: [u8], b: [u8], is_turkish: Bool, tables: Tables) -> Bool {
   claim result
-    == (form_from(a, start, tables, is_turkish) == form_from(b, start, tables, is_turkish))
+    == (form_after(a, start, tables, is_turkish) == form_after(b, start, tables, is_turkish))
 
   (a_extension, b_extension) = (Extension(a, tables, is_turkish), Extension(b, tables, is_turkish))
 
   // The two names may split into pieces at different places, so each keeps what's left of its last.
   var a_reader = Reader(start), b_reader = Reader(start), a_piece = Piece {}, b_piece = Piece {}
   loop {
-    spec a_rest = bytes_of(a_piece) + a_reader.rest(a, tables, is_turkish)
-    spec b_rest = bytes_of(b_piece) + b_reader.rest(b, tables, is_turkish)
+    spec a_rest = bytes_of(a_piece) + a_extension.applied(a_reader.rest(a, tables, is_turkish))
+    spec b_rest = bytes_of(b_piece) + b_extension.applied(b_reader.rest(b, tables, is_turkish))
 
     invariant (a_rest == b_rest)
-      == (form_from(a, start, tables, is_turkish) == form_from(b, start, tables, is_turkish))
+      == (form_after(a, start, tables, is_turkish) == form_after(b, start, tables, is_turkish))
 
     // Reading a piece doesn't change what's left of either name's form.
-    spec a_before = bytes_of(a_piece) + a_reader.rest(a, tables, is_turkish)
-    spec b_before = bytes_of(b_piece) + b_reader.rest(b, tables, is_turkish)
+    spec a_before = bytes_of(a_piece) + a_extension.applied(a_reader.rest(a, tables, is_turkish))
+    spec b_before = bytes_of(b_piece) + b_extension.applied(b_reader.rest(b, tables, is_turkish))
     if a_piece.size == 0 {
       a_piece = a_extension.read(edit a_reader, a, tables, is_turkish)
     }
@@ -95,8 +110,8 @@ fn same_from(start: Size, a: [u8], b: [u8], is_turkish: Bool, tables: Tables) ->
     }
 
     shared = min(a_piece.size, b_piece.size)
-    prove a_before == bytes_of(a_piece) + a_reader.rest(a, tables, is_turkish)
-      and b_before == bytes_of(b_piece) + b_reader.rest(b, tables, is_turkish)
+    prove a_before == bytes_of(a_piece) + a_extension.applied(a_reader.rest(a, tables, is_turkish))
+      and b_before == bytes_of(b_piece) + b_extension.applied(b_reader.rest(b, tables, is_turkish))
     if shared == 0 { return a_piece.size == b_piece.size }
     if not starts_alike(a_piece, b_piece, shared) { return false }
     a_piece = after(a_piece, shared)
@@ -147,7 +162,8 @@ pub fn Matcher.folded(self, name: [u8], rules: Rules) -> List<u8> {
   var reader = Reader(), written = List<u8>()
   written.reserve(name.size)
   loop {
-    invariant written + reader.rest(name, @tables.value, rules is :turkish) == @form(name, rules)
+    invariant written + extension.applied(reader.rest(name, @tables.value, rules is :turkish))
+      == @form(name, rules)
 
     piece = extension.read(edit reader, name, @tables.value, rules is :turkish)
     if piece.size == 0 { return written }
@@ -236,10 +252,10 @@ pub fn Matcher.hash_by_pieces(self, name: [u8], rules: Rules) -> u64 {
       and hasher.is_on_track(@keys)
       and hasher.size() == at
       and at % 8 == 0
-    invariant whole[at..] == form_from(name, at, @tables.value, is_turkish)
+    invariant whole[at..] == extension.applied(form_from(name, at, @tables.value, is_turkish))
 
     word = extension.lower(words.lower(name.load_le64(at), rules is :turkish), end: at + 8)
-    proof plain_word_is_next(name, at, whole, @tables.value, is_turkish)
+    proof plain_word_is_next(extension, name, at, whole, @tables.value, is_turkish)
     hasher.add_word(word, @keys)
     at += 8
   }
@@ -249,7 +265,8 @@ pub fn Matcher.hash_by_pieces(self, name: [u8], rules: Rules) -> u64 {
     invariant hasher.form == whole
       and hasher.is_on_track(@keys)
       and reader.is_in(name, @tables.value)
-    invariant whole[hasher.size()..] == reader.rest(name, @tables.value, is_turkish)
+    invariant whole[hasher.size()..]
+      == extension.applied(reader.rest(name, @tables.value, is_turkish))
 
     piece = extension.read(edit reader, name, @tables.value, rules is :turkish)
     if piece.size == 0 { return hasher.finish(@keys) }
@@ -259,19 +276,34 @@ pub fn Matcher.hash_by_pieces(self, name: [u8], rules: Rules) -> u64 {
   }
 }
 
-proof fn plain_word_is_next(name: [u8], at: Int, whole: [u8], tables: Tables, is_turkish: Bool) {
-  require 0 <= at <= whole.size and at + 8 < name.size
+proof fn plain_word_is_next(
+  extension: Extension,
+  name: [u8],
+  at: Int,
+  whole: [u8],
+  tables: Tables,
+  is_turkish: Bool,
+) {
+  spec letters = Piece { word: words.lower(name.load_le64(at), is_turkish), size: 8 }
+  spec lowered_word = extension.lower(letters.word, at + 8)
+
+  require 0 <= at <= whole.size and at + 8 < name.size and extension.is_of(name, tables, is_turkish)
   require words.is_plain(name.load_le64(at) | u64(name[at + 8]))
-  require whole[at..] == form_from(name, at, tables, is_turkish)
-  claim at + 8 <= whole.size and whole[at + 8..] == form_from(name, at + 8, tables, is_turkish)
-  claim words.is_loaded(words.lower(name.load_le64(at), is_turkish), whole, at)
+  require whole[at..] == extension.applied(form_from(name, at, tables, is_turkish))
+
+  claim at + 8 <= whole.size
+    and whole[at + 8..] == extension.applied(form_from(name, at + 8, tables, is_turkish))
+  claim words.is_loaded(lowered_word, whole, at)
 
   word = name.load_le64(at)
   prove words.is_plain(word) and name[at + 8] < 0x80
   prove every k in 0..8 { byte_of(word, k) == name[at + k] }
   forms.plain_letters_are_lowered(name, at, at + 8, tables, is_turkish)
+  prove form_from(name, at, tables, is_turkish)
+    == bytes_of(letters) + form_from(name, at + 8, tables, is_turkish)
+  extension.piece_is_lowered(letters, Reader(at + 8), name, tables, is_turkish)
   prove every k in 0..8 {
-    whole[at + k] == whole[at..][k] and whole[at..][k] == lowered(name[at + k], is_turkish)
+    whole[at + k] == whole[at..][k] and whole[at..][k] == byte_of(lowered_word, k)
   }
 }
 
@@ -280,11 +312,18 @@ proof fn plain_start_is_skipped(a: [u8], b: [u8], start: Int, tables: Tables, is
   require 0 <= start <= min(a.size, b.size)
   require every i in 0..start { words.is_plain_match(a[i], b[i], is_turkish) }
   require start == 0 or ((a.get(start) else 0) < 0x80 and (b.get(start) else 0) < 0x80)
-  claim (form_from(a, 0, tables, is_turkish) == form_from(b, 0, tables, is_turkish))
-    == (form_from(a, start, tables, is_turkish) == form_from(b, start, tables, is_turkish))
+  claim (form_after(a, 0, tables, is_turkish) == form_after(b, 0, tables, is_turkish))
+    == (form_after(a, start, tables, is_turkish) == form_after(b, start, tables, is_turkish))
 
   forms.plain_letters_are_lowered(a, 0, start, tables, is_turkish)
   forms.plain_letters_are_lowered(b, 0, start, tables, is_turkish)
+  shared = a[..start].map(byte => lowered(byte, is_turkish))
+  prove shared == b[..start].map(byte => lowered(byte, is_turkish))
+  extensions.shared_start_is_skipped(
+    shared,
+    form_from(a, start, tables, is_turkish),
+    form_from(b, start, tables, is_turkish),
+  )
 }
 
 proof fn plain_row_is_lowered(typed: Padded, tables: Tables, is_turkish: Bool) {
@@ -319,12 +358,20 @@ pub proof fn plain_names_are_lowered(a: [u8], b: [u8], rules: Rules, tables: Tab
 
   claim if are_plain and rules is not :exact {
     (form(a, rules, tables) == form(b, rules, tables))
-      == (a.size == b.size
-        and every i in 0..a.size { lowered(a[i], is_turkish) == lowered(b[i], is_turkish) })
+      == (a.size == b.size and every i in 0..a.size {
+        keeps_i = is_turkish and not (0 < forms.last_stop(a) < i)
+        lowered(a[i], keeps_i) == lowered(b[i], keeps_i)
+      })
   }
 
   if are_plain and rules is not :exact {
     forms.plain_letters_are_lowered(a, 0, a.size, tables, is_turkish)
     forms.plain_letters_are_lowered(b, 0, b.size, tables, is_turkish)
+    (x, y) = (form_from(a, 0, tables, is_turkish), form_from(b, 0, tables, is_turkish))
+    extensions.stops_stay(a, x)
+    extensions.stops_stay(b, y)
+    extensions.stops_stay(a, b)
+    extensions.stops_stay(x, form(a, rules, tables))
+    extensions.stops_stay(y, form(b, rules, tables))
   }
 }

@@ -182,9 +182,14 @@ pub inline fn fold(name: Padded, shortcuts: Shortcuts) -> Padded? {
 
 // Lowers the I's in a folded name's extension, as extensions.stet does for the Reader.
 pub inline fn lower_extension(folded: Padded) -> Padded {
+  claim if folded.is_padded() {
+    result.is_padded() and result.bytes() == forms.with_extension_lowered(folded.bytes())
+  }
+
   letters = folded.row
   stops = bitmask_x64(k => letters[k] == '.')
   capitals = bitmask_x64(k => letters[k] == 'I')
+  proof last_stop_is_last_bit(folded, stops, capitals)
 
   // The larger mask has the later bit, so most names take just this test.
   if capitals <= stops or stops <= 1 { return folded }

@@ -5,6 +5,7 @@ part of tables
 
 spec fn Alphabet.is_sound(self) -> Bool {
   (every letter in @letters { letter.is_sound() })
+    and (@has_other_stops or every letter in @letters { not letter.is_stop() })
     and (every code in 0..@positions.size { @announces(code) })
     and @entry(Int('I')) is some(i)
     and i.is_dotless_i
@@ -43,7 +44,22 @@ internal spec fn lead_of(code: Int) -> u8 {
 internal spec fn trail_of(code: Int) -> u8 { u8.wrap(0x80 + code % 0x40) }
 
 internal spec fn Letter.is_sound(self) -> Bool {
-  @has_sound_parts() and @is_whole(@english, false) and @is_whole(@turkish, true)
+  @has_sound_parts()
+    and @is_whole(@english, false)
+    and @is_whole(@turkish, true)
+    and @hides_no_stop()
+}
+
+// Its form only has a "." if that's its whole base.
+internal fn Letter.hides_no_stop(self) -> Bool {
+  (if @is_stop() { not @is_dotless_i } else { @base.has_no_stop() })
+    and every k in 0..@accent_count { @accents[k].piece.has_no_stop() }
+}
+
+internal fn Piece.has_no_stop(self) -> Bool {
+  claim result == every k in 0..8 { byte_of(@word, k) != '.' }
+
+  words.bytes_equal_to(@word, '.') == 0
 }
 
 internal spec fn Letter.has_sound_parts(self) -> Bool {
@@ -139,7 +155,7 @@ fn Alphabet.passes_check(self) -> Bool {
   for at, letter in @letters {
     invariant every i in 0..at { @letters[i].is_sound() }
 
-    if not letter.passes_check() { return false }
+    if not letter.passes_check() or (letter.is_stop() and not @has_other_stops) { return false }
   }
 
   for code in 0..@positions.size {
@@ -187,6 +203,7 @@ fn Letter.passes_check(self) -> Bool {
     and (@base.size > 0 or (@accent_count > 0 and not @is_dotless_i))
     and accents.all(accent => accent.piece.size > 0 and accent.piece.passes_check())
     and (every i in 1..accents.size { accents[i - 1].class <= accents[i].class })
+    and @hides_no_stop()
     and @english == @whole(false)
     and @turkish == @whole(true)
 }

@@ -160,7 +160,10 @@ internal inline fn Tables.letter_of(self, code: Int) -> read Letter? {
 internal spec fn Tables.entry(self, code: Int) -> Letter? {
   opaque
 
-  claim if result is some(letter) { letter.is_sound() }
+  claim if result is some(letter) {
+    letter.is_sound() and (@has_other_stops() or not letter.is_stop())
+  }
+
   claim if result is some(mark) and mark.base.size == 0 {
     code >= 0x80
       and @may_start_accent(lead_of(code))

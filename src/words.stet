@@ -69,13 +69,18 @@ pub inline fn lower(word: u64, keeps_i: Bool) -> u64 {
 
 // Lowers each I that has no "." after it.
 pub inline fn lower_last_i(word: u64) -> u64 {
+  claim every k in 0..8 {
+    is_last = every j in 0..8 { j < k or byte_of(word, j) != '.' }
+    byte_of(result, k) == if byte_of(word, k) == 'I' and is_last { 'i' } else { byte_of(word, k) }
+  } by bits
+
   capitals = bytes_equal_to(word, 'I')
   if capitals == 0 { return word }
   word | ((capitals & ~up_to_last(bytes_equal_to(word, '.'))) >> 2)
 }
 
 // Sets the high bit of each byte that has this value, and no other bit.
-inline fn bytes_equal_to(word: u64, byte: u8) -> u64 {
+pub inline fn bytes_equal_to(word: u64, byte: u8) -> u64 {
   differences = word ^ (ones * u64(byte))
   ~(((differences & ~high_bits) + ~high_bits) | differences) & high_bits
 }

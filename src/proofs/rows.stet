@@ -149,6 +149,25 @@ proof fn lanes_are_kept(typed: Row, row: Row, gaps: u64, at: Int, end: Int, shor
   if at < end { lanes_are_kept(typed, row, gaps, at + 1, end, shortcuts) }
 }
 
+proof fn last_stop_is_last_bit(folded: Padded, stops: u64, capitals: u64) {
+  spec last = stops.bit_width() - 1
+
+  require every k in 0..64 { has_bit(stops, k) == (folded.row[k] == '.') }
+  require every k in 0..64 { has_bit(capitals, k) == (folded.row[k] == 'I') }
+
+  claim if folded.is_padded() { forms.last_stop(folded.bytes()) == last }
+  claim (stops <= 1) == (last <= 0)
+  claim if capitals <= stops {
+    every k in 0..64 { k <= last or folded.row[k] != 'I' }
+  }
+
+  prove (stops == 0 or has_bit(stops, last))
+    and every k in 0..64 { k <= last or not has_bit(stops, k) } by bits
+  prove if capitals <= stops {
+    every k in 0..64 { k <= last or not has_bit(capitals, k) }
+  } by bits
+}
+
 // The lanes of a name that fits, from the start of any of its characters, give its folded form.
 pub proof fn lanes_are_form(typed: Padded, name: [u8], at: Int, tables: Tables, is_turkish: Bool) {
   spec shortcuts = tables.shortcuts_for(is_turkish)
