@@ -9,7 +9,9 @@ import ./src/blocks { Named, Target }
 import ./src/builtin
 import ./src/clashes { are_clashes_of, are_distinct }
 import ./src/errors
+import ./src/extensions
 import ./src/folders { Folders, Place, is_free, is_good_name }
+import ./src/forms { form_from }
 import ./src/heads { Position }
 import ./src/listings { Listing }
 import ./src/matching { Hashing, Matcher }
@@ -47,7 +49,16 @@ pub fn same(a: [u8], b: [u8], rules: Rules, tables: Tables = builtin.compiled) -
         and every i in 0..a.size { is_same_letter(a[i], b[i], rules_at(a, i, rules)) })
   }
 
+  // The case of a plain extension never keeps two names apart, whatever comes before it.
+  claim if rules is :turkish and differ_only_in_extension_case(a, b) { result }
+
+  // The rule for extensions never parts two names whose letters match without it.
+  claim if rules is :turkish and form_from(a, 0, tables, true) == form_from(b, 0, tables, true) {
+    result
+  }
+
   proof matching.plain_names_are_lowered(a, b, rules, tables)
+  proof extension_case_is_ignored(a, b, tables)
   matching.same(a, b, rules, tables)
 }
 

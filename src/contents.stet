@@ -220,6 +220,46 @@ pub proof fn Volume.finds_what_it_lists(self, id: FolderId, spelling: [u8]) {
   }
 }
 
+// Whether `a` has an extension in plain letters, and `b` is `a` with that in any mix of cases.
+spec fn differ_only_in_extension_case(a: [u8], b: [u8]) -> Bool {
+  a.size == b.size
+    and a.find_last('.') is some(stop)
+    and stop > 0
+    and (every i in 0..stop { a[i] == b[i] })
+    and every i in stop..a.size { a[i] < 0x80 and is_same_letter(a[i], b[i], :english) }
+}
+
+proof fn extension_case_is_ignored(a: [u8], b: [u8], tables: Tables) {
+  claim if differ_only_in_extension_case(a, b) {
+    matching.form(a, :turkish, tables) == matching.form(b, :turkish, tables)
+  }
+
+  if differ_only_in_extension_case(a, b) and a.find_last('.') is some(stop) {
+    extensions.plain_extensions_match(a, b, stop, tables)
+  }
+}
+
+// Under Turkish rules, a name whose extension is in plain letters is found with that extension in
+// any mix of cases.
+pub proof fn Volume.finds_extension_in_any_case(self, id: FolderId, spelling: [u8]) {
+  claim if @list(id) returns entries and @rules(id) returns rules and rules is :turkish {
+    every entry in entries {
+      if differ_only_in_extension_case(entry.name, spelling) { @find(id, spelling) == entry }
+    }
+  }
+
+  @finds_what_it_lists(id, spelling)
+  if @list(id) returns entries {
+    prove every entry in entries {
+      if differ_only_in_extension_case(entry.name, spelling) {
+        @are_same(entry.name, spelling, :turkish)
+      }
+    } by {
+      extension_case_is_ignored(entry.name, spelling, @tables())
+    }
+  }
+}
+
 // Since a folder's names differ, any equal name is the first.
 proof fn Volume.has_one_entry(self, id: FolderId, name: [u8]) {
   claim if @contents(id) is some(contents) {

@@ -155,3 +155,98 @@ pub proof fn shared_start_is_skipped(start: [u8], a: [u8], b: [u8]) {
   stops_stay(a, a_rest)
   stops_stay(b, b_rest)
 }
+
+// Two names that are typed alike up to a "." at `stop`.
+spec fn share_stem(a: [u8], b: [u8], stop: Int) -> Bool {
+  0 <= stop < min(a.size, b.size) and a[stop] == '.' and every k in 0..stop + 1 { a[k] == b[k] }
+}
+
+pub proof fn plain_extensions_match(a: [u8], b: [u8], stop: Int, tables: Tables) {
+  require share_stem(a, b, stop) and stop > 0 and a.size == b.size
+  require every k in stop + 1..a.size {
+    a[k] < 0x80 and a[k] != '.' and lowered(a[k], false) == lowered(b[k], false)
+  }
+
+  claim with_extension_lowered(form_from(a, 0, tables, true))
+    == with_extension_lowered(form_from(b, 0, tables, true))
+
+  (x, y) = (form_from(a, stop, tables, true), form_from(b, stop, tables, true))
+  stem = stem_form(a, 0, stop, tables)
+  stems_fold_alike(a, b, 0, stop, tables)
+  forms.plain_letters_are_lowered(a, stop, a.size, tables, true)
+  forms.plain_letters_are_lowered(b, stop, b.size, tables, true)
+  prove x[0] == '.' and y[0] == '.'
+  prove last_stop(x) == 0 and last_stop(y) == 0
+  prove with_last_i_lowered(x) == with_last_i_lowered(y)
+  forms.last_stop_of_join(stem, x)
+  forms.last_stop_of_join(stem, y)
+  shared_start_is_skipped(stem, x, y)
+}
+
+// The folded form of the letters in name[at..stop].
+spec fn stem_form(name: [u8], at: Int, stop: Int, tables: Tables) -> [u8] {
+  decreases stop - at
+
+  if not (0 <= at < min(stop, name.size)) { return [] }
+  (first, end) = step(name, at, tables)
+  if end > at { first + stem_form(name, end, stop, tables) } else { first }
+}
+
+proof fn stems_fold_alike(a: [u8], b: [u8], at: Int, stop: Int, tables: Tables) {
+  spec stem = stem_form(a, at, stop, tables)
+
+  require share_stem(a, b, stop) and 0 <= at <= stop
+  decreases stop - at
+
+  claim at == stop or stem.size > 0
+  claim form_from(a, at, tables, true) == stem + form_from(a, stop, tables, true)
+  claim form_from(b, at, tables, true) == stem + form_from(b, stop, tables, true)
+
+  if at == stop { return }
+  step_shows_stop(a, at, tables)
+  step_shows_stop(b, at, tables)
+  steps_agree(a, b, at, stop, tables)
+  prove is_stop_at(a, stop, tables)
+  stems_fold_alike(a, b, step(a, at, tables).1, stop, tables)
+}
+
+proof fn steps_agree(a: [u8], b: [u8], at: Int, stop: Int, tables: Tables) {
+  require share_stem(a, b, stop) and 0 <= at < stop
+  claim step(a, at, tables) == step(b, at, tables)
+
+  letters_agree(a, b, at, stop, tables)
+  if utf8_whole(a, at) {
+    next = at + utf8_width(a[at])
+    prove a[at..next] == b[at..next]
+    marks_end_alike(a, b, next, stop, tables)
+    accents_agree(a, b, at, accents_end(a, next, tables), stop, tables)
+  }
+}
+
+proof fn letters_agree(a: [u8], b: [u8], at: Int, stop: Int, tables: Tables) {
+  require share_stem(a, b, stop) and 0 <= at <= stop
+  claim utf8_whole(a, at) == utf8_whole(b, at)
+    and letter_at(a, at, tables) == letter_at(b, at, tables)
+  claim if at < stop and utf8_whole(a, at) { at + utf8_width(a[at]) <= stop }
+}
+
+proof fn marks_end_alike(a: [u8], b: [u8], at: Int, stop: Int, tables: Tables) {
+  require share_stem(a, b, stop) and 0 <= at <= stop
+  decreases stop - at
+  claim accents_end(a, at, tables) == accents_end(b, at, tables)
+    and accents_end(a, at, tables) <= stop
+
+  letters_agree(a, b, at, stop, tables)
+  if at < stop and utf8_whole(a, at) { marks_end_alike(a, b, at + utf8_width(a[at]), stop, tables) }
+}
+
+proof fn accents_agree(a: [u8], b: [u8], at: Int, end: Int, stop: Int, tables: Tables) {
+  require share_stem(a, b, stop) and 0 <= at <= stop and end <= stop
+  decreases stop - at
+  claim accents_in(a, at, end, tables) == accents_in(b, at, end, tables)
+
+  letters_agree(a, b, at, stop, tables)
+  if at < end and utf8_whole(a, at) {
+    accents_agree(a, b, at + utf8_width(a[at]), end, stop, tables)
+  }
+}
