@@ -48,8 +48,6 @@ fn last_other_stop(name: [u8], start: Size, tables: Tables) -> Size {
   claim every at in result + 1..name.size { name[at] < 0x80 or not is_stop_at(name, at, tables) }
 
   for at in reverse start..name.size {
-    invariant every k in at..name.size { name[k] < 0x80 or not is_stop_at(name, k, tables) }
-
     if name[at] < 0x80 { continue }
     (c, _) = folded.char_at(name, at) else continue
     if tables.letter(c) is some(letter) and letter.is_stop() { return at }

@@ -391,7 +391,6 @@ pub proof fn last_stop_of_join(a: [u8], b: [u8]) {
   claim last_stop(a + b) == if last_stop(b) >= 0 { a.size + last_stop(b) } else { last_stop(a) }
 
   prove if last_stop(b) >= 0 { (a + b)[a.size + last_stop(b)] == '.' }
-  prove if last_stop(a) >= 0 { (a + b)[last_stop(a)] == '.' }
 }
 
 pub proof fn accents_hide_no_stop(name: [u8], at: Int, end: Int, tables: Tables) {
@@ -408,7 +407,6 @@ pub proof fn order_has_no_stop(accents: [Accent], class: Int, drops_dots: Bool) 
   decreases 256 - class
   claim every byte in in_order(accents, class, drops_dots) { byte != '.' }
 
-  unfold in_order(accents, class, drops_dots)
   if class < 256 {
     class_has_no_stop(accents, class, drops_dots and class == class_above)
     order_has_no_stop(accents, class + 1, drops_dots)

@@ -98,9 +98,6 @@ fn same_from(start: Size, a: [u8], b: [u8], is_turkish: Bool, tables: Tables) ->
     invariant (a_rest == b_rest)
       == (form_after(a, start, tables, is_turkish) == form_after(b, start, tables, is_turkish))
 
-    // Reading a piece doesn't change what's left of either name's form.
-    spec a_before = bytes_of(a_piece) + a_extension.applied(a_reader.rest(a, tables, is_turkish))
-    spec b_before = bytes_of(b_piece) + b_extension.applied(b_reader.rest(b, tables, is_turkish))
     if a_piece.size == 0 {
       a_piece = a_extension.read(edit a_reader, a, tables, is_turkish)
     }
@@ -110,8 +107,6 @@ fn same_from(start: Size, a: [u8], b: [u8], is_turkish: Bool, tables: Tables) ->
     }
 
     shared = min(a_piece.size, b_piece.size)
-    prove a_before == bytes_of(a_piece) + a_extension.applied(a_reader.rest(a, tables, is_turkish))
-      and b_before == bytes_of(b_piece) + b_extension.applied(b_reader.rest(b, tables, is_turkish))
     if shared == 0 { return a_piece.size == b_piece.size }
     if not starts_alike(a_piece, b_piece, shared) { return false }
     a_piece = after(a_piece, shared)
@@ -302,9 +297,6 @@ proof fn plain_word_is_next(
   prove form_from(name, at, tables, is_turkish)
     == bytes_of(letters) + form_from(name, at + 8, tables, is_turkish)
   extension.piece_is_lowered(letters, Reader(at + 8), name, tables, is_turkish)
-  prove every k in 0..8 {
-    whole[at + k] == whole[at..][k] and whole[at..][k] == byte_of(lowered_word, k)
-  }
 }
 
 // Equal plain letters at the start of two names make no difference, if no accent follows them.

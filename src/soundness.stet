@@ -152,9 +152,7 @@ fn Alphabet.check_shortcut(self, shortcuts: Shortcuts, lead: u8, trail: u8) -> B
 fn Alphabet.passes_check(self) -> Bool {
   claim if result { @is_sound() }
 
-  for at, letter in @letters {
-    invariant every i in 0..at { @letters[i].is_sound() }
-
+  for letter in @letters {
     if not letter.passes_check() or (letter.is_stop() and not @has_other_stops) { return false }
   }
 

@@ -63,10 +63,7 @@ proof fn stops_show(name: [u8], at: Int, tables: Tables) {
   decreases name.size - at
   claim (last_stop(form_from(name, at, tables, true)) < 0) == has_no_stop_from(name, at, tables)
 
-  if at >= name.size {
-    unfold form_from(name, at, tables, true)
-    return
-  }
+  if at >= name.size { return }
 
   (first, end) = step(name, at, tables)
   step_shows_stop(name, at, tables)
@@ -77,10 +74,7 @@ proof fn stops_show(name: [u8], at: Int, tables: Tables) {
 proof fn extension_shows(name: [u8], tables: Tables) {
   claim has_extension(form_from(name, 0, tables, true)) == not has_no_stop_from(name, 1, tables)
 
-  if name.size == 0 {
-    unfold form_from(name, 0, tables, true)
-    return
-  }
+  if name.size == 0 { return }
 
   (first, end) = step(name, 0, tables)
   step_shows_stop(name, 0, tables)
@@ -149,9 +143,9 @@ pub proof fn shared_start_is_skipped(start: [u8], a: [u8], b: [u8]) {
     == (a_rest == b_rest)
 
   forms.last_stop_of_join(start, a)
-  forms.last_stop_of_join(start, b)
   join_is_lowered(start, a)
-  join_is_lowered(start, b)
+
+  // Lowering moves no stop, so equal rests have their starts lowered alike.
   stops_stay(a, a_rest)
   stops_stay(b, b_rest)
 }
@@ -204,9 +198,7 @@ proof fn stems_fold_alike(a: [u8], b: [u8], at: Int, stop: Int, tables: Tables) 
 
   if at == stop { return }
   step_shows_stop(a, at, tables)
-  step_shows_stop(b, at, tables)
   steps_agree(a, b, at, stop, tables)
-  prove is_stop_at(a, stop, tables)
   stems_fold_alike(a, b, step(a, at, tables).1, stop, tables)
 }
 
@@ -214,20 +206,11 @@ proof fn steps_agree(a: [u8], b: [u8], at: Int, stop: Int, tables: Tables) {
   require share_stem(a, b, stop) and 0 <= at < stop
   claim step(a, at, tables) == step(b, at, tables)
 
-  letters_agree(a, b, at, stop, tables)
   if utf8_whole(a, at) {
     next = at + utf8_width(a[at])
-    prove a[at..next] == b[at..next]
     marks_end_alike(a, b, next, stop, tables)
     accents_agree(a, b, at, accents_end(a, next, tables), stop, tables)
   }
-}
-
-proof fn letters_agree(a: [u8], b: [u8], at: Int, stop: Int, tables: Tables) {
-  require share_stem(a, b, stop) and 0 <= at <= stop
-  claim utf8_whole(a, at) == utf8_whole(b, at)
-    and letter_at(a, at, tables) == letter_at(b, at, tables)
-  claim if at < stop and utf8_whole(a, at) { at + utf8_width(a[at]) <= stop }
 }
 
 proof fn marks_end_alike(a: [u8], b: [u8], at: Int, stop: Int, tables: Tables) {
@@ -236,7 +219,6 @@ proof fn marks_end_alike(a: [u8], b: [u8], at: Int, stop: Int, tables: Tables) {
   claim accents_end(a, at, tables) == accents_end(b, at, tables)
     and accents_end(a, at, tables) <= stop
 
-  letters_agree(a, b, at, stop, tables)
   if at < stop and utf8_whole(a, at) { marks_end_alike(a, b, at + utf8_width(a[at]), stop, tables) }
 }
 
@@ -245,7 +227,6 @@ proof fn accents_agree(a: [u8], b: [u8], at: Int, end: Int, stop: Int, tables: T
   decreases stop - at
   claim accents_in(a, at, end, tables) == accents_in(b, at, end, tables)
 
-  letters_agree(a, b, at, stop, tables)
   if at < end and utf8_whole(a, at) {
     accents_agree(a, b, at + utf8_width(a[at]), end, stop, tables)
   }
