@@ -1,4 +1,5 @@
-// Reads a name's folded form in pieces, without storing it.
+// Reads a name's folded form in pieces, without storing it. extensions.stet then lowers the I's of
+// its extension.
 //
 // Each letter is its small base, followed by its accents in order of class. Under Turkish rules, an
 // i leaves out the dots that come before any other accent above. A character that isn't in the
