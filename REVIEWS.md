@@ -35,4 +35,4 @@ Each of these follows the documents, and each was seen.
 4. **Skipping a folder doesn't protect a start that's inside it.** Settling `kod/src` while skipping `kod` renames its `makefile`, beside `Makefile`, to `makefile (2)`. NOTES.md says so, but README.md says that a skipped folder is left out with all that's inside it.
 5. **Another volume's folder id is accepted.** With the first folder's id from one volume, `remove` took a file out of the first folder of another, with no error.
 6. **Removed folders keep about 50 bytes each.** A million empty folders took 128 MB, and 51 MB was still held 20 s after all were removed. A school of 52,000 folders with files went from 34 MB to 6.
-7. **A few letters of the listed languages aren't in the built-in tables.** Kurdish Ḧ and Ẍ don't match ḧ and ẍ, nor Ḡ and Ḵ their small forms, nor Ukrainian Ґ ґ. They don't match their spellings with a combining accent either, where they have one.
+7. **README.md lists Kurdish, but its rarer letters Ḧ and Ẍ aren't in the built-in tables.** They don't match ḧ and ẍ, or their own spellings with a combining accent. Ḡ, Ḵ and Ukrainian Ґ don't match their small forms either.
