@@ -1,23 +1,36 @@
 #!/bin/sh
-# Proves, releases and runs a program that imports the package, in a new project. It has to prove the
-# claims that it relies on again, without proofs/found/, so the package's own proofs don't cover it.
+# Each of README.md's examples, and a program that makes every call, is the whole of a new project.
+# Each has to be proved and released at the first try, and then print what its comments say.
+#
+# An importer proves the claims that it relies on again, in its own program and without
+# proofs/found/, so it can fail where the package's own proof passes.
 set -e
 package=$PWD
 work=$(mktemp -d)
 trap 'rm -rf "$work"' EXIT
 
-cd "$work"
-stet new project tool empty
-cd project
-stet add "$package" school/caseblind
-cat > src/main.stet <<END
-import school/caseblind { Volume }
+calls=$(sed -n 's/^| `\([A-Za-z_.]*\)(.*/\1/p' README.md)
+test -n "$calls"
+for call in $calls; do
+  grep -q "[ .{]$call(" test/importers/every_call.txt || { echo "nothing calls $call"; exit 1; }
+done
 
-fn main() {
-  var volume = Volume(:turkish, seed: 1)
-  volume.add_file(volume.root, "a", 1)
-}
-END
-stet prove
-stet release
-out/main
+cp test/importers/every_call.txt "$work/every_call.stet"
+awk -v work="$work" '
+  /^```/ { file = $0 == "```stet" ? work "/example_" (++count) ".stet" : ""; next }
+  file { print > file }
+  END { exit count < 3 }
+' README.md
+
+for program in "$work"/*.stet; do
+  project=${program%.stet}
+  echo "== ${project##*/}"
+  stet new "$project" tool empty
+  cd "$project"
+  stet add "$package" school/caseblind
+  cp "$program" src/main.stet
+  stet prove
+  stet release
+  out/main > printed.txt
+  sed -n 's|^ *Console\.print(.*)  // ||p' src/main.stet | diff - printed.txt
+done
