@@ -19,6 +19,7 @@
 12. Following a folder's path leads to that folder.
 13. The time and memory of a call on a tree grow in step with the number of names, however deep the tree or large a group.
 14. Under Turkish rules, a name whose extension is in plain letters is found with that extension in any mix of cases.
+15. A program that imports the package is proved and released with no extra step, whichever calls it uses.
 
 ## Other rules that a user would notice
 - A listing is in the order that entries got their names, so a renamed entry moves to the end. Clashing groups, and the names in each, are in listing order.

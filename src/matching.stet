@@ -250,7 +250,7 @@ pub fn Matcher.hash_by_pieces(self, name: [u8], rules: Rules) -> u64 {
     invariant whole[at..] == extension.applied(form_from(name, at, @tables.value, is_turkish))
 
     word = extension.lower(words.lower(name.load_le64(at), rules is :turkish), end: at + 8)
-    proof plain_word_is_next(extension, name, at, whole, @tables.value, is_turkish)
+    proof plain_word_is_next(extension, name, at + 8, whole, @tables.value, is_turkish)
     hasher.add_word(word, @keys)
     at += 8
   }
@@ -271,32 +271,34 @@ pub fn Matcher.hash_by_pieces(self, name: [u8], rules: Rules) -> u64 {
   }
 }
 
+// `end` has to be a Size to start a Reader, since a proof's `name` may be longer than any real one.
 proof fn plain_word_is_next(
   extension: Extension,
   name: [u8],
-  at: Int,
+  end: Size,
   whole: [u8],
   tables: Tables,
   is_turkish: Bool,
 ) {
+  spec at = end - 8
   spec letters = Piece { word: words.lower(name.load_le64(at), is_turkish), size: 8 }
-  spec lowered_word = extension.lower(letters.word, at + 8)
+  spec lowered_word = extension.lower(letters.word, end)
 
-  require 0 <= at <= whole.size and at + 8 < name.size and extension.is_of(name, tables, is_turkish)
-  require words.is_plain(name.load_le64(at) | u64(name[at + 8]))
+  require 0 <= at <= whole.size and end < name.size and extension.is_of(name, tables, is_turkish)
+  require words.is_plain(name.load_le64(at) | u64(name[end]))
   require whole[at..] == extension.applied(form_from(name, at, tables, is_turkish))
 
-  claim at + 8 <= whole.size
-    and whole[at + 8..] == extension.applied(form_from(name, at + 8, tables, is_turkish))
+  claim end <= whole.size
+    and whole[end..] == extension.applied(form_from(name, end, tables, is_turkish))
   claim words.is_loaded(lowered_word, whole, at)
 
   word = name.load_le64(at)
-  prove words.is_plain(word) and name[at + 8] < 0x80
+  prove words.is_plain(word) and name[end] < 0x80
   prove every k in 0..8 { byte_of(word, k) == name[at + k] }
-  forms.plain_letters_are_lowered(name, at, at + 8, tables, is_turkish)
+  forms.plain_letters_are_lowered(name, at, end, tables, is_turkish)
   prove form_from(name, at, tables, is_turkish)
-    == bytes_of(letters) + form_from(name, at + 8, tables, is_turkish)
-  extension.piece_is_lowered(letters, Reader(at + 8), name, tables, is_turkish)
+    == bytes_of(letters) + form_from(name, end, tables, is_turkish)
+  extension.piece_is_lowered(letters, Reader(end), name, tables, is_turkish)
 }
 
 // Equal plain letters at the start of two names make no difference, if no accent follows them.
