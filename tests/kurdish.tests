@@ -43,3 +43,8 @@ test "Kurdish names clash, and are settled" {
   expect renames.map(r => r.old_name.utf8_lossy()) == ["ẍerîb.odt", "x\u{308}erîb.odt"]
   expect renames.map(r => r.new_name.utf8_lossy()) == ["ẍerîb (2).odt", "x\u{308}erîb (3).odt"]
 }
+
+test "letters that aren't built in still only match themselves" {
+  (capital, small) = each(("Ḡ", "ḡ"), ("Ḵ", "ḵ"), ("Ґ", "ґ"))
+  expect not same(capital, small, each(:english, :turkish))
+}
