@@ -44,4 +44,5 @@
 - The limit on a name's size is for storing it. A longer spelling still finds it.
 - In a path, extra slashes are passed over, and "." and ".." find nothing, even if supplied tables call some name equal to them.
 - Supplied tables can't redefine ASCII, ı, İ or the combining dot above, or build more than three accents into one character. Rows that contradict each other, under English or Turkish rules, are refused.
+- A row may repeat what another says, so a program may still add its own rows for Ḧ, ḧ, Ẍ and ẍ to the built-in ones. One that gives them another meaning, such as Ḧ for a plain h, is refused.
 - A case row may pair I with i, with or without an accent, but that doesn't change Turkish rules. A row that pairs I with ı, or İ with i, is refused, since it would redefine them for English.

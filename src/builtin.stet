@@ -1,6 +1,6 @@
 // The tables that come with the package. They cover Turkish, Azerbaijani, Kurdish and
 // transliterated Ottoman, the rest of Latin-1 and Latin Extended-A, Romanian, modern Greek and
-// basic Cyrillic.
+// basic Cyrillic. README.md lists every letter, so keep it in step with these rows.
 
 import ./tables { AccentRow, CaseRow, Tables }
 
@@ -54,8 +54,8 @@ pub const accents: List<AccentRow> = [
   AccentRow {
     mark: '\u{308}',
     class: 230,
-    bases: "AEIOUaeiouyYΙΥιυЕІеі",
-    composed: "ÄËÏÖÜäëïöüÿŸΪΫϊϋЁЇёї",
+    bases: "AEIOUaeiouyYHhXxΙΥιυЕІеі",
+    composed: "ÄËÏÖÜäëïöüÿŸḦḧẌẍΪΫϊϋЁЇёї",
   },
   // Ring above
   AccentRow { mark: '\u{30a}', class: 230, bases: "AaUu", composed: "ÅåŮů" },
