@@ -263,7 +263,9 @@ fn read_accents(rows: [AccentRow]) -> Map<Char, Definition> {
     accent = Accent { piece: piece_of(row.mark), class: row.class }
     define(edit definitions, row.mark, :mark(accent))
     for (c, base) in pair_up(row.composed, row.bases) {
-      define(edit definitions, c, :composed(base, accent))
+      // The case of a plain base only matters for I, so two rows may differ in that of any other.
+      small = if base == 'I' { base } else { base.lower_ascii() }
+      define(edit definitions, c, :composed(small, accent))
     }
   }
 

@@ -48,6 +48,7 @@ test "rows can't redefine a fixed letter" {
 
 test "rows can't make one letter both an I and an i" {
   expect Tables.new([CaseRow { capitals: "ⅠⅠ", smalls: each("Ii", "iI") }], []) fails :conflict('Ⅰ')
+  expect Tables.new([], [AccentRow { ..cedilla, bases: "Ii", composed: "ⅠⅠ" }]) fails :conflict('Ⅰ')
 
   // The built-in rows pair the two Cyrillic letters, which this row would keep apart in Turkish.
   latin = CaseRow { capitals: "\u{406}\u{456}", smalls: "Ii" }

@@ -3,10 +3,13 @@ import caseblind { AccentRow, CaseRow, Tables, Volume, same }
 
 test "Ḧ and Ẍ match in every spelling, whether or not a program supplies rows for them" {
   pairs = CaseRow { capitals: "ḦẌ", smalls: "ḧẍ" }
-  diaeresis = AccentRow { mark: '\u{308}', class: 230, bases: "HhXx", composed: "ḦḧẌẍ" }
+  diaeresis = AccentRow { mark: '\u{308}', class: 230, composed: "ḦḧẌẍ" }
   var cases = caseblind.builtin_cases, accents = caseblind.builtin_accents
   if each(false, true) { cases.push(pairs) }
-  if each(false, true) { accents.push(diaeresis) }
+  if each(false, true) {
+    accents.push(AccentRow { ..diaeresis, bases: each("HhXx", "hhxx") })
+  }
+
   tables = Tables(cases, accents)
 
   start = "a".repeat(each(0, 70))
