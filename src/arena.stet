@@ -150,6 +150,9 @@ pub inline fn Arena.release(edit self, extent: Extent) {
   proof before.has_pushed(self, lines, extent)
 }
 
+// The memory that it takes. Packing alone doesn't lower this.
+pub inline fn Arena.held_size(self) -> Size { max(@peak_size, @bytes.size) }
+
 // Whether packing would free enough to pay for the work, which includes visiting `owners`.
 pub inline fn Arena.is_sparse(self, owners: Size) -> Bool {
   @free_size > @bytes.size / 8 + 8 * owners + 4096
@@ -183,7 +186,7 @@ pub fn Arena.pack(edit self) -> Moves {
   }
 
   spec packed = @bytes
-  @peak_size = max(@peak_size, @bytes.size)
+  @peak_size = @held_size()
   @bytes.truncate(@bytes.size - distance)
   @first_free.fill(0)
   @free_size = 0

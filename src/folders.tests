@@ -101,6 +101,63 @@ test "memory is given back when most of the names are removed" {
   expect folder.holds_less_than(full / 2)
 }
 
+fn Folders.add_named(edit self, folder: Position, name: Str) {
+  @insert(folder, name, @check_free(folder, name, except: none), a_file)
+}
+
+fn Folders.remove_named(edit self, folder: Position, name: Str) {
+  @remove(folder, @find(folder, name)?.place else panic("only a name that's there is removed"))
+}
+
+fn many_folders(count: Size, names: [Text]) -> Folders {
+  var folders = Folders(Matcher(builtin.compiled, 0))
+  for folder in 0..count {
+    _ = folders.create(:exact)
+    for name in names { folders.add_named(folder, name) }
+  }
+
+  folders
+}
+
+test "a clear-out gives back half of what a new volume would save, whatever its shape" (_run: u64) {
+  files = 3 + Sim.below(sim.one_of([8, 60, 400]))
+  name_size = 3 + Sim.below(sim.one_of([30, 300, 4000]))
+  count = 60_000 / (files * (name_size + 10)) + 1
+  names = List.filled_by(files, n => "{n}".pad_end(name_size))
+  left = Sim.below(files * 2 / 5 + 1)
+
+  var folders = many_folders(count, names)
+  full = folders.arena.held_size()
+  is_by_folder = Sim.below(2) == 0
+  gone = names[left..]
+  for k in 0..count * gone.size {
+    (folder, n) = if is_by_folder { (k / gone.size, k % gone.size) } else { (k % count, k / count) }
+    folders.remove_named(folder, gone[n])
+  }
+
+  // Any volume may keep a few kilobytes.
+  expect folders.arena.held_size()
+    <= (full + many_folders(count, names[..left]).arena.held_size()) / 2 + 4096
+}
+
+test "a name that comes and goes soon stops changing the arena's size" {
+  var folders = many_folders(20, List.filled_by(20, n => "{n}".pad_end(100)))
+  name = "x".repeat(each(10, 200))
+  _ = folders.create(:exact)
+  for n in 0..20 {
+    folders.add_named(20, "{n}".pad_end(19))
+    var sizes = List<Size>()
+    for _ in 0..5 {
+      folders.add_named(20, name)
+      sizes.push(folders.arena.bytes.size)
+      folders.remove_named(20, name)
+      sizes.push(folders.arena.bytes.size)
+    }
+
+    expect sizes[4..].min() == sizes[4..].max()
+  }
+}
+
 test "renaming over and over needs no more blocks" {
   var folder = folder_of(:english, ["draft 0"])
   for n in 0..2000 { folder.rename(try folder.find("DRAFT {n}"), "draft {n + 1}") }
