@@ -12,7 +12,7 @@
 5. A call that's refused changes nothing.
 6. Comparing names allocates nothing.
 7. Two names that matched in an earlier version still match, under the same rules and tables.
-8. A volume gives memory back when most of its names are removed.
+8. A volume gives memory back when most of its names are removed, even if they're spread over many folders.
 9. Every volume has a seed from its caller, which affects only speed. The package uses no port.
 10. A tree is switched whole or not at all, and no folder outside it changes.
 11. Settling loses no entry, and renames just those that it reports, exactly as the plan said.

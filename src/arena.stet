@@ -41,6 +41,15 @@ inline fn extent_at(start: Size, lines: LineCount) -> Extent {
   Extent { bits: (u64(start / line_size) << 8) | u64(lines) }
 }
 
+// Returns all but its last few lines, and then those lines.
+pub inline fn Extent.split_last(self, lines: LineCount) -> (Extent, Extent) {
+  claim result.0.low() == @low() and result.1.high() == @high()
+  claim result.0.high() == result.1.low() and result.1.low() == @high() - lines * line_size
+
+  first = extent_at(@start(), @size() / line_size - lines)
+  (first, extent_at(first.end(), lines))
+}
+
 pub type Arena {
   pub bytes: List<u8> = List.filled(line_size + margin, 0),
   // The free extents of each size are linked by their first eight bytes. A start of 0 ends a list.
@@ -48,6 +57,7 @@ pub type Arena {
   free_size: Size = 0,
   reserved_size: Size = 0,  // How far `bytes` can grow without moving.
   peak_size: Size = 0,      // The most that it has held since it last gave memory back.
+  decline: Size = 0,        // How far the size in use is below its highest since then.
   // The free extents of each size, with the first to be used again at the end.
   free: ProofOnly<List<List<Extent>>> = proof_only(range_list(0, max_lines + 1).map(_ => [])),
 }
@@ -104,6 +114,8 @@ pub fn Arena.new() -> Arena {
   Arena {}
 }
 
+pub inline fn Arena.has_free(self, lines: LineCount) -> Bool { @first_free[lines] != 0 }
+
 // The extent's bytes may be left over from an earlier use.
 pub inline fn Arena.allocate(edit self, lines: LineCount) -> Extent {
   require lines > 0
@@ -111,6 +123,7 @@ pub inline fn Arena.allocate(edit self, lines: LineCount) -> Extent {
   claim @replaces(old self, nowhere, result) and result.high() - result.low() == lines * line_size
 
   spec before = self
+  @decline = max(@decline - lines * line_size, 0)
   var start = @first_free[lines]
   if start == 0 {
     start = @bytes.size - margin
@@ -146,6 +159,7 @@ pub inline fn Arena.release(edit self, extent: Extent) {
   @bytes.store_le64(extent.start(), u64(@first_free[lines]))
   @first_free[lines] = extent.start()
   @free_size += extent.size()
+  @decline += extent.size()
   @free = proof_only(@free.with_item_at(lines, @free[lines] + [extent]))
   proof before.has_pushed(self, lines, extent)
 }
@@ -156,6 +170,29 @@ pub inline fn Arena.held_size(self) -> Size { max(@peak_size, @bytes.size) }
 // Whether packing would free enough to pay for the work, which includes visiting `owners`.
 pub inline fn Arena.is_sparse(self, owners: Size) -> Bool {
   @free_size > @bytes.size / 8 + 8 * owners + 4096
+}
+
+// Whether enough has gone out of use to pay for packing it, and then giving memory back.
+pub inline fn Arena.has_dwindled(self, owners: Size) -> Bool {
+  @decline > @bytes.size / 8 + 2 * owners + 4096
+}
+
+// Frees the memory that packing has emptied. That copies all the rest.
+pub fn Arena.give_back(edit self) {
+  claim identical(self, Arena {
+    ..old self,
+    reserved_size: @reserved_size,
+    peak_size: @bytes.size,
+    decline: 0,
+  })
+
+  // With a little room to spare, the next few names don't have it all copied again.
+  @reserved_size = @bytes.size + @bytes.size / 64
+  var smaller = List<u8>()
+  smaller.reserve_exact(@reserved_size)
+  smaller.extend(@bytes)
+  @bytes = smaller
+  (@peak_size, @decline) = (@bytes.size, 0)
 }
 
 // Closes the gaps between the extents in use. Each of those then has to be put through the result.
@@ -191,10 +228,7 @@ pub fn Arena.pack(edit self) -> Moves {
   @first_free.fill(0)
   @free_size = 0
   @free = proof_only(range_list(0, max_lines + 1).map(_ => []))
-  if @bytes.size < @peak_size / 2 {
-    @bytes.shrink_to_fit()
-    (@peak_size, @reserved_size) = (@bytes.size, @bytes.size)
-  }
+  if @bytes.size < @peak_size / 2 { @give_back() }
 
   proof before.is_packed(packed, self, Moves { moves }, distance)
   Moves { moves }

@@ -494,8 +494,10 @@ pub fn remove(edit arena: Arena, extent: Extent, slot: Int) -> Extent {
 
   spec cut = arena
   used = words_size(count - 1) + deepest - size
-  home = if used + line_size <= extent.size() / 2 {
-    resize(edit arena, extent, used)
+
+  // A block keeps its spare lines until they're a quarter of it, so most removals don't move it.
+  home = if used.round_up(line_size) <= extent.size() * 3 / 4 {
+    shrink(edit arena, extent, used)
   } else {
     extent
   }
@@ -594,6 +596,31 @@ pub fn retag(edit arena: Arena, extent: Extent, hashes: [u64]) {
   prove every j in 0..hashes.size {
     word_in(arena.contents(extent), j + 1) == arena.bytes.load_le16(extent.low() + 2 * (j + 1))
   }
+}
+
+// Does what `resize` would, for a size that's at least a line smaller, but never grows the arena.
+fn shrink(edit arena: Arena, extent: Extent, size: Size) -> Extent {
+  spec image = (old arena).contents(extent)
+
+  proved require arena.is_sound() and is_block_in(arena, extent) and size + line_size <= image.size
+  proved require size >= 4 * (count_in(image) + 1) + depth_in(image, count_in(image))
+  claim arena.replaces(old arena, extent, result) and is_block_in(arena, result)
+  claim arena.contents(result).size >= size and has_same_slots(arena.contents(result), image)
+
+  // A name that comes and goes then swaps two extents, and doesn't cut up a new one each time.
+  lines = size.ceil_div(line_size)
+  if arena.has_free(lines) { return resize(edit arena, extent, size) }
+
+  // The records stay where they are, and the words move up to them.
+  count = open(arena, extent, order_size: 0).count()
+  (spare, kept) = extent.split_last(lines)
+  spec first = arena
+  arena.bytes.copy_items(extent.start(), kept.start(), words_size(count))
+  proof first.is_written(arena, extent)
+  prove arena.holds(spare) and arena.holds(kept) and are_apart(kept, spare)
+  proof ends_are_copied(arena.contents(kept), image)
+  arena.release(spare)
+  kept
 }
 
 // Moves a block to the smallest extent that has this many bytes.

@@ -420,7 +420,7 @@ pub fn Folders.remove(edit self, folder: Position, place: Place) {
     proof changes_one(old self, folder, @heads.all, @indexes, @arena, @names)
   }
 
-  @pack_if_sparse()
+  if @arena.has_dwindled(owners: @heads.size()) { @give_back() } else { @pack_if_sparse() }
 }
 
 // Spreads a folder's one block over several, and returns the number of their index.
@@ -474,6 +474,13 @@ fn Folders.pack(edit self) {
   @heads.follow(moves)
   follow_all(edit @indexes, moves)
   proof is_packed(old self, @heads.all, @indexes, @arena, moves)
+}
+
+fn Folders.give_back(edit self) {
+  claim @is_like(old self) and @names == old @names
+
+  @pack()
+  @arena.give_back()
 }
 
 fn follow_all(edit indexes: [Index], moves: Moves) {
