@@ -230,8 +230,9 @@ pub fn Arena.pack(edit self) -> Moves {
   @free = proof_only(range_list(0, max_lines + 1).map(_ => []))
   if @bytes.size < @peak_size / 2 { @give_back() }
 
-  proof before.is_packed(packed, self, Moves { moves }, distance)
-  Moves { moves }
+  all_moves = Moves(moves)
+  proof before.is_packed(packed, self, all_moves, distance)
+  all_moves
 }
 
 // Returns the free extents, in order.
@@ -266,8 +267,27 @@ fn Arena.gaps(self) -> List<Extent> {
 // The bytes from `start` to the next gap were moved down by `distance`.
 type Move { start: Size, distance: Size }
 
-pub type Moves { moves: List<Move> }
-  claim are_in_order(@moves)
+const page_size = 16 * line_size
+
+// `earlier` counts the moves that start before each page, up to the page of the last one.
+pub type Moves { moves: List<Move>, earlier: List<Size> }
+  claim are_in_order(@moves) and start_before_pages(@moves, @earlier)
+  claim every move in @moves { move.start < @earlier.size * page_size }
+
+fn Moves.new(take moves: List<Move>) -> Moves {
+  proved require are_in_order(moves)
+  claim result.moves == moves
+
+  var earlier = List<Size>()
+  for i, move in moves {
+    invariant start_before_pages(moves, earlier)
+    invariant every k in 0..i { moves[k].start < earlier.size * page_size }
+
+    earlier.grow_to(move.start / page_size + 1, i)
+  }
+
+  Moves { moves, earlier }
+}
 
 pub spec fn Moves.place_of(self, extent: Extent) -> Extent {
   opaque
@@ -280,7 +300,12 @@ pub fn Moves.follow(self, extent: Extent) -> Extent {
   claim result == @place_of(extent)
 
   start = extent.start()
-  passed = @moves.partition_point(move => move.start <= start)
+  var passed = @earlier.get(start / page_size) else @moves.size
+  while passed < @moves.size and @moves[passed].start <= start {
+    invariant passed <= @moves.size and every i in 0..passed { @moves[i].start <= start }
+
+    passed += 1
+  }
 
   proof last_move_counts(@moves, extent.low(), passed)
   move = @moves.get(passed - 1) else return extent

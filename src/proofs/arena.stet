@@ -146,6 +146,13 @@ spec fn are_in_order(moves: [Move]) -> Bool {
     }
 }
 
+spec fn start_before_pages(moves: [Move], earlier: [Size]) -> Bool {
+  every page in 0..earlier.size {
+    earlier[page] <= moves.size
+      and every i in 0..earlier[page] { moves[i].start < page * page_size }
+  }
+}
+
 proof fn last_move_counts(moves: [Move], at: Int, passed: Int) {
   require 0 <= passed <= moves.size
     and every i in 0..moves.size { (i < passed) == (moves[i].start <= at) }
