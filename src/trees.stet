@@ -1,7 +1,7 @@
 // The calls that change the rules of a whole tree of folders.
 //
 // A tree is a starting folder and every folder inside it, without the ones to skip and all that's
-// inside those.
+// inside those. Skipping a folder above the start has no effect.
 
 part of caseblind
 

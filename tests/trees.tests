@@ -212,6 +212,21 @@ test "a folder that's renamed keeps its id, even if it's skipped" {
   expect volume.path(inner) == "V1.0 (2)".bytes and volume.resolve("v1.0 (2)") == :folder(inner)
 }
 
+test "a skipped folder's old path may lead to another folder" {
+  var volume = Volume(:exact, seed: 0)
+  first = volume.make_folder(volume.root, "KOD")
+  skipped = volume.make_folder(volume.root, "kod")
+  expect settle(edit volume, skip: [skipped]) == [renamed(volume.root, "kod", "kod (2)")]
+  expect volume.resolve("kod") == :folder(first) and volume.resolve("kod (2)") == :folder(skipped)
+}
+
+test "a folder is settled even if one above it is skipped" {
+  var school = School()
+  expect school.volume.settle_tree(school.code, :turkish, skip: [school.a])
+    == [renamed(school.code, "makefile", "makefile (2)")]
+  expect school.rules() == [:exact, :exact, :turkish, :english]
+}
+
 test "a new name that's too long refuses the whole call" {
   var volume = root_with(:exact, ["x", "X"])
   root = volume.root
