@@ -79,6 +79,7 @@ fn main() {
   )
   time_comparison("Greek", "Ασκήσεις ιστορίας.odt", "ΑΣΚΉΣΕΙΣ ΙΣΤΟΡΊΑΣ.ODT")
   time_comparison("Plain, but different", "ders-notu-3.odt", "IMG_2041.JPG")
+  time_comparison("Plain and different, 4,000 bytes", "ders".repeat(1000), "okul".repeat(1000))
   time_tiny_volumes()
   time_folder("ders-notu-", "-tekrar.odt", "DERS-NOTU-", "-TEKRAR.ODT")
   time_folder("Öğrenci ", " sınav kâğıdı.odt", "ÖĞRENCİ ", " SINAV KÂĞIDI.ODT")
