@@ -1,8 +1,7 @@
 # Notes
 
 ## Open questions about the spec
-- Is it all right that ı matches i in an extension, so that `Ali.Sıra` and `Ali.Sira` can't share a Turkish folder? The ticket only names I and i. But `a.gıf` already matched `a.GIF`, which rule 7 keeps, and `a.GIF` now matches `a.gif`.
-- Should a character that supplied tables call equal to "." start an extension when names are compared? For now it does, and can be the last ".". Otherwise `a.GIF` would stop matching the same name typed with that character, against rule 7. The built-in tables have no such character.
+None.
 
 ## Rules that must always hold
 1. A listing gives back exactly the bytes that were typed.
@@ -20,6 +19,8 @@
 13. The time and memory of a call on a tree grow in step with the number of names, however deep the tree or large a group.
 14. Under Turkish rules, a name whose extension is in plain letters is found with that extension in any mix of cases.
 15. A program that imports the package is proved and released with no extra step, whichever calls it uses.
+16. Under Turkish rules, ı matches i in an extension, so `Ali.Sıra` and `Ali.Sira` can't share a folder.
+17. When names are compared, a character that supplied tables call equal to "." starts an extension, and can be the last ".".
 
 ## Other rules that a user would notice
 - A listing is in the order that entries got their names, so a renamed entry moves to the end. Clashing groups, and the names in each, are in listing order.

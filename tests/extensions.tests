@@ -90,6 +90,20 @@ test "a Turkish word after a dot is still found by its Turkish spelling" {
   expect volume.resolve(sought) == :folder(folder)
 }
 
+test "the words after an ordinal are an extension" {
+  expect same("1. Sıra", "1. Sira", :turkish) and not same("1 Sıra", "1 Sira", :turkish)
+}
+
+test "a preview doesn't warn of a spelling that will stop matching" {
+  var volume = Volume(:english, seed: 0)
+  root = volume.root
+  volume.add_file(root, "IMG_0001.JPG", 1)
+  expect volume.resolve("img_0001.jpg") == :file(1)
+  expect volume.preview_rules(root, :turkish).is_empty()
+  volume.set_rules(root, :turkish)
+  expect volume.resolve("img_0001.jpg") is none
+}
+
 test "a name is still found with a character that the tables call equal to its dot" {
   tables = Tables([CaseRow { capitals: "\u{ff0e}", smalls: "." }], [])  // A full-width stop.
   var volume = Volume(:turkish, tables, seed: 0)
