@@ -260,7 +260,7 @@ fn Arena.gaps(self) -> List<Extent> {
   }
 
   gaps.sort_by_int(gap => gap.start())
-  prove are_all_apart(gaps)
+  prove are_all_apart(gaps)  // So each ends before the next starts.
   gaps
 }
 
@@ -279,12 +279,7 @@ fn Moves.new(take moves: List<Move>) -> Moves {
   claim result.moves == moves
 
   var earlier = List<Size>()
-  for i, move in moves {
-    invariant start_before_pages(moves, earlier)
-    invariant every k in 0..i { moves[k].start < earlier.size * page_size }
-
-    earlier.grow_to(move.start / page_size + 1, i)
-  }
+  for i, move in moves { earlier.grow_to(move.start / page_size + 1, i) }
 
   Moves { moves, earlier }
 }
@@ -302,6 +297,7 @@ pub fn Moves.follow(self, extent: Extent) -> Extent {
   start = extent.start()
   var passed = @earlier.get(start / page_size) else @moves.size
   while passed < @moves.size and @moves[passed].start <= start {
+    // This holds at first too, since a move before the extent's page is before the extent.
     invariant passed <= @moves.size and every i in 0..passed { @moves[i].start <= start }
 
     passed += 1

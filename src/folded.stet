@@ -216,7 +216,6 @@ fn Reader.start_letter(
   prove @at == end and first_above == first_above_in(accents)
   var run = AccentRun { start, end: @at, at: start }, first = letter.base
   proof unfold in_order(accents, 0, false)
-  proof unfold in_order(accents, 0, true)
   if is_turkish and letter.is_any_i() {
     first =
       letter.turkish_i(first_above, has_accents: letter.accent_count > 0 or @at > start + size)

@@ -96,13 +96,6 @@ proof fn Arena.has_pushed(self, after: Arena, lines: LineCount, extent: Extent) 
 
   claim after.replaces(self, extent, nowhere)
 
-  unfold after.is_sound()
-  prove every n in 0..max_lines + 1 {
-    every i in 0..after.free[n].size {
-      after.free[n][i] == if i < @free[n].size { @free[n][i] } else { extent }
-    }
-  }
-
   prove every n in 0..max_lines + 1 {
     every i in 0..@free[n].size { @is_linked(n, i) and after.is_linked(n, i) }
   }
@@ -200,6 +193,4 @@ proof fn Arena.is_packed(self, packed: [u8], after: Arena, moves: Moves, distanc
   }
 
   claim after.follows(self, moves)
-
-  last_move_counts(moves.moves, 0, 0)
 }
