@@ -1,10 +1,9 @@
 // Runs random calls on a volume and on plain lists of names, and compares the two after each one.
-import caseblind {
-  CaseRow, Clash, Error, FolderClashes, FolderId, Node, Rename, Rules, Tables, Volume,
-}
+import caseblind { Clash, Error, FolderClashes, FolderId, Node, Rename, Rules, Volume }
 import sim
 import ../src/model
 import ../src/row_model { Part, Rows }
+import ./helpers { wide_stop_row, wide_stop_tables }
 
 // A name has a key under each of the rules. Two names are equal if their keys are.
 data Name { bytes: List<u8>, keys: List<List<Part>> }
@@ -364,9 +363,8 @@ fn numbered_lookalike() -> List<u8> {
 }
 
 test "so does a tree that's full of clashes" (seed: u64, targets: [Rules; 3]) {
-  // These tables call a full-width stop equal to a dot.
-  rows = Rows { cases: [CaseRow { capitals: "\u{ff0e}", smalls: "." }], accents: [] }
-  var world = World(Volume(:exact, Tables(rows.cases, rows.accents), seed), rows, :exact)
+  rows = Rows { cases: [wide_stop_row], accents: [] }
+  var world = World(Volume(:exact, wide_stop_tables(), seed), rows, :exact)
   for rules in targets {
     for number in 0..25 {
       (id, name) = (world.any_folder(), world.name(numbered_lookalike()))

@@ -1,17 +1,8 @@
 // Under Turkish rules, an extension matches whatever its case. src/matching.tests has more pairs.
-import caseblind { CaseRow, Clash, FolderId, Tables, Volume, same }
+import caseblind { Clash, Volume, same }
 import sim
 import ../src/model
-
-fn names(volume: Volume, id: FolderId) -> List<Text> {
-  volume.list(id).map(entry => entry.name.utf8_lossy())
-}
-
-fn exact_root(files: [Str]) -> Volume {
-  var volume = Volume(:exact, seed: 0)
-  for i, name in files { volume.add_file(volume.root, name, u64(i)) }
-  volume
-}
+import ./helpers { names, root_with, wide_stop_tables }
 
 test "a picture is still found once its folder is switched to Turkish rules" {
   var volume = Volume(:english, seed: 0)
@@ -41,14 +32,14 @@ test "each part of a path has its own extension" {
 }
 
 test "a rule change reports names that differ in their extension's case" {
-  var volume = exact_root(["a.GIF", "b.txt", "a.gif"])
+  var volume = root_with(:exact, ["a.GIF", "b.txt", "a.gif"])
   groups = [Clash { names: [copy "a.GIF".bytes, copy "a.gif".bytes] }].list()
   expect volume.preview_rules(volume.root, :turkish) == groups
   expect volume.set_rules(volume.root, :turkish) fails :clashes(reported) and reported == groups
 }
 
 test "settling passes over a number that's taken in another case" {
-  var volume = exact_root(["a.GIF", "a.gif", "a (2).GIF"])
+  var volume = root_with(:exact, ["a.GIF", "a.gif", "a (2).GIF"])
   renames = volume.settle_tree(volume.root, :turkish)
   expect renames.map(rename => (rename.old_name.utf8_lossy(), rename.new_name.utf8_lossy()))
     == [("a.gif", "a (3).gif")]
@@ -65,7 +56,7 @@ test "names and extensions may be long" {
 }
 
 test "names that differ before their extensions don't share their numbers" {
-  volume = exact_root(["a.ZIP.txt", "A.ZIP.txt", "a.zip.txt", "A.zip.txt"])
+  volume = root_with(:exact, ["a.ZIP.txt", "A.ZIP.txt", "a.zip.txt", "A.zip.txt"])
   expect volume.plan_tree(volume.root, :turkish).map(rename => rename.new_name.utf8_lossy())
     == ["A.ZIP (2).txt", "A.zip (2).txt"]
 }
@@ -105,8 +96,7 @@ test "a preview doesn't warn of a spelling that will stop matching" {
 }
 
 test "a name is still found with a character that the tables call equal to its dot" {
-  tables = Tables([CaseRow { capitals: "\u{ff0e}", smalls: "." }], [])  // A full-width stop.
-  var volume = Volume(:turkish, tables, seed: 0)
+  var volume = Volume(:turkish, wide_stop_tables(), seed: 0)
   volume.add_file(volume.root, "a.I.GIF", 1)
   (first, last) = (each(".", "\u{ff0e}"), each(".", "\u{ff0e}"))
   expect volume.resolve("a{first}I{last}{each("GIF", "gıf", "gif")}") == :file(1)

@@ -1,16 +1,11 @@
 // Under Turkish rules, combining dots on an i count for nothing.
-import caseblind { AccentRow, CaseRow, Clash, FolderId, Rules, Tables, Volume, same }
+import caseblind { AccentRow, CaseRow, Clash, Rules, Tables, Volume, same }
+import ./helpers { names }
 
 const seeds = [u64(0), 1, u64.max_value()]
 
 // In these tests, * stands for the combining dot above and ^ for the combining circumflex.
-fn typed(name: Str) -> List<u8> {
-  name.replace("*", "\u{307}").replace("^", "\u{302}").into_bytes()
-}
-
-fn listing(volume: Volume, id: FolderId) -> List<List<u8>> {
-  volume.list(id).map(entry => entry.name.list())
-}
+fn typed(name: Str) -> Text { name.replace("*", "\u{307}").replace("^", "\u{302}") }
 
 // Whether two names match. It expects `same` and a folder to agree, for any seed and in either
 // order, and for names that are too long for the vector code.
@@ -51,8 +46,8 @@ test "paths and removals pass over the dots, and a listing keeps them" {
   volume.add_file(science, typed("i*z.txt"), 1)
   expect volume.resolve(typed("bi*li*m/İZ.TXT")) == :file(1)
   expect volume.resolve("bilim/iz.txt") == :file(1)
-  expect listing(volume, science) == [typed("i*z.txt")]
-  expect volume.remove(science, "iz.txt") == :file(1) and listing(volume, science).is_empty()
+  expect names(volume, science) == [typed("i*z.txt")]
+  expect volume.remove(science, "iz.txt") == :file(1) and names(volume, science).is_empty()
 }
 
 test "a rename may add dots to a name, but can't use them to take another's" {
@@ -62,7 +57,7 @@ test "a rename may add dots to a name, but can't use them to take another's" {
   volume.add_file(root, "ız", 2)
   expect volume.rename(root, "ız", root, typed("i*z")) fails :taken(holder) and holder == "iz".bytes
   volume.rename(root, typed("i*z"), root, typed("i**z"))
-  expect listing(volume, root) == [typed("ız"), typed("i**z")]
+  expect names(volume, root) == [typed("ız"), typed("i**z")]
 }
 
 test "every dotted i matches every other, and no dotless one" {
@@ -102,7 +97,8 @@ test "a rule change reports the names that dots no longer keep apart" {
   (rules, groups) =
     each((Rules.turkish, "izmir=i*zmir=İzmir"), (Rules.english, "izmir=Izmir i*zmir=İzmir"))
 
-  clashes = groups.words().map(group => Clash { names: group.split('=').map(typed) })
+  clashes = groups.words()
+    .map(group => Clash { names: typed(group).split('=').map(name => copy name.bytes) })
   expect volume.preview_rules(root, rules) == clashes
   expect volume.set_rules(root, rules) fails :clashes(reported) and reported == clashes
 }

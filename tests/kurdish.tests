@@ -1,5 +1,6 @@
 // Ḧ, ḧ, Ẍ and ẍ are H, h, X and x with a diaeresis.
 import caseblind { AccentRow, CaseRow, Tables, Volume, same }
+import ./helpers { root_with }
 
 test "Ḧ and Ẍ match in every spelling, whether or not a program supplies rows for them" {
   pairs = CaseRow { capitals: "ḦẌ", smalls: "ḧẍ" }
@@ -34,12 +35,8 @@ test "a folder holds a Kurdish name only once" {
 }
 
 test "Kurdish names clash, and are settled" {
-  var volume = Volume(:exact, seed: 0)
+  var volume = root_with(:exact, ["Ẍerîb.odt", "xerîb.odt", "ẍerîb.odt", "x\u{308}erîb.odt"])
   root = volume.root
-  for i, name in ["Ẍerîb.odt", "xerîb.odt", "ẍerîb.odt", "x\u{308}erîb.odt"] {
-    volume.add_file(root, name, u64(i))
-  }
-
   expect volume.preview_rules(root, :turkish).map(clash => clash.names.map(n => n.utf8_lossy()))
     == [["Ẍerîb.odt", "ẍerîb.odt", "x\u{308}erîb.odt"]]
   renames = volume.settle_tree(root, :turkish)

@@ -1,12 +1,8 @@
 // Switches whole trees, as a user of the package would.
-import caseblind { CaseRow, FolderClashes, FolderId, Rename, Rules, Tables, Volume }
+import caseblind { FolderClashes, FolderId, Rename, Rules, Volume }
+import ./helpers { add_files, names, root_with, wide_stop_tables }
 
 type School { volume: Volume, root: FolderId, a: FolderId, b: FolderId, code: FolderId }
-
-// Each file's number is its place among these.
-fn add_files(edit volume: Volume, id: FolderId, names: [Str]) {
-  for i, name in names { volume.add_file(id, name, u64(i)) }
-}
 
 fn School.new() -> School {
   var volume = Volume(:exact, seed: 0)
@@ -19,10 +15,6 @@ fn School.new() -> School {
   add_files(edit volume, code, ["Makefile", "makefile"])
   add_files(edit volume, b, ["İzmir.png", "izmir.png"])
   School { volume, root, a, b, code }
-}
-
-fn names(volume: Volume, id: FolderId) -> List<Text> {
-  volume.list(id).map(entry => entry.name.utf8_lossy())
 }
 
 fn School.rules(self) -> List<Rules> { [@root, @a, @code, @b].map(id => @volume.rules(id)) }
@@ -85,12 +77,6 @@ test "a removed folder can't be started at or skipped" {
   expect volume.settle_tree(start, :turkish, skip) fails :no_such_folder
 }
 
-fn root_with(rules: Rules, files: [Str]) -> Volume {
-  var volume = Volume(rules, seed: 0)
-  add_files(edit volume, volume.root, files)
-  volume
-}
-
 fn new_names(volume: Volume) -> List<Text> {
   volume.plan_tree(volume.root, :turkish).map(rename => rename.new_name.utf8_lossy())
 }
@@ -121,8 +107,7 @@ test "a name that was given in another group isn't free" {
 }
 
 test "only a real dot starts an extension, whatever the tables" {
-  tables = Tables([CaseRow { capitals: "\u{ff0e}", smalls: "." }], [])  // A full-width stop.
-  var volume = Volume(:exact, tables, seed: 0)
+  var volume = Volume(:exact, wide_stop_tables(), seed: 0)
   add_files(edit volume, volume.root, ["a.b.c", "A.b.c", "a.b\u{ff0e}c", "a\u{ff0e}b.c"])
   expect new_names(volume) == ["A.b (2).c", "a (2).b\u{ff0e}c", "a\u{ff0e}b (3).c"]
 }

@@ -1,9 +1,6 @@
 // These tests see only what a user of the package does.
-import caseblind { CaseRow, FolderId, Tables, Volume }
-
-fn names(volume: Volume, id: FolderId) -> List<Text> {
-  volume.list(id).map(entry => entry.name.utf8_lossy())
-}
+import caseblind { CaseRow, Tables, Volume }
+import ./helpers { names, wide_stop_tables }
 
 test "each part of a path is matched under its own folder's rules" {
   var volume = Volume(:turkish, seed: 0)
@@ -69,8 +66,7 @@ test "a program can add to the tables" {
 }
 
 test "dots in a path find nothing, even if the tables call a name equal to them" {
-  tables = Tables([CaseRow { capitals: "\u{ff0e}", smalls: "." }], [])  // A full-width stop.
-  var volume = Volume(:turkish, tables, seed: 0)
+  var volume = Volume(:turkish, wide_stop_tables(), seed: 0)
   (dots, wide) = each((".", "\u{ff0e}"), ("..", "\u{ff0e}\u{ff0e}"))
   inner = volume.make_folder(volume.root, wide)
   volume.add_file(inner, "not\u{ff0e}txt", 1)
