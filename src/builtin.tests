@@ -1,11 +1,5 @@
 import unicode
-import ./model
-
-fn spelling(c: Char) -> List<u8> {
-  letter = compiled.letter(c) else return copy "{c.lower_ascii()}".bytes
-  pieces = [letter.base].list() + letter.accents[..letter.accent_count].map(accent => accent.piece)
-  model.to_utf8(pieces.flat_map(piece => piece.word.le_bytes()[..piece.size].list()))
-}
+import ./helpers { spelling }
 
 // README.md lists these characters, along with the ranges below.
 const other_letters = "ẞƏəḦḧẌẍḌḍḎḏḤḥḪḫḲḳṢṣṬṭṮṯẒẓẔẕ\u{2126}\u{212a}\u{212b}".char_list()
@@ -21,7 +15,8 @@ test "every promised character folds as Unicode says, and no other is in the tab
   for code in 0..0x2200 {
     c = try Char.of(u32(code))
     if is_promised(c) {
-      expect spelling(c) == unicode.fold_simple(unicode.nfd("{c}")).bytes
+      folded = spelling(compiled, c) else "{c.lower_ascii()}"
+      expect folded == unicode.fold_simple(unicode.nfd("{c}"))
     } else {
       expect compiled.letter(c) is none
     }

@@ -65,12 +65,17 @@ const over =
 const under = "\u{323}\u{326}\u{327}\u{328}\u{32e}\u{331}".char_list()
 
 // Each line has spellings that are equal under some rules, or that nearly are.
+pub const bare_i = "i I ı İ"
+pub const circumflex_i = "î Î i\u{302} I\u{302} ı\u{302} İ\u{302} i\u{307}\u{302} î\u{307}"
+pub const cedilla_s = "ş Ş s\u{327} S\u{327} ș s"
+pub const word_with_i = "kitaplik KITAPLIK KİTAPLIK kitaplık"
+
 const lookalikes: List<Text> = [
   "i I ı İ i\u{307} I\u{307} ı\u{307} İ\u{307} i\u{307}\u{307}",
-  "i I ı İ",
-  "î Î i\u{302} I\u{302} ı\u{302} İ\u{302} i\u{307}\u{302} î\u{307}",
+  bare_i,
+  circumflex_i,
   "į Į I\u{328} ı\u{328} İ\u{328} Į\u{307} I\u{307}\u{328} į\u{307} i\u{307}\u{328}\u{307}",
-  "ş Ş s\u{327} S\u{327} ș s",
+  cedilla_s,
   "ğ Ğ g\u{306} G\u{306}",
   "ç\u{301} Ć\u{327} c\u{327}\u{301} C\u{301}\u{327}",
   "ü\u{301} U\u{308}\u{301} ú\u{308}",
@@ -83,7 +88,7 @@ const lookalikes: List<Text> = [
   "[ \{",
   "\0 \0\0",
   "ders DERS Ders",
-  "kitaplik KITAPLIK KİTAPLIK kitaplık",
+  word_with_i,
   "rapor-2027-ocak.txt RAPOR-2027-OCAK.TXT",
   "\u{307} \u{302} \u{323} \u{327}",
   "日 😀",
@@ -94,10 +99,13 @@ const lookalikes: List<Text> = [
 
 const stray_bytes: [u8] = [0x87, 0xc4, 0xcc, 0xfd, 0xe2]
 
+// Picks a spelling from one line of lookalikes.
+pub fn one_of(line: Str) -> List<u8> { copy sim.one_of(line.words().list()).bytes }
+
 // Spells a name with one part for each byte of `shape`. Two spellings of a shape are often equal.
 pub fn spell(shape: [u8]) -> List<u8> {
   shape.flat_map(part => {
     line = lookalikes.get(part % (lookalikes.size + 1)) else return [stray_bytes[part % 5]]
-    copy sim.one_of(line.words().list()).bytes
+    one_of(line)
   })
 }

@@ -4,7 +4,7 @@ import sim
 import ./builtin
 import ./tables { AccentRow, CaseRow, Tables }
 
-pub data Rows { cases: List<CaseRow>, accents: List<AccentRow> }
+pub data Rows { cases: List<CaseRow> = [], accents: List<AccentRow> = [] }
 
 // A base letter has class 0. A byte that isn't UTF-8 has a negative code.
 pub data Part { code: Int, class: u8 = 0 }
@@ -74,6 +74,11 @@ pub fn Rows.fold(self, name: [u8], is_turkish: Bool, is_earlier: Bool = false) -
   out
 }
 
+// Returns the real tables, to compare with the model, or none if the rows are refused.
+pub fn Rows.compile(self) -> Tables? {
+  Tables(@cases, @accents) catch _ { return none }
+}
+
 // These are in `model.spell`'s names, so rows that are made of them change which names are equal.
 const movable = "îÎįşŞșğçσΣə日😀\u{ff0e}\u{301}\u{302}\u{327}\u{328}".char_list()
 
@@ -82,7 +87,7 @@ const anchors = movable + "iIıİsSz..\0\u{307}".char_list()
 // Returns the built-in rows with a few more, or else a few rows at random.
 pub fn any_rows() -> (Rows, Tables) {
   loop {
-    var rows = Rows { cases: [], accents: [] }
+    var rows = Rows {}
     if Sim.below(4) == 0 {
       rows = Rows { cases: builtin.cases, accents: builtin.accents }
     }
@@ -97,7 +102,6 @@ pub fn any_rows() -> (Rows, Tables) {
       }
     }
 
-    tables = Tables(rows.cases, rows.accents) catch _ { continue }
-    return (rows, tables)
+    if rows.compile() is some(tables) { return (rows, tables) }
   }
 }

@@ -1,32 +1,26 @@
 import ./builtin
-import ./model
+import ./helpers { spelling }
 
 const acute = AccentRow { mark: '\u{301}', class: 230, bases: "EÇ", composed: "ÉḈ" }
 const cedilla = AccentRow { mark: '\u{327}', class: 202, bases: "C", composed: "Ç" }
 
-fn Tables.spelling(self, c: Char) -> Text? {
-  letter = try @letter(c)
-  pieces = [letter.base].list() + letter.accents[..letter.accent_count].map(accent => accent.piece)
-  model.to_utf8(pieces.flat_map(piece => piece.word.le_bytes()[..piece.size].list())).into_text()
-}
-
 test "a letter expands to its small base and its accents" {
   tables = Tables.new([CaseRow { capitals: "Ə𐐀", smalls: "ə𐐨" }], [acute, cedilla])
-  expect tables.spelling('É') == "e\u{301}" and tables.spelling('Ḉ') == "c\u{327}\u{301}"
-  expect tables.spelling('Ə') == "ə" and tables.spelling('𐐀') == "𐐨"
-  expect tables.spelling('\u{301}') == "\u{301}"
-  expect tables.spelling('ə') is none and tables.spelling('😀') is none
+  expect spelling(tables, 'É') == "e\u{301}" and spelling(tables, 'Ḉ') == "c\u{327}\u{301}"
+  expect spelling(tables, 'Ə') == "ə" and spelling(tables, '𐐀') == "𐐨"
+  expect spelling(tables, '\u{301}') == "\u{301}"
+  expect spelling(tables, 'ə') is none and spelling(tables, '😀') is none
   expect tables.may_start_accent(0xcc) and not tables.may_start_accent(0xc3)
 }
 
 test "a letter's accents are put in order of class" {
   tables = Tables.new([], [acute, AccentRow { ..cedilla, bases: "É", composed: "Ȩ" }])
-  expect tables.spelling('Ȩ') == "e\u{327}\u{301}"
+  expect spelling(tables, 'Ȩ') == "e\u{327}\u{301}"
 }
 
 test "the four I's are there even with no rows" {
   tables = Tables.new([], [])
-  expect tables.spelling('İ') == "i\u{307}" and tables.spelling('I') == "i"
+  expect spelling(tables, 'İ') == "i\u{307}" and spelling(tables, 'I') == "i"
   expect tables.letter(each('I', 'ı', 'İ'))?.is_dotless_i == true
 }
 

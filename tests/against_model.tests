@@ -93,8 +93,9 @@ fn World.both(edit self, real: fn(edit Volume) fails Error, plain: fn(edit World
 fn World.any_name(self) -> Name {
   if Sim.below(30) == 0 { return @name([]) }
   padding = if Sim.below(4) == 0 { 1500 } else { 0 }  // These fill blocks, and so cause packing.
-  stem = List.filled(padding, u8('x')) + model.spell([[u8(1), 1, 2, 4, 17][Sim.below(5)]])
-  @name(if Sim.below(4) == 0 { stem + ['.'] + model.spell([1]) } else { stem })
+  lines = [model.bare_i, model.bare_i, model.circumflex_i, model.cedilla_s, model.word_with_i]
+  stem = List.filled(padding, u8('x')) + model.one_of(sim.one_of(lines))
+  @name(if Sim.below(4) == 0 { stem + ['.'] + model.one_of(model.bare_i) } else { stem })
 }
 
 // The oldest folders are favored, so that they fill up, and so is the newest, so that paths grow.
@@ -330,7 +331,8 @@ test "a volume with supplied tables agrees too" (rules: Rules, seed: u64, steps:
 test "so does a deep tree" (seed: u64, levels: [Rules?; 6], steps: [Step; 20]) {
   var world = World(Volume(:turkish, seed: seed), none, :turkish)
   for rules in levels {
-    world.make_folder(world.ids[world.ids.size - 1], world.name(model.spell([17])), rules)
+    name = world.name(model.one_of(model.word_with_i))
+    world.make_folder(world.ids[world.ids.size - 1], name, rules)
   }
 
   world.run(steps)
@@ -341,7 +343,7 @@ test "so do subfolders in a large folder" (rules: Rules, seed: u64, steps: [Step
 
   // A block holds 63 names.
   for n in 0..70 {
-    name = world.name(model.spell([1]) + "{n}".bytes)
+    name = world.name(model.one_of(model.bare_i) + "{n}".bytes)
     if n % 6 == 0 {
       world.make_folder(world.volume.root, name, rules: none)
     } else {
@@ -363,7 +365,7 @@ fn numbered_lookalike() -> List<u8> {
 }
 
 test "so does a tree that's full of clashes" (seed: u64, targets: [Rules; 3]) {
-  rows = Rows { cases: [wide_stop_row], accents: [] }
+  rows = Rows { cases: [wide_stop_row] }
   var world = World(Volume(:exact, wide_stop_tables(), seed), rows, :exact)
   for rules in targets {
     for number in 0..25 {

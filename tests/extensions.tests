@@ -65,7 +65,7 @@ test "a plain extension is found in any mix of cases, whatever comes before it" 
   shape: List<u8>,
   seed: u64,
 ) {
-  stem = model.spell([1]) + model.spell(shape.first_items(100))
+  stem = model.one_of(model.bare_i) + model.spell(shape.first_items(100))
   letters = List.filled_by(sim.one_of([1, 3, 9, 70]), _ => sim.one_of("iiif2 ".bytes))
   mixes = List.filled_by(2, _ => letters.map(c => sim.one_of([c, c.upper_ascii()])))
   var volume = Volume(:turkish, seed: seed)

@@ -2,19 +2,14 @@
 // what every row says, so these tests have no model of which row wins.
 import caseblind { AccentRow, CaseRow, Rules, Tables, same }
 import sim
+import ../src/row_model { Rows }
 
 const free = "ⅠⅰƏ".char_list()
 const marks = "\u{302}\u{307}\u{328}".char_list()
 const letters = free + "Iiıİ".char_list()
 
-data Rows { cases: List<CaseRow> = [], accents: List<AccentRow> = [] }
-
-fn Rows.compile(self) -> Tables? {
-  Tables(@cases, @accents) catch _ { return none }
-}
-
 // Each row has one letter.
-fn any_rows() -> Rows {
+fn overlapping_rows() -> Rows {
   var rows = Rows {}
   for _ in 0..2 + Sim.below(4) {
     (c, other) = ("{sim.one_of(free + letters)}", "{sim.one_of(letters)}")
@@ -32,7 +27,7 @@ fn any_rows() -> Rows {
 
 fn for_accepted_rows<E>(check: fn(Rows, Tables) fails E) fails E {
   for _ in 0..300 {
-    rows = any_rows()
+    rows = overlapping_rows()
     if rows.compile() is some(tables) { check(rows, tables) }
   }
 }
