@@ -4,13 +4,7 @@
 // folder. Given LEFT too, and what it printed for that many, it removes the rest. The volume then
 // has to fall at least halfway to that size, and stay fast.
 import caseblind { FolderId, Volume }
-import runtime
-import tasks
-
-fn resident() -> Int {
-  _ = tasks.sleep(100ms)  // The number is a sample, which has to be a new one.
-  runtime.read(:resident) else panic("a native program knows its resident memory")
-}
+import ./resident
 
 fn homework(n: Int) -> Text { "Işık ödevi {n}.odt" }
 
@@ -58,7 +52,7 @@ fn clear_out(edit volume: Volume, folders: Int, files: Int, left: Int) {
 fn main() -> u8 {
   numbers = Env.args().map(arg => arg.to_int() else panic("each argument is a number"))
   [folders, files, ..] = numbers else panic("usage: clear_out FOLDERS FILES [LEFT NEW_SIZE]")
-  before = resident()
+  before = resident.now()
   var volume = Volume(:turkish, seed: 1)
   for f in 0..folders { _ = volume.make_folder(volume.root, "{f}") }
   for f in 0..folders {
@@ -66,9 +60,7 @@ fn main() -> u8 {
     for n in 0..files { volume.add_file(folder, homework(n), u64(n)) }
   }
 
-  // The runtime keeps what's freed for a few seconds, before it returns that to the system.
-  _ = tasks.sleep(8s)
-  full = resident() - before
+  full = resident.once_settled() - before
   [_, _, left, new_size] = numbers else {
     Console.print("{full}")
 
@@ -80,11 +72,7 @@ fn main() -> u8 {
   clear_out(edit volume, folders, files, left)
 
   limit = (full + new_size) / 2
-  for _ in 0..200 {
-    if resident() - before <= limit { break }
-  }
-
-  cleared = resident() - before
+  cleared = resident.once_below(before + limit) - before
   churn(edit volume, "after it")
   Console.print("{full} bytes when full, {cleared} when cleared out, and {new_size} when new")
   if cleared <= limit { 0 } else { 1 }
