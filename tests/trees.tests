@@ -228,3 +228,12 @@ test "a new name that's too long refuses the whole call" {
   expect volume.settle_tree(root, :turkish) fails settled and settled == refusal
   expect volume.rules(root) == :exact and names(volume, root) == ["x", "X", "uzun"]
 }
+
+test "settling a copy of a volume leaves the original as it was" {
+  original = root_with(:exact, ["Işık.odt", "ışık.odt"])
+  var settled = copy original
+  _ = settle(edit settled)
+  expect names(settled, settled.root) == ["Işık.odt", "ışık (2).odt"]
+  expect original.rules(original.root) == :exact
+  expect names(original, original.root) == ["Işık.odt", "ışık.odt"]
+}

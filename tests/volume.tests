@@ -1,6 +1,6 @@
 // These tests see only what a user of the package does.
 import caseblind { CaseRow, Tables, Volume }
-import ./helpers { names, wide_stop_tables }
+import ./helpers { names, root_with, wide_stop_tables }
 
 test "each part of a path is matched under its own folder's rules" {
   var volume = Volume(:turkish, seed: 0)
@@ -132,4 +132,33 @@ test "a folder's path has the names as typed, and follows its moves" {
   music = volume.make_folder(root, "Müzik")  // This is given the removed folder's position.
   expect volume.path(art) fails :no_such_folder
   expect volume.path(music) == "Müzik".bytes
+}
+
+test "extra slashes are passed over in a path, but not in a name" {
+  volume = root_with(:turkish, ["Not.GIF"])
+  expect volume.resolve("not.gif/") == :file(0) and volume.resolve("///") == :folder(volume.root)
+  expect volume.resolve("not.gif/.") is none and volume.find(volume.root, "not.gif/") is none
+}
+
+test "most of the files of many folders can be moved into one" {
+  var volume = Volume(:turkish, seed: 0)
+  archive = volume.make_folder(volume.root, "Arşiv")
+  folders = List.filled_by(500, k => volume.make_folder(volume.root, "{k}"))
+  for k, folder in folders {
+    for n in 0..10 { volume.add_file(folder, "Işık {n}.odt", u64(10 * k + n)) }
+  }
+
+  var moved = List<Text>()
+  for k, folder in folders {
+    for n in 3..10 {
+      volume.rename(folder, "ışık {n}.odt", archive, "{k}-{n}.GIF")
+      moved.push("{k}-{n}.GIF")
+    }
+  }
+
+  expect names(volume, archive) == moved and moved.size == 3500
+  expect volume.resolve("ARŞİV/499-9.gif") == :file(4999)
+  for folder in folders {
+    expect names(volume, folder) == ["Işık 0.odt", "Işık 1.odt", "Işık 2.odt"]
+  }
 }
