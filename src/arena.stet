@@ -167,14 +167,26 @@ pub inline fn Arena.release(edit self, extent: Extent) {
 // The memory that it takes. Packing alone doesn't lower this.
 pub inline fn Arena.held_size(self) -> Size { max(@peak_size, @bytes.size) }
 
-// Whether packing would free enough to pay for the work, which includes visiting `owners`.
-pub inline fn Arena.is_sparse(self, owners: Size) -> Bool {
-  @free_size > @bytes.size / 8 + 8 * owners + 4096
-}
+// Packing lets extents of any size use the room in the gaps. Giving back then frees that room.
+pub type Upkeep = nothing | pack | pack_and_give_back
 
-// Whether enough has gone out of use to pay for packing it, and then giving memory back.
-pub inline fn Arena.has_dwindled(self, owners: Size) -> Bool {
-  @decline > @bytes.size / 8 + 2 * owners + 4096
+// Decides when the arena is packed, and when its memory goes back. `owners` counts those who have
+// to be told where their extents went.
+pub inline fn Arena.upkeep_due(self, owners: Size) -> Upkeep {
+  // Either job copies the arena. Waiting for an eighth of it limits that to eight bytes for each
+  // one that's gained. Less than a 4 KB page of memory isn't worth having, however small the arena.
+  least_gain = @bytes.size / 8 + 4096
+
+  // Both jobs also visit every owner, so they wait for a few bytes more for each. This one allows
+  // only 2, since a volume of many small folders keeps that much after a clear-out.
+  if @decline > least_gain + 2 * owners { return :pack_and_give_back }
+
+  // Gaps may yet be used again, so they can wait for all 8 bytes that a visit rewrites.
+  if @free_size <= least_gain + 8 * owners { return :nothing }
+
+  // Rebuilding a large index leaves many gaps, though as much is in use as before. Room to grow is
+  // only kept up to double, as a list's is.
+  if @bytes.size - @free_size < @held_size() / 2 { :pack_and_give_back } else { :pack }
 }
 
 // Frees the memory that packing has emptied. That copies all the rest.
@@ -228,7 +240,6 @@ pub fn Arena.pack(edit self) -> Moves {
   @first_free.fill(0)
   @free_size = 0
   @free = proof_only(range_list(0, max_lines + 1).map(_ => []))
-  if @bytes.size < @peak_size / 2 { @give_back() }
 
   all_moves = Moves(moves)
   proof before.is_packed(packed, self, all_moves, distance)

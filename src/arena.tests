@@ -46,3 +46,35 @@ test "a released extent is used again" {
   arena.release(nowhere)
   expect arena.allocate(2) != first and arena.allocate(3) == first
 }
+
+test "packing keeps the memory, until it's given back" {
+  var arena = Arena()
+  extents = List.filled_by(10, _ => arena.allocate(max_lines))
+  full = arena.held_size()
+  for extent in extents[1..] { arena.release(extent) }
+  _ = arena.pack()
+  expect arena.held_size() == full
+  arena.give_back()
+  expect arena.held_size() == full - 9 * max_lines * line_size
+  expect arena.upkeep_due(owners: 1) == :nothing
+}
+
+test "memory goes back once an eighth is out of use, unless there are many owners to visit" {
+  var arena = Arena()
+  extents = List.filled_by(80, _ => arena.allocate(max_lines))
+  for extent in extents[..10] { arena.release(extent) }
+  expect arena.upkeep_due(owners: 80) == :nothing
+  arena.release(extents[10])
+  expect arena.upkeep_due(owners: 80) == :pack_and_give_back
+  expect arena.upkeep_due(owners: 10_000) == :nothing
+}
+
+test "the gaps that growth leaves are packed, and given back if they're most of the arena" {
+  (lines, expected) = each((2, Upkeep.pack), (4, Upkeep.pack_and_give_back))
+  var arena = Arena(), extents = [nowhere; 200]
+  for size in 1..=lines {
+    for edit extent in extents { arena.release(replace(edit extent, arena.allocate(size))) }
+  }
+
+  expect arena.upkeep_due(owners: 200) == expected
+}

@@ -98,7 +98,9 @@ test "a block agrees with a plain list" (steps: List<Step>) {
       extent = grown else continue
       model.push((name, target, order))
     } else {
-      expect extent.size() <= 2 * (used + line_size)
+      // An empty block takes no room, and any other's spare lines are less than a quarter of it.
+      spare = extent.size() - used.round_up(line_size)
+      expect if model.is_empty() { extent == nowhere } else { 4 * spare < extent.size() }
     }
 
     expect contents(arena, extent, 7) == model

@@ -384,7 +384,7 @@ pub fn Folders.insert(edit self, folder: Position, name: [u8], hash: u64, target
       @heads.set(folder, head.with_block(extent))
       @names = proof_only(names)
       proof changes_one(old self, folder, @heads.all, @indexes, @arena, @names)
-      return @pack_if_sparse()
+      return @tidy_arena()
     }
   }
 
@@ -396,7 +396,7 @@ pub fn Folders.insert(edit self, folder: Position, name: [u8], hash: u64, target
   @names = proof_only(names)
   proof changes_one(indexed, folder, @heads.all, @indexes, @arena, @names)
   if @indexes[number].needs_rebuild() { @rebuild(folder, number) }
-  @pack_if_sparse()
+  @tidy_arena()
 }
 
 pub fn Folders.remove(edit self, folder: Position, place: Place) {
@@ -420,7 +420,7 @@ pub fn Folders.remove(edit self, folder: Position, place: Place) {
     proof changes_one(old self, folder, @heads.all, @indexes, @arena, @names)
   }
 
-  if @arena.has_dwindled(owners: @heads.size()) { @give_back() } else { @pack_if_sparse() }
+  @tidy_arena()
 }
 
 // Spreads a folder's one block over several, and returns the number of their index.
@@ -461,10 +461,14 @@ fn Folders.rebuild(edit self, folder: Position, number: Size) {
   proof changes_one(old self, folder, @heads.all, @indexes, @arena, @names)
 }
 
-inline fn Folders.pack_if_sparse(edit self) {
+// Every change to a folder's blocks ends with this.
+inline fn Folders.tidy_arena(edit self) {
   claim @is_like(old self) and @names == old @names
 
-  if @arena.is_sparse(owners: @heads.size()) { @pack() }
+  upkeep = @arena.upkeep_due(owners: @heads.size())
+  if upkeep is :nothing { return }
+  @pack()
+  if upkeep is :pack_and_give_back { @arena.give_back() }
 }
 
 fn Folders.pack(edit self) {
@@ -474,13 +478,6 @@ fn Folders.pack(edit self) {
   @heads.follow(moves)
   follow_all(edit @indexes, moves)
   proof is_packed(old self, @heads.all, @indexes, @arena, moves)
-}
-
-fn Folders.give_back(edit self) {
-  claim @is_like(old self) and @names == old @names
-
-  @pack()
-  @arena.give_back()
 }
 
 fn follow_all(edit indexes: [Index], moves: Moves) {
@@ -600,7 +597,7 @@ pub fn Folders.set_rules(edit self, folder: Position, rules: Rules) fails Error 
 
   @heads.set(folder, head.with_rules(rules))
   proof changes_one(old self, folder, @heads.all, @indexes, @arena, @names)
-  @pack_if_sparse()
+  @tidy_arena()
 }
 
 pub spec fn is_good_name(name: [u8]) -> Bool {
