@@ -185,7 +185,7 @@ pub simd fn Volume.resolve(self, path: [u8]) -> Node? {
     at += part.size + 1
     if part.is_empty() { continue }
 
-    // Dots can't be stored, but supplied tables may call another name equal to them.
+    // "." and ".." can't be stored, but supplied tables may call another name equal to them.
     if target.kind is :file or part == ".".bytes or part == "..".bytes { return none }
     target = (try @folders.find(@listed_folder(FolderId { number: target.number }), part)).target
   }

@@ -54,12 +54,12 @@ pub fn repeats(hashes: [u64]) -> List<Size> {
   position_bits = (u64(1) << u64(hashes.size).bit_width()) - 1
   var slots = List.filled(hashes.size + hashes.size / 2 + 64, u64(0)), found = List<Size>()
   spec size = slots.size
-  spec var stops = List<Int>()
+  spec var ends = List<Int>()
   for position, hash in hashes {
-    invariant slots.size == size and stops.size == position
-    invariant every i in 0..position { is_first_match(slots, stops[i], hashes[i], position_bits) }
+    invariant slots.size == size and ends.size == position
+    invariant every i in 0..position { is_first_match(slots, ends[i], hashes[i], position_bits) }
     invariant every i in 0..position {
-      owner = Int(slots[stops[i]] & position_bits) - 1
+      owner = Int(slots[ends[i]] & position_bits) - 1
       owner == i or (found.has(i) and found.has(owner))
     }
 
@@ -70,7 +70,7 @@ pub fn repeats(hashes: [u64]) -> List<Size> {
       at = if at + 1 == slots.size { 0 } else { at + 1 }
     }
 
-    spec stops = stops + [at]
+    spec ends = ends + [at]
     if slots[at] == 0 {
       proof position_fits(hash, position, hashes.size, position_bits)
       slots[at] = (hash & ~position_bits) | u64(position + 1)
@@ -80,7 +80,7 @@ pub fn repeats(hashes: [u64]) -> List<Size> {
   }
 
   prove every j in 0..hashes.size {
-    every i in 0..j { hashes[i] != hashes[j] or stops[i] == stops[j] }
+    every i in 0..j { hashes[i] != hashes[j] or ends[i] == ends[j] }
   }
 
   prove every j in 0..hashes.size {

@@ -3,13 +3,15 @@
 // An extension is what follows the form's last stop ("."), unless that's the form's first byte.
 // Going by the form, and not by what was typed, means that names whose letters match always do. So
 // an ı is lowered along with an I, and a character that the tables make a stop counts as one.
+//
+// All through the package, "." is called a stop. A dot is the accent above an i, U+0307.
 
 part proofs/extensions
 
 import ./folded { Reader }
 import ./forms {
   accents_end, accents_in, bytes_of, form_from, has_extension, in_order, is_clean, last_stop,
-  letter_at, of_class, with_extension_lowered, with_last_i_lowered,
+  letter_at, of_class, with_extension_lowered, with_i_lowered_after_last_stop,
 }
 import ./tables { Accent, Piece, Tables }
 import ./words { byte_of, lowered }
@@ -17,11 +19,12 @@ import ./words { byte_of, lowered }
 // `stop` is where the stop before the extension is, in the name as it was typed.
 pub type Extension { stop: Size }
 
+// No name reaches past the largest Size, so `lower` needs no second test for this case.
 const no_extension = Extension { stop: 1 << 56 }
 
 // What it makes of its name's folded letters, from any point on.
 pub spec fn Extension.applied(self, letters: [u8]) -> [u8] {
-  if self == no_extension { letters } else { with_last_i_lowered(letters) }
+  if self == no_extension { letters } else { with_i_lowered_after_last_stop(letters) }
 }
 
 pub spec fn Extension.is_of(self, name: [u8], tables: Tables, is_turkish: Bool) -> Bool {
@@ -76,7 +79,7 @@ pub inline fn Extension.read(
   Piece { word: @lower(piece.word, end: reader.at), size: piece.size }
 }
 
-// Lowers the extension's I's in a word of the form. The bytes that it was read from stop at `end`.
+// Lowers the extension's I's in a word of the form. It was read from the name up to `end`.
 pub inline fn Extension.lower(self, word: u64, end: Size) -> u64 {
-  if end > @stop { words.lower_last_i(word) } else { word }
+  if end > @stop { words.lower_i_after_last_stop(word) } else { word }
 }

@@ -7,7 +7,7 @@ import ./words { byte_of, lowered }
 
 // Under Turkish rules, this is the last step in folding a name.
 pub spec fn with_extension_lowered(form: [u8]) -> [u8] {
-  if has_extension(form) { with_last_i_lowered(form) } else { form }
+  if has_extension(form) { with_i_lowered_after_last_stop(form) } else { form }
 }
 
 pub spec fn has_extension(form: [u8]) -> Bool { last_stop(form) > 0 }
@@ -23,7 +23,7 @@ pub spec fn last_stop(form: [u8]) -> Int {
 }
 
 // Lowers each I that has no "." after it.
-pub spec fn with_last_i_lowered(form: [u8]) -> [u8] {
+pub spec fn with_i_lowered_after_last_stop(form: [u8]) -> [u8] {
   opaque
 
   claim result.size == form.size

@@ -22,7 +22,7 @@ pub spec fn form(name: [u8], rules: Rules, tables: Tables) -> [u8] {
 spec fn form_after(name: [u8], at: Int, tables: Tables, is_turkish: Bool) -> [u8] {
   letters = form_from(name, at, tables, is_turkish)
   if is_turkish and forms.has_extension(form_from(name, 0, tables, true)) {
-    forms.with_last_i_lowered(letters)
+    forms.with_i_lowered_after_last_stop(letters)
   } else {
     letters
   }

@@ -74,7 +74,12 @@ fn Numbering.give_name(edit self, entry: Entry, rules: Rules, matcher: Matcher) 
   }
 }
 
-// Where " (N)" goes: before a file's extension, or else at the end.
+// Where " (N)" goes: before a file's last stop, or else at the end. Unlike a comparison, this only
+// sees a stop that was typed as ".".
 fn Entry.number_position(self) -> Size {
-  if @node is :file(_) and @name.find_last('.') is some(dot) and dot > 0 { dot } else { @name.size }
+  if @node is :file(_) and @name.find_last('.') is some(stop) and stop > 0 {
+    stop
+  } else {
+    @name.size
+  }
 }

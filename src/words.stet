@@ -68,10 +68,10 @@ pub inline fn lower(word: u64, keeps_i: Bool) -> u64 {
 }
 
 // Lowers each I that has no "." after it.
-pub inline fn lower_last_i(word: u64) -> u64 {
+pub inline fn lower_i_after_last_stop(word: u64) -> u64 {
   claim every k in 0..8 {
-    is_last = every j in 0..8 { j < k or byte_of(word, j) != '.' }
-    byte_of(result, k) == if byte_of(word, k) == 'I' and is_last { 'i' } else { byte_of(word, k) }
+    is_after = every j in 0..8 { j < k or byte_of(word, j) != '.' }
+    byte_of(result, k) == if byte_of(word, k) == 'I' and is_after { 'i' } else { byte_of(word, k) }
   } by bits
 
   capitals = bytes_equal_to(word, 'I')
@@ -103,8 +103,8 @@ pub inline fn equal_plain_count(a: [u8], b: [u8], keeps_i: Bool) -> Size {
   while at < size {
     invariant every i in 0..min(at, size) { is_plain_match(a[i], b[i], keeps_i) }
 
-    stops = mismatches(load(a[..size], at), load(b[..size], at), keeps_i)
-    if stops != 0 { return min(at + stops.trailing_zeros() / 8, size) }
+    differences = mismatches(load(a[..size], at), load(b[..size], at), keeps_i)
+    if differences != 0 { return min(at + differences.trailing_zeros() / 8, size) }
     at += 8
   }
 

@@ -29,5 +29,5 @@ test "an I is lowered if no stop follows it, whatever bytes are near" (word: u64
   bytes = word.le_bytes().map(byte => alike[byte % 8])
   expected =
     List.filled_by(8, k => if bytes[k] == 'I' and not bytes[k..].has('.') { 'i' } else { bytes[k] })
-  expect lower_last_i(load(bytes, 0)) == load(expected, 0)
+  expect lower_i_after_last_stop(load(bytes, 0)) == load(expected, 0)
 }

@@ -73,7 +73,7 @@ test "a plain extension is found in any mix of cases, whatever comes before it" 
   expect volume.find(volume.root, stem + ['.'] + mixes[1])?.node == :file(1)
 }
 
-test "a Turkish word after a dot is still found by its Turkish spelling" {
+test "a Turkish word after a stop is still found by its Turkish spelling" {
   var volume = Volume(:turkish, seed: 0)
   (stored, sought) =
     each(("Ayşe.Yılmaz", "AYŞE.YILMAZ"), ("9. SINIF", "9. sınıf"), ("a.İZ", "a.iz"))
@@ -95,7 +95,7 @@ test "a preview doesn't warn of a spelling that will stop matching" {
   expect volume.resolve("img_0001.jpg") is none
 }
 
-test "a name is still found with a character that the tables call equal to its dot" {
+test "a name is still found with a character that the tables call equal to its stop" {
   var volume = Volume(:turkish, wide_stop_tables(), seed: 0)
   volume.add_file(volume.root, "a.I.GIF", 1)
   (first, last) = (each(".", "\u{ff0e}"), each(".", "\u{ff0e}"))

@@ -81,7 +81,7 @@ fn new_names(volume: Volume) -> List<Text> {
   volume.plan_tree(volume.root, :turkish).map(rename => rename.new_name.utf8_lossy())
 }
 
-test "a file's number goes before its last dot, unless that's its first byte" {
+test "a file's number goes before its last stop, unless that's its first byte" {
   (name, numbered) = each(
     ("a.", "a (2)."),
     (".a", ".a (2)"),
@@ -106,7 +106,7 @@ test "a name that was given in another group isn't free" {
   expect new_names(volume) == ["A (2).b (2)", "A (2).b (3)"]
 }
 
-test "only a real dot starts an extension, whatever the tables" {
+test "a number only goes before a plain stop, and not one that the tables make" {
   var volume = Volume(:exact, wide_stop_tables(), seed: 0)
   add_files(edit volume, volume.root, ["a.b.c", "A.b.c", "a.b\u{ff0e}c", "a\u{ff0e}b.c"])
   expect new_names(volume) == ["A.b (2).c", "a (2).b\u{ff0e}c", "a\u{ff0e}b (3).c"]

@@ -65,14 +65,14 @@ test "a program can add to the tables" {
   expect volume.resolve("բ/գ") == :file(1)
 }
 
-test "dots in a path find nothing, even if the tables call a name equal to them" {
+test "a path's . and .. find nothing, even if the tables call a name equal to them" {
   var volume = Volume(:turkish, wide_stop_tables(), seed: 0)
-  (dots, wide) = each((".", "\u{ff0e}"), ("..", "\u{ff0e}\u{ff0e}"))
+  (plain, wide) = each((".", "\u{ff0e}"), ("..", "\u{ff0e}\u{ff0e}"))
   inner = volume.make_folder(volume.root, wide)
   volume.add_file(inner, "not\u{ff0e}txt", 1)
   volume.add_file(inner, wide, 2)
 
-  expect volume.resolve(each(dots, "{dots}/not.txt", "{wide}/{dots}")) is none
+  expect volume.resolve(each(plain, "{plain}/not.txt", "{wide}/{plain}")) is none
   expect volume.resolve("{wide}/not.txt") == :file(1)
     and volume.resolve("{wide}/{wide}") == :file(2)
 }

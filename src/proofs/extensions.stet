@@ -108,11 +108,11 @@ pub proof fn Extension.piece_is_lowered(
 }
 
 proof fn word_is_lowered(piece: Piece) {
-  spec after = Piece { word: words.lower_last_i(piece.word), size: piece.size }
+  spec after = Piece { word: words.lower_i_after_last_stop(piece.word), size: piece.size }
 
   require is_clean(piece)
 
-  claim is_clean(after) and bytes_of(after) == with_last_i_lowered(bytes_of(piece))
+  claim is_clean(after) and bytes_of(after) == with_i_lowered_after_last_stop(bytes_of(piece))
 
   forms.zeros_are_clean(piece)
   forms.zeros_are_clean(after)
@@ -122,8 +122,9 @@ proof fn word_is_lowered(piece: Piece) {
 }
 
 proof fn join_is_lowered(a: [u8], b: [u8]) {
-  claim with_last_i_lowered(a + b)
-    == (if last_stop(b) >= 0 { a } else { with_last_i_lowered(a) }) + with_last_i_lowered(b)
+  claim with_i_lowered_after_last_stop(a + b)
+    == (if last_stop(b) >= 0 { a } else { with_i_lowered_after_last_stop(a) })
+      + with_i_lowered_after_last_stop(b)
 
   forms.last_stop_of_join(a, b)
 }
@@ -136,8 +137,8 @@ pub proof fn stops_stay(a: [u8], b: [u8]) {
 
 // If two forms start alike, what's left of them decides whether they're equal.
 pub proof fn shared_start_is_skipped(start: [u8], a: [u8], b: [u8]) {
-  spec a_rest = if has_extension(start + a) { with_last_i_lowered(a) } else { a }
-  spec b_rest = if has_extension(start + b) { with_last_i_lowered(b) } else { b }
+  spec a_rest = if has_extension(start + a) { with_i_lowered_after_last_stop(a) } else { a }
+  spec b_rest = if has_extension(start + b) { with_i_lowered_after_last_stop(b) } else { b }
 
   claim (with_extension_lowered(start + a) == with_extension_lowered(start + b))
     == (a_rest == b_rest)
@@ -171,7 +172,7 @@ pub proof fn plain_extensions_match(a: [u8], b: [u8], stop: Int, tables: Tables)
   forms.plain_letters_are_lowered(b, stop, b.size, tables, true)
   prove x[0] == '.' and y[0] == '.'
   prove last_stop(x) == 0 and last_stop(y) == 0
-  prove with_last_i_lowered(x) == with_last_i_lowered(y)
+  prove with_i_lowered_after_last_stop(x) == with_i_lowered_after_last_stop(y)
   forms.last_stop_of_join(stem, x)
   forms.last_stop_of_join(stem, y)
   shared_start_is_skipped(stem, x, y)
