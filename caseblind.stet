@@ -15,7 +15,7 @@ import ./src/forms { form_from }
 import ./src/heads { Position }
 import ./src/listings { Listing }
 import ./src/matching { Hashing, Matcher }
-import ./src/rows
+import ./src/vectors
 import ./src/tables as letters
 
 pub type Rules = matching.Rules
@@ -176,7 +176,7 @@ pub simd fn Volume.resolve(self, path: [u8]) -> Node? {
   while at < path.size {
     invariant @follow(path[min(at, path.size)..], node_of(target)) == @follow(path, :folder(@root))
 
-    part = path[at..at + rows.find_or_end(path[at..], '/')]
+    part = path[at..at + vectors.find_or_end(path[at..], '/')]
     prove part == path[at..][..part.size]
       and part.size == (path[at..].find('/') else path.size - at)
     prove path[at..][min(part.size + 1, path.size - at)..]

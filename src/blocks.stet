@@ -19,7 +19,7 @@ part proofs/blocks
 import masks
 import ./arena { Arena, Extent, are_apart, line_size, margin, max_lines, nowhere }
 import ./matching { Hashing }
-import ./rows { Padded }
+import ./vectors { Padded }
 import ./words { byte_of, word_at }
 
 pub const max_name_size = 4085
@@ -269,7 +269,7 @@ pub inline fn Block.entry_if_named(self, slot: Int, name: Padded) -> ([u8], Targ
 
   at = @end - depth_of(@locator(slot))
   window = @bytes[at..at + 72]
-  differences = masks.bitmask_x64(k => window[k] != name.row[k])
+  differences = masks.bitmask_x64(k => window[k] != name.lanes[k])
   if (differences & ((u64(1) << name.size) - 1)) != 0 or @name_size(slot) != name.size {
     return none
   }

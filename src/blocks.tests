@@ -1,4 +1,4 @@
-import ./rows
+import ./vectors
 
 const a_file = Target { kind: :file, number: 7 }
 
@@ -27,15 +27,15 @@ test "a number of any size reads back" {
 
   block = open(arena, extent, 0)
   expect block.record(2).target == target
-  expect block.entry_if_named(2, rows.load("b"))?.1 == target
+  expect block.entry_if_named(2, vectors.load("b"))?.1 == target
 }
 
 test "a slot has a name only if all of its bytes match, and no more" {
   var arena = Arena()
   extent = try append(edit arena, nowhere, 0, 0, Record { name: "ab", target: a_file })
   block = open(arena, extent, 0)
-  expect block.entry_if_named(1, rows.load("ab"))?.0 == "ab".bytes
-  expect block.entry_if_named(1, rows.load(each("", "a", "aB", "ab\u{7}"))) is none
+  expect block.entry_if_named(1, vectors.load("ab"))?.0 == "ab".bytes
+  expect block.entry_if_named(1, vectors.load(each("", "a", "aB", "ab\u{7}"))) is none
 }
 
 test "a record that doesn't fit is refused" {

@@ -18,7 +18,7 @@ import ./heads { Head, Heads, Position }
 import ./index { Index }
 import ./listings { Listing }
 import ./matching { Hashing, Matcher, Rules }
-import ./rows
+import ./vectors
 
 pub type Folders {
   pub readonly heads: Heads = Heads(),
@@ -181,11 +181,11 @@ inline fn Folders.search(self, folder: Position, name: [u8]) -> Search {
   claim never panics
   claim @is_answer(folder, name, result.found) and result.hash == @hashing(folder).of(name)
 
-  @search_in_rows(folder, name) else @search_by_pieces(folder, name)
+  @search_in_vectors(folder, name) else @search_by_pieces(folder, name)
 }
 
 // Settles the usual search, with no loop over records, or else returns none.
-inline fn Folders.search_in_rows(self, folder: Position, name: [u8]) -> Search? {
+inline fn Folders.search_in_vectors(self, folder: Position, name: [u8]) -> Search? {
   from self
   proved require folder < @names.size
   claim never panics
@@ -193,15 +193,15 @@ inline fn Folders.search_in_rows(self, folder: Position, name: [u8]) -> Search? 
     @is_answer(folder, name, search.found) and search.hash == @hashing(folder).of(name)
   }
 
-  if name.size > rows.max_size { return none }
-  typed = rows.load(name)
+  if name.size > vectors.max_size { return none }
+  typed = vectors.load(name)
   head = @heads.at(folder)
   @heads.prefetch_after(folder)
   var position: Size = 0, extent = nowhere, order_size: OrderSize = 0, is_only_block = true
   if head.index() is none { extent = head.block() }
 
   folded = try @matcher.fold(typed, head.rules())
-  hash = @matcher.hash_row(folded)
+  hash = @matcher.hash_vector(folded)
   if head.index() is some(number) {
     index = @indexes[number]
     position = index.home(hash)
@@ -237,8 +237,8 @@ inline fn Folders.search_in_rows(self, folder: Position, name: [u8]) -> Search? 
   }
 
   record = block.record(slot)
-  if record.name.size > rows.max_size { return none }
-  if not rows.are_equal(try @matcher.fold(rows.load(record.name), head.rules()), folded) {
+  if record.name.size > vectors.max_size { return none }
+  if not vectors.are_equal(try @matcher.fold(vectors.load(record.name), head.rules()), folded) {
     return none
   }
 
@@ -356,7 +356,7 @@ pub simd fn Folders.check_free(self, folder: Position, name: [u8], except: Place
   }
 
   @prefetch(folder)
-  has_slash = rows.find_or_end(name, '/') < name.size
+  has_slash = vectors.find_or_end(name, '/') < name.size
   if name.is_empty() or name == ".".bytes or name == "..".bytes or has_slash { fail :bad_name }
   if name.size > max_name_size { fail :name_too_long }
   search = @search(folder, name)

@@ -1,10 +1,10 @@
-// Hashes a folded name, either in one row or piece by piece, with the same result.
+// Hashes a folded name, either in one vector or piece by piece, with the same result.
 //
-// The name is cut into rows of eight words, and the last row is filled with zeros. Each word is
-// scrambled by its own key, so a row's words don't wait for each other, and are then added up.
+// The name is cut into vectors of eight words, and the last is filled with zeros. Each word is
+// scrambled by its own key, so a vector's words don't wait for each other, and are then added up.
 
 import ./forms { bytes_of, is_clean }
-import ./rows { Padded }
+import ./vectors { Padded }
 import ./tables { Piece }
 import ./words { byte_of, word_at, word_is_unique }
 
@@ -21,25 +21,25 @@ pub spec fn Keys.hash_of(self, form: [u8]) -> u64 {
   opaque
 
   last = form.size / 8
-  finish(@row_sum(form, last - last % 8, 8), min(form.size, 1 << 56))
+  finish(@vector_sum(form, last - last % 8, 8), min(form.size, 1 << 56))
 }
 
-// The sum after `count` words of the row that starts with word number `first`.
-spec fn Keys.row_sum(self, form: [u8], first: Int, count: Int) -> u64 {
+// The sum after `count` words of the vector that starts with word number `first`.
+spec fn Keys.vector_sum(self, form: [u8], first: Int, count: Int) -> u64 {
   opaque
 
   require count <= 8
   decreases (first, count)
 
   if count <= 0 {
-    return if first < 8 { 0 } else { mix(@row_sum(form, first - 8, 8), 0) }
+    return if first < 8 { 0 } else { mix(@vector_sum(form, first - 8, 8), 0) }
   }
 
-  @row_sum(form, first, count - 1)
+  @vector_sum(form, first, count - 1)
     +% scramble(word_at(form, 8 * (first + count - 1)), @words[count - 1])
 }
 
-pub inline fn Keys.hash_row(self, name: Padded) -> u64 {
+pub inline fn Keys.hash_vector(self, name: Padded) -> u64 {
   spec form = name.bytes()
 
   claim if name.is_padded() { result == @hash_of(form) }
@@ -50,12 +50,12 @@ pub inline fn Keys.hash_row(self, name: Padded) -> u64 {
       every i in 0..k { loaded[i] == word_at(form, 8 * i) }
     }
 
-    loaded[k] = name.row.load_le64(8 * k)
+    loaded[k] = name.lanes.load_le64(8 * k)
     proof if name.is_padded() { word_is_unique(loaded[k], form, 8 * k) }
   }
 
   for k in 0..8 {
-    invariant if name.is_padded() { sum == @row_sum(form, 0, k) }
+    invariant if name.is_padded() { sum == @vector_sum(form, 0, k) }
 
     sum = sum +% scramble(loaded[k], @words[k])
   }
@@ -79,7 +79,7 @@ pub spec fn Hasher.size(self) -> Int { 8 * @word_count + @pending_size }
 
 pub spec fn Hasher.is_on_track(self, keys: Keys) -> Bool {
   @size() <= @form.size < 1 << 56
-    and @sum == keys.row_sum(@form, @word_count - @word_count % 8, @word_count % 8)
+    and @sum == keys.vector_sum(@form, @word_count - @word_count % 8, @word_count % 8)
     and every k in 0..8 {
       byte_of(@pending, k) == if k < @pending_size { @form[8 * @word_count + k] } else { 0 }
     }
@@ -114,15 +114,15 @@ pub inline fn Hasher.add(edit self, piece: Piece, keys: Keys) {
 pub inline fn Hasher.add_word(edit self, word: u64, keys: Keys) {
   spec count = old @word_count
 
-  proved require @sum == keys.row_sum(@form, count - count % 8, count % 8)
+  proved require @sum == keys.vector_sum(@form, count - count % 8, count % 8)
   proved require words.is_loaded(word, @form, 8 * count)
-  claim @sum == keys.row_sum(@form, @word_count - @word_count % 8, @word_count % 8)
+  claim @sum == keys.vector_sum(@form, @word_count - @word_count % 8, @word_count % 8)
   claim identical(self, Hasher { ..old self, sum: @sum, word_count: @word_count })
   claim @word_count == count + 1
 
   proof word_is_unique(word, @form, 8 * count)
-  proof unfold keys.row_sum(@form, count - count % 8, count % 8 + 1)
-  proof unfold keys.row_sum(@form, count + 1, 0)
+  proof unfold keys.vector_sum(@form, count - count % 8, count % 8 + 1)
+  proof unfold keys.vector_sum(@form, count + 1, 0)
   @sum = @sum +% scramble(word, keys.words[@word_count & 7])
   @word_count += 1
   if @word_count & 7 == 0 { @sum = mix(@sum, 0) }
@@ -137,7 +137,7 @@ pub inline fn Hasher.finish(self, keys: Keys) -> u64 {
   proof word_is_unique(@pending, @form, 8 * @word_count)
   var sum = @sum +% scramble(@pending, keys.words[@word_count & 7])
   for k in (@word_count & 7) + 1..8 {
-    invariant sum == keys.row_sum(@form, first, k)
+    invariant sum == keys.vector_sum(@form, first, k)
 
     proof word_is_unique(0, @form, 8 * (first + k))
     sum = sum +% scramble(0, keys.words[k])

@@ -4,7 +4,7 @@ import ./extensions { Extension }
 import ./folded { Reader }
 import ./forms { bytes_of, form_from, is_clean }
 import ./hashing { Hasher, Keys }
-import ./rows { Padded }
+import ./vectors { Padded }
 import ./tables { Piece, Tables }
 import ./words { byte_of, lowered }
 
@@ -33,21 +33,25 @@ pub simd fn same(a: [u8], b: [u8], rules: Rules, tables: Tables) -> Bool {
   claim never panics
   claim result == (form(a, rules, tables) == form(b, rules, tables))
 
-  if (a.size | b.size) <= rows.max_size {
-    (a_typed, b_typed) = (rows.load(a), rows.load(b))
-    if rows.are_equal(a_typed, b_typed) { return true }
+  if (a.size | b.size) <= vectors.max_size {
+    (a_typed, b_typed) = (vectors.load(a), vectors.load(b))
+    if vectors.are_equal(a_typed, b_typed) { return true }
     if rules is :exact { return false }
     shortcuts = tables.shortcuts_for(rules is :turkish)
-    if (rows.high_bytes(a_typed) | rows.high_bytes(b_typed)) == 0 {
-      proof plain_row_is_lowered(a_typed, tables, rules is :turkish)
-      proof plain_row_is_lowered(b_typed, tables, rules is :turkish)
-      return same_rows(rows.lower(a_typed, shortcuts), rows.lower(b_typed, shortcuts), rules)
+    if (vectors.high_bytes(a_typed) | vectors.high_bytes(b_typed)) == 0 {
+      proof plain_vector_is_lowered(a_typed, tables, rules is :turkish)
+      proof plain_vector_is_lowered(b_typed, tables, rules is :turkish)
+      return same_vectors(
+        vectors.lower(a_typed, shortcuts),
+        vectors.lower(b_typed, shortcuts),
+        rules,
+      )
     }
 
-    if rows.fold(a_typed, shortcuts) is some(x) and rows.fold(b_typed, shortcuts) is some(y) {
-      proof row_is_folded(a_typed, tables, rules is :turkish)
-      proof row_is_folded(b_typed, tables, rules is :turkish)
-      return same_rows(x, y, rules)
+    if vectors.fold(a_typed, shortcuts) is some(x) and vectors.fold(b_typed, shortcuts) is some(y) {
+      proof vector_is_folded(a_typed, tables, rules is :turkish)
+      proof vector_is_folded(b_typed, tables, rules is :turkish)
+      return same_vectors(x, y, rules)
     }
   }
 
@@ -55,7 +59,7 @@ pub simd fn same(a: [u8], b: [u8], rules: Rules, tables: Tables) -> Bool {
 }
 
 // Compares two names whose letters have been folded.
-inline fn same_rows(a: Padded, b: Padded, rules: Rules) -> Bool {
+inline fn same_vectors(a: Padded, b: Padded, rules: Rules) -> Bool {
   claim if a.is_padded() and b.is_padded() {
     result
       == if rules is :turkish {
@@ -65,8 +69,9 @@ inline fn same_rows(a: Padded, b: Padded, rules: Rules) -> Bool {
       }
   }
 
-  rows.are_equal(a, b)
-    or (rules is :turkish and rows.are_equal(rows.lower_extension(a), rows.lower_extension(b)))
+  vectors.are_equal(a, b)
+    or (rules is :turkish
+      and vectors.are_equal(vectors.lower_extension(a), vectors.lower_extension(b)))
 }
 
 // This takes names of any size, with any characters.
@@ -180,14 +185,14 @@ pub spec fn Hashing.of(self, name: [u8]) -> u64 { @matcher.hash_of(@form(name)) 
 pub inline fn Matcher.hash(self, name: [u8], rules: Rules) -> u64 {
   claim result == @hash_of(@form(name, rules))
 
-  if name.size <= rows.max_size and @fold(rows.load(name), rules) is some(folded) {
-    return @hash_row(folded)
+  if name.size <= vectors.max_size and @fold(vectors.load(name), rules) is some(folded) {
+    return @hash_vector(folded)
   }
 
   @hash_by_pieces(name, rules)
 }
 
-// Returns none if a row can't fold this name.
+// Returns none if a vector can't fold this name.
 pub inline fn Matcher.fold(self, typed: Padded, rules: Rules) -> Padded? {
   proved require typed.is_padded()
   claim if result is some(folded) {
@@ -195,22 +200,22 @@ pub inline fn Matcher.fold(self, typed: Padded, rules: Rules) -> Padded? {
   }
 
   if rules is :exact { return typed }
-  proof plain_row_is_lowered(typed, @tables.value, rules is :turkish)
-  proof row_is_folded(typed, @tables.value, rules is :turkish)
+  proof plain_vector_is_lowered(typed, @tables.value, rules is :turkish)
+  proof vector_is_folded(typed, @tables.value, rules is :turkish)
   shortcuts = @tables.shortcuts_for(rules is :turkish)
-  letters = if rows.high_bytes(typed) == 0 {
-    rows.lower(typed, shortcuts)
+  letters = if vectors.high_bytes(typed) == 0 {
+    vectors.lower(typed, shortcuts)
   } else {
-    try rows.fold(typed, shortcuts)
+    try vectors.fold(typed, shortcuts)
   }
 
-  if rules is :turkish { rows.lower_extension(letters) } else { letters }
+  if rules is :turkish { vectors.lower_extension(letters) } else { letters }
 }
 
-pub inline fn Matcher.hash_row(self, folded: Padded) -> u64 {
+pub inline fn Matcher.hash_vector(self, folded: Padded) -> u64 {
   claim if folded.is_padded() { result == @hash_of(folded.bytes()) }
 
-  @keys.hash_row(folded)
+  @keys.hash_vector(folded)
 }
 
 pub fn Matcher.hash_by_pieces(self, name: [u8], rules: Rules) -> u64 {
@@ -320,29 +325,29 @@ proof fn plain_start_is_skipped(a: [u8], b: [u8], start: Int, tables: Tables, is
   )
 }
 
-proof fn plain_row_is_lowered(typed: Padded, tables: Tables, is_turkish: Bool) {
-  spec small = rows.lower(typed, tables.shortcuts_for(is_turkish))
+proof fn plain_vector_is_lowered(typed: Padded, tables: Tables, is_turkish: Bool) {
+  spec small = vectors.lower(typed, tables.shortcuts_for(is_turkish))
 
-  claim if typed.is_padded() and rows.high_bytes(typed) == 0 {
+  claim if typed.is_padded() and vectors.high_bytes(typed) == 0 {
     small.is_padded() and small.bytes() == form_from(typed.bytes(), 0, tables, is_turkish)
   }
 
-  if typed.is_padded() and rows.high_bytes(typed) == 0 {
+  if typed.is_padded() and vectors.high_bytes(typed) == 0 {
     name = typed.bytes()
     forms.plain_letters_are_lowered(name, 0, name.size, tables, is_turkish)
   }
 }
 
-proof fn row_is_folded(typed: Padded, tables: Tables, is_turkish: Bool) {
+proof fn vector_is_folded(typed: Padded, tables: Tables, is_turkish: Bool) {
   spec shortcuts = tables.shortcuts_for(is_turkish)
 
-  claim if typed.is_padded() and rows.fits(typed.row, shortcuts) {
-    rows.lanes_from(typed.row, 0, typed.size, shortcuts)
+  claim if typed.is_padded() and vectors.fits(typed.lanes, shortcuts) {
+    vectors.lanes_from(typed.lanes, 0, typed.size, shortcuts)
       == form_from(typed.bytes(), 0, tables, is_turkish)
   }
 
-  if typed.is_padded() and rows.fits(typed.row, shortcuts) {
-    rows.lanes_are_form(typed, typed.bytes(), 0, tables, is_turkish)
+  if typed.is_padded() and vectors.fits(typed.lanes, shortcuts) {
+    vectors.lanes_are_form(typed, typed.bytes(), 0, tables, is_turkish)
   }
 }
 

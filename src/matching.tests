@@ -131,7 +131,7 @@ test "any rows give the answers that their model does" (seed: u64) {
   (supplied, tables) = row_model.any_rows()
   matcher = Matcher(tables, seed)
   for _ in 0..60 {
-    // The padding takes a name to each side of the most that a row holds.
+    // The padding takes a name to each side of the most that a vector holds.
     padding = "I".repeat(sim.one_of([0, 0, 0, 7, 58, 64])).into_bytes()
     shape = List.filled_by(1 + Sim.below(3), _ => u8(Sim.below(256)))
     (a, b) = (padding + model.spell(shape), padding + model.spell(shape))
@@ -174,7 +174,7 @@ test "names that matched before extensions had a rule still match" (_run: u64) {
 
 test "every short name of stops and I's matches just those that the model says" {
   supplied = row_model.Rows {
-    cases: [CaseRow { capitals: "\u{ff0e}é", smalls: ".." }],  // A row has a shortcut for é.
+    cases: [CaseRow { capitals: "\u{ff0e}é", smalls: ".." }],  // A vector has a shortcut for é.
     accents: [AccentRow { mark: '\u{328}', class: 202 }],
   }
 

@@ -78,10 +78,10 @@ internal spec fn Letter.is_whole(self, piece: Piece, is_turkish: Bool) -> Bool {
 // an accent, and under Turkish rules its second says whether that's a dot.
 spec fn Alphabet.agrees(self, shortcuts: Shortcuts, lead: u8, trail: u8) -> Bool {
   if lead >= 0xc0 and 0x80 <= trail < 0xc0 and shortcuts.get(lead, trail) is some((first, second)) {
-    form = rows.unless_nothing(first) + rows.unless_nothing(second)
+    form = vectors.unless_nothing(first) + vectors.unless_nothing(second)
     code = (Int(lead) - 0xc0) * 0x40 + Int(trail) - 0x80
     0xc2 <= lead < 0xe0
-      and (code != 0x307 or first == rows.nothing)
+      and (code != 0x307 or first == vectors.nothing)
       and if @entry(code) is some(letter) {
         form == letter_form(letter, own_accents(letter), shortcuts.is_turkish())
           and (letter.base.size == 0) == (lead == accent_lead)
@@ -134,15 +134,15 @@ fn Alphabet.check_shortcut(self, shortcuts: Shortcuts, lead: u8, trail: u8) -> B
 
   (first, second) = shortcuts.get(lead, trail) else return true
   code = (Int(lead) - 0xc0) * 0x40 + Int(trail) - 0x80
-  if lead is not 0xc2..=0xdf or second == rows.nothing { return false }
-  if code == 0x307 and first != rows.nothing { return false }
+  if lead is not 0xc2..=0xdf or second == vectors.nothing { return false }
+  if code == 0x307 and first != vectors.nothing { return false }
   letter = @letter_of(code) else return (first, second) == (lead, trail) and lead != accent_lead
   if shortcuts.is_turkish() and letter.is_dot() and code != 0x307 { return false }
   whole = if shortcuts.is_turkish() { letter.turkish } else { letter.english }
   (low, high) = (u8.wrap(whole.word), u8.wrap(whole.word >> 8))
   prove if whole.size == 1 { bytes_of(whole) == [low] }
   (letter.base.size == 0) == (lead == accent_lead)
-    and if first == rows.nothing {
+    and if first == vectors.nothing {
       (whole.size, low) == (1, second)
     } else {
       (whole.size, low, high) == (2, first, second)

@@ -4,7 +4,7 @@
 part soundness
 
 import ./forms { bytes_of, first_above_in, in_order, is_clean, letter_form, own_accents }
-import ./rows { Shortcuts }
+import ./vectors { Shortcuts }
 import ./words { ByteCount, byte_of }
 
 // Each character of `capitals` folds to the one at the same position in `smalls`. A letter with an
@@ -135,11 +135,11 @@ fn Alphabet.offer_shortcut(self, c: Char, edit shortcuts: [Shortcuts; 2]) {
   itself = piece_of(c)
   letter = copy (@letter_of(Int(c)) else Letter { base: itself, english: itself, turkish: itself })
 
-  // A row tells an accent by its first byte.
+  // A vector tells an accent by its first byte.
   if (letter.base.size == 0) != (bytes[0] == accent_lead) { return }
   shortcuts[0].offer(bytes[0], bytes[1], letter.english)
 
-  // A row only knows U+0307 as a dot, so any other is left to the Reader.
+  // A vector only knows U+0307 as a dot, so any other is left to the Reader.
   if letter.is_dot() and c != '\u{307}' { return }
   shortcuts[1].offer(bytes[0], bytes[1], letter.turkish)
 }

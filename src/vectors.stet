@@ -1,42 +1,42 @@
-// Folds a short name all at once, in a row of 64 bytes that a `simd fn` keeps in vector registers.
+// Folds a short name all at once, in a vector of 64 bytes that a `simd fn` keeps in registers.
 //
 // It gives the same bytes as the Reader in folded.stet, but only for names that need no reordering
 // and no large table: plain letters, the characters in `Shortcuts`, and one combining accent on a
 // plain letter. Any other name is left to the Reader.
 
-part proofs/rows
+part proofs/vectors
 
 import masks { bitmask_x64 }
 import ./forms { accents_end, accents_in, form_from, letter_at, letter_form, own_accents }
 import ./tables { Piece, Tables, accent_lead, dot_above }
 import ./words { lowered }
 
-pub type Row = [u8; 64]
+pub type Vector = [u8; 64]
 
-// The last byte of a row is always zero, so that moving its bytes down brings in zeros.
+// The last byte of a vector is always zero, so that moving its bytes down brings in zeros.
 pub const max_size = 63
 
 pub type RowSize = Int where 0 <= it <= max_size
 
 // A name or its folded form, and then zeros.
-pub data Padded { row: Row, size: RowSize }
+pub data Padded { lanes: Vector, size: RowSize }
 
 pub spec fn Padded.holds(self, bytes: [u8]) -> Bool {
-  @size == bytes.size and every k in 0..64 { @row[k] == byte_at(bytes, k) }
+  @size == bytes.size and every k in 0..64 { @lanes[k] == byte_at(bytes, k) }
 }
 
 spec fn byte_at(bytes: [u8], k: Int) -> u8 { bytes.get(k) else 0 }
 
-pub spec fn Padded.bytes(self) -> [u8] { @row[..@size] }
+pub spec fn Padded.bytes(self) -> [u8] { @lanes[..@size] }
 pub spec fn Padded.is_padded(self) -> Bool { @holds(@bytes()) }
 
 pub inline fn load(name: [u8]) -> Padded {
   require name.size <= max_size
   claim result.holds(name) and result.bytes() == name and result.is_padded()
 
-  var row = [u8(0); 64]
-  row[..name.size].copy_from(name)
-  Padded { row, size: name.size }
+  var lanes = [u8(0); 64]
+  lanes[..name.size].copy_from(name)
+  Padded { lanes, size: name.size }
 }
 
 // Returns the position of a byte, or the size if it isn't there.
@@ -45,22 +45,22 @@ pub inline fn find_or_end(bytes: [u8], byte: u8) -> Size {
   claim result == bytes.size or bytes[result] == byte
 
   start = load(bytes.first_items(max_size))
-  at = masks.first_set_bit(bitmask_x64(k => start.row[k] == byte) | (u64(1) << start.size))
+  at = masks.first_set_bit(bitmask_x64(k => start.lanes[k] == byte) | (u64(1) << start.size))
   if at < max_size { at } else { bytes.find_or_end(byte) }
 }
 
 pub inline fn are_equal(a: Padded, b: Padded) -> Bool {
   claim if a.is_padded() and b.is_padded() { result == (a.bytes() == b.bytes()) }
 
-  (bitmask_x64(k => a.row[k] != b.row[k]) | u64(a.size ^ b.size)) == 0
+  (bitmask_x64(k => a.lanes[k] != b.lanes[k]) | u64(a.size ^ b.size)) == 0
 }
 
 // The folded forms of up to 64 two-byte characters, under one set of rules. A character's bytes
 // choose its slot.
 pub type Shortcuts {
-  leads: Row = [0; 64],  // The first byte of the character that has the slot, or 0.
-  firsts: Row = [0; 64],
-  seconds: Row = [0; 64],
+  leads: Vector = [0; 64],  // The first byte of the character that has the slot, or 0.
+  firsts: Vector = [0; 64],
+  seconds: Vector = [0; 64],
   // Under Turkish rules this is I, which isn't lowered. Otherwise it's `nothing`.
   kept_capital: u8,
 } where kept_capital == 'I' or kept_capital == nothing
@@ -89,33 +89,33 @@ pub fn Shortcuts.offer(edit self, lead: u8, trail: u8, folded: Piece) {
   @seconds[slot] = bytes[folded.size - 1]
 }
 
-// Returns the two bytes that a row writes for a character, if that has a shortcut.
+// Returns the two bytes that a vector writes for a character, if that has a shortcut.
 pub fn Shortcuts.get(self, lead: u8, trail: u8) -> (u8, u8)? {
   slot = slot_of(lead, trail)
   if @leads[slot] == lead { (@firsts[slot], @seconds[slot]) } else { none }
 }
 
 pub inline fn high_bytes(name: Padded) -> u64 {
-  claim every k in 0..64 { has_bit(result, k) == (name.row[k] >= 0x80) }
+  claim every k in 0..64 { has_bit(result, k) == (name.lanes[k] >= 0x80) }
 
-  bitmask_x64(k => name.row[k] >= 0x80)
+  bitmask_x64(k => name.lanes[k] >= 0x80)
 }
 
 // Lowers A to Z, which is all that a name with no high bytes needs.
 pub inline fn lower(name: Padded, shortcuts: Shortcuts) -> Padded {
   claim result.size == name.size
   claim every k in 0..64 {
-    result.row[k] == lowered(name.row[k], shortcuts.is_turkish())
+    result.lanes[k] == lowered(name.lanes[k], shortcuts.is_turkish())
   }
 
-  typed = name.row
-  var row = [u8(0); 64]
+  typed = name.lanes
+  var lanes = [u8(0); 64]
   for k in 0..64 {
     is_lowered = (typed[k] -% 'A' < 26) & (typed[k] != shortcuts.kept_capital)
-    row[k] = if is_lowered { typed[k] | 0x20 } else { typed[k] }
+    lanes[k] = if is_lowered { typed[k] | 0x20 } else { typed[k] }
   }
 
-  Padded { row, size: name.size }
+  Padded { lanes, size: name.size }
 }
 
 // Returns none if the name needs the Reader.
@@ -123,13 +123,13 @@ pub inline fn fold(name: Padded, shortcuts: Shortcuts) -> Padded? {
   proved require name.is_padded()
   claim never panics
   claim if result is some(folded) {
-    fits(name.row, shortcuts)
+    fits(name.lanes, shortcuts)
       and folded.is_padded()
-      and folded.bytes() == lanes_from(name.row, 0, name.size, shortcuts)
+      and folded.bytes() == lanes_from(name.lanes, 0, name.size, shortcuts)
   }
 
-  typed = name.row
-  var row = lower(name, shortcuts).row
+  typed = name.lanes
+  var lanes = lower(name, shortcuts).lanes
   before = moved_up(typed)
 
   // A character is looked up in the lane of its second byte.
@@ -138,7 +138,7 @@ pub inline fn fold(name: Padded, shortcuts: Shortcuts) -> Padded? {
     slot = slot_of(before[k], typed[k])
     expected[k] = shortcuts.leads[slot]
     firsts[k] = shortcuts.firsts[slot]
-    row[k] = if typed[k] >= 0x80 { shortcuts.seconds[slot] } else { row[k] }
+    lanes[k] = if typed[k] >= 0x80 { shortcuts.seconds[slot] } else { lanes[k] }
   }
 
   high = high_bytes(name)
@@ -148,10 +148,10 @@ pub inline fn fold(name: Padded, shortcuts: Shortcuts) -> Padded? {
   if ((trails ^ (leads <<% 1)) | (trails & ~known)) != 0 { return none }
   prove every k in 0..64 { is_paired(typed, k, shortcuts) }
 
-  row = where_set(leads, moved_down(firsts), row)
-  prove every k in 0..64 { row[k] == looked_up(typed, k, shortcuts) }
+  lanes = where_set(leads, moved_down(firsts), lanes)
+  prove every k in 0..64 { lanes[k] == looked_up(typed, k, shortcuts) }
 
-  var gaps = bitmask_x64(k => row[k] == nothing)
+  var gaps = bitmask_x64(k => lanes[k] == nothing)
 
   accents = bitmask_x64(k => typed[k] == accent_lead)
   prove if accents == 0 {
@@ -170,14 +170,14 @@ pub inline fn fold(name: Padded, shortcuts: Shortcuts) -> Padded? {
       has_bit(dropped, k) == is_accented_i(typed, k - 1, shortcuts)
     }
 
-    row = where_set(dropped >> 1, ['i'; 64], row)
+    lanes = where_set(dropped >> 1, ['i'; 64], lanes)
     gaps |= dropped <<% 1
   }
 
-  prove every k in 0..64 { is_lane(row, gaps, k, lane(typed, k, shortcuts)) }
+  prove every k in 0..64 { is_lane(lanes, gaps, k, lane(typed, k, shortcuts)) }
 
-  proof lanes_are_kept(typed, row, gaps, 0, name.size, shortcuts)
-  without(Padded { row, size: name.size }, gaps)
+  proof lanes_are_kept(typed, lanes, gaps, 0, name.size, shortcuts)
+  without(Padded { lanes, size: name.size }, gaps)
 }
 
 // Lowers the I's in a folded name's extension, as extensions.stet does for the Reader.
@@ -186,7 +186,7 @@ pub inline fn lower_extension(folded: Padded) -> Padded {
     result.is_padded() and result.bytes() == forms.with_extension_lowered(folded.bytes())
   }
 
-  letters = folded.row
+  letters = folded.lanes
   stops = bitmask_x64(k => letters[k] == '.')
   capitals = bitmask_x64(k => letters[k] == 'I')
   proof last_stop_is_last_bit(folded, stops, capitals)
@@ -194,77 +194,77 @@ pub inline fn lower_extension(folded: Padded) -> Padded {
   // The larger mask has the later bit, so most names take just this test.
   if capitals <= stops or stops <= 1 { return folded }
   Padded {
-    row: where_set(capitals & (u64.max_value() <<% stops.bit_width()), ['i'; 64], letters),
+    lanes: where_set(capitals & (u64.max_value() <<% stops.bit_width()), ['i'; 64], letters),
     size: folded.size,
   }
 }
 
 // Removes the bytes whose bits are set, and moves the rest down.
 inline fn without(whole: Padded, gaps: u64) -> Padded {
-  spec wanted = kept(whole.row, gaps, 0, whole.size)
+  spec wanted = kept(whole.lanes, gaps, 0, whole.size)
 
-  proved require is_clear_from(whole.row, gaps, whole.size)
+  proved require is_clear_from(whole.lanes, gaps, whole.size)
   claim never panics
   claim result.is_padded() and result.bytes() == wanted
 
-  var row = whole.row, left = gaps
+  var lanes = whole.lanes, left = gaps
   size = whole.size - gaps.count_ones()
 
   // Few names have more gaps than this, and closing one that isn't there costs less than a branch.
   for _ in 0..3 {
-    spec (row_before, before) = (row, left)
-    close_first_gap(edit row, edit left)
-    proof gap_is_closed(row_before, before, row, left, size + before.count_ones(), wanted)
+    spec (lanes_before, before) = (lanes, left)
+    close_first_gap(edit lanes, edit left)
+    proof gap_is_closed(lanes_before, before, lanes, left, size + before.count_ones(), wanted)
   }
 
   while left != 0 {
-    invariant closes_to(row, left, size + left.count_ones(), wanted)
+    invariant closes_to(lanes, left, size + left.count_ones(), wanted)
 
-    spec (row_before, before) = (row, left)
-    close_first_gap(edit row, edit left)
-    proof gap_is_closed(row_before, before, row, left, size + before.count_ones(), wanted)
+    spec (lanes_before, before) = (lanes, left)
+    close_first_gap(edit lanes, edit left)
+    proof gap_is_closed(lanes_before, before, lanes, left, size + before.count_ones(), wanted)
   }
 
-  proof all_are_kept(row, 0, size)
-  Padded { row, size }
+  proof all_are_kept(lanes, 0, size)
+  Padded { lanes, size }
 }
 
-inline fn close_first_gap(edit row: Row, edit gaps: u64) {
-  claim is_closed(old row, old gaps, row, gaps)
+inline fn close_first_gap(edit lanes: Vector, edit gaps: u64) {
+  claim is_closed(old lanes, old gaps, lanes, gaps)
 
   proof first_gap_bits(gaps)
-  row = where_set(gaps | (0 -% gaps), moved_down(row), row)
+  lanes = where_set(gaps | (0 -% gaps), moved_down(lanes), lanes)
   gaps = masks.clear_first_set_bit(gaps) >> 1
 }
 
-inline fn moved_up(row: Row) -> Row {
-  claim every k in 0..64 { result[k] == byte_at(row, k - 1) }
+inline fn moved_up(lanes: Vector) -> Vector {
+  claim every k in 0..64 { result[k] == byte_at(lanes, k - 1) }
 
   var moved = [u8(0); 64]
   for k in 0..64 {
-    moved[k] = if k == 0 { 0 } else { row[k - 1] }
+    moved[k] = if k == 0 { 0 } else { lanes[k - 1] }
   }
 
   moved
 }
 
-inline fn moved_down(row: Row) -> Row {
-  claim every k in 0..64 { result[k] == row[min(k + 1, 63)] }
+inline fn moved_down(lanes: Vector) -> Vector {
+  claim every k in 0..64 { result[k] == lanes[min(k + 1, 63)] }
 
   var moved = [u8(0); 64]
-  for k in 0..64 { moved[k] = row[min(k + 1, 63)] }
+  for k in 0..64 { moved[k] = lanes[min(k + 1, 63)] }
   moved
 }
 
-inline fn where_set(mask: u64, chosen: Row, otherwise: Row) -> Row {
+inline fn where_set(mask: u64, chosen: Vector, otherwise: Vector) -> Vector {
   claim every k in 0..64 {
     result[k] == if has_bit(mask, k) { chosen[k] } else { otherwise[k] }
   }
 
-  var row = [u8(0); 64]
+  var lanes = [u8(0); 64]
   for k in 0..64 {
-    row[k] = if ((mask >> k) & 1) != 0 { chosen[k] } else { otherwise[k] }
+    lanes[k] = if ((mask >> k) & 1) != 0 { chosen[k] } else { otherwise[k] }
   }
 
-  row
+  lanes
 }
