@@ -11,7 +11,7 @@ import ./src/clashes { are_clashes_of, are_distinct }
 import ./src/errors
 import ./src/extensions
 import ./src/folders { Folders, Place, is_free, is_good_name }
-import ./src/forms { form_from }
+import ./src/forms { letters_from }
 import ./src/heads { Position }
 import ./src/listings { Listing }
 import ./src/matching { Hashing, Matcher }
@@ -53,7 +53,8 @@ pub fn same(a: [u8], b: [u8], rules: Rules, tables: Tables = builtin.compiled) -
   claim if rules is :turkish and differ_only_in_extension_case(a, b) { result }
 
   // The rule for extensions never parts two names whose letters match without it.
-  claim if rules is :turkish and form_from(a, 0, tables, true) == form_from(b, 0, tables, true) {
+  claim if rules is :turkish
+      and letters_from(a, 0, tables, true) == letters_from(b, 0, tables, true) {
     result
   }
 

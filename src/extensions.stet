@@ -1,16 +1,16 @@
-// Finds a name's extension, and lowers the I's in it as the name's folded form is read.
+// Finds a name's extension, and lowers the I's in it as the name's folded letters are read.
 //
-// An extension is what follows the form's last stop ("."), unless that's the form's first byte.
-// Going by the form, and not by what was typed, means that names whose letters match always do. So
-// an ı is lowered along with an I, and a character that the tables make a stop counts as one.
+// An extension is what follows the last stop in those letters, unless that's their first byte.
+// Going by them, and not by what was typed, means that names whose letters match always do. So an ı
+// is lowered along with an I, and a character that the tables make a stop counts as one.
 //
 // All through the package, "." is called a stop. A dot is the accent above an i, U+0307.
 
 part proofs/extensions
 
-import ./folded { Reader }
+import ./letter_reader { LetterReader }
 import ./forms {
-  accents_end, accents_in, bytes_of, form_from, has_extension, in_order, is_clean, last_stop,
+  accents_end, accents_in, bytes_of, letters_from, has_extension, in_order, is_clean, last_stop,
   letter_at, of_class, with_extension_lowered, with_i_lowered_after_last_stop,
 }
 import ./tables { Accent, Piece, Tables }
@@ -28,7 +28,7 @@ pub spec fn Extension.applied(self, letters: [u8]) -> [u8] {
 }
 
 pub spec fn Extension.is_of(self, name: [u8], tables: Tables, is_turkish: Bool) -> Bool {
-  (self != no_extension) == (is_turkish and has_extension(form_from(name, 0, tables, true)))
+  (self != no_extension) == (is_turkish and has_extension(letters_from(name, 0, tables, true)))
     and (self == no_extension
       or (is_stop_at(name, @stop, tables) and has_no_stop_from(name, @stop + 1, tables)))
 }
@@ -52,7 +52,7 @@ fn last_other_stop(name: [u8], start: Size, tables: Tables) -> Size {
 
   for at in reverse start..name.size {
     if name[at] < 0x80 { continue }
-    (c, _) = folded.char_at(name, at) else continue
+    (c, _) = letter_reader.char_at(name, at) else continue
     if tables.letter(c) is some(letter) and letter.is_stop() { return at }
   }
 
@@ -62,7 +62,7 @@ fn last_other_stop(name: [u8], start: Size, tables: Tables) -> Size {
 // Returns the reader's next piece, with any I's of the extension lowered.
 pub inline fn Extension.read(
   self,
-  edit reader: Reader,
+  edit reader: LetterReader,
   name: [u8],
   tables: Tables,
   is_turkish: Bool,
@@ -79,7 +79,7 @@ pub inline fn Extension.read(
   Piece { word: @lower(piece.word, end: reader.at), size: piece.size }
 }
 
-// Lowers the extension's I's in a word of the form. It was read from the name up to `end`.
+// Lowers the extension's I's in a word of folded letters. It was read from the name up to `end`.
 pub inline fn Extension.lower(self, word: u64, end: Size) -> u64 {
   if end > @stop { words.lower_i_after_last_stop(word) } else { word }
 }

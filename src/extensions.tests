@@ -4,7 +4,7 @@ import ./tables { AccentRow, CaseRow }
 
 fn fold(name: Str, tables: Tables = builtin.compiled) -> Text {
   extension = Extension(name, tables, is_turkish: true)
-  var reader = Reader(), out = List<u8>()
+  var reader = LetterReader(), out = List<u8>()
   loop {
     piece = extension.read(edit reader, name, tables, is_turkish: true)
     if piece.size == 0 { return model.to_utf8(out).utf8_lossy() }

@@ -1,62 +1,65 @@
 // Says what a name's folded form is, for the claims. None of this is built.
 //
-// Two names are equal when their forms are. folded.stet describes a form's bytes.
+// A name is folded in two steps. The first folds each letter with its accents, which gives the
+// name's *folded letters*. letter_reader.stet describes their bytes. Under Turkish rules, the
+// second lowers the I's of the extension. The result is the name's *folded form*, and two names are
+// equal when their forms are.
 
 import ./tables { Accent, Letter, Piece, Tables, class_above, dot_above, dotless_i }
 import ./words { byte_of, lowered }
 
 // Under Turkish rules, this is the last step in folding a name.
-pub spec fn with_extension_lowered(form: [u8]) -> [u8] {
-  if has_extension(form) { with_i_lowered_after_last_stop(form) } else { form }
+pub spec fn with_extension_lowered(letters: [u8]) -> [u8] {
+  if has_extension(letters) { with_i_lowered_after_last_stop(letters) } else { letters }
 }
 
-pub spec fn has_extension(form: [u8]) -> Bool { last_stop(form) > 0 }
+pub spec fn has_extension(letters: [u8]) -> Bool { last_stop(letters) > 0 }
 
 // Where the last "." is, or -1.
-pub spec fn last_stop(form: [u8]) -> Int {
+pub spec fn last_stop(letters: [u8]) -> Int {
   opaque
 
-  claim -1 <= result < form.size and (result < 0 or form[result] == '.')
-  claim every k in 0..form.size { k <= result or form[k] != '.' }
+  claim -1 <= result < letters.size and (result < 0 or letters[result] == '.')
+  claim every k in 0..letters.size { k <= result or letters[k] != '.' }
 
-  form.find_last_where(byte => byte == '.') else -1
+  letters.find_last_where(byte => byte == '.') else -1
 }
 
 // Lowers each I that has no "." after it.
-pub spec fn with_i_lowered_after_last_stop(form: [u8]) -> [u8] {
+pub spec fn with_i_lowered_after_last_stop(letters: [u8]) -> [u8] {
   opaque
 
-  claim result.size == form.size
-  claim every k in 0..form.size {
-    result[k] == if form[k] == 'I' and k > last_stop(form) { 'i' } else { form[k] }
+  claim result.size == letters.size
+  claim every k in 0..letters.size {
+    result[k] == if letters[k] == 'I' and k > last_stop(letters) { 'i' } else { letters[k] }
   }
 
-  range_list(0, form.size)
-    .map(k => if form[k] == 'I' and k > last_stop(form) { 'i' } else { form[k] })
+  range_list(0, letters.size)
+    .map(k => if letters[k] == 'I' and k > last_stop(letters) { 'i' } else { letters[k] })
 }
 
-// The folded form of the letters in name[at..].
-pub spec fn form_from(name: [u8], at: Int, tables: Tables, is_turkish: Bool) -> [u8] {
+// The folded letters of name[at..].
+pub spec fn letters_from(name: [u8], at: Int, tables: Tables, is_turkish: Bool) -> [u8] {
   opaque
 
   decreases name.size - at
 
   if not (0 <= at < name.size) { return [] }
   if name[at] < 0x80 and not (is_turkish and name[at] is 'I' | 'i') {
-    return [lowered(name[at], false)] + form_from(name, at + 1, tables, is_turkish)
+    return [lowered(name[at], false)] + letters_from(name, at + 1, tables, is_turkish)
   }
 
   if not utf8_whole(name, at) {
-    return [u8(0xff), name[at]] + form_from(name, at + 1, tables, is_turkish)
+    return [u8(0xff), name[at]] + letters_from(name, at + 1, tables, is_turkish)
   }
 
   next = at + utf8_width(name[at])
   letter = letter_at(name, at, tables)
-    else return as_written(name[at..next]) + form_from(name, next, tables, is_turkish)
+    else return as_written(name[at..next]) + letters_from(name, next, tables, is_turkish)
 
   end = accents_end(name, next, tables)
   letter_form(letter, accents_in(name, at, end, tables), is_turkish)
-    + form_from(name, end, tables, is_turkish)
+    + letters_from(name, end, tables, is_turkish)
 }
 
 // The form of a character that isn't in the tables.
@@ -236,9 +239,9 @@ pub proof fn plain_letters_are_lowered(
 
   require if at < end and is_turkish and name[end - 1] == 'i' { not starts_dots(name, end, tables) }
   decreases end - at
-  claim form_from(name, at, tables, is_turkish)
+  claim letters_from(name, at, tables, is_turkish)
     == name[at..end].map(byte => lowered(byte, is_turkish))
-      + form_from(name, end, tables, is_turkish)
+      + letters_from(name, end, tables, is_turkish)
 
   if at < end {
     plain_letters_are_lowered(name, at + 1, end, tables, is_turkish)
@@ -250,8 +253,8 @@ pub proof fn plain_letter_is_lowered(name: [u8], at: Int, tables: Tables, is_tur
   require 0 <= at < name.size and name[at] < 0x80
   require if is_turkish and name[at] == 'I' { accents_end(name, at + 1, tables) == at + 1 }
   require if is_turkish and name[at] == 'i' { not starts_dots(name, at + 1, tables) }
-  claim form_from(name, at, tables, is_turkish)
-    == [lowered(name[at], is_turkish)] + form_from(name, at + 1, tables, is_turkish)
+  claim letters_from(name, at, tables, is_turkish)
+    == [lowered(name[at], is_turkish)] + letters_from(name, at + 1, tables, is_turkish)
 
   if is_turkish and name[at] == 'I' {
     accents = accents_in(name, at, at + 1, tables)
@@ -268,8 +271,8 @@ pub proof fn plain_letter_is_lowered(name: [u8], at: Int, tables: Tables, is_tur
 proof fn accents_come_first(name: [u8], at: Int, tables: Tables) {
   spec end = accents_end(name, at, tables)
 
-  claim form_from(name, at, tables, true)
-    == in_order(accents_in(name, at, end, tables), 0, false) + form_from(name, end, tables, true)
+  claim letters_from(name, at, tables, true)
+    == in_order(accents_in(name, at, end, tables), 0, false) + letters_from(name, end, tables, true)
 
   if end == at {
     classes_are_skipped(accents_in(name, at, end, tables), 0, 256, false)
@@ -314,7 +317,7 @@ pub proof fn dots_show(name: [u8], at: Int, end: Int, tables: Tables) {
 pub proof fn dotted_i_is_i(name: [u8], at: Int, tables: Tables) {
   require 0 <= at and at + 3 <= name.size and accents_end(name, at + 3, tables) == at + 3
   require name[at] is 'I' | 'i' and name[at + 1] == 0xcc and name[at + 2] == 0x87
-  claim form_from(name, at, tables, true) == [u8('i')] + form_from(name, at + 3, tables, true)
+  claim letters_from(name, at, tables, true) == [u8('i')] + letters_from(name, at + 3, tables, true)
 
   accents = accents_in(name, at, at + 3, tables)
   lowest_comes_first(accents, true)
@@ -333,7 +336,7 @@ pub proof fn first_accent_shows(accents: [Accent], class: Int) {
 pub proof fn form_is_bounded(name: [u8], at: Int, tables: Tables, is_turkish: Bool) {
   require 0 <= at <= name.size
   decreases name.size - at
-  claim form_from(name, at, tables, is_turkish).size <= 32 * (name.size - at)
+  claim letters_from(name, at, tables, is_turkish).size <= 32 * (name.size - at)
 
   if at == name.size { return }
   form_is_bounded(name, at + 1, tables, is_turkish)

@@ -1,8 +1,8 @@
 // Compares and hashes names by their folded forms.
 
 import ./extensions { Extension }
-import ./folded { Reader }
-import ./forms { bytes_of, form_from, is_clean }
+import ./letter_reader { LetterReader }
+import ./forms { bytes_of, letters_from, is_clean }
 import ./hashing { Hasher, Keys }
 import ./vectors { Padded }
 import ./tables { Piece, Tables }
@@ -20,8 +20,8 @@ pub spec fn form(name: [u8], rules: Rules, tables: Tables) -> [u8] {
 
 // The part of a name's form that comes from name[at..].
 spec fn form_after(name: [u8], at: Int, tables: Tables, is_turkish: Bool) -> [u8] {
-  letters = form_from(name, at, tables, is_turkish)
-  if is_turkish and forms.has_extension(form_from(name, 0, tables, true)) {
+  letters = letters_from(name, at, tables, is_turkish)
+  if is_turkish and forms.has_extension(letters_from(name, 0, tables, true)) {
     forms.with_i_lowered_after_last_stop(letters)
   } else {
     letters
@@ -48,7 +48,8 @@ pub simd fn same(a: [u8], b: [u8], rules: Rules, tables: Tables) -> Bool {
       )
     }
 
-    if vectors.fold(a_typed, shortcuts) is some(x) and vectors.fold(b_typed, shortcuts) is some(y) {
+    if vectors.fold_letters(a_typed, shortcuts) is some(x)
+        and vectors.fold_letters(b_typed, shortcuts) is some(y) {
       proof vector_is_folded(a_typed, tables, rules is :turkish)
       proof vector_is_folded(b_typed, tables, rules is :turkish)
       return same_vectors(x, y, rules)
@@ -95,7 +96,10 @@ fn same_from(start: Size, a: [u8], b: [u8], is_turkish: Bool, tables: Tables) ->
   (a_extension, b_extension) = (Extension(a, tables, is_turkish), Extension(b, tables, is_turkish))
 
   // The two names may split into pieces at different places, so each keeps what's left of its last.
-  var a_reader = Reader(start), b_reader = Reader(start), a_piece = Piece {}, b_piece = Piece {}
+  var a_reader = LetterReader(start)
+  var b_reader = LetterReader(start)
+  var a_piece = Piece {}
+  var b_piece = Piece {}
   loop {
     spec a_rest = bytes_of(a_piece) + a_extension.applied(a_reader.rest(a, tables, is_turkish))
     spec b_rest = bytes_of(b_piece) + b_extension.applied(b_reader.rest(b, tables, is_turkish))
@@ -159,7 +163,7 @@ pub fn Matcher.folded(self, name: [u8], rules: Rules) -> List<u8> {
 
   if rules is :exact { return name.list() }
   extension = Extension(name, @tables.value, rules is :turkish)
-  var reader = Reader(), written = List<u8>()
+  var reader = LetterReader(), written = List<u8>()
   written.reserve(name.size)
   loop {
     invariant written + extension.applied(reader.rest(name, @tables.value, rules is :turkish))
@@ -192,7 +196,7 @@ pub inline fn Matcher.hash(self, name: [u8], rules: Rules) -> u64 {
   @hash_by_pieces(name, rules)
 }
 
-// Returns none if a vector can't fold this name.
+// Returns a name's folded form, extension and all, or none if a vector can't fold its letters.
 pub inline fn Matcher.fold(self, typed: Padded, rules: Rules) -> Padded? {
   proved require typed.is_padded()
   claim if result is some(folded) {
@@ -206,7 +210,7 @@ pub inline fn Matcher.fold(self, typed: Padded, rules: Rules) -> Padded? {
   letters = if vectors.high_bytes(typed) == 0 {
     vectors.lower(typed, shortcuts)
   } else {
-    try vectors.fold(typed, shortcuts)
+    try vectors.fold_letters(typed, shortcuts)
   }
 
   if rules is :turkish { vectors.lower_extension(letters) } else { letters }
@@ -252,7 +256,7 @@ pub fn Matcher.hash_by_pieces(self, name: [u8], rules: Rules) -> u64 {
       and hasher.is_on_track(@keys)
       and hasher.size() == at
       and at % 8 == 0
-    invariant whole[at..] == extension.applied(form_from(name, at, @tables.value, is_turkish))
+    invariant whole[at..] == extension.applied(letters_from(name, at, @tables.value, is_turkish))
 
     word = extension.lower(words.lower(name.load_le64(at), rules is :turkish), end: at + 8)
     proof plain_word_is_next(extension, name, at + 8, whole, @tables.value, is_turkish)
@@ -260,7 +264,7 @@ pub fn Matcher.hash_by_pieces(self, name: [u8], rules: Rules) -> u64 {
     at += 8
   }
 
-  var reader = Reader(at)
+  var reader = LetterReader(at)
   loop {
     invariant hasher.form == whole
       and hasher.is_on_track(@keys)
@@ -276,7 +280,7 @@ pub fn Matcher.hash_by_pieces(self, name: [u8], rules: Rules) -> u64 {
   }
 }
 
-// `end` has to be a Size to start a Reader, since a proof's `name` may be longer than any real one.
+// `end` has to be a Size to start a reader, since a proof's `name` may be longer than any real one.
 proof fn plain_word_is_next(
   extension: Extension,
   name: [u8],
@@ -291,19 +295,19 @@ proof fn plain_word_is_next(
 
   require 0 <= at <= whole.size and end < name.size and extension.is_of(name, tables, is_turkish)
   require words.is_plain(name.load_le64(at) | u64(name[end]))
-  require whole[at..] == extension.applied(form_from(name, at, tables, is_turkish))
+  require whole[at..] == extension.applied(letters_from(name, at, tables, is_turkish))
 
   claim end <= whole.size
-    and whole[end..] == extension.applied(form_from(name, end, tables, is_turkish))
+    and whole[end..] == extension.applied(letters_from(name, end, tables, is_turkish))
   claim words.is_loaded(lowered_word, whole, at)
 
   word = name.load_le64(at)
   prove words.is_plain(word) and name[end] < 0x80
   prove every k in 0..8 { byte_of(word, k) == name[at + k] }
   forms.plain_letters_are_lowered(name, at, end, tables, is_turkish)
-  prove form_from(name, at, tables, is_turkish)
-    == bytes_of(letters) + form_from(name, end, tables, is_turkish)
-  extension.piece_is_lowered(letters, Reader(end), name, tables, is_turkish)
+  prove letters_from(name, at, tables, is_turkish)
+    == bytes_of(letters) + letters_from(name, end, tables, is_turkish)
+  extension.piece_is_lowered(letters, LetterReader(end), name, tables, is_turkish)
 }
 
 // Equal plain letters at the start of two names make no difference, if no accent follows them.
@@ -320,8 +324,8 @@ proof fn plain_start_is_skipped(a: [u8], b: [u8], start: Int, tables: Tables, is
   prove shared == b[..start].map(byte => lowered(byte, is_turkish))
   extensions.shared_start_is_skipped(
     shared,
-    form_from(a, start, tables, is_turkish),
-    form_from(b, start, tables, is_turkish),
+    letters_from(a, start, tables, is_turkish),
+    letters_from(b, start, tables, is_turkish),
   )
 }
 
@@ -329,7 +333,7 @@ proof fn plain_vector_is_lowered(typed: Padded, tables: Tables, is_turkish: Bool
   spec small = vectors.lower(typed, tables.shortcuts_for(is_turkish))
 
   claim if typed.is_padded() and vectors.high_bytes(typed) == 0 {
-    small.is_padded() and small.bytes() == form_from(typed.bytes(), 0, tables, is_turkish)
+    small.is_padded() and small.bytes() == letters_from(typed.bytes(), 0, tables, is_turkish)
   }
 
   if typed.is_padded() and vectors.high_bytes(typed) == 0 {
@@ -343,11 +347,11 @@ proof fn vector_is_folded(typed: Padded, tables: Tables, is_turkish: Bool) {
 
   claim if typed.is_padded() and vectors.fits(typed.lanes, shortcuts) {
     vectors.lanes_from(typed.lanes, 0, typed.size, shortcuts)
-      == form_from(typed.bytes(), 0, tables, is_turkish)
+      == letters_from(typed.bytes(), 0, tables, is_turkish)
   }
 
   if typed.is_padded() and vectors.fits(typed.lanes, shortcuts) {
-    vectors.lanes_are_form(typed, typed.bytes(), 0, tables, is_turkish)
+    vectors.lanes_are_letters(typed, typed.bytes(), 0, tables, is_turkish)
   }
 }
 
@@ -366,7 +370,7 @@ pub proof fn plain_names_are_lowered(a: [u8], b: [u8], rules: Rules, tables: Tab
   if are_plain and rules is not :exact {
     forms.plain_letters_are_lowered(a, 0, a.size, tables, is_turkish)
     forms.plain_letters_are_lowered(b, 0, b.size, tables, is_turkish)
-    (x, y) = (form_from(a, 0, tables, is_turkish), form_from(b, 0, tables, is_turkish))
+    (x, y) = (letters_from(a, 0, tables, is_turkish), letters_from(b, 0, tables, is_turkish))
     extensions.stops_stay(a, x)
     extensions.stops_stay(b, y)
     extensions.stops_stay(a, b)

@@ -74,7 +74,7 @@ internal spec fn Letter.is_whole(self, piece: Piece, is_turkish: Bool) -> Bool {
     or (is_clean(piece) and bytes_of(piece) == letter_form(self, own_accents(self), is_turkish))
 }
 
-// A shortcut gives what the Reader would for its character alone. Its first byte says whether it's
+// A shortcut gives what the reader would for its character alone. Its first byte says whether it's
 // an accent, and under Turkish rules its second says whether that's a dot.
 spec fn Alphabet.agrees(self, shortcuts: Shortcuts, lead: u8, trail: u8) -> Bool {
   if lead >= 0xc0 and 0x80 <= trail < 0xc0 and shortcuts.get(lead, trail) is some((first, second)) {

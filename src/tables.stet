@@ -139,7 +139,7 @@ fn Alphabet.offer_shortcut(self, c: Char, edit shortcuts: [Shortcuts; 2]) {
   if (letter.base.size == 0) != (bytes[0] == accent_lead) { return }
   shortcuts[0].offer(bytes[0], bytes[1], letter.english)
 
-  // A vector only knows U+0307 as a dot, so any other is left to the Reader.
+  // A vector only knows U+0307 as a dot, so any other is left to the reader.
   if letter.is_dot() and c != '\u{307}' { return }
   shortcuts[1].offer(bytes[0], bytes[1], letter.turkish)
 }

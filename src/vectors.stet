@@ -1,13 +1,14 @@
 // Folds a short name all at once, in a vector of 64 bytes that a `simd fn` keeps in registers.
+// `fold_letters` is the first step, and `lower_extension` is the second.
 //
-// It gives the same bytes as the Reader in folded.stet, but only for names that need no reordering
-// and no large table: plain letters, the characters in `Shortcuts`, and one combining accent on a
-// plain letter. Any other name is left to the Reader.
+// The first gives the same bytes as a LetterReader, but only for names that need no reordering and
+// no large table: plain letters, the characters in `Shortcuts`, and one combining accent on a plain
+// letter. Any other name is left to the reader.
 
 part proofs/vectors
 
 import masks { bitmask_x64 }
-import ./forms { accents_end, accents_in, form_from, letter_at, letter_form, own_accents }
+import ./forms { accents_end, accents_in, letters_from, letter_at, letter_form, own_accents }
 import ./tables { Piece, Tables, accent_lead, dot_above }
 import ./words { lowered }
 
@@ -18,7 +19,7 @@ pub const max_size = 63
 
 pub type RowSize = Int where 0 <= it <= max_size
 
-// A name or its folded form, and then zeros.
+// A name, as it was typed or after either step of folding, and then zeros.
 pub data Padded { lanes: Vector, size: RowSize }
 
 pub spec fn Padded.holds(self, bytes: [u8]) -> Bool {
@@ -118,14 +119,14 @@ pub inline fn lower(name: Padded, shortcuts: Shortcuts) -> Padded {
   Padded { lanes, size: name.size }
 }
 
-// Returns none if the name needs the Reader.
-pub inline fn fold(name: Padded, shortcuts: Shortcuts) -> Padded? {
+// Returns none if the name needs a LetterReader.
+pub inline fn fold_letters(name: Padded, shortcuts: Shortcuts) -> Padded? {
   proved require name.is_padded()
   claim never panics
-  claim if result is some(folded) {
+  claim if result is some(letters) {
     fits(name.lanes, shortcuts)
-      and folded.is_padded()
-      and folded.bytes() == lanes_from(name.lanes, 0, name.size, shortcuts)
+      and letters.is_padded()
+      and letters.bytes() == lanes_from(name.lanes, 0, name.size, shortcuts)
   }
 
   typed = name.lanes
@@ -180,22 +181,22 @@ pub inline fn fold(name: Padded, shortcuts: Shortcuts) -> Padded? {
   without(Padded { lanes, size: name.size }, gaps)
 }
 
-// Lowers the I's in a folded name's extension, as extensions.stet does for the Reader.
-pub inline fn lower_extension(folded: Padded) -> Padded {
-  claim if folded.is_padded() {
-    result.is_padded() and result.bytes() == forms.with_extension_lowered(folded.bytes())
+// Lowers the I's in the extension of a name's folded letters, as extensions.stet does for a reader.
+pub inline fn lower_extension(letters: Padded) -> Padded {
+  claim if letters.is_padded() {
+    result.is_padded() and result.bytes() == forms.with_extension_lowered(letters.bytes())
   }
 
-  letters = folded.lanes
-  stops = bitmask_x64(k => letters[k] == '.')
-  capitals = bitmask_x64(k => letters[k] == 'I')
-  proof last_stop_is_last_bit(folded, stops, capitals)
+  lanes = letters.lanes
+  stops = bitmask_x64(k => lanes[k] == '.')
+  capitals = bitmask_x64(k => lanes[k] == 'I')
+  proof last_stop_is_last_bit(letters, stops, capitals)
 
   // The larger mask has the later bit, so most names take just this test.
-  if capitals <= stops or stops <= 1 { return folded }
+  if capitals <= stops or stops <= 1 { return letters }
   Padded {
-    lanes: where_set(capitals & (u64.max_value() <<% stops.bit_width()), ['i'; 64], letters),
-    size: folded.size,
+    lanes: where_set(capitals & (u64.max_value() <<% stops.bit_width()), ['i'; 64], lanes),
+    size: letters.size,
   }
 }
 

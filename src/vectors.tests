@@ -1,13 +1,13 @@
 import sim
 import ./builtin
-import ./folded { Reader }
+import ./letter_reader { LetterReader }
 import ./model
 import ./tables { AccentRow, CaseRow, Tables }
 
-// Returns whether a vector could fold the name, in which case it has to agree with the Reader.
+// Returns whether a vector could fold the name, in which case it has to agree with the reader.
 fn folds(name: [u8], is_turkish: Bool, tables: Tables = builtin.compiled) -> Bool {
-  actual = fold(load(name), tables.shortcuts_for(is_turkish)) else return false
-  var reader = Reader(), expected = List<u8>()
+  actual = fold_letters(load(name), tables.shortcuts_for(is_turkish)) else return false
+  var reader = LetterReader(), expected = List<u8>()
   loop {
     piece = reader.next(name, tables, is_turkish)
     if piece.size == 0 { break }
@@ -33,18 +33,18 @@ test "a vector folds the Turkish alphabet, however it's typed" {
   expect folds(name, each(false, true))
 }
 
-test "a vector leaves reordering, and other letters, to the Reader" {
+test "a vector leaves reordering, and other letters, to the reader" {
   expect not folds(each("ç\u{302}", "a\u{302}\u{327}", "I\u{302}", "ı\u{307}", "σ", "日"), true)
 }
 
-test "a vector agrees with the Reader on every two bytes that end in a high one" {
+test "a vector agrees with the reader on every two bytes that end in a high one" {
   is_turkish = each(false, true)
   for first in [u8(0), 'I', 'i', 'S'].list() + List.filled_by(128, n => u8(128 + n)) {
     for second in 0x7f..=0xff { _ = folds([first, u8(second)], is_turkish) }
   }
 }
 
-test "a vector agrees with the Reader wherever a letter falls" {
+test "a vector agrees with the reader wherever a letter falls" {
   letter = each("ı", "İ", "ş", "I\u{307}", "i\u{307}", "S\u{327}", "\u{307}")
   for before in 0..=max_size - letter.size {
     for behind in [0, max_size - letter.size - before] {
@@ -54,7 +54,7 @@ test "a vector agrees with the Reader wherever a letter falls" {
   }
 }
 
-test "a vector agrees with the Reader on awkward names" (shape: List<u8>, is_turkish: Bool) {
+test "a vector agrees with the reader on awkward names" (shape: List<u8>, is_turkish: Bool) {
   for start in 0..shape.size {
     _ = folds(model.spell(shape[start..].first_items(1 + start % 4)).first_items(63), is_turkish)
   }
@@ -68,7 +68,7 @@ fn any_name() -> List<u8> {
   name.bytes.first_items(max_size).list()
 }
 
-test "a vector agrees with the Reader on Turkish names" (is_turkish: Bool) {
+test "a vector agrees with the reader on Turkish names" (is_turkish: Bool) {
   for _ in 0..20 { _ = folds(any_name(), is_turkish) }
 }
 

@@ -1,4 +1,4 @@
-// Why the last stop in a name as it was typed is the last one in its folded form.
+// Why the last stop in a name as it was typed is the last one in its folded letters.
 
 part of extensions
 
@@ -12,7 +12,7 @@ spec fn has_no_stop_from(name: [u8], start: Int, tables: Tables) -> Bool {
   every at in start..name.size { not is_stop_at(name, at, tables) }
 }
 
-// What `form_from` does with the character at `at`, under Turkish rules: its form, and where the
+// What `letters_from` does with the character at `at`, under Turkish rules: its form, and where the
 // next one starts.
 spec fn step(name: [u8], at: Int, tables: Tables) -> ([u8], Int) {
   require 0 <= at < name.size
@@ -33,11 +33,11 @@ proof fn step_shows_stop(name: [u8], at: Int, tables: Tables) {
   require 0 <= at < name.size
 
   claim at < end <= name.size and first.size > 0
-  claim form_from(name, at, tables, true) == first + form_from(name, end, tables, true)
+  claim letters_from(name, at, tables, true) == first + letters_from(name, end, tables, true)
   claim last_stop(first) == if is_stop_at(name, at, tables) { 0 } else { -1 }
   claim every k in at + 1..end { not is_stop_at(name, k, tables) }
 
-  unfold form_from(name, at, tables, true)
+  unfold letters_from(name, at, tables, true)
   if (name[at] >= 0x80 or name[at] is 'I' | 'i') and letter_at(name, at, tables) is some(letter) {
     accents = accents_in(name, at, end, tables)
     forms.accents_hide_no_stop(name, at, end, tables)
@@ -61,32 +61,32 @@ proof fn marks_are_not_stops(name: [u8], at: Int, tables: Tables) {
 proof fn stops_show(name: [u8], at: Int, tables: Tables) {
   require at >= 0
   decreases name.size - at
-  claim (last_stop(form_from(name, at, tables, true)) < 0) == has_no_stop_from(name, at, tables)
+  claim (last_stop(letters_from(name, at, tables, true)) < 0) == has_no_stop_from(name, at, tables)
 
   if at >= name.size { return }
 
   (first, end) = step(name, at, tables)
   step_shows_stop(name, at, tables)
   stops_show(name, end, tables)
-  forms.last_stop_of_join(first, form_from(name, end, tables, true))
+  forms.last_stop_of_join(first, letters_from(name, end, tables, true))
 }
 
 proof fn extension_shows(name: [u8], tables: Tables) {
-  claim has_extension(form_from(name, 0, tables, true)) == not has_no_stop_from(name, 1, tables)
+  claim has_extension(letters_from(name, 0, tables, true)) == not has_no_stop_from(name, 1, tables)
 
   if name.size == 0 { return }
 
   (first, end) = step(name, 0, tables)
   step_shows_stop(name, 0, tables)
   stops_show(name, end, tables)
-  forms.last_stop_of_join(first, form_from(name, end, tables, true))
+  forms.last_stop_of_join(first, letters_from(name, end, tables, true))
 }
 
 // A piece's I's are lowered just when no stop is left for the reader that returned it.
 pub proof fn Extension.piece_is_lowered(
   self,
   piece: Piece,
-  reader: Reader,
+  reader: LetterReader,
   name: [u8],
   tables: Tables,
   is_turkish: Bool,
@@ -162,10 +162,10 @@ pub proof fn plain_extensions_match(a: [u8], b: [u8], stop: Int, tables: Tables)
     a[k] < 0x80 and a[k] != '.' and lowered(a[k], false) == lowered(b[k], false)
   }
 
-  claim with_extension_lowered(form_from(a, 0, tables, true))
-    == with_extension_lowered(form_from(b, 0, tables, true))
+  claim with_extension_lowered(letters_from(a, 0, tables, true))
+    == with_extension_lowered(letters_from(b, 0, tables, true))
 
-  (x, y) = (form_from(a, stop, tables, true), form_from(b, stop, tables, true))
+  (x, y) = (letters_from(a, stop, tables, true), letters_from(b, stop, tables, true))
   stem = stem_form(a, 0, stop, tables)
   stems_fold_alike(a, b, 0, stop, tables)
   forms.plain_letters_are_lowered(a, stop, a.size, tables, true)
@@ -178,7 +178,7 @@ pub proof fn plain_extensions_match(a: [u8], b: [u8], stop: Int, tables: Tables)
   shared_start_is_skipped(stem, x, y)
 }
 
-// The folded form of the letters in name[at..stop].
+// The folded letters of name[at..stop].
 spec fn stem_form(name: [u8], at: Int, stop: Int, tables: Tables) -> [u8] {
   decreases stop - at
 
@@ -194,8 +194,8 @@ proof fn stems_fold_alike(a: [u8], b: [u8], at: Int, stop: Int, tables: Tables) 
   decreases stop - at
 
   claim at == stop or stem.size > 0
-  claim form_from(a, at, tables, true) == stem + form_from(a, stop, tables, true)
-  claim form_from(b, at, tables, true) == stem + form_from(b, stop, tables, true)
+  claim letters_from(a, at, tables, true) == stem + letters_from(a, stop, tables, true)
+  claim letters_from(b, at, tables, true) == stem + letters_from(b, stop, tables, true)
 
   if at == stop { return }
   step_shows_stop(a, at, tables)

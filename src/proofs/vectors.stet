@@ -165,16 +165,16 @@ proof fn lanes_are_kept(
   if at < end { lanes_are_kept(typed, lanes, gaps, at + 1, end, shortcuts) }
 }
 
-proof fn last_stop_is_last_bit(folded: Padded, stops: u64, capitals: u64) {
+proof fn last_stop_is_last_bit(letters: Padded, stops: u64, capitals: u64) {
   spec last = stops.bit_width() - 1
 
-  require every k in 0..64 { has_bit(stops, k) == (folded.lanes[k] == '.') }
-  require every k in 0..64 { has_bit(capitals, k) == (folded.lanes[k] == 'I') }
+  require every k in 0..64 { has_bit(stops, k) == (letters.lanes[k] == '.') }
+  require every k in 0..64 { has_bit(capitals, k) == (letters.lanes[k] == 'I') }
 
-  claim if folded.is_padded() { forms.last_stop(folded.bytes()) == last }
+  claim if letters.is_padded() { forms.last_stop(letters.bytes()) == last }
   claim (stops <= 1) == (last <= 0)
   claim if capitals <= stops {
-    every k in 0..64 { k <= last or folded.lanes[k] != 'I' }
+    every k in 0..64 { k <= last or letters.lanes[k] != 'I' }
   }
 
   prove (stops == 0 or has_bit(stops, last))
@@ -184,8 +184,14 @@ proof fn last_stop_is_last_bit(folded: Padded, stops: u64, capitals: u64) {
   } by bits
 }
 
-// The lanes of a name that fits, from the start of any of its characters, give its folded form.
-pub proof fn lanes_are_form(typed: Padded, name: [u8], at: Int, tables: Tables, is_turkish: Bool) {
+// The lanes of a name that fits, from the start of any of its characters, give its folded letters.
+pub proof fn lanes_are_letters(
+  typed: Padded,
+  name: [u8],
+  at: Int,
+  tables: Tables,
+  is_turkish: Bool,
+) {
   spec shortcuts = tables.shortcuts_for(is_turkish)
 
   require typed.holds(name) and fits(typed.lanes, shortcuts)
@@ -193,14 +199,15 @@ pub proof fn lanes_are_form(typed: Padded, name: [u8], at: Int, tables: Tables, 
   require not is_accented_i(typed.lanes, at - 1, shortcuts)
   decreases name.size - at
 
-  claim lanes_from(typed.lanes, at, name.size, shortcuts) == form_from(name, at, tables, is_turkish)
+  claim lanes_from(typed.lanes, at, name.size, shortcuts)
+    == letters_from(name, at, tables, is_turkish)
 
   lanes = typed.lanes
   if at == name.size { return }
 
   next = at + if is_accented_i(lanes, at, shortcuts) { 3 } else if lanes[at] < 0x80 { 1 } else { 2 }
   step_is_form(typed, name, at, next, tables, is_turkish)
-  lanes_are_form(typed, name, next, tables, is_turkish)
+  lanes_are_letters(typed, name, next, tables, is_turkish)
 }
 
 proof fn step_is_form(
@@ -224,8 +231,8 @@ proof fn step_is_form(
     and not (0x80 <= lanes[next] < 0xc0)
     and not is_accented_i(lanes, next - 1, shortcuts)
   claim if lanes_from(lanes, next, name.size, shortcuts)
-      == form_from(name, next, tables, is_turkish) {
-    lanes_from(lanes, at, name.size, shortcuts) == form_from(name, at, tables, is_turkish)
+      == letters_from(name, next, tables, is_turkish) {
+    lanes_from(lanes, at, name.size, shortcuts) == letters_from(name, at, tables, is_turkish)
   }
 
   tables.shortcuts_are_sound(is_turkish, 0, 0)
@@ -255,7 +262,7 @@ proof fn step_is_form(
     prove utf8_whole(name, at)
     prove name[at..at + 2] == [name[at], name[at + 1]]
 
-    unfold form_from(name, at, tables, is_turkish)
+    unfold letters_from(name, at, tables, is_turkish)
   }
 }
 

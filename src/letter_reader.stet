@@ -1,36 +1,36 @@
-// Reads a name's folded form in pieces, without storing it. extensions.stet then lowers the I's of
-// its extension.
+// Reads a name's folded letters in pieces, without storing them. To make its folded form,
+// extensions.stet then lowers the I's of its extension.
 //
 // Each letter is its small base, followed by its accents in order of class. Under Turkish rules, an
 // i leaves out the dots that come before any other accent above. A character that isn't in the
-// tables stands for itself. The form is UTF-8, apart from three things:
+// tables stands for itself. The result is UTF-8, apart from three things:
 // - Under Turkish rules, an ı with no accent is written as I, so plain letters keep their size.
 // - A common accent is written as its last byte alone, so that Turkish letters keep theirs.
 // - A byte that isn't valid UTF-8 has 0xff before it, which tells it from such an accent.
 
 import ./forms {
-  accents_end, accents_in, bytes_of, first_above_in, form_from, in_order, is_clean, letter_at,
+  accents_end, accents_in, bytes_of, first_above_in, letters_from, in_order, is_clean, letter_at,
   of_class, own_accents,
 }
 import ./tables { Accent, Letter, Piece, Tables, class_above, dot_above, piece_of_utf8 }
 import ./words { byte_of, lowered }
 
-pub type Reader { pub readonly at: Size = 0, run: AccentRun? = none }
+pub type LetterReader { pub readonly at: Size = 0, run: AccentRun? = none }
 
-// The part of the name's folded form that hasn't been read yet.
-pub spec fn Reader.rest(self, name: [u8], tables: Tables, is_turkish: Bool) -> [u8] {
+// The name's folded letters that haven't been read yet.
+pub spec fn LetterReader.rest(self, name: [u8], tables: Tables, is_turkish: Bool) -> [u8] {
   accents = if @run is some(run) { run.rest(name, tables) } else { [] }
-  accents + form_from(name, @at, tables, is_turkish)
+  accents + letters_from(name, @at, tables, is_turkish)
 }
 
-pub spec fn Reader.is_in(self, name: [u8], tables: Tables) -> Bool {
+pub spec fn LetterReader.is_in(self, name: [u8], tables: Tables) -> Bool {
   if @run is some(run) { run.is_in(name, tables) }
 }
 
 // The accents that it has yet to return have no "." in them.
-pub proof fn Reader.has_no_stop_pending(self, name: [u8], tables: Tables, is_turkish: Bool) {
+pub proof fn LetterReader.has_no_stop_pending(self, name: [u8], tables: Tables, is_turkish: Bool) {
   spec rest = @rest(name, tables, is_turkish)
-  spec later = form_from(name, @at, tables, is_turkish)
+  spec later = letters_from(name, @at, tables, is_turkish)
 
   claim (forms.last_stop(rest) >= 0) == (forms.last_stop(later) >= 0)
 
@@ -51,10 +51,10 @@ pub proof fn Reader.has_no_stop_pending(self, name: [u8], tables: Tables, is_tur
 }
 
 // `at` has to be the start of the name, or of an ASCII character in it.
-pub inline fn Reader.new(at: Size = 0) -> Reader { Reader { at } }
+pub inline fn LetterReader.new(at: Size = 0) -> LetterReader { LetterReader { at } }
 
 // Returns an empty piece only at the end. Every call has to be given the same arguments.
-pub inline fn Reader.next(edit self, name: [u8], tables: Tables, is_turkish: Bool) -> Piece {
+pub inline fn LetterReader.next(edit self, name: [u8], tables: Tables, is_turkish: Bool) -> Piece {
   spec before = (old self).rest(name, tables, is_turkish)
 
   proved require @is_in(name, tables)
@@ -67,7 +67,7 @@ pub inline fn Reader.next(edit self, name: [u8], tables: Tables, is_turkish: Boo
     @run = none
   }
 
-  proof unfold form_from(name, @at, tables, is_turkish)
+  proof unfold letters_from(name, @at, tables, is_turkish)
   if @at >= name.size { return Piece {} }
   word = words.load(name, @at)
   plain = plain_piece(name, @at, word, tables, is_turkish)
@@ -93,8 +93,8 @@ pub inline fn Reader.next(edit self, name: [u8], tables: Tables, is_turkish: Boo
 inline fn plain_piece(name: [u8], at: Size, word: u64, tables: Tables, is_turkish: Bool) -> Piece {
   proved require at < name.size and words.is_loaded(word, name, at)
   claim is_clean(result) and at + result.size <= name.size
-  claim form_from(name, at, tables, is_turkish)
-    == bytes_of(result) + form_from(name, at + result.size, tables, is_turkish)
+  claim letters_from(name, at, tables, is_turkish)
+    == bytes_of(result) + letters_from(name, at + result.size, tables, is_turkish)
   claim if result.size == 0 { name[at] >= 0x80 or (is_turkish and name[at] is 'I' | 'i') }
 
   var count = min(words.plain_count(word), name.size - at)
@@ -160,7 +160,7 @@ inline fn may_start_dots(name: [u8], start: Size, tables: Tables) -> Bool {
   false
 }
 
-inline fn Reader.copy_stray_byte(edit self, word: u64) -> Piece {
+inline fn LetterReader.copy_stray_byte(edit self, word: u64) -> Piece {
   claim @at == old @at + 1 and @run == old @run
   claim is_clean(result) and bytes_of(result) == [0xff, byte_of(word, 0)]
 
@@ -168,7 +168,7 @@ inline fn Reader.copy_stray_byte(edit self, word: u64) -> Piece {
   Piece { word: 0xff | (words.first_bytes(word, 1) << 8), size: 2 }
 }
 
-inline fn Reader.copy_character(edit self, word: u64, size: words.ByteCount) -> Piece {
+inline fn LetterReader.copy_character(edit self, word: u64, size: words.ByteCount) -> Piece {
   proved require size >= 1 and (size == 2 or byte_of(word, 0) != 0xcc)
   claim @at == old @at + size and @run == old @run
   claim is_clean(result) and result.size > 0
@@ -179,7 +179,7 @@ inline fn Reader.copy_character(edit self, word: u64, size: words.ByteCount) -> 
 }
 
 // Passes over a letter and the accents that follow it, and returns their first piece.
-fn Reader.start_letter(
+fn LetterReader.start_letter(
   edit self,
   letter: Letter,
   size: Size,

@@ -2,8 +2,8 @@ import ./builtin
 import ./model
 import ./tables { AccentRow, CaseRow }
 
-fn fold(name: [u8], is_turkish: Bool, tables: Tables = builtin.compiled) -> List<u8> {
-  var reader = Reader {}, out = List<u8>()
+fn fold_letters(name: [u8], is_turkish: Bool, tables: Tables = builtin.compiled) -> List<u8> {
+  var reader = LetterReader {}, out = List<u8>()
   loop {
     piece = reader.next(name, tables, is_turkish)
     expect piece.word == words.first_bytes(piece.word, piece.size)
@@ -13,8 +13,8 @@ fn fold(name: [u8], is_turkish: Bool, tables: Tables = builtin.compiled) -> List
 }
 
 test "the four I's" {
-  expect fold("Iıİi", true) == "ııii".bytes
-  expect fold("Iıİi", false) == "iıi\u{307}i".bytes
+  expect fold_letters("Iıİi", true) == "ııii".bytes
+  expect fold_letters("Iıİi", false) == "iıi\u{307}i".bytes
 }
 
 test "an I is read with its accents, wherever it falls in a word" {
@@ -31,7 +31,7 @@ test "an I is read with its accents, wherever it falls in a word" {
     ("Îş", "i\u{302}s\u{327}"),
   )
 
-  expect fold(before + typed, true) == (before + folded).bytes
+  expect fold_letters(before + typed, true) == (before + folded).bytes
 }
 
 test "a dotless i is only written as a capital when it has no accent" {
@@ -44,30 +44,30 @@ test "a dotless i is only written as a capital when it has no accent" {
     ("ı\u{323}", "ı"),
   )
 
-  var reader = Reader()
+  var reader = LetterReader()
   expect reader.next(typed, builtin.compiled, true).word.le_bytes().starts_with(base)
 }
 
 test "any number of accents are put in order" {
   typed = "É" + "\u{302}\u{323}\u{327}".repeat(500)
   ordered = "e" + "\u{327}".repeat(500) + "\u{323}".repeat(500) + "\u{301}" + "\u{302}".repeat(500)
-  expect fold(typed, false) == ordered.bytes
+  expect fold_letters(typed, false) == ordered.bytes
 }
 
 test "bytes that aren't UTF-8 stand for themselves" {
-  expect fold([0xdd, 'Z', 0xfd, 0xcc], true) == [0xdd, 'z', 0xfd, 0xcc]
+  expect fold_letters([0xdd, 'Z', 0xfd, 0xcc], true) == [0xdd, 'z', 0xfd, 0xcc]
 }
 
 test "a program's own tables may have long letters and accents" {
   wide = AccentRow { mark: '\u{1e944}', class: 230, bases: "𞤢αβ", composed: "αβγ" }
   own = Tables.new([CaseRow { capitals: "𞤀", smalls: "𞤢" }], [wide])
-  expect fold("𞤀γÖ", false, own) == "𞤢𞤢\u{1e944}\u{1e944}\u{1e944}Ö".bytes
+  expect fold_letters("𞤀γÖ", false, own) == "𞤢𞤢\u{1e944}\u{1e944}\u{1e944}Ö".bytes
 }
 
 test "it agrees with the model" (shape: List<u8>, is_turkish: Bool) {
   for _ in 0..4 {
     name = model.spell(shape)
-    expect fold(name, is_turkish) == model.fold_letters(name, is_turkish)
+    expect fold_letters(name, is_turkish) == model.fold_letters(name, is_turkish)
   }
 }
 
@@ -77,7 +77,8 @@ test "it agrees with the model on every three of the awkward characters" {
     for b in awkward {
       for c in awkward {
         for is_turkish in [false, true] {
-          expect fold("{a}{b}{c}", is_turkish) == model.fold_letters("{a}{b}{c}", is_turkish)
+          expect fold_letters("{a}{b}{c}", is_turkish)
+            == model.fold_letters("{a}{b}{c}", is_turkish)
         }
       }
     }
@@ -85,8 +86,8 @@ test "it agrees with the model on every three of the awkward characters" {
 }
 
 test "folding any bytes twice changes nothing more" (name: List<u8>, is_turkish: Bool) {
-  once = fold(name, is_turkish)
-  expect fold(once, is_turkish) == once
+  once = fold_letters(name, is_turkish)
+  expect fold_letters(once, is_turkish) == once
 }
 
 test "the shortcut for two bytes decodes every pair as UTF-8 does" {
