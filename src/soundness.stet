@@ -98,13 +98,6 @@ spec fn Alphabet.agrees_with_all(self, shortcuts: Shortcuts) -> Bool {
   }
 }
 
-internal proof fn Tables.shortcuts_are_sound(self, is_turkish: Bool, lead: u8, trail: u8) {
-  claim @shortcuts_for(is_turkish).is_turkish() == is_turkish
-  claim @alphabet.agrees(@shortcuts_for(is_turkish), lead, trail)
-  claim @entry((Int(lead) - 0xc0) * 0x40 + Int(trail) - 0x80)
-    == @alphabet.entry((Int(lead) - 0xc0) * 0x40 + Int(trail) - 0x80)
-}
-
 fn passes_check(alphabet: Alphabet, shortcuts: [Shortcuts; 2]) -> Bool {
   claim if result {
     alphabet.is_sound()

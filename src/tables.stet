@@ -1,7 +1,7 @@
 // Compiles rows of case pairs and accents into a table that gives each letter's folded form: its
 // small base letter, and then its accents.
 
-part soundness
+part soundness, proofs/tables
 
 import ./forms { bytes_of, first_above_in, in_order, is_clean, letter_form, own_accents }
 import ./vectors { Shortcuts }
