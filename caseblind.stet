@@ -5,18 +5,19 @@ pub module
 
 part src/contents, src/new_names, src/trees
 
-import ./src/blocks { Named, Target }
+import ./src/blocks { Target }
 import ./src/builtin
-import ./src/clashes { are_clashes_of, are_distinct }
+import ./src/clashes
 import ./src/errors
 import ./src/extensions
-import ./src/folders { Folders, Place, is_free, is_good_name }
+import ./src/folders { Folders, Place }
 import ./src/forms { letters_from }
 import ./src/heads { Position }
 import ./src/listings { Listing }
-import ./src/matching { Hashing, Matcher }
-import ./src/vectors
+import ./src/matching { Matcher }
 import ./src/tables as letters
+import ./src/terms { Hashing, Named, are_clashes_of, are_distinct, is_free, is_good_name }
+import ./src/vectors
 
 pub type Rules = matching.Rules
 pub type Error = errors.Error
@@ -40,7 +41,7 @@ pub const max_name_size = blocks.max_name_size
 pub fn same(a: [u8], b: [u8], rules: Rules, tables: Tables = builtin.compiled) -> Bool {
   claim never allocates
   claim never panics
-  claim result == (matching.form(a, rules, tables) == matching.form(b, rules, tables))
+  claim result == (forms.form(a, rules, tables) == forms.form(b, rules, tables))
 
   // This says what that comes to for plain names, without the tables or the folded forms.
   claim if (every byte in a { byte < 0x80 }) and (every byte in b { byte < 0x80 }) {

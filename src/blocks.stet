@@ -18,7 +18,7 @@ part proofs/blocks
 
 import masks
 import ./arena { Arena, Extent, are_apart, line_size, margin, max_lines, nowhere }
-import ./matching { Hashing }
+import ./terms { Hashing, Named }
 import ./vectors { Padded }
 import ./words { byte_of, word_at }
 
@@ -76,9 +76,6 @@ pub type Order = Int where 0 <= it < 1 << 56
 pub type OrderSize = Int where 0 <= it <= 7
 
 pub data Record { name: [u8], target: Target, order: Order = 0 }
-
-// What a caller put in a folder.
-pub spec data Named { name: List<u8>, target: Target }
 
 // What a block has in one slot.
 pub spec data Stored { named: Named, order: Int, tag: Int }

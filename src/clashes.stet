@@ -2,43 +2,11 @@
 
 part proofs/clashes
 
-import ./blocks { Named, Record }
+import ./blocks { Record }
 import ./errors { Clash }
 import ./listings { Listing }
-import ./matching { Hashing, Matcher, Rules }
-
-// Whether these are all the groups of two or more equal names, each whole and each once.
-pub spec fn are_clashes_of(groups: [Clash], names: [Named], hashing: Hashing) -> Bool {
-  (every clash in groups {
-    clash.names.size > 1
-      and clash.names == equal_names(names, form_of(clash.names, hashing), hashing)
-  })
-    and (every j in 0..names.size {
-      every i in 0..j {
-        form = hashing.form(names[i].name)
-        hashing.form(names[j].name) != form
-          or any clash in groups { form_of(clash.names, hashing) == form }
-      }
-    })
-    and every j in 0..groups.size {
-      every i in 0..j {
-        form_of(groups[i].names, hashing) != form_of(groups[j].names, hashing)
-      }
-    }
-}
-
-// The names that have this folded form, in order.
-pub spec fn equal_names(names: [Named], form: [u8], hashing: Hashing) -> [List<u8>] {
-  decreases names.size
-
-  last = names.last() else return []
-  earlier = equal_names(names[..names.size - 1], form, hashing)
-  if hashing.form(last.name) == form { earlier + [last.name] } else { earlier }
-}
-
-pub spec fn form_of(names: [List<u8>], hashing: Hashing) -> [u8] {
-  hashing.form(names.first() else [])
-}
+import ./matching { Matcher, Rules }
+import ./terms { Hashing, Named, are_clashes_of, are_distinct, equal_names, form_of }
 
 // Returns the position of every hash that's there more than once, in order, and perhaps a few more.
 pub fn repeats(hashes: [u64]) -> List<Size> {

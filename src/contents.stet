@@ -30,7 +30,7 @@ spec fn Volume.hashing(self, rules: Rules) -> Hashing {
 
 // What `same` is proved to answer, with this volume's tables.
 spec fn Volume.are_same(self, a: [u8], b: [u8], rules: Rules) -> Bool {
-  matching.form(a, rules, @tables()) == matching.form(b, rules, @tables())
+  forms.form(a, rules, @tables()) == forms.form(b, rules, @tables())
 }
 
 // Where a folder has the name that's equal to this one.
@@ -231,7 +231,7 @@ spec fn differ_only_in_extension_case(a: [u8], b: [u8]) -> Bool {
 
 proof fn extension_case_is_ignored(a: [u8], b: [u8], tables: Tables) {
   claim if differ_only_in_extension_case(a, b) {
-    matching.form(a, :turkish, tables) == matching.form(b, :turkish, tables)
+    forms.form(a, :turkish, tables) == forms.form(b, :turkish, tables)
   }
 
   if differ_only_in_extension_case(a, b) and a.find_last('.') is some(stop) {

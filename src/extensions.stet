@@ -8,11 +8,11 @@
 
 part proofs/extensions
 
-import ./letter_reader { LetterReader }
 import ./forms {
-  accents_end, accents_in, bytes_of, letters_from, has_extension, in_order, is_clean, last_stop,
-  letter_at, of_class, with_extension_lowered, with_i_lowered_after_last_stop,
+  accents_end, accents_in, bytes_of, has_extension, in_order, is_clean, last_stop, letter_at,
+  letters_from, of_class, with_extension_lowered, with_i_lowered_after_last_stop,
 }
+import ./letter_reader { LetterReader }
 import ./tables { Accent, Piece, Tables }
 import ./words { byte_of, lowered }
 

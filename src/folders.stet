@@ -9,15 +9,16 @@ part proofs/folders
 import masks
 import ./arena { Arena, Extent, Moves, is_apart_from_all, nowhere }
 import ./blocks {
-  Block, Buffer, Named, OrderSize, Record, Records, Stored, Target, are_hashes_of, is_block_in,
+  Block, Buffer, OrderSize, Record, Records, Stored, Target, are_hashes_of, is_block_in,
   max_name_size, stored_in,
 }
-import ./clashes { Suspect, are_clashes_of, are_distinct }
+import ./clashes { Suspect }
 import ./errors { Clash, Error }
 import ./heads { Head, Heads, Position }
 import ./index { Index }
 import ./listings { Listing }
-import ./matching { Hashing, Matcher, Rules }
+import ./matching { Matcher, Rules }
+import ./terms { Hashing, Named, are_clashes_of, are_distinct, is_free, is_good_name }
 import ./vectors
 
 pub type Folders {
@@ -146,10 +147,6 @@ pub spec fn Folders.rank(self, folder: Position, place: Place) -> Int {
   } else {
     -1
   }
-}
-
-pub spec fn is_free(names: [Named], name: [u8], hashing: Hashing) -> Bool {
-  every named in names { hashing.form(named.name) != hashing.form(name) }
 }
 
 // A search returns the entry whose name is equal, exactly as it was typed, if there is one.
@@ -598,8 +595,4 @@ pub fn Folders.set_rules(edit self, folder: Position, rules: Rules) fails Error 
   @heads.set(folder, head.with_rules(rules))
   proof changes_one(old self, folder, @heads.all, @indexes, @arena, @names)
   @tidy_arena()
-}
-
-pub spec fn is_good_name(name: [u8]) -> Bool {
-  1 <= name.size <= 4085 and name != ['.'] and name != ['.', '.'] and every b in name { b != '/' }
 }

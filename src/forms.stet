@@ -7,8 +7,24 @@
 
 part proofs/forms
 
+import ./matching { Rules }
 import ./tables { Accent, Letter, Piece, Tables, class_above, dot_above, dotless_i }
 import ./words { byte_of, lowered }
+
+// Two names are equal under some rules when they have the same form under them.
+pub spec fn form(name: [u8], rules: Rules, tables: Tables) -> [u8] {
+  if rules is :exact { name } else { form_after(name, 0, tables, rules is :turkish) }
+}
+
+// The part of a name's form that comes from name[at..].
+pub spec fn form_after(name: [u8], at: Int, tables: Tables, is_turkish: Bool) -> [u8] {
+  letters = letters_from(name, at, tables, is_turkish)
+  if is_turkish and has_extension(letters_from(name, 0, tables, true)) {
+    with_i_lowered_after_last_stop(letters)
+  } else {
+    letters
+  }
+}
 
 // Under Turkish rules, this is the last step in folding a name.
 pub spec fn with_extension_lowered(letters: [u8]) -> [u8] {

@@ -4,8 +4,8 @@
 // scrambled by its own key, so a vector's words don't wait for each other, and are then added up.
 
 import ./forms { bytes_of, is_clean }
-import ./vectors { Padded }
 import ./tables { Piece }
+import ./vectors { Padded }
 import ./words { byte_of, word_at, word_is_unique }
 
 pub type Keys { words: [u64; 8] }

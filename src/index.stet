@@ -12,7 +12,7 @@ import ./blocks {
   stored_in_all, tag_of,
 }
 import ./listings { Listing, have_own_orders }
-import ./matching { Hashing }
+import ./terms { Hashing }
 
 // A rebuild aims for these averages in a block, and is due at twice as much. Even then, some block
 // has room for the longest name.

@@ -11,7 +11,7 @@
 part proofs/letter_reader
 
 import ./forms {
-  accents_end, accents_in, bytes_of, first_above_in, letters_from, in_order, is_clean, letter_at,
+  accents_end, accents_in, bytes_of, first_above_in, in_order, is_clean, letter_at, letters_from,
   of_class, own_accents,
 }
 import ./tables { Accent, Letter, Piece, Tables, class_above, dot_above, piece_of_utf8 }

@@ -2,7 +2,8 @@
 
 part proofs/listings
 
-import ./blocks { Named, Stored }
+import ./blocks { Stored }
+import ./terms { Named }
 
 // What has each order in a folder. An order whose record has gone has none.
 pub spec data Listing { entries: List<Named?> = [] }

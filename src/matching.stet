@@ -3,32 +3,17 @@
 part proofs/matching
 
 import ./extensions { Extension }
-import ./letter_reader { LetterReader }
-import ./forms { bytes_of, letters_from, is_clean }
+import ./forms { bytes_of, form, form_after, is_clean, letters_from }
 import ./hashing { Hasher, Keys }
-import ./vectors { Padded }
+import ./letter_reader { LetterReader }
 import ./tables { Piece, Tables }
+import ./vectors { Padded }
 import ./words { byte_of, lowered }
 
 // `exact` compares bytes. The other two ignore case and how an accent was typed, and differ only in
 // their I's: English pairs I with i, and Turkish pairs I with ı and İ with i. In an extension,
 // Turkish pairs I with i as well, so all four match there.
 pub type Rules = exact | english | turkish
-
-// Two names are equal under some rules when they have the same form under them.
-pub spec fn form(name: [u8], rules: Rules, tables: Tables) -> [u8] {
-  if rules is :exact { name } else { form_after(name, 0, tables, rules is :turkish) }
-}
-
-// The part of a name's form that comes from name[at..].
-spec fn form_after(name: [u8], at: Int, tables: Tables, is_turkish: Bool) -> [u8] {
-  letters = letters_from(name, at, tables, is_turkish)
-  if is_turkish and forms.has_extension(letters_from(name, 0, tables, true)) {
-    forms.with_i_lowered_after_last_stop(letters)
-  } else {
-    letters
-  }
-}
 
 pub simd fn same(a: [u8], b: [u8], rules: Rules, tables: Tables) -> Bool {
   claim never allocates
@@ -180,12 +165,6 @@ pub fn Matcher.folded(self, name: [u8], rules: Rules) -> List<u8> {
 
 // A hash depends only on the folded form, so names that are the same have the same hash.
 pub spec fn Matcher.hash_of(self, folded: [u8]) -> u64 { @keys.hash_of(folded) }
-
-// How a folder hashes its names.
-pub spec data Hashing { matcher: Matcher, rules: Rules }
-
-pub spec fn Hashing.form(self, name: [u8]) -> [u8] { @matcher.form(name, @rules) }
-pub spec fn Hashing.of(self, name: [u8]) -> u64 { @matcher.hash_of(@form(name)) }
 
 // This is only fast inside a `simd fn`.
 pub inline fn Matcher.hash(self, name: [u8], rules: Rules) -> u64 {

@@ -8,7 +8,7 @@
 part proofs/vectors
 
 import masks { bitmask_x64 }
-import ./forms { accents_end, accents_in, letters_from, letter_at, letter_form, own_accents }
+import ./forms { accents_end, accents_in, letter_at, letter_form, letters_from, own_accents }
 import ./tables { Piece, Tables, accent_lead, dot_above }
 import ./words { lowered }
 

@@ -305,13 +305,6 @@ proof fn suspects_are_enough(
   }
 }
 
-// No two of these names are equal.
-pub spec fn are_distinct(names: [Named], hashing: Hashing) -> Bool {
-  every j in 0..names.size {
-    every i in 0..j { hashing.form(names[i].name) != hashing.form(names[j].name) }
-  }
-}
-
 pub proof fn clashes_are_real(groups: [Clash], names: [Named], hashing: Hashing) {
   require are_clashes_of(groups, names, hashing)
   claim groups.is_empty() == are_distinct(names, hashing)
