@@ -3,7 +3,7 @@
 
 pub module
 
-part src/contents, src/new_names, src/trees
+part src/contents, src/new_names, src/promises, src/proofs/caseblind, src/trees
 
 import ./src/blocks { Target }
 import ./src/builtin
@@ -62,21 +62,6 @@ pub fn same(a: [u8], b: [u8], rules: Rules, tables: Tables = builtin.compiled) -
   proof matching.plain_names_are_lowered(a, b, rules, tables)
   proof extension_case_is_ignored(a, b, tables)
   matching.same(a, b, rules, tables)
-}
-
-// Turkish rules match a plain extension the English way.
-spec fn rules_at(name: [u8], at: Int, rules: Rules) -> Rules {
-  if rules is :turkish and name.find_last('.') is some(stop) and 0 < stop < at {
-    :english
-  } else {
-    rules
-  }
-}
-
-spec fn is_same_letter(x: u8, y: u8, rules: Rules) -> Bool {
-  (capital, small) = (min(x, y), max(x, y))
-  is_pair = 'A' <= capital <= 'Z' and small == capital + 32
-  x == y or (is_pair and (rules is :english or (rules is :turkish and capital != 'I')))
 }
 
 // Refers to a folder, wherever it's moved to. Use it only with the volume that it came from.

@@ -33,6 +33,31 @@ spec fn Volume.are_same(self, a: [u8], b: [u8], rules: Rules) -> Bool {
   forms.form(a, rules, @tables()) == forms.form(b, rules, @tables())
 }
 
+// Turkish rules match a plain extension the English way.
+spec fn rules_at(name: [u8], at: Int, rules: Rules) -> Rules {
+  if rules is :turkish and name.find_last('.') is some(stop) and 0 < stop < at {
+    :english
+  } else {
+    rules
+  }
+}
+
+// Whether these rules pair two plain letters.
+spec fn is_same_letter(x: u8, y: u8, rules: Rules) -> Bool {
+  (capital, small) = (min(x, y), max(x, y))
+  is_pair = 'A' <= capital <= 'Z' and small == capital + 32
+  x == y or (is_pair and (rules is :english or (rules is :turkish and capital != 'I')))
+}
+
+// Whether `a` has an extension in plain letters, and `b` is `a` with that in any mix of cases.
+spec fn differ_only_in_extension_case(a: [u8], b: [u8]) -> Bool {
+  a.size == b.size
+    and a.find_last('.') is some(stop)
+    and stop > 0
+    and (every i in 0..stop { a[i] == b[i] })
+    and every i in stop..a.size { a[i] < 0x80 and is_same_letter(a[i], b[i], :english) }
+}
+
 // Where a folder has the name that's equal to this one.
 spec fn Volume.rank(self, contents: Contents, name: [u8]) -> Int? {
   hashing = @hashing(contents.rules)
@@ -176,115 +201,4 @@ spec fn renamed(names: [Named], id: FolderId, renames: [Rename]) -> List<Named>?
 // How many of these entries stand for this file or folder.
 spec fn count_of(names: [Named], target: Target) -> Int {
   names.count(named => named.target == target)
-}
-
-proof fn renames_lose_nothing(names: [Named], id: FolderId, renames: [Rename]) {
-  decreases renames.size
-  claim if renamed(names, id, renames) is some(after) {
-    every target: Target { count_of(after, target) == count_of(names, target) }
-  }
-
-  if renames.size > 0 { renames_lose_nothing(names, id, renames[..renames.size - 1]) }
-}
-
-// No folder holds two names that are equal under its own rules.
-pub proof fn Volume.lists_no_equal_names(self, id: FolderId) {
-  claim if @list(id) returns entries and @rules(id) returns rules {
-    every j in 0..entries.size {
-      every i in 0..j { not @are_same(entries[i].name, entries[j].name, rules) }
-    }
-  }
-}
-
-// A name that's listed is found by every spelling that its folder's rules call equal, and by no
-// other.
-pub proof fn Volume.finds_what_it_lists(self, id: FolderId, spelling: [u8]) {
-  claim if @list(id) returns entries and @rules(id) returns rules {
-    found = @find(id, spelling)
-    (every entry in entries { @are_same(entry.name, spelling, rules) == (found == entry) })
-      and if found is some(entry) { entries.has(entry) }
-  }
-
-  @has_one_entry(id, spelling)
-  if @list(id) returns entries and @contents(id) is some(contents) {
-    rank = @rank(contents, spelling)
-    prove every i in 0..entries.size {
-      @are_same(entries[i].name, spelling, contents.rules) == (rank == i)
-    }
-
-    prove if rank is some(i) {
-      @find(id, spelling) == entries[i]
-    } else {
-      @find(id, spelling) is none
-    }
-  }
-}
-
-// Whether `a` has an extension in plain letters, and `b` is `a` with that in any mix of cases.
-spec fn differ_only_in_extension_case(a: [u8], b: [u8]) -> Bool {
-  a.size == b.size
-    and a.find_last('.') is some(stop)
-    and stop > 0
-    and (every i in 0..stop { a[i] == b[i] })
-    and every i in stop..a.size { a[i] < 0x80 and is_same_letter(a[i], b[i], :english) }
-}
-
-proof fn extension_case_is_ignored(a: [u8], b: [u8], tables: Tables) {
-  claim if differ_only_in_extension_case(a, b) {
-    forms.form(a, :turkish, tables) == forms.form(b, :turkish, tables)
-  }
-
-  if differ_only_in_extension_case(a, b) and a.find_last('.') is some(stop) {
-    extensions.plain_extensions_match(a, b, stop, tables)
-  }
-}
-
-// Under Turkish rules, a name whose extension is in plain letters is found with that extension in
-// any mix of cases.
-pub proof fn Volume.finds_extension_in_any_case(self, id: FolderId, spelling: [u8]) {
-  claim if @list(id) returns entries and @rules(id) returns rules and rules is :turkish {
-    every entry in entries {
-      if differ_only_in_extension_case(entry.name, spelling) { @find(id, spelling) == entry }
-    }
-  }
-
-  @finds_what_it_lists(id, spelling)
-  if @list(id) returns entries {
-    prove every entry in entries {
-      if differ_only_in_extension_case(entry.name, spelling) {
-        @are_same(entry.name, spelling, :turkish)
-      }
-    } by {
-      extension_case_is_ignored(entry.name, spelling, @tables())
-    }
-  }
-}
-
-// Since a folder's names differ, any equal name is the first.
-proof fn Volume.has_one_entry(self, id: FolderId, name: [u8]) {
-  claim if @contents(id) is some(contents) {
-    hashing = @hashing(contents.rules)
-    every i in 0..contents.names.size {
-      (hashing.form(contents.names[i].name) == hashing.form(name)) == (@rank(contents, name) == i)
-    }
-  }
-}
-
-proof fn gaps_are_dropped(entries: [Entry], listing: Listing, end: Int) {
-  spec kept = entries[..end].filter(entry => not entry.name.is_empty())
-
-  require 0 <= end <= entries.size
-  require every order in 0..entries.size {
-    if listing.at(order) is some(named) {
-      entries[order].stands_for(named) and named.name.size > 0
-    } else {
-      entries[order].name.is_empty()
-    }
-  }
-
-  decreases end
-
-  claim stand_for(kept, listing.names_before(end)) and (kept.size < end or kept == entries[..end])
-
-  if end > 0 { gaps_are_dropped(entries, listing, end - 1) }
 }
