@@ -19,7 +19,7 @@ import ./index { Index }
 import ./listings { Listing }
 import ./matching { Matcher, Rules }
 import ./terms { Hashing, Named, are_clashes_of, are_distinct, is_free, is_good_name }
-import ./vectors
+import ./vectors { Padded }
 
 pub type Folders {
   pub readonly heads: Heads = Heads(),
@@ -194,52 +194,67 @@ inline fn Folders.search_in_vectors(self, folder: Position, name: [u8]) -> Searc
   typed = vectors.load(name)
   head = @heads.at(folder)
   @heads.prefetch_after(folder)
-  var position: Size = 0, extent = nowhere, order_size: OrderSize = 0, is_only_block = true
-  if head.index() is none { extent = head.block() }
-
   folded = try @matcher.fold(typed, head.rules())
   hash = @matcher.hash_vector(folded)
-  if head.index() is some(number) {
-    index = @indexes[number]
-    position = index.home(hash)
-    extent = index.blocks[position]
-    (order_size, is_only_block) = (index.order_size, index.longest_probe == 0)
-    blocks.prefetch(@arena, extent)
-  }
 
-  block = blocks.open(@arena, extent, order_size)
-  spec hashing = @hashing(folder)
-  prove hash == hashing.of(name) and block.is_sound()
-  prove if head.index() is some(number) {
-    block.stored() == @indexes[number].stored[position]
-  } else {
-    are_in_order(block.stored(), @names[folder], hashing)
-  }
-
+  home = @home(head, hash)
+  block = blocks.open(@arena, home.extent, home.order_size)
+  proof @home_has_its_names(folder, name, hash, home)
   slot = block.first_candidate(hash) else {
-    proof if head.index() is some(number) and is_only_block {
-      nothing_is_missed(@indexes[number], name, hashing)
-    }
-
-    return if is_only_block { Search { found: none, hash } } else { none }
+    return if home.may_have_spilled { none } else { Search { found: none, hash } }
   }
 
-  place = Place { block: position, slot }
-  proof if head.index() is some(number) { @indexes[number].is_listed(position, slot) }
-  prove 0 <= @rank(folder, place) < @names[folder].size
-    and @names[folder][@rank(folder, place)] == block.stored()[slot - 1].named
-  prove block.is_readable(slot)
-  if block.entry_if_named(slot, typed) is some((stored, target)) {
-    return Search { found: Found { place, name: stored, target }, hash }
+  (stored, target) = try @entry_if_equal(block, slot, typed, folded, head.rules())
+  Search {
+    found: Found { place: Place { block: home.position, slot }, name: stored, target },
+    hash,
   }
+}
+
+// The block of a folder where the search for a hash starts. The defaults are for a folder of one.
+data Home {
+  extent: Extent,
+  position: Size = 0,
+  order_size: OrderSize = 0,
+  may_have_spilled: Bool = false,  // Whether a name that belongs here may be in a later block.
+}
+
+// A folder of one block was fetched before its name was folded, so that the two overlap. A large
+// folder's block can't be asked for until here, since the hash chooses it.
+inline fn Folders.home(self, head: Head, hash: u64) -> Home {
+  number = head.index() else return Home { extent: head.block() }
+  index = @indexes[number]
+  position = index.home(hash)
+  extent = index.blocks[position]
+  blocks.prefetch(@arena, extent)
+  Home { extent, position, order_size: index.order_size, may_have_spilled: index.longest_probe > 0 }
+}
+
+// Returns a slot's name and target, if vectors can show that its name is equal to `typed`.
+inline fn Folders.entry_if_equal(
+  self,
+  block: Block,
+  slot: Int,
+  typed: Padded,
+  folded: Padded,
+  rules: Rules,
+) -> ([u8], Target)? {
+  from block
+  proved require block.is_readable(slot)
+  proved require folded.is_padded() and folded.bytes() == @matcher.form(typed.bytes(), rules)
+  claim never panics
+  claim if result is some((name, target)) {
+    block.stored()[slot - 1].named == Named { name, target }
+      and @matcher.form(name, rules) == folded.bytes()
+  }
+
+  // Most names are sought just as they were stored, and trying that first spares a second fold.
+  if block.entry_if_named(slot, typed) is some(entry) { return entry }
 
   record = block.record(slot)
   if record.name.size > vectors.max_size { return none }
-  if not vectors.are_equal(try @matcher.fold(vectors.load(record.name), head.rules()), folded) {
-    return none
-  }
-
-  Search { found: Found { place, name: record.name, target: record.target }, hash }
+  stored = try @matcher.fold(vectors.load(record.name), rules)
+  if vectors.are_equal(stored, folded) { (record.name, record.target) } else { none }
 }
 
 // This takes any name, and looks at every record that could match it. Being `simd` also keeps it

@@ -134,6 +134,40 @@ proof fn nothing_is_missed(index: Index, name: [u8], hashing: Hashing) {
   }
 }
 
+// A home's records are in its folder's listing. Unless it has spilled, a name whose tag it lacks
+// isn't in the folder.
+proof fn Folders.home_has_its_names(self, folder: Position, name: [u8], hash: u64, home: Home) {
+  spec stored = stored_in(@arena, home.extent, home.order_size)
+
+  require folder < @names.size and hash == @hashing(folder).of(name)
+  require home == @home(@heads.all[folder], hash)
+
+  claim is_block_in(@arena, home.extent)
+  claim every i in 0..stored.size {
+    rank = @rank(folder, Place { block: home.position, slot: i + 1 })
+    0 <= rank < @names[folder].size and @names[folder][rank] == stored[i].named
+  }
+
+  claim if not home.may_have_spilled
+      and every record in stored { record.tag != blocks.tag_of(hash) } {
+    is_free(@names[folder], name, @hashing(folder))
+  }
+
+  number = @heads.all[folder].index() else return
+  index = @indexes[number]
+  prove stored == index.stored[home.position]
+  prove every i in 0..stored.size {
+    rank = index.rank_at(home.position, i + 1)
+    0 <= rank < @names[folder].size and @names[folder][rank] == stored[i].named
+  } by {
+    index.is_listed(home.position, i + 1)
+  }
+
+  if not home.may_have_spilled and has_no_match(stored, name, @hashing(folder)) {
+    nothing_is_missed(index, name, @hashing(folder))
+  }
+}
+
 // If one folder gives up its extents for others, the rest keep their names.
 proof fn changes_one(
   before: Folders,
