@@ -5,6 +5,7 @@ pub module
 
 part src/contents, src/new_names, src/promises, src/proofs/caseblind, src/trees
 
+import ./src/ancestry { Ancestry }
 import ./src/blocks { Target }
 import ./src/builtin
 import ./src/clashes
@@ -75,13 +76,7 @@ pub type Node = file(u64) | folder(FolderId)
 // The name is the bytes that were typed, borrowed from the volume.
 pub data Entry { name: [u8], node: Node }
 
-pub type Volume {
-  pub readonly root: FolderId,
-  folders: Folders,
-  parents: List<Position>,  // For each folder's position. The root is its own parent.
-  // A copy of each folder's name, by position, so that a path needn't search the parents for them.
-  folder_names: List<List<u8>>,
-}
+pub type Volume { pub readonly root: FolderId, folders: Folders, ancestry: Ancestry }
   claim every method {
     @root == old @root and identical(@folders.matcher, old @folders.matcher)
   }
@@ -97,7 +92,7 @@ pub fn Volume.new(rules: Rules, take tables: Tables = builtin.compiled, seed: u6
 
   var folders = Folders(Matcher(tables, seed))
   root = FolderId { number: folders.create(rules) }
-  Volume { root, folders, parents: [0], folder_names: [[]] }
+  Volume { root, folders, ancestry: Ancestry() }
 }
 
 pub fn Volume.add_file(edit self, parent: FolderId, name: [u8], number: u64) fails Error {
@@ -131,9 +126,7 @@ pub fn Volume.make_folder(edit self, parent: FolderId, name: [u8], rules: Rules?
   hash = @folders.check_free(outer, name, except: none)
   id = FolderId { number: @folders.create(rules else @folders.rules(outer)) }
   @folders.insert(outer, name, hash, Target { kind: :folder, number: id.number })
-  @parents.grow_to(@folders.heads.size(), 0)
-  @folder_names.grow_to(@folders.heads.size(), [])
-  @set_parent(@listed_folder(id), outer, name)
+  @ancestry.place(@listed_folder(id), outer, name)
   id
 }
 
@@ -184,14 +177,7 @@ pub simd fn Volume.resolve(self, path: [u8]) -> Node? {
 pub fn Volume.path(self, id: FolderId) -> List<u8> fails Error {
   claim if @contents(id) is none { fails :no_such_folder } else { succeeds }
 
-  var folder = @folder(id), names = List<[u8]>()
-  while folder != @parents[folder] {
-    names.push(@folder_names[folder])
-    folder = @parents[folder]
-  }
-
-  names.reverse()
-  names.join("/")
+  @ancestry.path(@folder(id))
 }
 
 // Returns a folder's entries, in the order that they got their names.
@@ -252,7 +238,7 @@ pub fn Volume.remove(edit self, parent: FolderId, name: [u8]) -> Node fails Erro
     inner = @listed_folder(id)
     if @folders.count(inner) > 0 { fail :not_empty }
     @folders.delete_empty(inner)
-    @folder_names[inner] = []
+    @ancestry.forget(inner)
   }
 
   @folders.remove(folder, place)
@@ -291,7 +277,9 @@ pub fn Volume.rename(edit self, parent: FolderId, name: [u8], new_parent: Folder
   moved_folder = if node_of(target) is :folder(id) { some(@listed_folder(id)) } else { none }
 
   // This walks up to the root, so a folder that stays in its parent is spared it.
-  if destination != source and moved_folder is some(moved) and @is_within(destination, moved) {
+  if destination != source
+      and moved_folder is some(moved)
+      and @ancestry.is_within(destination, moved) {
     fail :into_itself
   }
 
@@ -305,7 +293,7 @@ pub fn Volume.rename(edit self, parent: FolderId, name: [u8], new_parent: Folder
 
   @folders.remove(source, place)
   @folders.insert(destination, new_name, hash, target)
-  if moved_folder is some(moved) { @set_parent(moved, destination, new_name) }
+  if moved_folder is some(moved) { @ancestry.place(moved, destination, new_name) }
 }
 
 pub fn Volume.rules(self, id: FolderId) -> Rules fails Error {
@@ -387,18 +375,6 @@ simd fn Volume.locate(self, folder: Position, name: [u8]) -> (Place, Target) fai
 
   found = @folders.find(folder, name) else fail :not_found
   (found.place, found.target)
-}
-
-inline fn Volume.set_parent(edit self, folder: Position, parent: Position, name: [u8]) {
-  @parents[folder] = parent
-  @folder_names[folder] = name.list()
-}
-
-// Whether `inner` is `outer`, or is anywhere inside it.
-fn Volume.is_within(self, inner: Position, outer: Position) -> Bool {
-  var folder = inner
-  while folder != outer and folder != @parents[folder] { folder = @parents[folder] }
-  folder == outer
 }
 
 inline fn node_of(target: Target) -> Node {

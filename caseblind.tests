@@ -8,7 +8,7 @@ test "a seed separates names that were chosen to share a hash" {
 
 test "a removed folder's name isn't kept" {
   var volume = Volume(:turkish, seed: 0)
-  _ = volume.make_folder(volume.root, "Eski")
+  position = volume.folder(volume.make_folder(volume.root, "Eski"))
   _ = volume.remove(volume.root, "Eski")
-  expect volume.folder_names.all(name => name.is_empty())
+  expect volume.ancestry.path(position).is_empty()
 }
