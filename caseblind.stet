@@ -196,7 +196,6 @@ pub fn Volume.list(self, id: FolderId) -> List<Entry> fails Error {
   proof @folders.has_its_records(folder)
   for record in @folders.records(folder) {
     invariant _rest.is_sound() and 0 <= done <= all.size and _rest.unread() == all[done..]
-    invariant entries.size == listing.entries.size
     invariant every k in 0..done { entries[all[k].order].stands_for(all[k].named) }
     invariant every order in 0..entries.size {
       listing.at(order) is not none or entries[order].name.is_empty()
@@ -209,7 +208,6 @@ pub fn Volume.list(self, id: FolderId) -> List<Entry> fails Error {
 
   proof listing.has_ranks()
   proof gaps_are_dropped(entries, listing, entries.size)
-  prove entries[..entries.size] == entries
   if entries.size > @folders.count(folder) { entries.retain(entry => not entry.name.is_empty()) }
   entries
 }

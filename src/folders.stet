@@ -85,6 +85,8 @@ pub fn Folders.create(edit self, rules: Rules) -> u64 {
   spec folder = @heads.position_of(number) else 0
   @names =
     proof_only(if folder == @names.size { @names + [[]] } else { @names.with_item_at(folder, []) })
+
+  // The new folder has no block, so it disturbs no other.
   proof empties_one(old self, folder, @heads.all, @indexes, @names)
   number
 }

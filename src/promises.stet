@@ -31,6 +31,8 @@ pub proof fn Volume.finds_what_it_lists(self, id: FolderId, spelling: [u8]) {
   @has_one_entry(id, spelling)
   if @list(id) returns entries and @contents(id) is some(contents) {
     rank = @rank(contents, spelling)
+
+    // Only the entry at that rank is equal to the spelling.
     prove every i in 0..entries.size {
       @are_same(entries[i].name, spelling, contents.rules) == (rank == i)
     }

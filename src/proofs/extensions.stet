@@ -143,7 +143,7 @@ pub proof fn shared_start_is_skipped(start: [u8], a: [u8], b: [u8]) {
   claim (with_extension_lowered(start + a) == with_extension_lowered(start + b))
     == (a_rest == b_rest)
 
-  forms.last_stop_of_join(start, a)
+  // The start and the rest can be lowered one at a time.
   join_is_lowered(start, a)
 
   // Lowering moves no stop, so equal rests have their starts lowered alike.

@@ -274,7 +274,6 @@ proof fn no_dot_follows(typed: Padded, name: [u8], at: Int, tables: Tables) {
 
   claim not forms.starts_dots(name, at, tables)
 
-  prove at + 2 <= name.size and name[at] == typed.lanes[at] and name[at + 1] == typed.lanes[at + 1]
   tables.shortcuts_are_sound(true, name[at], name[at + 1])
   no_accent_follows(typed, name, at + 2, tables, true)
 }
