@@ -34,3 +34,8 @@ for program in "$work"/*.stet; do
   out/main > printed.txt
   sed -n 's|^ *Console\.print(.*)  // ||p' src/main.stet | diff - printed.txt
 done
+
+# README.md also shows what `stet run` prints for the first example.
+cd "$work/example_1"
+stet run > printed.txt
+sed -n '/^   ```text/,/^   ```$/s/^   //p' "$package/README.md" | grep -v '^```' | diff - printed.txt
